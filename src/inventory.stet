@@ -1,0 +1,131 @@
+// What is known to be on each card and under each backup root.
+import system { FileTime }
+
+// All the hard links to a file have the same id.
+pub data FileId { device: Int, inode: Int }
+
+// What the system says about a file. A program can put `modified` back, but not `changed`.
+pub data Stamp { id: FileId, size: Size, modified: FileTime, changed: FileTime }
+
+// A file, for as long as nothing is seen to happen to it. Whatever is learned about a file is
+// learned about one version. `since` is when that was first seen, so a file that's rewritten, or
+// goes away and comes back, is a new version even if its stamp is the same.
+pub data Version { stamp: Stamp, since: MonotonicTime }
+
+// The result of looking through a folder. Its paths are relative to that folder.
+pub data Scan {
+  top: FileId? = none,
+  folders: Set<FileId> = Set(),
+  files: Map<Text, Stamp> = Map(),
+  // What couldn't be read, or isn't a regular file, each with the reason.
+  obstacles: Map<Text, Text> = Map(),
+}
+
+// Like a Scan, but kept up to date, and with a version for each file.
+pub data Listing {
+  top: FileId? = none,
+  folders: Set<FileId> = Set(),
+  files: Map<Text, Version> = Map(),
+  obstacles: Map<Text, Text> = Map(),
+}
+
+// Backup roots are numbered in the order of the command line.
+pub type Place = card(Text) | root(Size)
+
+pub data Inventory { cards: Map<Text, Listing> = Map(), roots: List<Listing> }
+
+pub fn Inventory.new(root_count: Size) -> Inventory {
+  Inventory { roots: List.filled(root_count, Listing {}) }
+}
+
+// Takes a new scan. Files are recognized by their stamps, so renaming a folder keeps their
+// versions.
+pub fn Listing.update(edit self, scan: Scan, now: MonotonicTime) {
+  claim every path: Text { @files.get(path)?.stamp == scan.files.get(path) }
+  claim every _, version in @files {
+    version.since == now or any _, earlier in old @files { earlier == version }
+  }
+
+  claim @obstacles == scan.obstacles
+
+  var known = Map<Stamp, Version>()
+  for _, version in @files {
+    invariant every stamp, kept in known {
+      kept.stamp == stamp and any _, earlier in @files { earlier == kept }
+    }
+
+    // Hard links may have been seen at different times, and only the latest is sure to be right.
+    if known.get(version.stamp) is some(link) and link.since >= version.since { continue }
+    known[version.stamp] = version
+  }
+
+  var files = Map<Text, Version>()
+  for path, stamp in scan.files {
+    invariant every done: Text {
+      files.get(done)?.stamp == if _rest.has(done) { none } else { scan.files.get(done) }
+    }
+
+    invariant every _, version in files {
+      version.since == now or known.get(version.stamp) == version
+    }
+
+    files[path] = known.get(stamp) else Version { stamp, since: now }
+  }
+
+  self = Listing { top: scan.top, folders: scan.folders, files, obstacles: scan.obstacles }
+}
+
+// Records what's at one path now, which is none if it's gone.
+pub fn Listing.update_file(edit self, path: Str, found: Stamp?, now: MonotonicTime) {
+  claim @files.get(path)?.stamp == found
+  claim if @files.get(path) is some(version) {
+    version.since == now or (old @files).get(path) == version
+  }
+
+  @obstacles.swap_remove(path)
+  if found is some(stamp) {
+    if @files.get(path)?.stamp != stamp { @files[path] = Version { stamp, since: now } }
+  } else {
+    @files.swap_remove(path)
+  }
+}
+
+// Gives these files new versions, under all of their names.
+pub fn Listing.renew(edit self, written: Set<FileId>, now: MonotonicTime) {
+  claim every _, version in @files {
+    if written.has(version.stamp.id) { version.since == now }
+  }
+
+  for _, edit version in @files {
+    if written.has(version.stamp.id) { version.since = now }
+  }
+}
+
+// A write through one hard link changes all the others, wherever they are.
+pub fn Inventory.renew(edit self, written: Set<FileId>, now: MonotonicTime) {
+  for _, edit card in @cards { card.renew(written, now) }
+  for edit root in @roots { root.renew(written, now) }
+}
+
+// A card that's new to the inventory starts out empty.
+pub fn Inventory.listing(edit self, place: Place) -> edit Listing {
+  match place {
+    :card(name) => @cards.get_or_insert(name, Listing {})
+    :root(root) => @roots[root]
+  }
+}
+
+// Whether a root is another root, or lies inside one, as a link or a bind mount can arrange.
+pub fn Inventory.is_nested(self, root: Size) -> Bool {
+  require root < @roots.size
+  claim result == any other in 0..@roots.size {
+    other != root and @roots[root].top is some(top) and @roots[other].folders.has(top)
+  }
+
+  top = @roots[root].top else return false
+  for other, listing in @roots {
+    if other != root and listing.folders.has(top) { return true }
+  }
+
+  false
+}
