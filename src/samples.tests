@@ -1,6 +1,7 @@
 // Made-up files for the tests of the rules.
 import system { FileTime }
-import ./inventory { FileId, Stamp, Version }
+import ./evidence { Evidence, Pair }
+import ./inventory { FileId, Listing, Stamp, Version }
 
 pub fn at(time: Duration) -> MonotonicTime { MonotonicTime.distant_past() + time }
 
@@ -14,4 +15,13 @@ pub fn stamp(inode: Int, size: Size = 100) -> Stamp {
 
 pub fn version(inode: Int, size: Size = 100, since: Duration = 0s) -> Version {
   Version { stamp: stamp(inode, size), since: at(since) }
+}
+
+pub fn listing(files: [(Text, Version)]) -> Listing { Listing { files: Map.of_pairs(files) } }
+
+// Evidence that each of these files is the same as the clip.
+pub fn matching(clip: Version, backups: [Version]) -> Evidence {
+  var evidence = Evidence()
+  for backup in backups { evidence.record_comparison(Pair { clip, backup }, :same) }
+  evidence
 }

@@ -1,0 +1,187 @@
+// Decides whether a card may be wiped. Nothing else does.
+import ./evidence { Evidence }
+import ./inventory { FileId, Inventory, Listing, Version }
+
+pub type Verdict = safe | hold | empty
+
+// A verified copy of some clip, and the root that it's under.
+pub data Credit { root: Size, backup: Version }
+
+// An index of one Inventory, by what the rule asks of it.
+pub type Census {
+  inventory: ProofOnly<Inventory>,
+  on_cards: Set<FileId>,
+  under_roots: List<Set<Version>>,
+}
+  claim @under_roots.size == @inventory.roots.size
+  claim every id: FileId { @on_cards.has(id) == is_on_a_card(@inventory, id) }
+  claim every root in 0..@under_roots.size, version: Version {
+    @under_roots[root].has(version)
+      == (not @inventory.is_nested(root) and lists(@inventory.roots[root], version))
+  }
+
+spec fn lists(listing: Listing, version: Version) -> Bool {
+  any _, listed in listing.files { listed == version }
+}
+
+spec fn holds(listing: Listing, id: FileId) -> Bool {
+  any _, listed in listing.files { listed.stamp.id == id }
+}
+
+spec fn is_on_a_card(inventory: Inventory, id: FileId) -> Bool {
+  any _, card in inventory.cards { holds(card, id) }
+}
+
+// Whether this file is under this root now, and would outlast the wiping of every card.
+spec fn is_backup(inventory: Inventory, root: Int, backup: Version) -> Bool {
+  0 <= root < inventory.roots.size
+    and not inventory.is_nested(root)
+    and lists(inventory.roots[root], backup)
+    and not is_on_a_card(inventory, backup.stamp.id)
+}
+
+// The rule, as SPEC.md gives it.
+spec fn has_two_copies(inventory: Inventory, evidence: Evidence, clip: Version) -> Bool {
+  any one in evidence.matches_of(clip), other in evidence.matches_of(clip) {
+    one.stamp.id != other.stamp.id
+      and any first in 0..inventory.roots.size, second in 0..inventory.roots.size {
+        first != second and is_backup(inventory, first, one) and is_backup(inventory, second, other)
+      }
+  }
+}
+
+pub fn Census.new(inventory: Inventory) -> Census {
+  claim identical(result.inventory, inventory)
+
+  var under_roots = List<Set<Version>>()
+  for root, listing in inventory.roots {
+    invariant under_roots.size == root
+    invariant every done in 0..root, version: Version {
+      under_roots[done].has(version)
+        == (not inventory.is_nested(done) and lists(inventory.roots[done], version))
+    }
+
+    under_roots.push(if inventory.is_nested(root) { Set() } else { versions_in(listing) })
+  }
+
+  Census { inventory: proof_only(inventory), on_cards: ids_on_cards(inventory), under_roots }
+}
+
+fn ids_on_cards(inventory: Inventory) -> Set<FileId> {
+  claim every id: FileId { result.has(id) == is_on_a_card(inventory, id) }
+
+  var ids = Set<FileId>()
+  for _, card in inventory.cards {
+    invariant every id: FileId {
+      ids.has(id) == any name, done in inventory.cards { not _rest.has(name) and holds(done, id) }
+    }
+
+    ids.add_all(ids_in(card))
+  }
+
+  ids
+}
+
+fn ids_in(listing: Listing) -> Set<FileId> {
+  claim every id: FileId { result.has(id) == holds(listing, id) }
+
+  Set.of(listing.files.map((_, version) => version.stamp.id))
+}
+
+fn versions_in(listing: Listing) -> Set<Version> {
+  claim every version: Version { result.has(version) == lists(listing, version) }
+
+  Set.of(listing.files.values())
+}
+
+pub fn Census.has_backup(self, root: Size, backup: Version) -> Bool {
+  @under_roots[root].has(backup) and not @on_cards.has(backup.stamp.id)
+}
+
+pub fn Census.credits(self, evidence: Evidence, clip: Version) -> List<Credit> {
+  claim every credit: Credit {
+    result.has(credit)
+      == (credit.root < @under_roots.size
+        and evidence.matches_of(clip).has(credit.backup)
+        and @has_backup(credit.root, credit.backup))
+  }
+
+  var credits = List<Credit>()
+  for root in 0..@under_roots.size {
+    for backup in evidence.matches_of(clip) {
+      if @has_backup(root, backup) { credits.push(Credit { root, backup }) }
+    }
+  }
+
+  credits
+}
+
+pub fn Credit.is_independent_of(self, other: Credit) -> Bool {
+  @root != other.root and @backup.stamp.id != other.backup.stamp.id
+}
+
+pub fn Census.is_backed_up(self, evidence: Evidence, clip: Version) -> Bool {
+  claim result == has_two_copies(@inventory, evidence, clip)
+
+  credits = @credits(evidence, clip)
+  prove every root in 0..@under_roots.size, backup in evidence.matches_of(clip) {
+    if is_backup(@inventory, root, backup) { credits.has(Credit { root, backup }) }
+  }
+
+  credits.any(one => credits.any(other => one.is_independent_of(other)))
+}
+
+pub data Judgment { verdict: Verdict, held_up_by: List<Text> }
+
+// A card with no files isn't called safe, since that's also how one that isn't mounted looks.
+pub fn Census.judge(self, evidence: Evidence, card: Listing) -> Judgment {
+  claim every path: Text {
+    result.held_up_by.has(path)
+      == (card.files.get(path) is some(clip) and not has_two_copies(@inventory, evidence, clip))
+  }
+
+  claim (result.verdict is :safe)
+    == (card.obstacles.is_empty()
+      and not card.files.is_empty()
+      and every _, clip in card.files { has_two_copies(@inventory, evidence, clip) })
+
+  var held_up_by = List<Text>()
+  for path, clip in card.files {
+    if not @is_backed_up(evidence, clip) { held_up_by.push(path) }
+  }
+
+  prove if not held_up_by.is_empty() { held_up_by.has(held_up_by[0]) }
+  verdict: Verdict = if not held_up_by.is_empty() or not card.obstacles.is_empty() {
+    :hold
+  } else if card.files.is_empty() {
+    :empty
+  } else {
+    :safe
+  }
+
+  Judgment { verdict, held_up_by }
+}
+
+// The harm: a safe card is wiped, and then any one root is lost, and so is any one file under all
+// of its names. Each clip must survive either of those.
+pub proof fn one_mishap_loses_no_clip(
+  inventory: Inventory,
+  evidence: Evidence,
+  name: Text,
+  lost_root: Int,
+  lost_file: FileId,
+) {
+  require inventory.cards.has(name)
+  claim if Census(inventory).judge(evidence, inventory.cards[name]).verdict is :safe {
+    every _, clip in inventory.cards[name].files {
+      (any kept in evidence.matches_of(clip), root in 0..inventory.roots.size {
+        root != lost_root and lists(inventory.roots[root], kept) and kept.stamp.id != clip.stamp.id
+      })
+        and any kept in evidence.matches_of(clip), root in 0..inventory.roots.size {
+          kept.stamp.id != lost_file
+            and lists(inventory.roots[root], kept)
+            and kept.stamp.id != clip.stamp.id
+        }
+    }
+  }
+}

@@ -1,0 +1,57 @@
+import ./evidence { Pair }
+import ./samples { id, listing, matching, version }
+
+// The clip is file 1. Each list has the files under one root, and all of them match the clip.
+fn verdict_with(roots: [List<Int>]) -> Verdict {
+  card = listing([("clip", version(1))])
+  inventory = Inventory {
+    cards: Map.of_pairs([("A", card)]),
+    roots: roots.map(inodes => listing(inodes.map(inode => ("copy {inode}", version(inode))))),
+  }
+
+  Census(inventory).judge(matching(version(1), [1, 2, 3].map(n => version(n))), card).verdict
+}
+
+test "two different files under two different roots clear a card" {
+  expect verdict_with([[2], [3]]) == :safe
+  expect verdict_with([[2], [], [3]]) == :safe
+  expect verdict_with([[2], []]) == :hold
+  expect verdict_with([[2, 3], []]) == :hold
+}
+
+test "a hard link is no extra copy, and takes nothing away from a real one" {
+  expect verdict_with([[2], [2]]) == :hold
+  expect verdict_with([[2], [2], [2]]) == :hold
+  expect verdict_with([[1], [2]]) == :hold
+  expect verdict_with([[2], [2, 3]]) == :safe
+}
+
+test "a clip holds up its card until both comparisons end, and again once a copy changes" {
+  card = listing([("clip", version(1))])
+  var inventory = Inventory { roots: [listing([("x", version(2))]), listing([("y", version(3))])] }
+  var evidence = matching(version(1), [version(2)])
+  held = Judgment { verdict: :hold, held_up_by: ["clip"] }
+  pair = Pair { clip: version(1), backup: version(3) }
+  evidence.record_comparison(pair, :same_up_to(99))
+  expect Census(inventory).judge(evidence, card) == held
+
+  evidence.record_comparison(pair, :same)
+  expect Census(inventory).judge(evidence, card) == Judgment { verdict: :safe, held_up_by: [] }
+
+  inventory.roots[0].files["x"] = version(2, since: 1s)
+  expect Census(inventory).judge(evidence, card) == held
+}
+
+test "a root inside another gives no credit" {
+  outer = Listing { ..listing([("x", version(2)), ("in/y", version(3))]), folders: Set.of([id(9)]) }
+  inner = Listing { ..listing([("y", version(3))]), top: id(9) }
+  evidence = matching(version(1), [version(2), version(3)])
+  expect not Census(Inventory { roots: [outer, inner] }).is_backed_up(evidence, version(1))
+}
+
+test "neither an empty card nor one that can't be read is safe" {
+  census = Census(Inventory(2))
+  expect census.judge(Evidence(), Listing {}).verdict == :empty
+  unreadable = Listing { obstacles: Map.of_pairs([("DCIM", "denied")]) }
+  expect census.judge(Evidence(), unreadable).verdict == :hold
+}
