@@ -8,6 +8,9 @@ pub data Pair { clip: Version, backup: Version }
 // Two files are compared a slice at a time, from the start.
 pub type Comparison = same_up_to(Size) | same | different
 
+// Why a file couldn't be checked. The texts are the system's reasons.
+pub type Trouble = changed | being_written | unreadable(Text) | unsaved(Text)
+
 pub type Evidence {
   // For each clip, the files that have proved to be the same as it.
   matches: Map<Version, List<Version>> = Map(),

@@ -1,0 +1,146 @@
+// Reads the contents of files, to sample one or compare two. No file stays open between calls, so a
+// card that isn't being checked can be unmounted.
+import file_details
+import io
+import xxh
+import ./evidence { Comparison, Trouble }
+import ./inventory { Version }
+import ./scanning
+
+const chunk_size = 1 << 20
+const sample_size = 16 << 10
+
+// Where a version of a file should be.
+pub data Located { top: Path, path: Text, version: Version }
+
+pub data Unusable { version: Version, trouble: Trouble }
+
+type Opened { located: Located, folder: io.Folder, file: io.File }
+
+fn Located.unreadable(self, error: io.Error) -> Unusable {
+  has_moved = error.reason is :missing | :link | :not_folder | :is_folder | :not_file
+  trouble: Trouble = if has_moved { :changed } else { :unreadable("{error.reason}") }
+  Unusable { version: @version, trouble }
+}
+
+fn Located.open(self) -> Opened {
+  folder = io.Folder.open_to_read(@top) catch e { fail @unreadable(e) }
+  file = folder.open(@path) catch e { fail @unreadable(e) }
+  opened = Opened { located: self, folder, file }
+  opened.confirm()
+  opened
+}
+
+// Fails unless the open file is still the expected version, and nobody is writing it. A stamp alone
+// misses a copier that has paused, and one that writes through a memory mapping.
+fn Opened.confirm(self) {
+  Located { path, version, .. } = @located
+  metadata = file_details.metadata_of(@file) catch e { fail @located.unreadable(e) }
+  if scanning.stamp_of(metadata) != version.stamp { fail Unusable { version, trouble: :changed } }
+
+  // Linux won't say for another user's file, or one on a network share.
+  has_writer = @folder.is_open_for_writing(path) catch e { fail @located.unreadable(e) }
+  if has_writer == true { fail Unusable { version, trouble: :being_written } }
+}
+
+// Returns false if the file ends first.
+fn Opened.fill(self, at: Int, edit buffer: [u8]) -> Bool {
+  count = @file.read_at(at, edit buffer) catch e { fail @located.unreadable(e) }
+  count == buffer.size
+}
+
+// A copy that's only in memory would be lost if its drive were pulled out after the wipe.
+fn Opened.flush(self) {
+  {
+    // The failure is :invalid on a file system that has nothing to flush.
+    @file.sync() catch io.Error { reason: :invalid | :unsupported, .. } {}
+    var above = @located.path[..]
+    while not above.is_empty() {
+      above = above[..above.find_last('/') else 0]
+      @folder.sync(above) catch io.Error { reason: :invalid | :unsupported, .. } {}
+    }
+  } catch e {
+    fail Unusable { version: @located.version, trouble: :unsaved("{e.reason}") }
+  }
+}
+
+fn have_same_bytes(clip: Opened, backup: Opened, from: Size, to: Size) -> Bool {
+  require from <= to
+  claim never uses files except [files.read]
+  claim every original: List<u8>, copied: List<u8> {
+    if succeeds
+        and result
+        and from < to
+        and io.holds(clip.file.name, original)
+        and io.holds(backup.file.name, copied) {
+      to <= original.size and to <= copied.size and original[from..to] == copied[from..to]
+    }
+  }
+
+  var ours = List.filled(min(chunk_size, to - from), u8(0)), theirs = copy ours, at = from
+  while at < to {
+    invariant from <= at <= to and theirs.size == ours.size
+    invariant every original: List<u8>, copied: List<u8> {
+      if from < at and io.holds(clip.file.name, original) and io.holds(backup.file.name, copied) {
+        at <= original.size and at <= copied.size and original[from..at] == copied[from..at]
+      }
+    }
+
+    size = min(ours.size, to - at)
+    if not clip.fill(at, edit ours[..size]) or not backup.fill(at, edit theirs[..size]) {
+      return false
+    }
+
+    if ours[..size] != theirs[..size] { return false }
+    prove every contents: List<u8> {
+      if io.holds(clip.file.name, contents) { contents[at..at + size] == ours[..size] }
+    }
+    prove every contents: List<u8> {
+      if io.holds(backup.file.name, contents) { contents[at..at + size] == theirs[..size] }
+    }
+    at += size
+  }
+
+  true
+}
+
+// Compares up to `max_bytes` more of two files, which are known to be the same up to `from`.
+pub fn compare(clip: Located, backup: Located, from: Size, max_bytes: Size) -> Comparison {
+  require from <= clip.version.stamp.size
+  claim if succeeds and result is not :different {
+    any have_same_bytes(one, other, start, end) returned true {
+      one.located.version == clip.version
+        and other.located.version == backup.version
+        and start == from
+        and if result is :same_up_to(next) { end == next } else { end == backup.version.stamp.size }
+    }
+  }
+
+  size = clip.version.stamp.size
+  if backup.version.stamp.size != size { return :different }
+  (original, copied) = (clip.open(), backup.open())
+  to = min(from + max_bytes, size)
+  are_same = have_same_bytes(original, copied, from, to)
+  if are_same and to == size { copied.flush() }
+
+  original.confirm()
+  copied.confirm()
+  if not are_same { :different } else if to < size { :same_up_to(to) } else { :same }
+}
+
+// Hashes a file's start, middle and end. Files with different samples can't be copies of each
+// other. Equal samples prove nothing.
+pub fn sample(located: Located) -> u64 {
+  opened = located.open()
+  size = located.version.stamp.size
+  part = min(sample_size, size)
+  var bytes = List.filled(3 * part, u8(0))
+  for index, at in [0, (size - part) / 2, size - part] {
+    if not opened.fill(at, edit bytes[index * part..(index + 1) * part]) {
+      fail Unusable { version: located.version, trouble: :changed }
+    }
+  }
+
+  opened.confirm()
+  xxh.xxh64(bytes)
+}
