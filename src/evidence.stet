@@ -11,10 +11,16 @@ pub type Comparison = same_up_to(Size) | same | different
 // Why a file couldn't be checked. The texts are the system's reasons.
 pub type Trouble = changed | being_written | unreadable(Text) | unsaved(Text)
 
+pub type Finding = compared(Pair, Comparison) | sampled(Version, u64) | set_back(Version, Trouble)
+
+data Setback { trouble: Trouble, retry_at: MonotonicTime }
+
 pub type Evidence {
   // For each clip, the files that have proved to be the same as it.
   matches: Map<Version, List<Version>> = Map(),
   unmatched: Map<Pair, Comparison> = Map(),
+  samples: Map<Version, u64> = Map(),
+  setbacks: Map<Version, Setback> = Map(),
 }
 
 pub fn Evidence.new() -> Evidence {
@@ -44,5 +50,48 @@ pub fn Evidence.record_comparison(edit self, pair: Pair, comparison: Comparison)
     @unmatched.swap_remove(pair)
   } else {
     @unmatched[pair] = comparison
+  }
+}
+
+pub fn Evidence.sample(self, version: Version) -> u64? { @samples.get(version) }
+
+// What went wrong the last time that this file was read, if anything did.
+pub fn Evidence.trouble(self, version: Version) -> Trouble? { @setbacks.get(version)?.trouble }
+
+// When a file may be read: once it has been left alone for `settle`, and any retry is due.
+pub fn Evidence.ready_at(self, version: Version, settle: Duration) -> MonotonicTime {
+  claim result >= version.since + settle
+
+  settled_at = version.since + settle
+  if @setbacks.get(version) is some(setback) {
+    max(settled_at, setback.retry_at)
+  } else {
+    settled_at
+  }
+}
+
+pub fn Evidence.record(edit self, finding: Finding, retry_at: MonotonicTime) {
+  claim every clip: Version, backup: Version {
+    @matches_of(clip).has(backup)
+      == ((old self).matches_of(clip).has(backup)
+        or (finding is :compared(pair, :same) and clip == pair.clip and backup == pair.backup))
+  }
+
+  match finding {
+    :compared(pair, comparison) => {
+      @record_comparison(pair, comparison)
+      @setbacks.swap_remove(pair.clip)
+      @setbacks.swap_remove(pair.backup)
+    }
+    :sampled(version, sample) => {
+      @samples[version] = sample
+      @setbacks.swap_remove(version)
+    }
+    // Linux reports a failed flush only once, so a second try would succeed with the bytes lost.
+    :set_back(version, :unsaved(reason)) => @setbacks[version] = Setback {
+      trouble: :unsaved(reason),
+      retry_at: MonotonicTime.distant_future(),
+    }
+    :set_back(version, trouble) => @setbacks[version] = Setback { trouble, retry_at }
   }
 }

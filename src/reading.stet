@@ -95,9 +95,11 @@ fn have_same_bytes(clip: Opened, backup: Opened, from: Size, to: Size) -> Bool {
     prove every contents: List<u8> {
       if io.holds(clip.file.name, contents) { contents[at..at + size] == ours[..size] }
     }
+
     prove every contents: List<u8> {
       if io.holds(backup.file.name, contents) { contents[at..at + size] == theirs[..size] }
     }
+
     at += size
   }
 

@@ -1,0 +1,113 @@
+// Finds the likely copies of clips under one root. This only decides what's worth comparing, so a
+// wrong guess here costs time and clears nothing.
+import ./clearance { Census }
+import ./evidence { Evidence, Pair }
+import ./inventory { Listing, Place, Version }
+
+pub data Source { place: Place, path: Text, version: Version }
+
+// The sizes and names of the clips that need copies.
+pub data Wanted { sizes: Set<Size> = Set(), names: Set<Text> = Set() }
+
+pub fn Wanted.add(edit self, path: Str, clip: Version) {
+  @sizes.add(clip.stamp.size)
+  @names.add(name_in(path))
+}
+
+pub fn name_in(path: Str) -> Str {
+  if path.find_last('/') is some(slash) { path[slash + 1..] } else { path }
+}
+
+pub data Timing { now: MonotonicTime, settle: Duration }
+
+// Where several files would do, each map has the newest, since cameras reuse names.
+pub type Candidates {
+  // These are ready to be read.
+  ready_sizes: Set<Size> = Set(),
+  twins: Map<(Text, Size), Source> = Map(),
+  by_sample: Map<(Size, u64), List<Source>> = Map(),
+  unsampled: Map<Size, List<Source>> = Map(),
+  // These explain why a clip has no copy.
+  namesakes: Map<Text, Source> = Map(),
+  not_ready: Map<Size, Source> = Map(),
+  // When the next file that isn't ready will be.
+  pub readonly changes_at: MonotonicTime = MonotonicTime.distant_future(),
+}
+
+pub fn Candidates.new(
+  root: Size,
+  listing: Listing,
+  wanted: Wanted,
+  census: Census,
+  evidence: Evidence,
+  timing: Timing,
+) -> Candidates {
+  var sources = List<Source>()
+  for path, version in listing.files {
+    if wanted.sizes.has(version.stamp.size) or wanted.names.has(name_in(path)) {
+      sources.push(Source { place: :root(root), path, version })
+    }
+  }
+
+  sources.sort_by(source => source.version.stamp.changed)
+  var found = Candidates {}
+  for source in reverse sources {
+    (name, version, size) = (name_in(source.path), source.version, source.version.stamp.size)
+    is_namesake = wanted.names.has(name)
+    if is_namesake { _ = found.namesakes.get_or_insert(name, source) }
+    if not wanted.sizes.has(size) or not census.has_backup(root, version) { continue }
+
+    ready_at = evidence.ready_at(version, timing.settle)
+    if ready_at > timing.now {
+      _ = found.not_ready.get_or_insert(size, source)
+      found.changes_at = min(found.changes_at, ready_at)
+      continue
+    }
+
+    found.ready_sizes.add(size)
+    if is_namesake { _ = found.twins.get_or_insert((name, size), source) }
+    if evidence.sample(version) is some(sample) {
+      found.by_sample.get_or_insert((size, sample), []).push(source)
+    } else {
+      found.unsampled.get_or_insert(size, []).push(source)
+    }
+  }
+
+  found
+}
+
+// Returns the files to compare with a clip, best first: the newest with its name and size, and then
+// those with its sample. Two different files are enough, since at most one of them is a hard link
+// to a given copy elsewhere.
+pub fn Candidates.likely_copies(self, clip: Source, evidence: Evidence) -> List<Source> {
+  size = clip.version.stamp.size
+  var likely = List<Source>()
+  if @twins.get((name_in(clip.path), size)) is some(twin) and is_untried(clip, twin, evidence) {
+    likely.push(twin)
+  }
+
+  sample = evidence.sample(clip.version) else return likely
+  lookalikes = @by_sample.get((size, sample)) else return likely
+  for source in lookalikes {
+    if likely.size == 2 { break }
+    is_new = likely.all(known => known.version.stamp.id != source.version.stamp.id)
+    if is_new and is_untried(clip, source, evidence) { likely.push(source) }
+  }
+
+  likely
+}
+
+fn is_untried(clip: Source, backup: Source, evidence: Evidence) -> Bool {
+  evidence.comparison(Pair { clip: clip.version, backup: backup.version }) is :same_up_to(_)
+}
+
+// Newest first.
+pub fn Candidates.unsampled_of_size(self, size: Size) -> [Source] {
+  if @unsampled.get(size) is some(sources) { sources[..] } else { [] }
+}
+
+pub fn Candidates.has_ready_of_size(self, size: Size) -> Bool { @ready_sizes.has(size) }
+
+pub fn Candidates.namesake(self, clip: Source) -> Source? { @namesakes.get(name_in(clip.path)) }
+
+pub fn Candidates.not_ready_of_size(self, size: Size) -> Source? { @not_ready.get(size) }
