@@ -1,0 +1,177 @@
+// Decides what to read next, so that the cards that are nearly finished are finished first.
+import ./candidates { Candidates, Source, Timing, Wanted }
+import ./clearance { Census, Credit, Judgment, Verdict }
+import ./evidence { Evidence, Pair }
+import ./inventory { Inventory, Listing }
+
+// A sample's three seeks take about as long as reading this many bytes.
+const sample_cost = 1 << 20
+
+pub type Job = sample(Source) | compare(clip: Source, backup: Source, from: Size)
+
+// A credit that a clip has, or would have if `unverified` were compared with it and matched.
+pub data Prospect { credit: Credit, unverified: Source? = none, bytes_left: Int = 0 }
+
+// A clip that holds up its card.
+pub data ClipPlan {
+  clip: Source,
+  // Each root's verified copies come before its likely ones.
+  prospects: List<Prospect>,
+  // The prospects worth pursuing: two that are independent if there are any, or else one.
+  chosen: List<Prospect>,
+  // The roots in which samples may yet turn up a copy.
+  searching: List<Size>,
+  ready_at: MonotonicTime,
+}
+
+pub data CardPlan { name: Text, verdict: Verdict, clips: List<ClipPlan>, bytes_left: i128 }
+
+pub data Plan {
+  cards: List<CardPlan>,  // nearly finished first
+  jobs: List<Job>,
+  candidates: List<Candidates>,  // for each root
+  // When the plan will be out of date just because time has passed.
+  expires_at: MonotonicTime,
+}
+
+type Planner { census: read Census, evidence: read Evidence, roots: [Candidates], timing: Timing }
+
+pub fn Plan.new(inventory: Inventory, evidence: Evidence, timing: Timing) -> Plan {
+  census = Census(inventory)
+  var judgments = Map<Text, Judgment>(), wanted = Wanted {}
+  for name, card in inventory.cards {
+    judgment = census.judge(evidence, card)
+    for path in judgment.held_up_by { wanted.add(path, card.files[path]) }
+    judgments[name] = judgment
+  }
+
+  roots = List.filled_by(inventory.roots.size, root => {
+    Candidates(Size(root), inventory.roots[root], wanted, census, evidence, timing)
+  })
+
+  planner = Planner { census, evidence, roots, timing }
+  var cards = judgments.map((name, judgment) => planner.card(name, inventory.cards[name], judgment))
+  cards.sort_by(card => card.name[..])
+  var ranked = List<((Bool, i128), CardPlan)>()
+  for card in take cards {
+    ranked.push((planner.rank(card, inventory.cards[card.name]), card))
+  }
+
+  ranked.sort_by(entry => entry.0)
+
+  var ordered = List<CardPlan>()
+  for entry in take ranked { ordered.push(take entry.1) }
+  jobs = planner.jobs(ordered)
+  expires_at = planner.expiry(ordered)
+  Plan { cards: ordered, jobs, candidates: roots, expires_at }
+}
+
+fn Planner.card(self, name: Str, listing: Listing, judgment: Judgment) -> CardPlan {
+  var clips = judgment.held_up_by.map(path => {
+    @clip(Source { place: :card(name), path, version: listing.files[path] })
+  })
+
+  clips.sort_by(plan => plan.clip.path[..])
+  CardPlan { name, verdict: judgment.verdict, bytes_left: clips.sum(ClipPlan.bytes_left), clips }
+}
+
+fn Planner.clip(self, clip: Source) -> ClipPlan {
+  size = clip.version.stamp.size
+  var prospects = @census.credits(@evidence, clip.version).map(credit => Prospect { credit })
+  for root, candidates in @roots {
+    for backup in candidates.likely_copies(clip, @evidence) {
+      pair = Pair { clip: clip.version, backup: backup.version }
+      :same_up_to(done) = @evidence.comparison(pair) else panic("a likely copy is undecided")
+      credit = Credit { root, backup: backup.version }
+      prospects.push(Prospect { credit, unverified: backup, bytes_left: size - done })
+    }
+  }
+
+  chosen = choose(prospects)
+  var searching = List<Size>()
+  for root, candidates in @roots {
+    // Another copy is no use under the only root that has any.
+    can_help = chosen.size < 2
+      and (prospects.is_empty() or prospects.any(prospect => prospect.credit.root != root))
+    needs_samples = not candidates.unsampled_of_size(size).is_empty()
+      or (candidates.has_ready_of_size(size) and @evidence.sample(clip.version) is none)
+    if can_help and needs_samples { searching.push(root) }
+  }
+
+  ready_at = @evidence.ready_at(clip.version, @timing.settle)
+  ClipPlan { clip, prospects, chosen, searching, ready_at }
+}
+
+// Returns the two independent prospects that need the least reading, or failing that the best one.
+fn choose(prospects: [Prospect]) -> List<Prospect> {
+  var pairs = List<List<Prospect>>()
+  for index, one in prospects {
+    for other in prospects[index + 1..] {
+      if one.credit.is_independent_of(other.credit) { pairs.push([one, other]) }
+    }
+  }
+
+  if pairs.is_empty() { pairs = prospects.map(prospect => [prospect]) }
+  best = pairs.min_by(pair => {
+    (pair.count(each => each.unverified is not none), pair.sum(each => each.bytes_left))
+  })
+
+  best else []
+}
+
+// A copy that hasn't been found yet will have to be read in full.
+fn ClipPlan.bytes_left(self) -> i128 {
+  @chosen.sum(prospect => prospect.bytes_left) + (2 - @chosen.size) * @clip.version.stamp.size
+}
+
+// Cards that can be finished with the copies that are there come first, since reading can't free
+// the others. Among those that are alike in that, the one with the least left to read does.
+fn Planner.rank(self, card: CardPlan, listing: Listing) -> (Bool, i128) {
+  can_finish = listing.obstacles.is_empty() and card.clips.all(plan => {
+    plan.ready_at <= @timing.now and (plan.chosen.size == 2 or not plan.searching.is_empty())
+  })
+
+  var searches = Set<(Size, Size)>()
+  for plan in card.clips {
+    for root in plan.searching { searches.add((root, plan.clip.version.stamp.size)) }
+  }
+
+  var samples: i128 = 0
+  for (root, size) in searches { samples += @roots[root].unsampled_of_size(size).size }
+  (not can_finish, card.bytes_left + samples * sample_cost)
+}
+
+fn Planner.jobs(self, cards: [CardPlan]) -> List<Job> {
+  var jobs = List<Job>(), searched = Set<(Size, Size)>()
+  for card in cards {
+    for plan in card.clips {
+      if plan.ready_at > @timing.now { continue }
+      (clip, size) = (plan.clip, plan.clip.version.stamp.size)
+      for prospect in plan.chosen {
+        backup = prospect.unverified else continue
+        jobs.push(:compare(clip, backup, Size(size - prospect.bytes_left)))
+      }
+
+      if plan.searching.is_empty() { continue }
+      if @evidence.sample(clip.version) is none { jobs.push(:sample(clip)) }
+      for root in plan.searching {
+        if not searched.add((root, size)) { continue }
+        for source in @roots[root].unsampled_of_size(size) { jobs.push(:sample(source)) }
+      }
+    }
+  }
+
+  jobs
+}
+
+fn Planner.expiry(self, cards: [CardPlan]) -> MonotonicTime {
+  var expiry = MonotonicTime.distant_future()
+  for candidates in @roots { expiry = min(expiry, candidates.changes_at) }
+  for card in cards {
+    for plan in card.clips {
+      if plan.ready_at > @timing.now { expiry = min(expiry, plan.ready_at) }
+    }
+  }
+
+  expiry
+}
