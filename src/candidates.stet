@@ -14,7 +14,7 @@ pub fn Wanted.add(edit self, path: Str, clip: Version) {
   @names.add(name_in(path))
 }
 
-pub fn name_in(path: Str) -> Str {
+fn name_in(path: Str) -> Str {
   if path.find_last('/') is some(slash) { path[slash + 1..] } else { path }
 }
 
@@ -30,6 +30,7 @@ pub type Candidates {
   // These explain why a clip has no copy.
   namesakes: Map<Text, Source> = Map(),
   not_ready: Map<Size, Source> = Map(),
+  obstacles: Map<Text, (Text, Text)> = Map(),
   // When the next file that isn't ready will be.
   pub readonly changes_at: MonotonicTime = MonotonicTime.distant_future(),
 }
@@ -51,6 +52,10 @@ pub fn Candidates.new(
 
   sources.sort_by(source => source.version.stamp.changed)
   var found = Candidates {}
+  for path, reason in listing.obstacles {
+    if wanted.names.has(name_in(path)) { found.obstacles[name_in(path)] = (path, reason) }
+  }
+
   for source in reverse sources {
     (name, version, size) = (name_in(source.path), source.version, source.version.stamp.size)
     is_namesake = wanted.names.has(name)
@@ -111,3 +116,8 @@ pub fn Candidates.has_ready_of_size(self, size: Size) -> Bool { @ready_sizes.has
 pub fn Candidates.namesake(self, clip: Source) -> Source? { @namesakes.get(name_in(clip.path)) }
 
 pub fn Candidates.not_ready_of_size(self, size: Size) -> Source? { @not_ready.get(size) }
+
+// The path of something with a clip's name that isn't a readable file, and what's wrong with it.
+pub fn Candidates.obstacle(self, clip: Source) -> (Text, Text)? {
+  @obstacles.get(name_in(clip.path))
+}

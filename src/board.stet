@@ -1,0 +1,172 @@
+// Puts a plan into words: which cards can be wiped, and what holds up each of the others.
+import printf
+import unicode
+import ./clearance { Verdict }
+import ./evidence { Evidence, Pair, Trouble }
+import ./inventory { Inventory, Listing }
+import ./plan { CardPlan, ClipPlan, Plan, Prospect }
+
+// A clip that lacks a copy, or a part of a card that can't be checked.
+pub data Holdup { path: Text, reason: Text }
+
+pub data Card {
+  name: Text,
+  verdict: Verdict,
+  summary: Text,
+  bytes_left: i128,
+  holdups: List<Holdup>,
+}
+
+// Every text here is safe to print, whatever the files are named.
+pub data Board { cards: List<Card> = [], warnings: List<Text> = [] }
+
+pub table headline(verdict: Verdict) -> Str {
+  :safe  => "SAFE TO WIPE"
+  :hold  => "DO NOT WIPE"
+  :empty => "EMPTY"
+}
+
+type Facts {
+  inventory: read Inventory,
+  evidence: read Evidence,
+  plan: read Plan,
+  root_names: [Text],
+}
+
+pub fn Board.new(
+  inventory: Inventory,
+  evidence: Evidence,
+  plan: Plan,
+  root_names: [Text],
+) -> Board {
+  facts = Facts { inventory, evidence, plan, root_names }
+  var cards = plan.cards.map(card => facts.card(card))
+  cards.sort_by(card => Int(card.verdict))
+  Board { cards, warnings: facts.warnings() }
+}
+
+pub fn printable(text: Str) -> Text { printf.replace_control_chars(text) }
+
+fn Facts.card(self, card: CardPlan) -> Card {
+  listing = @inventory.cards[card.name]
+  var holdups = listing.obstacles.map((path, reason) => Holdup {
+    path: if path.is_empty() { "(the whole card)" } else { printable(path) },
+    reason: "can't be checked: {reason}",
+  })
+
+  for clip in card.clips {
+    holdups.push(Holdup { path: printable(clip.clip.path), reason: printable(@reason(clip)) })
+  }
+
+  summary = summarize(card, listing)
+  Card {
+    name: printable(card.name),
+    verdict: card.verdict,
+    summary,
+    bytes_left: card.bytes_left,
+    holdups,
+  }
+}
+
+fn summarize(card: CardPlan, listing: Listing) -> Text {
+  if card.verdict is :empty { return "no clips" }
+  total = listing.files.size
+  counts = "{total - card.clips.size} of {total.with_noun("clip", "clips")} verified twice"
+  if listing.obstacles.is_empty() { counts } else { "{counts}, and some of it can't be checked" }
+}
+
+fn Facts.reason(self, clip: ClipPlan) -> Text {
+  if @evidence.trouble(clip.clip.version) is some(trouble) { return "it {describe(trouble)}" }
+  List
+    .filled_by(@root_names.size, root => "{@root_names[root]}: {@standing(clip, root)}")
+    .join("; ")
+}
+
+fn describe(trouble: Trouble) -> Text {
+  match trouble {
+    :changed => "has changed or moved"
+    :being_written => "is still open for writing"
+    :unreadable(reason) => "can't be read ({reason})"
+    :unsaved(reason) => "couldn't be flushed to its disk ({reason})"
+  }
+}
+
+// How far one root has got toward having a copy of a clip.
+fn Facts.standing(self, clip: ClipPlan, root: Size) -> Text {
+  if clip.chosen.first_where(chosen => chosen.credit.root == root) is some(prospect) {
+    return @progress(prospect)
+  }
+
+  if clip.prospects.any(prospect => prospect.credit.root == root) {
+    // With only one chosen, no other root's prospect is independent of it.
+    return if clip.chosen.size == 2 { "a spare copy, not checked" } else { "only a hard link" }
+  }
+
+  if clip.searching.has(root) { "looking for a copy" } else { @why_missing(clip, root) }
+}
+
+fn Facts.progress(self, prospect: Prospect) -> Text {
+  backup = prospect.unverified else return "verified"
+  trouble = @evidence.trouble(backup.version) else return "being checked"
+  "{backup.path} {describe(trouble)}"
+}
+
+fn Facts.why_missing(self, clip: ClipPlan, root: Size) -> Text {
+  candidates = @plan.candidates[root]
+  size = clip.clip.version.stamp.size
+  if candidates.not_ready_of_size(size) is some(backup) {
+    trouble = @evidence.trouble(backup.version) else return "{backup.path} is settling"
+    return "{backup.path} {describe(trouble)}"
+  }
+
+  if candidates.namesake(clip.clip) is some(namesake) {
+    stamp = namesake.version.stamp
+    if stamp.id == clip.clip.version.stamp.id { return "only a hard link" }
+    if stamp.size != size {
+      return "{namesake.path} is too {if stamp.size < size { "short" } else { "long" }}"
+    }
+
+    pair = Pair { clip: clip.clip.version, backup: namesake.version }
+    if @evidence.comparison(pair) is :different { return "{namesake.path} differs" }
+  }
+
+  if candidates.obstacle(clip.clip) is some((path, reason)) { return "{path}: {reason}" }
+  "no copy"
+}
+
+fn Facts.warnings(self) -> List<Text> {
+  var warnings = List<Text>()
+  for root, listing in @inventory.roots {
+    name = @root_names[root]
+    if listing.obstacles.get("") is some(reason) {
+      warnings.push("{name} can't be read: {reason}")
+    } else if @inventory.is_nested(root) {
+      warnings.push("{name} is within another backup root, so it doesn't count")
+    } else if listing.top is some(top)
+        and @inventory.roots[..root].find_where(other => other.top?.device == top.device)
+          is some(other) {
+      warnings.push("{@root_names[other]} and {name} are on the same disk")
+    }
+  }
+
+  warnings.map(warning => printable(warning))
+}
+
+// The whole board as plain text. The cards come first, so that no long list of clips hides one.
+pub fn Board.text(self) -> Text {
+  var text = if @cards.is_empty() { copy "No cards.\n" } else { "" }
+  width = @cards.map(card => unicode.display_width(card.name)).max() else 0
+  for card in @cards {
+    padding = " ".repeat(width - unicode.display_width(card.name))
+    text.add("{card.name}{padding}  {headline(card.verdict).pad_end(12)}  {card.summary}\n")
+  }
+
+  for card in @cards {
+    if not card.holdups.is_empty() { text.add("\n{card.name} is held up by:\n") }
+    for holdup in card.holdups { text.add("  {holdup.path}  {holdup.reason}\n") }
+  }
+
+  if not @warnings.is_empty() { text.add("\n") }
+  for warning in @warnings { text.add("Warning: {warning}\n") }
+  text
+}

@@ -1,0 +1,74 @@
+// The folders that the operator named, and the cards that are in one of them.
+import file_details
+import io
+import ./inventory { FileId, Place }
+import ./scanning
+
+pub data Folders { cards: Path, roots: List<Path> }
+
+pub fn Folders.path(self, place: Place) -> Path {
+  match place {
+    :card(name) => "{@cards}/{name}"
+    :root(root) => @roots[root]
+  }
+}
+
+// Short names for the board, unless two would be alike.
+pub fn Folders.root_names(self) -> List<Text> {
+  paths = @roots.map(root => root.display())
+  names =
+    paths.map(path => copy (path.split('/').filter(part => not part.is_empty()).last() else "/"))
+  if Set.of(names).size == names.size { names } else { paths }
+}
+
+// Says what's wrong if two of the folders aren't separate. They needn't exist yet.
+pub fn Folders.overlap(self) -> Text? {
+  for index, root in @roots {
+    if io.is_within(@cards, root) {
+      return "the cards folder is within the backup root {root.display()}"
+    }
+
+    for other_index, other in @roots {
+      if index != other_index and io.is_within(root, other) {
+        return "the backup root {root.display()} is the same as {other.display()}, or within it"
+      }
+    }
+  }
+
+  none
+}
+
+// Each card and root, with the folder that its path leads to now, if that can be found out. A mount
+// changes the folder, and Linux reports that to no watch.
+pub data Survey { tops: Map<Place, FileId?> = Map(), failure: Text? = none }
+
+pub fn Folders.survey(self) -> Survey {
+  var survey = Survey {}
+  for root, path in @roots {
+    metadata = file_details.metadata(path, true) catch _ { none }
+    survey.tops[:root(root)] = metadata.map(found => scanning.id_of(found))
+  }
+
+  @add_cards(edit survey) catch e { survey.failure = "{e.reason}" }
+  survey
+}
+
+fn Folders.add_cards(self, edit survey: Survey) {
+  real_cards = io.real_path(@cards)
+  real_roots = @roots.filter_map(root => some(io.real_path(root)) catch _ { none })
+  for name in io.list_names(@cards) {
+    // A desktop mounts the backup drives beside the cards.
+    prefix = "{real_cards.trim_suffix("/")}/{name}/"
+    if real_roots.any(root => "{root}/".starts_with(prefix)) { continue }
+
+    place = Place.card(name)
+    metadata = file_details.metadata(@path(place), false) catch _ {
+      survey.tops[place] = none  // It may be a failing card, and its scan will say what's wrong.
+      continue
+    }
+
+    if metadata is some(found) and found.kind is :folder {
+      survey.tops[place] = scanning.id_of(found)
+    }
+  }
+}

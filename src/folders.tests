@@ -1,0 +1,32 @@
+import system { FakeDisk }
+
+with Fs, Disk, FileInfo, FileControl = FakeDisk.new()
+
+test "each folder in the cards folder is a card, unless it holds a backup root" {
+  for path in ["A/x", "AB/x", "AB1/backups/x", "notes.txt"] { Fs.files["media/{path}"] = [] }
+  file_details.make_symlink("A", "media/link")
+  survey = Folders { cards: "media", roots: ["media/AB1/backups", "unplugged"] }.survey()
+  expect survey.tops.keys() == [:root(0), :root(1), :card("A"), :card("AB")]
+  expect survey.tops[:root(0)] is not none and survey.tops[:root(1)] is none
+}
+
+test "a missing cards folder is reported" {
+  expect Folders { cards: "media", roots: [] }.survey().failure == "no such file or folder"
+}
+
+test "roots that overlap are found, however they're spelled" {
+  Fs.files["raid/x"] = []
+  file_details.make_symlink("raid", "alias")
+  others: List<Path> = ["raid/", "alias", "raid/new", "alias/new"]
+  for other in others {
+    expect Folders { cards: "media", roots: ["raid", other] }.overlap() is not none
+  }
+
+  expect Folders { cards: "raid/cards", roots: ["raid", "raid2"] }.overlap() is not none
+  expect Folders { cards: ".", roots: ["raid", "raid2"] }.overlap() is none
+}
+
+test "roots have short names unless those clash" {
+  expect Folders { cards: "c", roots: ["/mnt/raid/", "ssd"] }.root_names() == ["raid", "ssd"]
+  expect Folders { cards: "c", roots: ["a/day", "b/day"] }.root_names() == ["a/day", "b/day"]
+}
