@@ -1,0 +1,57 @@
+import system { FakeDisk }
+import ./inventory { Place }
+import ./samples { at, version }
+import ./scanning
+
+fn source(inode: Int) -> Source {
+  Source { place: :root(0), path: "{inode}", version: version(inode) }
+}
+
+fn comparing(clip: Int, backup: Int, from: Size = 0) -> Job {
+  :compare(source(clip), source(backup), from)
+}
+
+fn pair(clip: Int, backup: Int) -> Pair { Pair { clip: version(clip), backup: version(backup) } }
+
+test "a comparison that a new plan has overtaken goes on from where it stopped" {
+  var queue = JobQueue()
+  queue.assign([comparing(3, 4), comparing(1, 2)])
+  queue.report(:compared(pair(1, 2), :same_up_to(50)))
+  expect queue.next() == comparing(3, 4)
+  queue.report(:compared(pair(3, 4), :same))
+  expect queue.next() == comparing(1, 2, 50)
+  expect queue.take_findings().size == 2 and queue.take_findings().is_empty()
+}
+
+test "a job that ends after it was overtaken isn't done again" {
+  var queue = JobQueue()
+  queue.assign([comparing(3, 4), comparing(1, 2)])
+  queue.report(:compared(pair(1, 2), :different))
+  queue.report(:compared(pair(3, 4), :same))
+  expect queue.next() is none
+}
+
+test "a setback drops every job that needs the file" {
+  var queue = JobQueue()
+  queue.assign([comparing(1, 2), comparing(5, 6), :sample(source(2)), comparing(3, 2)])
+  queue.report(:set_back(version(2), :changed))
+  expect queue.jobs.size == 1 and queue.next() == comparing(5, 6)
+}
+
+test "the checker reports on each job"
+    with Fs, Disk, FileInfo, FileControl = FakeDisk.new(), Jobs = JobQueue() {
+  folders = Folders { cards: "cards", roots: ["raid"] }
+  Fs.files["cards/A/clip"] = "dance".bytes
+  Fs.files["raid/clip"] = "dance".bytes
+  [clip, backup] = [Place.card("A"), :root(0)].map(place => {
+    stamp = scanning.scan(folders.path(place)).files["clip"]
+    Source { place, path: "clip", version: Version { stamp, since: at(0s) } }
+  }) else panic("there are two places")
+
+  Jobs.assign([:compare(clip, backup, 0), :sample(source(9))])
+  tasks.limit_waits(1s, () => run(folders))
+  expect Jobs.take_findings() == [
+    :compared(Pair { clip: clip.version, backup: backup.version }, :same),
+    :set_back(version(9), :changed),
+  ]
+}
