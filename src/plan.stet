@@ -66,6 +66,15 @@ pub fn Plan.new(inventory: Inventory, evidence: Evidence, timing: Timing) -> Pla
   Plan { cards: ordered, jobs, candidates: roots, expires_at }
 }
 
+pub fn Plan.safe_cards(self) -> Set<Text> {
+  var names = Set<Text>()
+  for card in @cards {
+    if card.verdict is :safe { names.add(card.name) }
+  }
+
+  names
+}
+
 fn Planner.card(self, name: Str, listing: Listing, judgment: Judgment) -> CardPlan {
   var clips = judgment.held_up_by.map(path => {
     @clip(Source { place: :card(name), path, version: listing.files[path] })
@@ -112,11 +121,11 @@ fn choose(prospects: [Prospect]) -> List<Prospect> {
   }
 
   if pairs.is_empty() { pairs = prospects.map(prospect => [prospect]) }
-  best = pairs.min_by(pair => {
+  best = pairs.find_min_by(pair => {
     (pair.count(each => each.unverified is not none), pair.sum(each => each.bytes_left))
   })
 
-  best else []
+  if best is some(index) { pairs.swap_remove(index) } else { [] }
 }
 
 // A copy that hasn't been found yet will have to be read in full.

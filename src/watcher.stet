@@ -1,0 +1,71 @@
+// The main loop. Each round takes in what has changed and what the checker has found, and then
+// makes a new plan and a new board.
+import tasks
+import ./board { Board }
+import ./candidates { Timing }
+import ./checker { Jobs }
+import ./evidence { Evidence }
+import ./folders { Folders }
+import ./follower { Follower }
+import ./plan { Plan }
+
+const round_time = 200ms
+
+pub type Watcher {
+  follower: Follower,
+  root_names: List<Text>,
+  settle: Duration,
+  // How long to leave a file alone after it couldn't be checked.
+  retry_delay: Duration,
+  evidence: Evidence = Evidence(),
+  pub readonly board: Frozen<Board> = Frozen.of(Board {}),
+  has_jobs: Bool = false,
+  plan_expires_at: MonotonicTime = MonotonicTime.distant_past(),
+  safe_cards: Set<Text> = Set(),
+}
+
+pub fn Watcher.new(folders: Folders, settle: Duration, retry_delay: Duration) -> Watcher {
+  Watcher { follower: Follower(folders), root_names: folders.root_names(), settle, retry_delay }
+}
+
+// Checks all that's there now, and returns the board. It doesn't wait for copying to finish.
+pub fn check_once(folders: Folders, settle: Duration) -> Frozen<Board> {
+  var watcher = Watcher(folders, settle, retry_delay: forever)
+  watcher.round()
+  settled_at = Clock.monotonic() + settle
+  while watcher.has_jobs or watcher.plan_expires_at <= settled_at { watcher.round() }
+  watcher.board
+}
+
+pub fn Watcher.round(edit self) {
+  if @update(is_swept: false) { return }
+
+  // The moment before a card is cleared is when a missed change would matter most.
+  @follower.sweep()
+  _ = @update(is_swept: true)
+}
+
+// Returns false, and leaves the board as it was, if clearing a card has to wait for a sweep.
+fn Watcher.update(edit self, is_swept: Bool) -> Bool {
+  _ = tasks.sleep(round_time)
+  has_changed = @follower.catch_up()
+
+  // Nothing waits from here on, so no job is finished between taking findings and assigning more.
+  now = Clock.monotonic()
+  findings = Jobs.take_findings()
+  for finding in findings { @evidence.record(finding, now + @retry_delay) }
+  if not is_swept and not has_changed and findings.is_empty() and now < @plan_expires_at {
+    return true
+  }
+
+  var plan = Plan(@follower.inventory, @evidence, Timing { now, settle: @settle })
+  safe_cards = plan.safe_cards()
+  if not is_swept and not @safe_cards.has_all(safe_cards) { return false }
+
+  var next = Board(@follower.inventory, @evidence, plan, @root_names)
+  next.warnings.append(@follower.warnings().map(warning => board.printable(warning)))
+  (@board, @safe_cards) = (Frozen.of(next), safe_cards)
+  (@has_jobs, @plan_expires_at) = (not plan.jobs.is_empty(), plan.expires_at)
+  Jobs.assign(take plan.jobs)
+  true
+}
