@@ -152,6 +152,21 @@ fn Facts.warnings(self) -> List<Text> {
   warnings.map(warning => printable(warning))
 }
 
+// What to show in place of a board that's out of date.
+pub fn Board.unconfirmed(self) -> Board {
+  claim result.cards.all(card => card.verdict is :hold)
+
+  cards = @cards.map(card => Card {
+    name: card.name,
+    verdict: :hold,
+    summary: "can't be confirmed just now",
+    bytes_left: 0,
+    holdups: [],
+  })
+
+  Board { cards, warnings: ["a drive is slow to answer"] }
+}
+
 // The whole board as plain text. The cards come first, so that no long list of clips hides one.
 pub fn Board.text(self) -> Text {
   var text = if @cards.is_empty() { copy "No cards.\n" } else { "" }

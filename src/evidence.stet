@@ -95,3 +95,16 @@ pub fn Evidence.record(edit self, finding: Finding, retry_at: MonotonicTime) {
     :set_back(version, trouble) => @setbacks[version] = Setback { trouble, retry_at }
   }
 }
+
+// Frees what's known about versions that have gone, since none of them can come back.
+pub fn Evidence.keep_only(edit self, current: Set<Version>) {
+  claim every clip: Version, backup: Version {
+    if @matches_of(clip).has(backup) { (old self).matches_of(clip).has(backup) }
+  }
+
+  @matches.retain((clip, _) => current.has(clip))
+  for _, edit backups in @matches { backups.retain(backup => current.has(backup)) }
+  @unmatched.retain((pair, _) => current.has(pair.clip) and current.has(pair.backup))
+  @samples.retain((version, _) => current.has(version))
+  @setbacks.retain((version, _) => current.has(version))
+}

@@ -15,3 +15,12 @@ test "a copy that couldn't be flushed is never tried again" {
   evidence.record(:set_back(version(1), :unsaved("no space")), at(5s))
   expect evidence.ready_at(version(1), 2s) == MonotonicTime.distant_future()
 }
+
+test "only what's known about current versions is kept" {
+  var evidence = samples.matching(version(1), [version(2), version(3)])
+  for inode in [2, 3] { evidence.record(:sampled(version(inode), 7), at(0s)) }
+  evidence.keep_only(Set.of([version(1), version(2)]))
+  expect evidence.matches_of(version(1)) == [version(2)] and evidence.samples.keys() == [version(2)]
+  evidence.keep_only(Set.of([version(2)]))
+  expect evidence.matches.is_empty()
+}

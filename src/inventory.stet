@@ -115,6 +115,13 @@ pub fn Inventory.listing(edit self, place: Place) -> edit Listing {
   }
 }
 
+pub fn Inventory.versions(self) -> Set<Version> {
+  var versions = Set<Version>()
+  for _, card in @cards { versions.extend(card.files.values()) }
+  for root in @roots { versions.extend(root.files.values()) }
+  versions
+}
+
 // Whether a root is another root, or lies inside one, as a link or a bind mount can arrange.
 pub fn Inventory.is_nested(self, root: Size) -> Bool {
   require root < @roots.size

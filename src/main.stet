@@ -4,15 +4,18 @@ import system
 import tasks
 import ./checker { JobQueue, Jobs }
 import ./folders { Folders }
+import ./journal
+import ./noticeboard { Notice, Noticeboard }
 import ./watcher
 
 const program = "safe-to-wipe"
 
 // Shows which camera cards have two verified copies of every clip, and so can be wiped.
 data Options {
-  cards: cli.File,      // the folder in which each card is a folder
-  backups: Backups,     // a backup root: name at least two
+  cards: cli.File,  // the folder in which each card is a folder
+  backups: Backups,  // a backup root: name at least two
   settle: Settle = 2s,  // how long a file must be left alone before it's compared
+  once: Bool,  // check what's there, print the board, and exit with 0 only if every card is safe
 }
 
 Options is cli.Cli {
@@ -30,6 +33,14 @@ fn check_once(folders: Folders, settle: Duration) -> u8 {
   if not board.cards.is_empty() and board.cards.all(card => card.verdict is :safe) { 0 } else { 1 }
 }
 
+fn keep_watching(folders: Folders, settle: Duration) -> u8 {
+  with Noticeboard = Notice() {
+    tasks.cancel_when(journal.print_changes, () => watcher.watch(folders, settle))
+  }
+
+  0
+}
+
 fn main() -> u8 {
   options = cli.read<Options>(program) catch e { return cli.report(e) }
   folders = Folders { cards: options.cards.path(), roots: options.backups.map(root => root.path()) }
@@ -39,6 +50,10 @@ fn main() -> u8 {
   }
 
   with Jobs = JobQueue() {
-    tasks.cancel_when(() => check_once(folders, options.settle), () => checker.run(folders))
+    settle = options.settle
+    tasks.cancel_when(
+      () => if options.once { check_once(folders, settle) } else { keep_watching(folders, settle) },
+      () => checker.run(folders),
+    )
   }
 }

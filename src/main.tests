@@ -1,6 +1,9 @@
 // These tests run the real main on a simulated machine.
 import file_details
-import server/scenarios { CommandResult, main_host, run_command, write_file }
+import server/scenarios {
+  CommandResult, HostProcess, becomes_true, main_host, remove_file, run_command, set_disk_fault,
+  start_command, wait, write_file,
+}
 
 const usual_arguments = "--cards cards --backup raid --backup ssd"
 
@@ -20,7 +23,7 @@ fn on_set(scene: fn()) {
   })
 }
 
-fn check() -> CommandResult { run_command(usual_arguments) }
+fn check() -> CommandResult { run_command("{usual_arguments} --once") }
 
 fn held_up(reason: Str) -> CommandResult {
   stdout = """
@@ -64,7 +67,7 @@ test "a symbolic link isn't a copy" with scenarios {
 
 test "folders that are missing are warned about, and clear nothing" with scenarios {
   on_set(() => {
-    expect run_command("--cards typo --backup raid --backup gone") == CommandResult {
+    expect run_command("--once --cards typo --backup raid --backup gone") == CommandResult {
       exit_code: 1,
       stdout: """
         No cards.
@@ -89,5 +92,62 @@ test "a command line that could never give two separate copies is refused" with 
       result = run_command("--cards cards --backup raid {more}")
       expect result.exit_code == 2 and result.stdout == ""
     }
+  })
+}
+
+// The journal's latest word on a card or a clip.
+fn latest(process: HostProcess, subject: Str) -> Text {
+  said = process.stdout().lines().filter_map(line => {
+    message = try line.cut(' ').1
+    copy (try message.strip_prefix("{subject}: "))
+  })
+
+  said.last() else ""
+}
+
+fn is_safe(process: HostProcess) -> Bool { latest(process, "A").starts_with("SAFE TO WIPE") }
+
+// Runs a scene from the moment that a running watcher has cleared card A.
+fn once_cleared(scene: fn(HostProcess)) {
+  on_set(() => {
+    process = start_command(usual_arguments)
+    expect becomes_true(
+      5s,
+      () => latest(process, "A/DCIM/C2.MP4") == "raid: verified; ssd: no copy",
+    )
+    expect not process.stdout().contains("SAFE")
+    write_file("ssd/take 2", "other dance")
+    expect becomes_true(10s, () => is_safe(process))
+    scene(process)
+  })
+}
+
+test "a copy that's changed or removed loses its credit, and a new one restores it" with scenarios {
+  once_cleared(process => {
+    if each(true, false) {
+      write_file("ssd/take 2", "other dancE")
+    } else {
+      remove_file("ssd/take 2")
+    }
+
+    expect becomes_true(6s, () => not is_safe(process))
+    wait(20s)
+    expect latest(process, "A") == "DO NOT WIPE, 1 of 2 clips verified twice"
+    write_file("ssd/take 3", "other dance")
+    expect becomes_true(10s, () => is_safe(process))
+  })
+}
+
+test "a drive that hangs withdraws the clearance until it answers" with scenarios {
+  once_cleared(process => {
+    set_disk_fault(:stalled("ssd"))
+
+    // It's up to 5 s until a sweep runs into the hang, and the board is trusted for 5 s more.
+    expect becomes_true(
+      11s,
+      () => latest(process, "A") == "DO NOT WIPE, can't be confirmed just now",
+    )
+    set_disk_fault(:ok)
+    expect becomes_true(2s, () => is_safe(process))
   })
 }

@@ -1,5 +1,6 @@
 // The main loop. Each round takes in what has changed and what the checker has found, and then
 // makes a new plan and a new board.
+import cores
 import tasks
 import ./board { Board }
 import ./candidates { Timing }
@@ -7,24 +8,27 @@ import ./checker { Jobs }
 import ./evidence { Evidence }
 import ./folders { Folders }
 import ./follower { Follower }
+import ./noticeboard { Noticeboard }
 import ./plan { Plan }
 
 const round_time = 200ms
+const min_sweep_interval = 5s
 
-pub type Watcher {
+type Watcher {
   follower: Follower,
   root_names: List<Text>,
   settle: Duration,
   // How long to leave a file alone after it couldn't be checked.
   retry_delay: Duration,
   evidence: Evidence = Evidence(),
-  pub readonly board: Frozen<Board> = Frozen.of(Board {}),
+  board: Frozen<Board> = Frozen.of(Board {}),
   has_jobs: Bool = false,
   plan_expires_at: MonotonicTime = MonotonicTime.distant_past(),
   safe_cards: Set<Text> = Set(),
+  next_sweep: MonotonicTime = MonotonicTime.distant_past(),
 }
 
-pub fn Watcher.new(folders: Folders, settle: Duration, retry_delay: Duration) -> Watcher {
+fn Watcher.new(folders: Folders, settle: Duration, retry_delay: Duration) -> Watcher {
   Watcher { follower: Follower(folders), root_names: folders.root_names(), settle, retry_delay }
 }
 
@@ -37,11 +41,27 @@ pub fn check_once(folders: Folders, settle: Duration) -> Frozen<Board> {
   watcher.board
 }
 
-pub fn Watcher.round(edit self) {
-  if @update(is_swept: false) { return }
+// Keeps the noticeboard up to date until it's canceled.
+pub fn watch(folders: Folders, settle: Duration) {
+  var watcher = Watcher(folders, settle, retry_delay: 3s)
+  while not tasks.is_canceled() {
+    watcher.round() catch cores.Interrupted(_) { return }
+    Noticeboard.post(watcher.board, Clock.monotonic())
+  }
+}
 
-  // The moment before a card is cleared is when a missed change would matter most.
+// Besides the regular sweeps, there's one just before any card is cleared, which is when a missed
+// change would matter most.
+fn Watcher.round(edit self) {
+  if Clock.monotonic() < @next_sweep and @update(is_swept: false) { return }
+
+  started = Clock.monotonic()
   @follower.sweep()
+  @evidence.keep_only(@follower.inventory.versions())
+
+  // Sweeps of a large archive are spaced out, to leave its disk free for copying.
+  ended = Clock.monotonic()
+  @next_sweep = ended + max(min_sweep_interval, (ended - started) * 10)
   _ = @update(is_swept: true)
 }
 
