@@ -1,11 +1,24 @@
 // Keeps the inventory in step with the disks. Its calls on files are made by other threads, so a
 // drive that hangs doesn't freeze the board.
 import cores
+import file_watch
+import io
+import system
+import tasks
+import unix
 import ./folders { Folders }
 import ./inventory { FileId, Inventory, Listing, Place }
 import ./scanning
 
-type Followed { place: Place, top: FileId?, needs_scan: Bool = true }
+// A card or a root. Each has its own inotify watch, which Linux ends when the drive is unmounted.
+type Followed {
+  place: Place,
+  top: FileId?,
+  needs_scan: Bool = true,
+  watch: file_watch.TreeWatch? = none,
+  watch_failure: Text? = none,
+  changes: List<unix.Change> = [],
+}
 
 pub type Follower {
   folders: Folders,
@@ -19,25 +32,61 @@ pub fn Follower.new(folders: Folders) -> Follower {
 }
 
 pub fn Follower.warnings(self) -> List<Text> {
-  reason = @cards_failure else return []
-  ["the cards folder can't be read: {reason}"]
+  var warnings = List<Text>()
+  if @cards_failure is some(reason) { warnings.push("the cards folder can't be read: {reason}") }
+  for followed in @followed {
+    reason = followed.watch_failure else continue
+    path = @folders.path(followed.place).display()
+    warnings.push("changes in {path} are noticed late, since it can't be watched: {reason}")
+  }
+
+  warnings
 }
 
-// Looks through every card and root again.
+// Looks through every card and root again, for the changes that Linux doesn't report, such as one
+// made through a hard link elsewhere or by another machine.
 pub fn Follower.sweep(edit self) {
   for edit followed in @followed { followed.needs_scan = true }
   _ = @catch_up()
 }
 
+// Collects Linux's reports of changes for this long.
+pub fn Follower.listen(edit self, time: Duration) {
+  tasks.limit_waits(time, () => {
+    tasks.each(edit @followed, (_, followed) => followed.listen())
+    _ = tasks.sleep(forever)
+  })
+}
+
+fn Followed.listen(edit self) {
+  while edit @watch is some(watch) {
+    batch = watch.next() catch e {
+      if tasks.is_canceled() { return }
+      (@watch, @watch_failure) = (none, "{e.reason}")
+      @changes.push(unix.Change { id: -1, kind: :events_lost })
+      return
+    }
+
+    changes = batch else return
+    if changes.any(change => change.kind is :watch_ended) { @watch = none }
+    @changes.append(changes)
+  }
+}
+
 // Brings the inventory up to date, and returns whether it may have changed.
 pub fn Follower.catch_up(edit self) -> Bool {
-  var has_changed = @survey()
+  var has_changed = @survey(), written = Set<FileId>()
   for edit followed in @followed {
-    if not followed.needs_scan { continue }
-    followed.scan(@folders.path(followed.place), edit @inventory.listing(followed.place))
+    if not followed.needs_scan and followed.changes.is_empty() { continue }
+    followed.catch_up(
+      @folders.path(followed.place),
+      edit @inventory.listing(followed.place),
+      edit written,
+    )
     has_changed = true
   }
 
+  if not written.is_empty() { @inventory.renew(written, Clock.monotonic()) }
   has_changed
 }
 
@@ -59,8 +108,57 @@ fn Follower.survey(edit self) -> Bool {
   has_changed
 }
 
-fn Followed.scan(edit self, path: Path, edit listing: Listing) {
-  found = cores.without_blocking(() => scanning.scan(path))
+// Adds the files that were written to `written`. A write needn't change a stamp, as on a FAT disk
+// when a copier puts the time back, so the report of one is believed over the stamp.
+fn Followed.catch_up(edit self, top: Path, edit listing: Listing, edit written: Set<FileId>) {
+  var paths = Set<Text>(), written_paths = Set<Text>()
+  for change in replace(edit @changes, []) {
+    path = system.decode_file_name(change.name)
+    match change.kind {
+      // Anything may have been written, so nothing that's known about these files still counts.
+      :events_lost | :watch_ended => (listing, @needs_scan) = (Listing {}, true)
+      :unreadable => @needs_scan = true
+      :written | :closed_after_write => if not change.was_listed { written_paths.add(path) }
+      :created | :removed | :metadata_changed | :moved_away | :moved_here => {}
+    }
+
+    if change.is_folder or path.is_empty() { @needs_scan = true } else { paths.add(path) }
+  }
+
+  // A path may have led to one file when it was written, and lead to another by now.
+  add_ids(edit written, listing, written_paths)
+  if @needs_scan or not update_files(top, edit listing, paths.keys()) { @scan(top, edit listing) }
+  add_ids(edit written, listing, written_paths)
+}
+
+fn add_ids(edit ids: Set<FileId>, listing: Listing, paths: Set<Text>) {
+  for path in paths {
+    if listing.files.get(path) is some(version) { ids.add(version.stamp.id) }
+  }
+}
+
+// Returns false if it takes a whole scan to say what has happened to these paths.
+fn update_files(top: Path, edit listing: Listing, paths: [Text]) -> Bool {
+  stamps = cores.without_blocking(() => scanning.stamps(top, paths)) catch io.Error(_) {
+    return false
+  }
+
+  now = Clock.monotonic()
+  for index, path in paths { listing.update_file(path, stamps[index], now) }
+  true
+}
+
+fn Followed.scan(edit self, top: Path, edit listing: Listing) {
+  // The watch starts first, so that no change can fall between the two.
+  if @watch is none and @top is not none {
+    @watch_failure = none
+    @watch = some(cores.without_blocking(() => file_watch.watch_tree(top, []))) catch io.Error(e) {
+      @watch_failure = "{e.reason}"
+      none
+    }
+  }
+
+  found = cores.without_blocking(() => scanning.scan(top))
   listing.update(found, Clock.monotonic())
   @needs_scan = false
 }

@@ -130,7 +130,8 @@ test "a copy that's changed or removed loses its credit, and a new one restores 
       remove_file("ssd/take 2")
     }
 
-    expect becomes_true(6s, () => not is_safe(process))
+    wait(500ms)
+    expect not is_safe(process)
     wait(20s)
     expect latest(process, "A") == "DO NOT WIPE, 1 of 2 clips verified twice"
     write_file("ssd/take 3", "other dance")

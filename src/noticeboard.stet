@@ -13,8 +13,8 @@ pub type Notice { latest: (Frozen<Board>, MonotonicTime)? = none }
 
 pub fn Notice.new() -> Notice { Notice {} }
 
-pub fn Notice.post(edit self, board: Frozen<Board>, now: MonotonicTime) {
-  @latest = (board, now)
+pub fn Notice.post(edit self, board: Frozen<Board>, confirmed_at: MonotonicTime) {
+  @latest = (board, confirmed_at)
   posted.wake_all()
 }
 

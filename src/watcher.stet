@@ -22,6 +22,8 @@ type Watcher {
   retry_delay: Duration,
   evidence: Evidence = Evidence(),
   board: Frozen<Board> = Frozen.of(Board {}),
+  // The board takes in every change that was reported before this, however long that took to do.
+  listened_at: MonotonicTime = MonotonicTime.distant_past(),
   has_jobs: Bool = false,
   plan_expires_at: MonotonicTime = MonotonicTime.distant_past(),
   safe_cards: Set<Text> = Set(),
@@ -46,7 +48,7 @@ pub fn watch(folders: Folders, settle: Duration) {
   var watcher = Watcher(folders, settle, retry_delay: 3s)
   while not tasks.is_canceled() {
     watcher.round() catch cores.Interrupted(_) { return }
-    Noticeboard.post(watcher.board, Clock.monotonic())
+    Noticeboard.post(watcher.board, watcher.listened_at)
   }
 }
 
@@ -67,7 +69,8 @@ fn Watcher.round(edit self) {
 
 // Returns false, and leaves the board as it was, if clearing a card has to wait for a sweep.
 fn Watcher.update(edit self, is_swept: Bool) -> Bool {
-  _ = tasks.sleep(round_time)
+  @follower.listen(round_time)
+  @listened_at = Clock.monotonic()
   has_changed = @follower.catch_up()
 
   // Nothing waits from here on, so no job is finished between taking findings and assigning more.

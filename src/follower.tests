@@ -1,0 +1,94 @@
+import file_details
+import system { Disks, FakeDisk }
+import unix { FakeWatch, Watch }
+import ./inventory { Version }
+
+fn disk() -> FakeDisk {
+  var fake = FakeDisk.new()
+  for path in ["cards/A/clip", "raid/day/clip", "ssd/other"] { fake.files[path] = path.bytes }
+  fake
+}
+
+with Fs, Disk, Disks, FileInfo, FileControl = disk(), Watch = FakeWatch.new()
+
+fn started() -> Follower {
+  var follower = Follower(Folders { cards: "cards", roots: ["raid", "ssd"] })
+  follower.sweep()
+  follower
+}
+
+fn Follower.step(edit self) -> Bool {
+  @listen(1s)
+  @catch_up()
+}
+
+fn Follower.on_raid(self, path: Str) -> Version? { @inventory.roots[0].files.get(path) }
+
+test "a quiet round takes its time and changes nothing" {
+  var follower = started()
+  before = Clock.monotonic()
+  expect not follower.step() and Clock.monotonic() - before >= 1s
+}
+
+test "files that arrive, move and go are followed without a sweep" {
+  var follower = started()
+  io.save("raid/new", "x")
+  io.rename("raid/day/clip", "raid/day/take")
+  io.remove("ssd/other")
+  expect follower.step()
+  expect follower.inventory.roots.map(root => root.files.keys().sorted())
+    == [["day/take", "new"], []]
+}
+
+test "renaming a folder keeps its files' versions" {
+  var follower = started()
+  before = follower.on_raid("day/clip")
+  io.rename("raid/day", "raid/monday")
+  expect follower.step() and before is not none and follower.on_raid("monday/clip") == before
+}
+
+test "a write or a gap in the reports makes a new version, even with the same stamp" {
+  var follower = started()
+  before = follower.on_raid("day/clip") else panic("it was scanned")
+  kind = each(unix.ChangeKind.written, :closed_after_write, :events_lost, :watch_ended)
+  follower.followed[0].changes.push(unix.Change { id: 0, kind, name: "day/clip".bytes })
+  expect follower.step()
+  expect follower.on_raid("day/clip") is some(after)
+    and after.stamp == before.stamp
+    and after != before
+}
+
+test "a write through a hard link in one root renews the file in the other" {
+  file_details.make_hard_link("raid/day/clip", "ssd/link")
+  var follower = started()
+  before = follower.on_raid("day/clip")
+  follower.followed[1].changes.push(unix.Change { id: 0, kind: :written, name: "link".bytes })
+  expect follower.step() and follower.on_raid("day/clip") != before
+}
+
+test "a file that's replaced by a symbolic link is gone" {
+  var follower = started()
+  io.remove("raid/day/clip")
+  file_details.make_symlink("../../ssd/other", "raid/day/clip")
+  expect follower.step() and follower.on_raid("day/clip") is none
+}
+
+test "cards are followed as they come and go" {
+  var follower = started()
+  io.rename("cards/A", "cards/B")
+  expect follower.step() and follower.inventory.cards.keys() == ["B"]
+  io.save("cards/B/more", "x")
+  expect follower.step() and follower.inventory.cards["B"].files.size == 2
+  io.remove_tree("cards/B")
+  expect follower.step() and follower.inventory.cards.is_empty()
+}
+
+test "with no watches to be had, there's a warning, and sweeps still find changes" {
+  Fs.max_watches = 0
+  var follower = started()
+  expect follower.warnings().size == 3
+  io.remove("raid/day/clip")
+  Fs.max_watches = none
+  follower.sweep()
+  expect follower.on_raid("day/clip") is none and follower.warnings().is_empty()
+}
