@@ -2,10 +2,12 @@ import cli
 import io
 import system
 import tasks
+import terminal
 import ./checker { JobQueue, Jobs }
 import ./folders { Folders }
 import ./journal
 import ./noticeboard { Notice, Noticeboard }
+import ./screen
 import ./watcher
 
 const program = "safe-to-wipe"
@@ -33,11 +35,23 @@ fn check_once(folders: Folders, settle: Duration) -> u8 {
   if not board.cards.is_empty() and board.cards.all(card => card.verdict is :safe) { 0 } else { 1 }
 }
 
-fn keep_watching(folders: Folders, settle: Duration) -> u8 {
+fn keep_watching(folders: Folders, settle: Duration) {
   with Noticeboard = Notice() {
-    tasks.cancel_when(journal.print_changes, () => watcher.watch(folders, settle))
-  }
+    if not Terminal.is_terminal(:output) or not Terminal.is_terminal(:input) {
+      return tasks.cancel_when(journal.print_changes, () => watcher.watch(folders, settle))
+    }
 
+    (_, received) = terminal.full_screen(2s, display => {
+      tasks.cancel_when(() => screen.show(display), () => watcher.watch(folders, settle))
+    })
+
+    if received is some(signal) { Signals.exit_with_signal(signal) }
+  }
+}
+
+fn run(options: Options, folders: Folders) -> u8 {
+  if options.once { return check_once(folders, options.settle) }
+  keep_watching(folders, options.settle)
   0
 }
 
@@ -50,10 +64,6 @@ fn main() -> u8 {
   }
 
   with Jobs = JobQueue() {
-    settle = options.settle
-    tasks.cancel_when(
-      () => if options.once { check_once(folders, settle) } else { keep_watching(folders, settle) },
-      () => checker.run(folders),
-    )
+    tasks.cancel_when(() => run(options, folders), () => checker.run(folders))
   }
 }

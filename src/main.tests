@@ -1,5 +1,6 @@
 // These tests run the real main on a simulated machine.
 import file_details
+import extra/tui
 import server/scenarios {
   CommandResult, HostProcess, becomes_true, main_host, remove_file, run_command, set_disk_fault,
   start_command, wait, write_file,
@@ -150,5 +151,30 @@ test "a drive that hangs withdraws the clearance until it answers" with scenario
     )
     set_disk_fault(:ok)
     expect becomes_true(2s, () => is_safe(process))
+  })
+}
+
+fn on_screen(process: HostProcess) -> Text {
+  var pane = tui.Pane.new(80, 24, 0)
+  _ = pane.push(process.terminal_output().bytes)
+  pane.frame(0).text()
+}
+
+test "a terminal shows the live board, and none of it is left after quitting" with scenarios {
+  on_set(() => {
+    process = start_command(usual_arguments, has_terminal: true)
+    holdup = "A  DCIM/C2.MP4  raid: verified; ssd: no copy"
+    expect becomes_true(5s, () => on_screen(process).contains(holdup))
+    expect on_screen(process)
+      .contains("A  DO NOT WIPE   1 of 2 clips verified twice, 11 B to check")
+
+    write_file("ssd/take 2", "other dance")
+    expect becomes_true(5s, () => on_screen(process).contains("A  SAFE TO WIPE"))
+    expect not on_screen(process).contains("C2.MP4")
+
+    set_disk_fault(:stalled("ssd"))
+    expect becomes_true(11s, () => on_screen(process).contains("can't be confirmed"))
+    process.type_text("q")
+    expect process.wait_for_exit(1s) == 0 and not on_screen(process).contains("WIPE")
   })
 }

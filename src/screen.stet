@@ -1,0 +1,91 @@
+// Shows the board on a terminal.
+import printf
+import screen_io
+import terminal
+import extra/term_ui as ui
+import extra/tui { Run, Style }
+import ./board { Board, Card }
+import ./clearance { Verdict }
+import ./noticeboard { Noticeboard }
+
+// Runs until the user quits. The board is on the alternate screen, so none of it is left behind to
+// be mistaken for a live one.
+pub fn show(screen: terminal.Screen) {
+  var no_state = false
+  options = ui.Options { redraw_on: noticeboard.posted, uses_mouse: false }
+  with screen_io.ScreenIo = screen.io() {
+    _ = ui.run(edit no_state, options, (edit _, edit provider) => with ui.View = edit provider {
+      // The board has to be drawn again when it goes stale, which nothing announces.
+      _ = ui.every("refresh", 500ms)
+      view(Noticeboard.current(Clock.monotonic()))
+    })
+  }
+}
+
+fn view(current: Frozen<Board>?) {
+  if current is some(shown) {
+    ui.panel("Cards", () => cards(shown))
+    for warning in shown.warnings {
+      ui.text(" Warning: {warning}", style: Style { color: :yellow })
+    }
+
+    ui.panel("Holding them up", () => holdups(shown))
+  } else {
+    ui.panel("Cards", () => ui.label("Looking through the folders…"))
+    ui.spacer()
+  }
+
+  ui.label(" ↑ ↓ scroll   q quit", style: Style { dim: true })
+  if ui.is_pressed(:char('q')) { ui.quit() }
+}
+
+table badge_style(verdict: Verdict) -> Style {
+  :safe  => Style { color: :green, reverse: true, bold: true }
+  :hold  => Style { color: :red, bold: true }
+  :empty => Style { dim: true }
+}
+
+fn cards(shown: Board) {
+  if shown.cards.is_empty() { ui.label("No cards.") }
+  for card in shown.cards {
+    runs = [
+      Run { text: "{shown.padded_name(card)} ", style: Style { bold: true } },
+      Run {
+        text: " {board.headline(card.verdict)} ".pad_end(14),
+        style: badge_style(card.verdict),
+      },
+      Run { text: " {card.summary}" },
+      Run { text: work_left(card), style: Style { dim: true } },
+    ]
+
+    ui.styled_text(runs, wraps: false)
+  }
+}
+
+fn work_left(card: Card) -> Text {
+  if card.bytes_left == 0 { return "" }
+  bytes = Int.of(card.bytes_left) else return ", exabytes to check"
+  ", {printf.format_size(bytes, :decimal)} to check"
+}
+
+fn holdups(shown: Board) {
+  count = shown.cards.sum(card => card.holdups.size)
+  ui.scroll_list("holdups", Size(count), index => holdup(shown.cards, index))
+}
+
+// Draws one item of the list that all the cards' holdups make up together.
+fn holdup(all_cards: [Card], index: Size) {
+  var within = index
+  for card in all_cards {
+    if card.holdups.get(within) is some(item) {
+      ui.styled_text([
+        Run { text: "{card.name}  ", style: Style { bold: true } },
+        Run { text: "{item.path}  ", style: Style { color: :cyan } },
+        Run { text: item.reason },
+      ])
+      return
+    }
+
+    within -= card.holdups.size
+  }
+}
