@@ -1,0 +1,155 @@
+#!/usr/bin/env python3
+"""Plays a day on set against the built program, with real files and real inotify."""
+import contextlib, mmap, os, shutil, subprocess, threading, time
+from pathlib import Path
+
+PROGRAM = os.environ["PROGRAM"]
+ARGUMENTS = "--cards cards --backup raid --backup ssd --settle 300ms".split()
+
+
+class Watcher:
+    def __init__(self):
+        self.process = subprocess.Popen([PROGRAM, *ARGUMENTS], stdout=subprocess.PIPE, text=True)
+        self.lines = []
+        threading.Thread(target=self.read, daemon=True).start()
+
+    def read(self):
+        for line in self.process.stdout:
+            self.lines.append(line.rstrip("\n").split(" ", 1)[1])
+
+    def since(self, start, prefix):
+        return [line for line in self.lines[start:] if line.startswith(prefix)]
+
+    def await_line(self, start, prefix, seconds=30):
+        deadline = time.monotonic() + seconds
+        while not self.since(start, prefix):
+            assert time.monotonic() < deadline, f"no {prefix!r} in:\n" + "\n".join(self.lines)
+            time.sleep(0.02)
+
+    @contextlib.contextmanager
+    def says(self, prefix, never=None):
+        """The block's actions must lead to a line that starts with `prefix`."""
+        start = len(self.lines)
+        yield
+        self.await_line(start, prefix)
+        if never:
+            time.sleep(1)
+            assert not self.since(start, never), "\n".join(self.lines)
+
+
+def put(path, contents):
+    Path(path).parent.mkdir(parents=True, exist_ok=True)
+    Path(path).write_bytes(contents)
+
+
+def poke(path, at, byte):
+    """Changes one byte, and puts the modification time back."""
+    before = os.stat(path)
+    with open(path, "r+b") as file:
+        file.seek(at)
+        file.write(bytes([byte]))
+    os.utime(path, ns=(before.st_atime_ns, before.st_mtime_ns))
+
+
+SAFE, HOLD = "A: SAFE TO WIPE", "A: DO NOT WIPE"
+CLIP = "A/DCIM/C1.MP4: raid: verified; ssd: "
+dance = os.urandom(40 << 20)  # more than one slice
+middle = 35 << 20  # in no sample
+
+
+def copies_and_links(watcher):
+    with watcher.says("No longer so: ssd can't be read"):
+        watcher.await_line(0, "Warning: ssd can't be read")
+        os.mkdir("ssd")
+    with watcher.says(CLIP + "no copy", never=SAFE):
+        shutil.copytree("cards/A", "raid/A")
+        shutil.copytree("cards/A", "raid/A again")
+    shutil.rmtree("raid/A again")
+
+    for link, target, reason in [
+        (os.link, "raid/A/DCIM/C1.MP4", "only a hard link"),
+        (os.symlink, "../raid/A/DCIM/C1.MP4", "C1.MP4: a symbolic link"),
+        (os.link, "cards/A/DCIM/C1.MP4", "only a hard link"),
+    ]:
+        with watcher.says(CLIP + reason, never=SAFE):
+            link(target, "ssd/C1.MP4")
+        with watcher.says(CLIP + "no copy"):
+            os.remove("ssd/C1.MP4")
+
+    # This copier has written every byte, but hasn't finished.
+    os.mkdir("ssd/new")
+    with open("ssd/new/.part", "wb") as copier:
+        with watcher.says(CLIP + "new/.part is still open for writing", never=SAFE):
+            copier.write(dance)
+            copier.flush()
+    with watcher.says(SAFE):
+        os.rename("ssd/new/.part", "ssd/new/नाच 1.mp4")
+
+    start = len(watcher.lines)
+    os.rename("ssd/new", "ssd/monday")
+    time.sleep(1.5)
+    assert not watcher.since(start, HOLD), "renaming a folder shouldn't cost its credit"
+
+
+def damage(watcher):
+    copy = "ssd/monday/नाच 1.mp4"
+    with watcher.says(CLIP + "no copy", never=SAFE):
+        poke(copy, middle, dance[middle] ^ 1)
+    with watcher.says(SAFE):
+        poke(copy, middle, dance[middle])
+
+    # Linux reports neither of these writes to a watch on the root, so a sweep has to find them.
+    os.link(copy, "outside")
+    for name in ["outside", copy]:
+        with open(name, "r+b") as file, mmap.mmap(file.fileno(), 0) as mapping:
+            with watcher.says(HOLD, never=SAFE):
+                mapping[middle] ^= 1
+            mapping[middle] ^= 1
+            start = len(watcher.lines)
+        watcher.await_line(start, SAFE)
+
+    with watcher.says(HOLD, never=SAFE):
+        os.rename("ssd", "unplugged")
+    with watcher.says(SAFE):
+        os.rename("unplugged", "ssd")
+
+
+def reuse(watcher):
+    with watcher.says("A: EMPTY"):
+        shutil.rmtree("cards/A/DCIM")
+
+    # The next load has the same name and size, and yesterday's copies are still there.
+    with watcher.says("A/DCIM/C1.MP4: raid: A/DCIM/C1.MP4 differs; ssd: no copy", never=SAFE):
+        put("cards/A/DCIM/C1.MP4", dance[:middle] + os.urandom(len(dance) - middle))
+    with watcher.says("A: gone"):
+        shutil.rmtree("cards/A")
+
+
+def many_copiers(watcher):
+    cards = ["B", "C", "D"]
+    for card in cards:
+        for clip in range(20):
+            put(f"cards/{card}/C{clip}.MP4", os.urandom(100_000))
+
+    start = len(watcher.lines)
+    copiers = [
+        subprocess.Popen(["cp", "-a", f"cards/{card}", f"{root}/{card}"])
+        for card in cards
+        for root in ["raid", "ssd"]
+    ]
+    assert all(copier.wait() == 0 for copier in copiers)
+    for card in cards:
+        watcher.await_line(start, f"{card}: SAFE TO WIPE, 20 of 20")
+
+
+put("cards/A/DCIM/C1.MP4", dance)
+os.mkdir("raid")
+running = Watcher()
+try:
+    for scene in [copies_and_links, damage, reuse, many_copiers]:
+        scene(running)
+finally:
+    running.process.terminate()
+    running.process.wait()
+
+assert subprocess.run([PROGRAM, *ARGUMENTS, "--once"], stdout=subprocess.DEVNULL).returncode == 0
