@@ -1,78 +1,71 @@
-// Works through the planned jobs in a task of its own, so that changes are still noticed while a
-// long clip is being read. It goes a slice at a time, so a new plan takes effect within one slice.
-import cores
+// Works through the planned jobs. It goes a slice at a time, so a new plan takes effect within one
+// slice, however long the clip is.
 import tasks
 import ./candidates { Source }
-import ./evidence { Finding, Pair }
+import ./evidence { Evidence, Finding, Pair }
 import ./folders { Folders }
-import ./inventory { Version }
 import ./plan { Job }
 import ./reading { Located }
 
 const slice_bytes = 32 << 20
 const jobs_arrived = tasks.Notify.new()
 
-pub shared port Jobs = JobQueue { assign, next, report, take_findings }
+pub locked port Jobs = JobQueue { assign, next, report, take_findings }
 
-// A job stays in the queue until it's finished.
-pub type JobQueue { jobs: Deque<Job> = Deque(), findings: List<Finding> = [] }
+// A job stays in the queue until it's finished. The checker carries on while a plan is being made,
+// so `recent` has what it has found that the plan doesn't know.
+pub type JobQueue {
+  jobs: Deque<Job> = Deque(),
+  findings: List<Finding> = [],
+  recent: Evidence = Evidence(),
+}
 
 pub fn JobQueue.new() -> JobQueue { JobQueue {} }
 
+// The jobs have to come from a plan that knows all the findings that have been taken.
 pub fn JobQueue.assign(edit self, take jobs: List<Job>) {
   @jobs.clear()
   for job in take jobs { @jobs.push_back(job) }
+  @recent = Evidence()
+  for finding in @findings { @recent.record(finding, MonotonicTime.distant_future()) }
   jobs_arrived.wake_all()
 }
 
-pub fn JobQueue.next(self) -> Job? { @jobs.first() }
-
-// The plan may have changed since the job was started, so it may be anywhere in the queue, or gone.
-pub fn JobQueue.report(edit self, finding: Finding) {
-  if finding is :compared(pair, :same_up_to(done)) {
-    for index in 0..@jobs.size {
-      if edit @jobs[index] is :compare(clip, backup, from)
-          and pair == Pair { clip: clip.version, backup: backup.version } {
-        from = done
-        break
-      }
-    }
-  } else if finding is not :set_back(..) and @jobs.first() is some(job) and ends(finding, job) {
+pub fn JobQueue.next(edit self) -> Job? {
+  loop {
+    if rest_of(try @jobs.first(), @recent) is some(job) { return job }
     _ = @jobs.pop_front()
-  } else {
-    @jobs.retain(job => not ends(finding, job))
   }
+}
 
+pub fn JobQueue.report(edit self, finding: Finding) {
+  @recent.record(finding, MonotonicTime.distant_future())
   @findings.push(finding)
 }
 
 pub fn JobQueue.take_findings(edit self) -> List<Finding> { replace(edit @findings, []) }
 
-fn ends(finding: Finding, job: Job) -> Bool {
-  match finding {
-    :compared(pair, _) => job is :compare(clip, backup, _)
-      and clip.version == pair.clip
-      and backup.version == pair.backup
-    :sampled(version, _) => job is :sample(source) and source.version == version
-    :set_back(version, _) => reads(job, version)
-  }
-}
-
-fn reads(job: Job, version: Version) -> Bool {
+// Returns none if the job is done, or needs a file that has had a setback.
+fn rest_of(job: Job, recent: Evidence) -> Job? {
   match job {
-    :sample(source) => source.version == version
-    :compare(clip, backup, _) => clip.version == version or backup.version == version
+    :sample(source) => {
+      is_open = recent.sample(source.version) is none and recent.trouble(source.version) is none
+      if is_open { job } else { none }
+    }
+    :compare(clip, backup, from) => {
+      if recent.trouble(clip.version) is not none { return none }
+      if recent.trouble(backup.version) is not none { return none }
+      pair = Pair { clip: clip.version, backup: backup.version }
+      :same_up_to(done) = recent.comparison(pair) else return none
+      :compare(clip, backup, max(from, done))
+    }
   }
 }
 
 // Runs until it's canceled.
 pub fn run(folders: Folders) {
   while jobs_arrived.wait_for_item(() => Jobs.next()) is :ok(job) {
-    finding = cores.without_blocking(() => perform(folders, job)) catch cores.Interrupted(_) {
-      return
-    }
-
-    Jobs.report(finding)
+    Jobs.report(perform(folders, job))
   }
 }
 

@@ -1,5 +1,5 @@
 import system { FakeDisk }
-import ./inventory { Place }
+import ./inventory { Place, Version }
 import ./samples { at, version }
 import ./scanning
 
@@ -35,7 +35,20 @@ test "a setback drops every job that needs the file" {
   var queue = JobQueue()
   queue.assign([comparing(1, 2), comparing(5, 6), :sample(source(2)), comparing(3, 2)])
   queue.report(:set_back(version(2), :changed))
-  expect queue.jobs.size == 1 and queue.next() == comparing(5, 6)
+  expect queue.next() == comparing(5, 6)
+  queue.report(:compared(pair(5, 6), :same))
+  expect queue.next() is none
+}
+
+test "what's found while a plan is being made applies to that plan, and not to the next" {
+  var queue = JobQueue()
+  queue.report(:compared(pair(1, 2), :same))
+  queue.report(:set_back(version(4), :being_written))
+  queue.assign([comparing(1, 2), comparing(3, 4)])
+  expect queue.next() is none
+  _ = queue.take_findings()
+  queue.assign([comparing(3, 4)])
+  expect queue.next() == comparing(3, 4)
 }
 
 test "the checker reports on each job"

@@ -1,8 +1,5 @@
-// Keeps the inventory in step with the disks. Its calls on files are made by other threads, so a
-// drive that hangs doesn't freeze the board.
-import cores
+// Keeps the inventory in step with the disks.
 import file_watch
-import io
 import system
 import tasks
 import unix
@@ -93,8 +90,7 @@ pub fn Follower.catch_up(edit self) -> Bool {
 // Starts afresh on each card or root that has arrived or been swapped, and forgets those that have
 // gone. A reused card can have the same names, sizes and inode numbers as the one before it.
 fn Follower.survey(edit self) -> Bool {
-  folders = @folders
-  survey = cores.without_blocking(() => folders.survey())
+  survey = @folders.survey()
   has_changed = survey.failure != @cards_failure or survey.tops.size != @followed.size
   @cards_failure = survey.failure
   @followed.retain(followed => survey.tops.get(followed.place) is some(top) and top == followed.top)
@@ -139,9 +135,7 @@ fn add_ids(edit ids: Set<FileId>, listing: Listing, paths: Set<Text>) {
 
 // Returns false if it takes a whole scan to say what has happened to these paths.
 fn update_files(top: Path, edit listing: Listing, paths: [Text]) -> Bool {
-  stamps = cores.without_blocking(() => scanning.stamps(top, paths)) catch io.Error(_) {
-    return false
-  }
+  stamps = scanning.stamps(top, paths) catch _ { return false }
 
   now = Clock.monotonic()
   for index, path in paths { listing.update_file(path, stamps[index], now) }
@@ -152,13 +146,13 @@ fn Followed.scan(edit self, top: Path, edit listing: Listing) {
   // The watch starts first, so that no change can fall between the two.
   if @watch is none and @top is not none {
     @watch_failure = none
-    @watch = some(cores.without_blocking(() => file_watch.watch_tree(top, []))) catch io.Error(e) {
+    @watch = some(file_watch.watch_tree(top, [])) catch e {
       @watch_failure = "{e.reason}"
       none
     }
   }
 
-  found = cores.without_blocking(() => scanning.scan(top))
+  found = scanning.scan(top)
   listing.update(found, Clock.monotonic())
   @needs_scan = false
 }

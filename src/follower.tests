@@ -1,4 +1,5 @@
 import file_details
+import io
 import system { Disks, FakeDisk }
 import unix { FakeWatch, Watch }
 import ./inventory { Version }

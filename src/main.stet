@@ -1,4 +1,5 @@
 import cli
+import cores
 import io
 import system
 import tasks
@@ -29,30 +30,42 @@ Options is cli.Cli {
 type Backups = List<cli.File> where it.size >= 2, "has to be given at least twice"
 type Settle = Duration where it > 0s, "has to be more than 0s"
 
-fn check_once(folders: Folders, settle: Duration) -> u8 {
-  board = watcher.check_once(folders, settle)
-  Console.print(board.text().trim_end())
-  if not board.cards.is_empty() and board.cards.all(card => card.verdict is :safe) { 0 } else { 1 }
+// Each part has a thread, so that reading a long clip doesn't delay noticing a change, and a drive
+// that hangs doesn't freeze the board. For the same reason, the program ends without waiting for
+// the other threads, which only read.
+fn watch<E: Copy>(folders: Folders, settle: Duration, show: concurrent fn() fails E) {
+  cores.each(3, thread => match thread {
+    0 => show()
+    1 => checker.run(folders)
+    else => watcher.watch(folders, settle)
+  })
 }
 
-fn keep_watching(folders: Folders, settle: Duration) {
-  with Noticeboard = Notice() {
-    if not Terminal.is_terminal(:output) or not Terminal.is_terminal(:input) {
-      return tasks.cancel_when(journal.print_changes, () => watcher.watch(folders, settle))
-    }
+fn check_once(folders: Folders, settle: Duration) {
+  cores.each(2, thread => {
+    if thread == 1 { return checker.run(folders) }
+    board = watcher.check_once(folders, settle)
+    io.write_stdout(board.text())
+    is_all_safe = not board.cards.is_empty() and board.cards.all(card => card.verdict is :safe)
+    tasks.quit(if is_all_safe { 0 } else { 1 })
+  })
+}
 
+fn run(options: Options, folders: Folders) {
+  if options.once {
+    check_once(folders, options.settle)
+  } else if Terminal.is_terminal(:output) and Terminal.is_terminal(:input) {
     (_, received) = terminal.full_screen(2s, display => {
-      tasks.cancel_when(() => screen.show(display), () => watcher.watch(folders, settle))
+      watch(folders, options.settle, () => {
+        screen.show(display)
+        if not tasks.is_canceled() { tasks.quit(0) }
+      })
     })
 
     if received is some(signal) { Signals.exit_with_signal(signal) }
+  } else {
+    watch(folders, options.settle, journal.print_changes)
   }
-}
-
-fn run(options: Options, folders: Folders) -> u8 {
-  if options.once { return check_once(folders, options.settle) }
-  keep_watching(folders, options.settle)
-  0
 }
 
 fn main() -> u8 {
@@ -63,7 +76,9 @@ fn main() -> u8 {
     return io.report(2, "safe-to-wipe: {system.unquoted_line(problem)}")
   }
 
-  with Jobs = JobQueue() {
-    tasks.cancel_when(() => run(options, folders), () => checker.run(folders))
+  with Jobs = JobQueue(), Noticeboard = Notice() {
+    run(options, folders) catch e { return io.report(2, "safe-to-wipe: {e}") }
   }
+
+  0
 }

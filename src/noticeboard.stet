@@ -7,7 +7,7 @@ const trusted_for = 5s
 
 pub const posted = tasks.Notify.new()
 
-pub shared port Noticeboard = Notice { post, current }
+pub locked port Noticeboard = Notice { post, current }
 
 pub type Notice { latest: (Frozen<Board>, MonotonicTime)? = none }
 

@@ -1,6 +1,5 @@
 // The main loop. Each round takes in what has changed and what the checker has found, and then
 // makes a new plan and a new board.
-import cores
 import tasks
 import ./board { Board }
 import ./candidates { Timing }
@@ -47,7 +46,7 @@ pub fn check_once(folders: Folders, settle: Duration) -> Frozen<Board> {
 pub fn watch(folders: Folders, settle: Duration) {
   var watcher = Watcher(folders, settle, retry_delay: 3s)
   while not tasks.is_canceled() {
-    watcher.round() catch cores.Interrupted(_) { return }
+    watcher.round()
     Noticeboard.post(watcher.board, watcher.listened_at)
   }
 }
@@ -73,7 +72,6 @@ fn Watcher.update(edit self, is_swept: Bool) -> Bool {
   @listened_at = Clock.monotonic()
   has_changed = @follower.catch_up()
 
-  // Nothing waits from here on, so no job is finished between taking findings and assigning more.
   now = Clock.monotonic()
   findings = Jobs.take_findings()
   for finding in findings { @evidence.record(finding, now + @retry_delay) }
