@@ -1,8 +1,9 @@
 // Puts a plan into words: which cards can be wiped, and what holds up each of the others.
 import printf
 import unicode
+import ./candidates { Candidates, Source }
 import ./clearance { Verdict }
-import ./evidence { Evidence, Pair, Trouble }
+import ./evidence { Evidence, Trouble }
 import ./inventory { Inventory, Listing }
 import ./plan { CardPlan, ClipPlan, Plan, Prospect }
 
@@ -71,7 +72,8 @@ fn Facts.card(self, card: CardPlan) -> Card {
 fn summarize(card: CardPlan, listing: Listing) -> Text {
   if card.verdict is :empty { return "no clips" }
   total = listing.files.size
-  counts = "{total - card.clips.size} of {total.with_noun("clip", "clips")} verified twice"
+  verified = total - card.clips.size
+  counts = "{verified.with_commas()} of {total.with_noun("clip", "clips")} verified twice"
   if listing.obstacles.is_empty() { counts } else { "{counts}, and some of it can't be checked" }
 }
 
@@ -113,25 +115,31 @@ fn Facts.progress(self, prospect: Prospect) -> Text {
 
 fn Facts.why_missing(self, clip: ClipPlan, root: Size) -> Text {
   candidates = @plan.candidates[root]
-  size = clip.clip.version.stamp.size
+  (size, id) = (clip.clip.version.stamp.size, clip.clip.version.stamp.id)
   if candidates.not_ready_of_size(size) is some(backup) {
     trouble = @evidence.trouble(backup.version) else return "{backup.path} is settling"
     return "{backup.path} {describe(trouble)}"
   }
 
-  if candidates.namesake(clip.clip) is some(namesake) {
-    stamp = namesake.version.stamp
-    if stamp.id == clip.clip.version.stamp.id { return "only a hard link" }
-    if stamp.size != size {
-      return "{namesake.path} is too {if stamp.size < size { "short" } else { "long" }}"
-    }
-
-    pair = Pair { clip: clip.clip.version, backup: namesake.version }
-    if @evidence.comparison(pair) is :different { return "{namesake.path} differs" }
+  if candidates.namesakes_of(clip.clip).any(namesake => namesake.version.stamp.id == id) {
+    return "only a hard link"
   }
 
-  if candidates.obstacle(clip.clip) is some((path, reason)) { return "{path}: {reason}" }
-  "no copy"
+  if @near_miss(clip.clip, candidates) is some(hint) { "no copy ({hint})" } else { "no copy" }
+}
+
+// A file that someone may take for a copy. It may just as well be another clip of the same name.
+fn Facts.near_miss(self, clip: Source, candidates: Candidates) -> Text? {
+  if candidates.refuted(clip, @evidence) is some(backup) { return "{backup.path} differs" }
+  if candidates.obstacle(clip) is some((path, reason)) { return "{path}: {reason}" }
+
+  // Every card has clips of the same names, so only a folder named for this one is worth a mention.
+  :card(card) = clip.place else panic("a clip is on a card")
+  namesake =
+    try candidates.namesakes_of(clip).first_where(source => source.path.split('/').has(card))
+  (size, wanted) = (namesake.version.stamp.size, clip.version.stamp.size)
+  if size < wanted { return "{namesake.path} is shorter" }
+  if size > wanted { "{namesake.path} is longer" } else { none }
 }
 
 fn Facts.warnings(self) -> List<Text> {

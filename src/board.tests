@@ -27,10 +27,11 @@ test "the board says why a root has no copy yet" {
   expect shuttle_says(only(version(3))) == "being checked"
   expect shuttle_says(listing([("renamed", version(3))])) == "looking for a copy"
   expect shuttle_says(only(version(3, since: 9s))) == "x/C1 is settling"
-  expect shuttle_says(only(version(3, size: 99))) == "x/C1 is too short"
+  expect shuttle_says(listing([("A/C1", version(3, size: 99))])) == "no copy (A/C1 is shorter)"
+  expect shuttle_says(listing([("B/C1", version(3, size: 99))])) == "no copy"
   expect shuttle_says(only(version(each(1, 2)))) == "only a hard link"
   expect shuttle_says(Listing { obstacles: Map.of_pairs([("C1", "a symbolic link")]) })
-    == "C1: a symbolic link"
+    == "no copy (C1: a symbolic link)"
 }
 
 test "the board reports what reading a file turned up" {
@@ -38,9 +39,13 @@ test "the board reports what reading a file turned up" {
   evidence.record(:set_back(version(3), :being_written), at(each(5s, 15s)))
   expect shuttle_says(only(version(3)), evidence) == "x/C1 is still open for writing"
 
-  evidence.record(:compared(Pair { clip: version(1), backup: version(3) }, :different), at(0s))
+  evidence.record(
+    :compared(evidence.Pair { clip: version(1), backup: version(3) }, :different),
+    at(0s),
+  )
   for inode in [1, 3] { evidence.record(:sampled(version(inode), 7), at(0s)) }
-  expect shuttle_says(only(version(3)), evidence) == "x/C1 differs"
+  expect shuttle_says(only(version(3)), evidence) == "no copy (x/C1 differs)"
+  expect shuttle_says(listing([("renamed", version(3))]), evidence) == "no copy (renamed differs)"
 
   evidence.record(:set_back(version(1), :unreadable("bad sector")), at(15s))
   expect shuttle_says(only(version(3)), evidence) == "it can't be read (bad sector)"

@@ -1,7 +1,7 @@
 // Finds the likely copies of clips under one root. This only decides what's worth comparing, so a
 // wrong guess here costs time and clears nothing.
 import ./clearance { Census }
-import ./evidence { Evidence, Pair }
+import ./evidence { Comparison, Evidence, Pair }
 import ./inventory { Listing, Place, Version }
 
 pub data Source { place: Place, path: Text, version: Version }
@@ -20,7 +20,7 @@ fn name_in(path: Str) -> Str {
 
 pub data Timing { now: MonotonicTime, settle: Duration }
 
-// Where several files would do, each map has the newest, since cameras reuse names.
+// The newest files come first, or are the only ones kept, since cameras reuse names.
 pub type Candidates {
   // These are ready to be read.
   ready_sizes: Set<Size> = Set(),
@@ -28,7 +28,7 @@ pub type Candidates {
   by_sample: Map<(Size, u64), List<Source>> = Map(),
   unsampled: Map<Size, List<Source>> = Map(),
   // These explain why a clip has no copy.
-  namesakes: Map<Text, Source> = Map(),
+  namesakes: Map<Text, List<Source>> = Map(),
   not_ready: Map<Size, Source> = Map(),
   obstacles: Map<Text, (Text, Text)> = Map(),
   // When the next file that isn't ready will be.
@@ -59,7 +59,7 @@ pub fn Candidates.new(
   for source in reverse sources {
     (name, version, size) = (name_in(source.path), source.version, source.version.stamp.size)
     is_namesake = wanted.names.has(name)
-    if is_namesake { _ = found.namesakes.get_or_insert(name, source) }
+    if is_namesake { found.namesakes.get_or_insert(name, []).push(source) }
     if not wanted.sizes.has(size) or not census.has_backup(root, version) { continue }
 
     ready_at = evidence.ready_at(version, timing.settle)
@@ -102,18 +102,35 @@ pub fn Candidates.likely_copies(self, clip: Source, evidence: Evidence) -> List<
   likely
 }
 
-fn is_untried(clip: Source, backup: Source, evidence: Evidence) -> Bool {
-  evidence.comparison(Pair { clip: clip.version, backup: backup.version }) is :same_up_to(_)
+// Returns a file that was a likely copy until it was compared.
+pub fn Candidates.refuted(self, clip: Source, evidence: Evidence) -> Source? {
+  size = clip.version.stamp.size
+  if @twins.get((name_in(clip.path), size)) is some(twin)
+      and comparison(clip, twin, evidence) is :different {
+    return twin
+  }
+
+  lookalikes = try @by_sample.get((size, try evidence.sample(clip.version)))
+  lookalikes.first_where(source => comparison(clip, source, evidence) is :different)
 }
 
-// Newest first.
+fn comparison(clip: Source, backup: Source, evidence: Evidence) -> Comparison {
+  evidence.comparison(Pair { clip: clip.version, backup: backup.version })
+}
+
+fn is_untried(clip: Source, backup: Source, evidence: Evidence) -> Bool {
+  comparison(clip, backup, evidence) is :same_up_to(_)
+}
+
 pub fn Candidates.unsampled_of_size(self, size: Size) -> [Source] {
   if @unsampled.get(size) is some(sources) { sources[..] } else { [] }
 }
 
 pub fn Candidates.has_ready_of_size(self, size: Size) -> Bool { @ready_sizes.has(size) }
 
-pub fn Candidates.namesake(self, clip: Source) -> Source? { @namesakes.get(name_in(clip.path)) }
+pub fn Candidates.namesakes_of(self, clip: Source) -> [Source] {
+  if @namesakes.get(name_in(clip.path)) is some(sources) { sources[..] } else { [] }
+}
 
 pub fn Candidates.not_ready_of_size(self, size: Size) -> Source? { @not_ready.get(size) }
 

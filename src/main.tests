@@ -48,10 +48,10 @@ test "a card is cleared when its last copy is there, whatever that's named" with
 
 test "a damaged or unfinished copy is named" with scenarios {
   on_set(() => {
-    write_file("ssd/C2.MP4", "other dancE")
-    expect check() == held_up("C2.MP4 differs")
-    write_file("ssd/C2.MP4", "other")
-    expect check() == held_up("C2.MP4 is too short")
+    write_file("ssd/A/C2.MP4", "other dancE")
+    expect check() == held_up("no copy (A/C2.MP4 differs)")
+    write_file("ssd/A/C2.MP4", "other")
+    expect check() == held_up("no copy (A/C2.MP4 is shorter)")
   })
 }
 
@@ -62,7 +62,7 @@ test "a symbolic link isn't a copy" with scenarios {
       file_details.make_symlink("../raid", "ssd/all") catch e { panic("{e}") }
     })
 
-    expect check() == held_up("C2.MP4: a symbolic link")
+    expect check() == held_up("no copy (C2.MP4: a symbolic link)")
   })
 }
 

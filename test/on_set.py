@@ -68,7 +68,7 @@ def copies_and_links(watcher):
 
     for link, target, reason in [
         (os.link, "raid/A/DCIM/C1.MP4", "only a hard link"),
-        (os.symlink, "../raid/A/DCIM/C1.MP4", "C1.MP4: a symbolic link"),
+        (os.symlink, "../raid/A/DCIM/C1.MP4", "no copy (C1.MP4: a symbolic link)"),
         (os.link, "cards/A/DCIM/C1.MP4", "only a hard link"),
     ]:
         with watcher.says(CLIP + reason, never=SAFE):
@@ -93,12 +93,12 @@ def copies_and_links(watcher):
 
 def damage(watcher):
     copy = "ssd/monday/नाच 1.mp4"
-    with watcher.says(CLIP + "no copy", never=SAFE):
+    with watcher.says(CLIP + "no copy (monday/नाच 1.mp4 differs)", never=SAFE):
         poke(copy, middle, dance[middle] ^ 1)
     with watcher.says(SAFE):
         poke(copy, middle, dance[middle])
 
-    # Linux reports neither of these writes to a watch on the root, so a sweep has to find them.
+    # Linux doesn't report a write through a mapping to a watch, so a sweep has to find it.
     os.link(copy, "outside")
     for name in ["outside", copy]:
         with open(name, "r+b") as file, mmap.mmap(file.fileno(), 0) as mapping:
@@ -119,7 +119,7 @@ def reuse(watcher):
         shutil.rmtree("cards/A/DCIM")
 
     # The next load has the same name and size, and yesterday's copies are still there.
-    with watcher.says("A/DCIM/C1.MP4: raid: A/DCIM/C1.MP4 differs; ssd: no copy", never=SAFE):
+    with watcher.says("A/DCIM/C1.MP4: raid: no copy (A/DCIM/C1.MP4 differs)", never=SAFE):
         put("cards/A/DCIM/C1.MP4", dance[:middle] + os.urandom(len(dance) - middle))
     with watcher.says("A: gone"):
         shutil.rmtree("cards/A")
