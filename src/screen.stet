@@ -24,19 +24,34 @@ pub fn show(screen: terminal.Screen) {
 
 fn view(current: Frozen<Board>?) {
   if current is some(shown) {
-    ui.panel("Cards", () => cards(shown))
-    for warning in shown.warnings {
-      ui.text(" Warning: {warning}", style: Style { color: :yellow })
-    }
-
-    ui.panel("Holding them up", () => holdups(shown))
+    ui.with_size((_, rows) => sections(shown, rows))
   } else {
     ui.panel("Cards", () => ui.label("Looking through the folders…"))
     ui.spacer()
   }
 
-  ui.label(" ↑ ↓ scroll   q quit", style: Style { dim: true })
+  ui.label(" ↑ ↓ scroll   tab other list   q quit", style: Style { dim: true })
   if ui.is_pressed(:char('q')) { ui.quit() }
+}
+
+fn sections(shown: Board, rows: Int) {
+  ui.autofocus("holdups")
+  ui.panel("Cards", () => {
+    if shown.cards.is_empty() { return ui.label("No cards.") }
+    height = min(shown.cards.size, max(rows / 2, 1))
+    ui.scroll_list(
+      "cards",
+      shown.cards.size,
+      height: :fixed(height),
+      index => card_row(shown, shown.cards[index]),
+    )
+  })
+
+  for warning in shown.warnings {
+    ui.text(" Warning: {warning}", style: Style { color: :yellow })
+  }
+
+  ui.panel("Holding them up", () => holdups(shown))
 }
 
 table badge_style(verdict: Verdict) -> Style {
@@ -45,21 +60,15 @@ table badge_style(verdict: Verdict) -> Style {
   :empty => Style { dim: true }
 }
 
-fn cards(shown: Board) {
-  if shown.cards.is_empty() { ui.label("No cards.") }
-  for card in shown.cards {
-    runs = [
-      Run { text: "{shown.padded_name(card)} ", style: Style { bold: true } },
-      Run {
-        text: " {board.headline(card.verdict)} ".pad_end(14),
-        style: badge_style(card.verdict),
-      },
-      Run { text: " {card.summary}" },
-      Run { text: work_left(card), style: Style { dim: true } },
-    ]
+fn card_row(shown: Board, card: Card) {
+  runs = [
+    Run { text: "{shown.padded_name(card)} ", style: Style { bold: true } },
+    Run { text: " {board.headline(card.verdict)} ".pad_end(14), style: badge_style(card.verdict) },
+    Run { text: " {card.summary}" },
+    Run { text: work_left(card), style: Style { dim: true } },
+  ]
 
-    ui.styled_text(runs, wraps: false)
-  }
+  ui.styled_text(runs, wraps: false)
 }
 
 fn work_left(card: Card) -> Text {

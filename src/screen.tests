@@ -1,0 +1,28 @@
+import ./board { Holdup }
+
+fn drawn(edit session: ui.Session, shown: Board) -> Text {
+  session.render((edit provider) => with ui.View = edit provider { view(Frozen.of(shown)) }).text()
+}
+
+test "every card and every clip can be scrolled to" {
+  shown = Board {
+    cards: List.filled_by(30, n => Card {
+      name: "K{n}",
+      verdict: :hold,
+      summary: "waiting",
+      bytes_left: 1500,
+      holdups: List.filled_by(n % 3, clip => Holdup { path: "C{clip}", reason: "no copy" }),
+    }),
+  }
+
+  var session = ui.Session.new((60, 20))
+  first = drawn(edit session, shown)
+  expect first.contains("K0   DO NOT WIPE   waiting, 1.5 kB to check")
+  expect first.contains("K1  C0  no copy") and not first.contains("K29")
+
+  session.send_event(:key(:end, :plain))
+  expect drawn(edit session, shown).contains("K29  C1  no copy")
+  session.send_keys("\t")
+  session.send_event(:key(:end, :plain))
+  expect drawn(edit session, shown).contains("K29  DO NOT WIPE")
+}
