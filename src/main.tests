@@ -1,5 +1,6 @@
 // These tests run the real main on a simulated machine.
 import file_details
+import io
 import extra/tui
 import server/scenarios {
   CommandResult, HostProcess, becomes_true, main_host, remove_file, run_command, set_disk_fault,
@@ -176,5 +177,96 @@ test "a terminal shows the live board, and can quit while a drive hangs" with sc
     expect becomes_true(11s, () => on_screen(process).contains("can't be confirmed"))
     process.type_text("q")
     expect process.wait_for_exit(1s) == 0
+  })
+}
+
+table Spot | path: Path    | top: Str {
+  clip     | "cards/A/one" | "card"
+  extra    | "cards/A/two" | "card"
+  raid     | "raid/one"    | "raid"
+  renamed  | "raid/take"   | "raid"
+  ssd      | "ssd/one"     | "ssd"
+}
+
+type Take = red | tan
+
+type Action =
+  | save(Spot, Take)
+  | overwrite(Spot, Take)
+  | remove(Spot)
+  | rename(Spot, Spot)
+  | link(Spot, Spot)
+
+type Actions = List<(Action, Bool)> where it.size <= 6
+
+// Hard links have the same number.
+data ModelFile { number: Int, take_name: Take }
+
+fn perform(action: Action, number: Int, edit model: Map<Spot, ModelFile>) {
+  match action {
+    :save(spot, contents) => {
+      io.save(spot.path, contents.name)
+      model[spot] = ModelFile { number, take_name: contents }
+    }
+    :overwrite(spot, contents) => {
+      target = copy (model.get(spot) else return)
+      io.open_to_write(spot.path).write_at(0, contents.name)
+      for _, edit file in model {
+        if file.number == target.number { file.take_name = contents }
+      }
+    }
+    :remove(spot) => {
+      io.remove(spot.path)
+      model.swap_remove(spot)
+    }
+    :rename(from, to) => if model.has(from) and not model.has(to) {
+      io.rename(from.path, to.path)
+      model[to] = model.swap_remove(from) else panic("it's there")
+    }
+    :link(from, to) => if model.has(from) and not model.has(to) {
+      file_details.make_hard_link(from.path, to.path)
+      model[to] = model[from]
+    }
+  }
+}
+
+fn should_be_safe(model: Map<Spot, ModelFile>) -> Bool {
+  [clips, raid, ssd] = ["card", "raid", "ssd"].map(top => {
+    model.filter_map((spot, file) => if spot.top == top { file } else { none })
+  }) else panic("there are three")
+
+  not clips.is_empty() and clips.all(clip => raid.any(one => ssd.any(other => {
+    [one, other].all(file => file.take_name == clip.take_name and not clips.has(file))
+      and one.number != other.number
+  })))
+}
+
+test "the journal agrees with a model, whatever the assistant does" (actions: Actions)
+    with scenarios {
+  set_time_limit(120s)
+  files: List<(Str, [u8])> = [("cards/A/one", "red"), ("raid/one", "red"), ("ssd/one", "red")]
+  scenarios.run(main, autostart: false, files: files, () => {
+    var model = Map.of([Spot.clip, :raid, :ssd], spot => {
+      (spot, ModelFile { number: -1 - Int(spot), take_name: :red })
+    })
+
+    process = start_command("{usual_arguments} --settle 100ms")
+    expect becomes_true(5s, () => is_safe(process))
+    for index, (action, pauses) in actions {
+      main_host().run_function(() => perform(action, index, edit model) catch e { panic("{e}") })
+      if pauses or index == actions.size - 1 {
+        wait(8s)  // Long enough for a sweep, which is how a new hard link is noticed.
+        expect is_safe(process) == should_be_safe(model)
+      }
+    }
+  })
+}
+
+test "no failure of the disk gets a damaged copy accepted, or a part of the card overlooked"
+    with scenarios {
+  on_set(() => {
+    write_file("ssd/A/C2.MP4", "other dancE")
+    result = simulate(() => check())
+    expect result.exit_code != 0 and not result.stdout.contains("SAFE")
   })
 }
