@@ -90,11 +90,15 @@ pub fn Listing.update_file(edit self, path: Str, found: Stamp?, now: MonotonicTi
   }
 }
 
-// Gives these files new versions, under all of their names.
-pub fn Listing.renew(edit self, written: Set<FileId>, now: MonotonicTime) {
-  claim every _, version in @files {
+spec fn is_renewed(listing: Listing, written: Set<FileId>, now: MonotonicTime) -> Bool {
+  every _, version in listing.files {
     if written.has(version.stamp.id) { version.since == now }
   }
+}
+
+// Gives these files new versions, under all of their names.
+pub fn Listing.renew(edit self, written: Set<FileId>, now: MonotonicTime) {
+  claim is_renewed(self, written, now)
 
   for _, edit version in @files {
     if written.has(version.stamp.id) { version.since = now }
@@ -103,6 +107,9 @@ pub fn Listing.renew(edit self, written: Set<FileId>, now: MonotonicTime) {
 
 // A write through one hard link changes all the others, wherever they are.
 pub fn Inventory.renew(edit self, written: Set<FileId>, now: MonotonicTime) {
+  claim every _, card in @cards { is_renewed(card, written, now) }
+  claim every root in @roots { is_renewed(root, written, now) }
+
   for _, edit card in @cards { card.renew(written, now) }
   for edit root in @roots { root.renew(written, now) }
 }
