@@ -16,3 +16,24 @@
 5. A card that can't be read in full is never called safe.
 6. The board names exactly the clips that hold a card up, and a card that none holds up is cleared.
 7. The watcher never changes a card or a backup.
+
+## Other rules
+- A card with no files is EMPTY and not safe, since a card that isn't mounted looks the same.
+- A symbolic link, pipe or device on a card holds it up, as something that can't be checked.
+- Names don't matter, so one copy serves any number of clips that have the same bytes.
+- A file that's a hard link to anything on any card isn't a copy. Hard links under the roots count as
+  one copy between them.
+- Renaming a file, linking it, or changing its mode or times withdraws its credit until it has been
+  compared again, since that can't be told from an edit. Renaming a folder within a root doesn't.
+- Nothing is remembered between runs, or about a card or a drive that's been away. If Linux drops
+  its reports of changes for a card or a root, all of that one is compared again.
+- Changes that Linux doesn't report are found by a sweep of every folder. There's one every 5 s, or
+  after ten times as long as the last one took, and one just before any card is cleared.
+- While a drive keeps the watcher waiting for over 5 s, every card shows DO NOT WIPE.
+- "Nearly finished" means the fewest bytes left to compare. Cards that have a likely copy for all
+  that they need go before those that are still waiting for one.
+- A file that can't be read, or is open for writing, is tried again after 3 s, but not with `--once`.
+  A copy that couldn't be flushed isn't tried again until it changes.
+- A missing root or cards folder is a warning, and is picked up when it appears. A root that turns
+  out to be within another while the watcher runs gives no credit.
+- `--once` doesn't wait for copying to finish. A file that's still changing holds its card up.
