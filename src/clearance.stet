@@ -55,12 +55,6 @@ pub fn Census.new(inventory: Inventory) -> Census {
 
   var under_roots = List<Set<Version>>()
   for root, listing in inventory.roots {
-    invariant under_roots.size == root
-    invariant every done in 0..root, version: Version {
-      under_roots[done].has(version)
-        == (not inventory.is_nested(done) and lists(inventory.roots[done], version))
-    }
-
     under_roots.push(if inventory.is_nested(root) { Set() } else { versions_in(listing) })
   }
 

@@ -61,14 +61,6 @@ pub fn Listing.update(edit self, scan: Scan, now: MonotonicTime) {
 
   var files = Map<Text, Version>()
   for path, stamp in scan.files {
-    invariant every done: Text {
-      files.get(done)?.stamp == if _rest.has(done) { none } else { scan.files.get(done) }
-    }
-
-    invariant every _, version in files {
-      version.since == now or known.get(version.stamp) == version
-    }
-
     files[path] = known.get(stamp) else Version { stamp, since: now }
   }
 

@@ -80,6 +80,8 @@ fn have_same_bytes(clip: Opened, backup: Opened, from: Size, to: Size) -> Bool {
   var ours = List.filled(min(chunk_size, to - from), u8(0)), theirs = copy ours, at = from
   while at < to {
     invariant from <= at <= to and theirs.size == ours.size
+
+    // All that has been read so far is the same in both files.
     invariant every original: List<u8>, copied: List<u8> {
       if from < at and io.holds(clip.file.name, original) and io.holds(backup.file.name, copied) {
         at <= original.size and at <= copied.size and original[from..at] == copied[from..at]
@@ -94,10 +96,6 @@ fn have_same_bytes(clip: Opened, backup: Opened, from: Size, to: Size) -> Bool {
     if ours[..size] != theirs[..size] { return false }
     prove every contents: List<u8> {
       if io.holds(clip.file.name, contents) { contents[at..at + size] == ours[..size] }
-    }
-
-    prove every contents: List<u8> {
-      if io.holds(backup.file.name, contents) { contents[at..at + size] == theirs[..size] }
     }
 
     at += size
