@@ -42,6 +42,16 @@ fn watch<E: Copy>(folders: Folders, settle: Duration, show: concurrent fn() fail
 }
 
 fn check_once(folders: Folders, settle: Duration) {
+  // A script wipes every card on an exit code of 0, so that's for a printed board that's all safe.
+  claim before tasks.Exit.quit(code) {
+    any watcher.check_once(_, _) returned board {
+      spec is_all_safe = board.cards.size > 0
+        and every card in board.cards { card.verdict is :safe }
+      (code == if is_all_safe { 0 } else { 1 })
+        and any io.write_stdout(printed) returned _ { printed == board.text().bytes }
+    }
+  }
+
   cores.each(2, thread => {
     if thread == 1 { return checker.run(folders) }
     board = watcher.check_once(folders, settle)

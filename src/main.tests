@@ -47,6 +47,34 @@ test "a card is cleared when its last copy is there, whatever that's named" with
   })
 }
 
+test "--once exits with 0 only if every card is safe" with scenarios {
+  on_set(() => {
+    write_file("ssd/take 2", "other dance")
+    name = each("0", "B")  // One comes before A, and one after.
+    write_file("cards/{name}/C1.MP4", "never copied")
+    expect check() == CommandResult {
+      exit_code: 1,
+      stdout: """
+        A  SAFE TO WIPE  2 of 2 clips verified twice
+        {name}  DO NOT WIPE   0 of 1 clip verified twice
+
+        {name} is held up by:
+          C1.MP4  raid: no copy; ssd: no copy
+
+        """,
+    }
+
+    remove_file("cards/{name}/C1.MP4")
+    expect check() == CommandResult {
+      exit_code: 1,
+      stdout: "A  SAFE TO WIPE  2 of 2 clips verified twice\n{name}  EMPTY         no clips\n",
+    }
+
+    write_file("cards/{name}/C1.MP4", "first dance")
+    expect check().exit_code == 0
+  })
+}
+
 test "a damaged or unfinished copy is named" with scenarios {
   on_set(() => {
     write_file("ssd/A/C2.MP4", "other dancE")
