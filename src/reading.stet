@@ -34,6 +34,15 @@ fn Located.open(self) -> Opened {
 // Fails unless the open file is still the expected version, and nobody is writing it. A stamp alone
 // misses a copier that has paused, and one that writes through a memory mapping.
 fn Opened.confirm(self) {
+  claim if succeeds {
+    (last file_details.metadata_of<io.File>(file) returned found
+        and file.name == @file.name
+        and scanning.stamp_of(found) == @located.version.stamp)
+      and last io.Folder.is_open_for_writing(_, asked) returned answer
+      and asked == @located.path
+      and answer != true
+  }
+
   Located { path, version, .. } = @located
   metadata = file_details.metadata_of(@file) catch e { fail @located.unreadable(e) }
   if scanning.stamp_of(metadata) != version.stamp { fail Unusable { version, trouble: :changed } }
@@ -104,6 +113,10 @@ fn have_same_bytes(clip: Opened, backup: Opened, from: Size, to: Size) -> Bool {
   true
 }
 
+spec fn was_confirmed(version: Version) -> Bool {
+  any Opened.confirm(opened) returned _ { opened.located.version == version }
+}
+
 // Compares up to `max_bytes` more of two files, which are known to be the same up to `from`.
 pub fn compare(clip: Located, backup: Located, from: Size, max_bytes: Size) -> Comparison {
   require from <= clip.version.stamp.size
@@ -114,6 +127,21 @@ pub fn compare(clip: Located, backup: Located, from: Size, max_bytes: Size) -> C
         and start == from
         and if result is :same_up_to(next) { end == next } else { end == backup.version.stamp.size }
     }
+  }
+
+  // Both files are checked before a slice is read, and again afterward.
+  claim before have_same_bytes(_, _, _, _) {
+    was_confirmed(clip.version) and was_confirmed(backup.version)
+  }
+
+  claim if succeeds {
+    after have_same_bytes(_, _, _, _) returned _ {
+      was_confirmed(clip.version) and was_confirmed(backup.version)
+    }
+  }
+
+  claim if succeeds and result is :same {
+    any Opened.flush(flushed) returned _ { flushed.located.version == backup.version }
   }
 
   size = clip.version.stamp.size

@@ -1,10 +1,15 @@
 import system { FakeDisk }
+import tasks
 import ./samples { at }
 
 with Fs, Disk, FileInfo, FileControl = FakeDisk.new()
 
 fn put(path: Str, contents: [u8]) -> Located {
   Fs.files["top/{path}"] = copy contents
+  located(path)
+}
+
+fn located(path: Str) -> Located {
   version = Version { stamp: scanning.scan("top").files[path], since: at(0s) }
   Located { top: "top", path, version }
 }
@@ -45,6 +50,103 @@ test "a file that's open for writing isn't compared" {
   expect compare_all(clip, backup) fails Unusable { trouble: :being_written, .. }
   writer.close()
   expect compare_all(clip, backup) == :same
+}
+
+table Meddling | trouble: Trouble {
+  rewrite      | :changed
+  truncate     | :changed
+  hold_open    | :being_written
+}
+
+// A disk on which another program gets at one file just after a given number of reads.
+type MeddledDisk { path: Text, meddling: Meddling, reads_left: Int, writer: io.File? = none }
+
+MeddledDisk is Disk {
+  fn read_at_yielding(
+    edit self,
+    file: system.OpenFile,
+    at: Int,
+    edit into: [u8],
+  ) -> Disk.read_at_yielding {
+    read = Disk.read_at(file, at, edit into)
+    @reads_left -= 1
+    if @reads_left == 0 {
+      @meddle() catch e { panic("{e}") }
+    }
+
+    match read {
+      :ok(count) => :ok(count)
+      :failed(reason) => :failed(reason)
+    }
+  }
+
+  forward open,
+    open_like,
+    open_to_change,
+    open_above,
+    save_target,
+    draft,
+    draft_in_turn,
+    draft_like,
+    create_to_replace,
+    publish,
+    copy_range,
+    read_at,
+    write_at,
+    sync,
+    sync_yielding,
+    resize,
+    reserve,
+    truncate_and_reopen,
+    size,
+    stat_file,
+    lock,
+    is_locked,
+    sync_parent,
+    unlink,
+    keep_open,
+    free_space,
+    close,
+    real_path
+}
+
+fn MeddledDisk.meddle(edit self) fails io.Error {
+  _ = tasks.sleep(1s)  // A write within the same tick of the clock would leave the stamp as it was.
+  writer = io.open_to_write("top/{@path}", durable: false)
+  match @meddling {
+    :rewrite => writer.write_at(0, "D")
+    :truncate => writer.resize(2)
+    :hold_open => @writer = writer
+  }
+}
+
+test "a slice doesn't count if either file is touched while it's read" {
+  (clip, backup) = (put("clip", "dance"), put("copy", "dance"))
+  (touched, meddling) = (if each(true, false) { clip } else { backup }, each(Meddling.all))
+  with Disk = MeddledDisk { path: touched.path, meddling, reads_left: each(1, 2) } {
+    _ = compare(clip, backup, 0, each(3, 5)) catch e {
+      expect e == Unusable { version: touched.version, trouble: meddling.trouble }
+      return
+    }
+  }
+
+  panic("the comparison should have failed")
+}
+
+test "a sample doesn't count if the file is touched while it's read" {
+  (clip, meddling) = (put("clip", "dance"), each(Meddling.all))
+  with Disk = MeddledDisk { path: "clip", meddling, reads_left: each(1, 3) } {
+    expect sample(clip) fails Unusable { trouble, .. } and trouble == meddling.trouble
+  }
+}
+
+test "a copy that has matched survives a power cut, along with its folders" {
+  clip = put("clip", "dance")
+  io.make_folders("top/day/A", durable: false)
+  io.save("top/day/A/copy", "dance", durable: false)
+  expect compare_all(clip, located("day/A/copy")) == :same
+  Disk.restart(each(0..9))
+  expect io.read_text("top/day/A/copy") == "dance"
 }
 
 test "a copy that can't be flushed isn't a match" {
