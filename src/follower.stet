@@ -49,6 +49,8 @@ pub fn Follower.sweep(edit self) {
 
 // Collects Linux's reports of changes for this long.
 pub fn Follower.listen(edit self, time: Duration) {
+  claim identical(@inventory, old @inventory)
+
   tasks.limit_waits(time, () => {
     tasks.each(edit @followed, (_, followed) => followed.listen())
     _ = tasks.sleep(forever)
@@ -72,6 +74,8 @@ fn Followed.listen(edit self) {
 
 // Brings the inventory up to date, and returns whether it may have changed.
 pub fn Follower.catch_up(edit self) -> Bool {
+  claim result or identical(@inventory, old @inventory)
+
   var has_changed = @survey(), written = Set<FileId>()
   for edit followed in @followed {
     if not followed.needs_scan and followed.changes.is_empty() { continue }
@@ -87,20 +91,51 @@ pub fn Follower.catch_up(edit self) -> Bool {
   has_changed
 }
 
+spec fn knows_no_files(inventory: Inventory, place: Place) -> Bool {
+  match place {
+    :card(name) => inventory.cards.get(name) is some(card) and card.files.is_empty()
+    :root(root) => inventory.roots.get(root) is some(listing) and listing.files.is_empty()
+  }
+}
+
 // Starts afresh on each card or root that has arrived or been swapped, and forgets those that have
 // gone. A reused card can have the same names, sizes and inode numbers as the one before it.
 fn Follower.survey(edit self) -> Bool {
-  survey = @folders.survey()
-  has_changed = survey.failure != @cards_failure or survey.tops.size != @followed.size
-  @cards_failure = survey.failure
+  // Nothing is remembered about a card that has gone, or a path that leads to another folder now.
+  claim last Folders.survey(_) returned found
+    and (every name, _ in @inventory.cards { found.tops.has(:card(name)) })
+    and every place, top in found.tops {
+      (any known in old @followed { known.place == place and known.top == top })
+        or knows_no_files(@inventory, place)
+    }
+
+  claim result or identical(@inventory, old @inventory)
+
+  (survey, card_count) = (@folders.survey(), @inventory.cards.size)
+  var has_changed = survey.failure != @cards_failure
   @followed.retain(followed => survey.tops.get(followed.place) is some(top) and top == followed.top)
   @inventory.cards.retain((name, _) => survey.tops.has(:card(name)))
+  if @inventory.cards.size != card_count { has_changed = true }
   for place, top in survey.tops {
+    invariant every followed in @followed {
+      not _rest.has(followed.place) or any known in old @followed {
+        known.place == followed.place and survey.tops[followed.place] == known.top
+      }
+    }
+
+    invariant every done, its_top in survey.tops {
+      _rest.has(done)
+        or (any known in old @followed { known.place == done and known.top == its_top })
+        or knows_no_files(@inventory, done)
+    }
+
     if @followed.any(followed => followed.place == place) { continue }
     @followed.push(Followed { place, top })
     @inventory.listing(place) = Listing {}
+    has_changed = true
   }
 
+  @cards_failure = survey.failure
   has_changed
 }
 

@@ -84,6 +84,46 @@ test "cards are followed as they come and go" {
   expect follower.step() and follower.inventory.cards.is_empty()
 }
 
+fn Follower.versions_at(self, place: Place) -> List<Version> {
+  match place {
+    :card(name) => @inventory.cards[name].files.values()
+    :root(root) => @inventory.roots[root].files.values()
+  }
+}
+
+test "nothing is remembered about a card or a root that's swapped for one that looks the same" {
+  io.make_folders("cards/A/day")
+  io.rename("cards/A/clip", "cards/A/day/clip")
+  Fs.max_watches = each(none, some(0))  // Linux reports a mount to no watch.
+  var follower = started()
+  (place, other) = each((Place.card("A"), Place.root(0)), (Place.root(0), Place.card("A")))
+  [before] = follower.versions_at(place) else panic("it has one file")
+  untouched = follower.versions_at(other)
+
+  // Moving a file's folder leaves the file's stamp as it was.
+  top = follower.folders.path(place)
+  io.rename(top, "ejected")
+  io.make_folders(top)
+  io.rename("ejected/day", "{top}/day")
+  expect follower.step()
+  expect follower.versions_at(place) is [after] and after.stamp == before.stamp and after != before
+  expect follower.versions_at(other) == untouched
+}
+
+test "nothing is remembered about a card or a root that has been away" {
+  Fs.max_watches = each(none, some(0))
+  var follower = started()
+  place = each(Place.card("A"), Place.root(0))
+  [before] = follower.versions_at(place) else panic("it has one file")
+
+  top = follower.folders.path(place)
+  io.rename(top, "ejected")
+  expect follower.step() and not follower.inventory.versions().has(before)
+  io.rename("ejected", top)
+  expect follower.step()
+  expect follower.versions_at(place) is [after] and after.stamp == before.stamp and after != before
+}
+
 test "with no watches to be had, there's a warning, and sweeps still find changes" {
   Fs.max_watches = 0
   var follower = started()
