@@ -1,0 +1,79 @@
+import io
+import system { Disks, FakeDisk }
+import unix { FakeWatch, Watch }
+import ./checker { JobQueue }
+
+// Card A has both of its copies, and card B lacks the one on the ssd.
+fn disk() -> FakeDisk {
+  var fake = FakeDisk.new()
+  for top in ["cards", "raid", "ssd"] { fake.files["{top}/A/one"] = "red".bytes }
+  for top in ["cards", "raid"] { fake.files["{top}/B/two"] = "tan".bytes }
+  fake
+}
+
+with Fs, Disk, Disks, FileInfo, FileControl = disk(), Watch = FakeWatch.new(), Jobs = JobQueue()
+
+fn on_set() -> Folders { Folders { cards: "cards", roots: ["raid", "ssd"] } }
+
+fn finish_jobs() { tasks.limit_waits(100ms, () => checker.run(on_set())) }
+
+// Lets the checker finish its jobs, and then runs a round. Returns the cards that are shown as
+// safe.
+fn Watcher.step(edit self) -> List<Text> {
+  finish_jobs()
+  @round()
+  @board.cards.filter_map(card => if card.verdict is :safe { card.name } else { none })
+}
+
+// Returns a watcher that has cleared card A, well before its next regular sweep.
+fn started() -> Watcher {
+  var watcher = Watcher(on_set(), settle: 100ms, retry_delay: 3s)
+  expect watcher.step() == [] and watcher.step() == ["A"]
+  watcher
+}
+
+// Linux reports none of these. A sweep is the only way to find them.
+type Unreported = new_clip | clip_rewritten | copy_rewritten | copy_removed
+
+fn make_unreported(change: Unreported) {
+  match change {
+    :new_clip => Fs.write_file("cards/B/three", "blue")
+    :clip_rewritten => Fs.write_file("cards/B/two", "TAN")
+    :copy_rewritten => Fs.write_file("raid/B/two", "TAN")
+    :copy_removed => _ = Fs.files.swap_remove("raid/B/two")
+  }
+}
+
+test "a card is cleared as soon as its last copy has matched" {
+  var watcher = started()
+  io.save("ssd/two", "tan")
+  expect List.filled_by(3, _ => watcher.step()) == [["A"], ["A"], ["A", "B"]]
+}
+
+test "a change that nobody reported is found before a card is cleared" {
+  var watcher = started()
+  io.save("ssd/two", "tan")
+  expect watcher.step() == ["A"] and watcher.step() == ["A"]
+
+  // The last comparison is done, and only the round that would clear card B is left.
+  finish_jobs()
+  make_unreported(each(Unreported.all))
+  expect Clock.monotonic() + 1s < watcher.next_sweep
+  for _ in 0..5 { expect watcher.step() == ["A"] }
+}
+
+test "a change that nobody reported withdraws a clearance at the next regular sweep" {
+  var watcher = started()
+  Fs.write_file("raid/A/one", "RED")
+  changed_at = Clock.monotonic()
+  while watcher.step() == ["A"] { expect Clock.monotonic() - changed_at < 5.5s }
+}
+
+test "a file that couldn't be read is tried again after the delay" {
+  Disk.read_at_yielding.answer_next(:failed(:other))
+  var watcher = Watcher(on_set(), settle: 100ms, retry_delay: 3s)
+  expect watcher.step() == [] and watcher.step() == []
+  failed_at = Clock.monotonic()
+  while watcher.step() == [] { expect Clock.monotonic() - failed_at < 4s }
+  expect Clock.monotonic() - failed_at >= 3s
+}
