@@ -1,7 +1,6 @@
 import ./candidates { Timing }
-import ./evidence { Pair }
 import ./inventory { Version }
-import ./samples { at, id, listing, matching, version }
+import ./samples { at, id, listing, matching, not_begun, version }
 
 fn board_of(inventory: Inventory, evidence: Evidence) -> Board {
   plan = Plan(inventory, evidence, Timing { now: at(10s), settle: 2s })
@@ -40,7 +39,7 @@ test "the board reports what reading a file turned up" {
   evidence.record(:set_back(version(3), :being_written), at(each(5s, 15s)))
   expect shuttle_says(only(version(3)), evidence) == "x/C1 is still open for writing"
 
-  evidence.record(:compared(Pair { clip: version(1), backup: version(3) }, :different), at(0s))
+  evidence.record(:compared(not_begun(version(1), version(3)).refuted()), at(0s))
   for inode in [1, 3] { evidence.record(:sampled(version(inode), 7), at(0s)) }
   expect shuttle_says(only(version(3)), evidence) == "no copy (x/C1 differs)"
   expect shuttle_says(listing([("renamed", version(3))]), evidence) == "no copy (renamed differs)"

@@ -1,7 +1,8 @@
 // Finds the likely copies of clips under one root. This only decides what's worth comparing, so a
 // wrong guess here costs time and clears nothing.
 import ./clearance { Census }
-import ./evidence { Comparison, Evidence, Pair }
+import ./comparison { Outcome, Pair }
+import ./evidence { Evidence }
 import ./inventory { Listing, Place, Version }
 
 pub data Source { place: Place, path: Text, version: Version }
@@ -106,20 +107,20 @@ pub fn Candidates.likely_copies(self, clip: Source, evidence: Evidence) -> List<
 pub fn Candidates.refuted(self, clip: Source, evidence: Evidence) -> Source? {
   size = clip.version.stamp.size
   if @twins.get((name_in(clip.path), size)) is some(twin)
-      and comparison(clip, twin, evidence) is :different {
+      and outcome(clip, twin, evidence) is :different {
     return twin
   }
 
   lookalikes = try @by_sample.get((size, try evidence.sample(clip.version)))
-  lookalikes.first_where(source => comparison(clip, source, evidence) is :different)
+  lookalikes.first_where(source => outcome(clip, source, evidence) is :different)
 }
 
-fn comparison(clip: Source, backup: Source, evidence: Evidence) -> Comparison {
-  evidence.comparison(Pair { clip: clip.version, backup: backup.version })
+fn outcome(clip: Source, backup: Source, evidence: Evidence) -> Outcome {
+  evidence.outcome(Pair { clip: clip.version, backup: backup.version })
 }
 
 fn is_untried(clip: Source, backup: Source, evidence: Evidence) -> Bool {
-  comparison(clip, backup, evidence) is :same_up_to(_)
+  outcome(clip, backup, evidence) is :undecided
 }
 
 pub fn Candidates.unsampled_of_size(self, size: Size) -> [Source] {

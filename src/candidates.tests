@@ -1,5 +1,5 @@
 import ./inventory { Inventory }
-import ./samples { at, listing, version }
+import ./samples { at, listing, not_begun, version }
 
 fn clip() -> Source {
   Source { place: :card("A"), path: "DCIM/C1.MP4", version: version(1) }
@@ -34,7 +34,7 @@ test "a renamed copy is found by its sample, until it proves to be different" {
   }
 
   expect likely(files, evidence) == ["take 1"]
-  evidence.record_comparison(Pair { clip: version(1), backup: version(2) }, :different)
+  evidence.record_comparison(not_begun(version(1), version(2)).refuted())
   expect likely(files, evidence).is_empty()
 }
 

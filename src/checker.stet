@@ -2,12 +2,12 @@
 // slice, however long the clip is.
 import tasks
 import ./candidates { Source }
-import ./evidence { Evidence, Finding, Pair }
+import ./evidence { Evidence, Finding }
 import ./folders { Folders }
 import ./plan { Job }
 import ./reading { Located }
 
-const slice_bytes = 32 << 20
+const usual_slice_bytes = 32 << 20
 const jobs_arrived = tasks.Notify.new()
 
 pub locked port Jobs = JobQueue { assign, next, report, take_findings }
@@ -52,12 +52,11 @@ fn rest_of(job: Job, recent: Evidence) -> Job? {
       is_open = recent.sample(source.version) is none and recent.trouble(source.version) is none
       if is_open { job } else { none }
     }
-    :compare(clip, backup, from) => {
+    :compare(clip, backup, planned) => {
       if recent.trouble(clip.version) is not none { return none }
       if recent.trouble(backup.version) is not none { return none }
-      pair = Pair { clip: clip.version, backup: backup.version }
-      :same_up_to(done) = recent.comparison(pair) else return none
-      :compare(clip, backup, max(from, done))
+      latest = try recent.unfinished(planned.pair)
+      :compare(clip, backup, if latest.same_up_to > planned.same_up_to { latest } else { planned })
     }
   }
 }
@@ -69,18 +68,18 @@ pub fn run(folders: Folders) {
   }
 }
 
-fn perform(folders: Folders, job: Job) -> Finding {
-  attempt(folders, job) catch reading.Unusable { version, trouble } { :set_back(version, trouble) }
+fn perform(folders: Folders, job: Job, slice_bytes: Size = usual_slice_bytes) -> Finding {
+  attempt(folders, job, slice_bytes) catch reading.Unusable { version, trouble } {
+    :set_back(version, trouble)
+  }
 }
 
-fn attempt(folders: Folders, job: Job) -> Finding {
+fn attempt(folders: Folders, job: Job, slice_bytes: Size) -> Finding {
   match job {
     :sample(source) => :sampled(source.version, reading.sample(locate(folders, source)))
-    :compare(clip, backup, from) => {
-      comparison =
-        reading.compare(locate(folders, clip), locate(folders, backup), from, slice_bytes)
-      :compared(Pair { clip: clip.version, backup: backup.version }, comparison)
-    }
+    :compare(clip, backup, so_far) => :compared(
+      reading.compare(locate(folders, clip), locate(folders, backup), so_far, slice_bytes)
+    )
   }
 }
 

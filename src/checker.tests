@@ -1,24 +1,25 @@
 import system { FakeDisk }
+import ./comparison { Comparison }
 import ./inventory { Place, Version }
-import ./samples { at, version }
+import ./samples { at, matched, not_begun, version }
 import ./scanning
 
 fn source(inode: Int) -> Source {
   Source { place: :root(0), path: "{inode}", version: version(inode) }
 }
 
-fn comparing(clip: Int, backup: Int, from: Size = 0) -> Job {
-  :compare(source(clip), source(backup), from)
-}
+fn pair(clip: Int, backup: Int) -> Comparison { not_begun(version(clip), version(backup)) }
 
-fn pair(clip: Int, backup: Int) -> Pair { Pair { clip: version(clip), backup: version(backup) } }
+fn comparing(clip: Int, backup: Int, from: Size = 0) -> Job {
+  :compare(source(clip), source(backup), pair(clip, backup).extended(from))
+}
 
 test "a comparison that a new plan has overtaken goes on from where it stopped" {
   var queue = JobQueue()
   queue.assign([comparing(3, 4), comparing(1, 2)])
-  queue.report(:compared(pair(1, 2), :same_up_to(50)))
+  queue.report(:compared(pair(1, 2).extended(50)))
   expect queue.next() == comparing(3, 4)
-  queue.report(:compared(pair(3, 4), :same))
+  queue.report(:compared(pair(3, 4).extended(100)))
   expect queue.next() == comparing(1, 2, 50)
   expect queue.take_findings().size == 2 and queue.take_findings().is_empty()
 }
@@ -26,8 +27,8 @@ test "a comparison that a new plan has overtaken goes on from where it stopped" 
 test "a job that ends after it was overtaken isn't done again" {
   var queue = JobQueue()
   queue.assign([comparing(3, 4), comparing(1, 2)])
-  queue.report(:compared(pair(1, 2), :different))
-  queue.report(:compared(pair(3, 4), :same))
+  queue.report(:compared(pair(1, 2).refuted()))
+  queue.report(:compared(pair(3, 4).extended(100)))
   expect queue.next() is none
 }
 
@@ -36,13 +37,13 @@ test "a setback drops every job that needs the file" {
   queue.assign([comparing(1, 2), comparing(5, 6), :sample(source(2)), comparing(3, 2)])
   queue.report(:set_back(version(2), :changed))
   expect queue.next() == comparing(5, 6)
-  queue.report(:compared(pair(5, 6), :same))
+  queue.report(:compared(pair(5, 6).extended(100)))
   expect queue.next() is none
 }
 
 test "what's found while a plan is being made applies to that plan, and not to the next" {
   var queue = JobQueue()
-  queue.report(:compared(pair(1, 2), :same))
+  queue.report(:compared(pair(1, 2).extended(100)))
   queue.report(:set_back(version(4), :being_written))
   queue.assign([comparing(1, 2), comparing(3, 4)])
   expect queue.next() is none
@@ -61,10 +62,8 @@ test "the checker reports on each job"
     Source { place, path: "clip", version: Version { stamp, since: at(0s) } }
   }) else panic("there are two places")
 
-  Jobs.assign([:compare(clip, backup, 0), :sample(source(9))])
+  Jobs.assign([:compare(clip, backup, not_begun(clip.version, backup.version)), :sample(source(9))])
   tasks.limit_waits(1s, () => run(folders))
-  expect Jobs.take_findings() == [
-    :compared(Pair { clip: clip.version, backup: backup.version }, :same),
-    :set_back(version(9), :changed),
-  ]
+  expect Jobs.take_findings()
+    == [:compared(matched(clip.version, backup.version)), :set_back(version(9), :changed)]
 }

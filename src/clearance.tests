@@ -1,5 +1,4 @@
-import ./evidence { Pair }
-import ./samples { id, listing, matching, version }
+import ./samples { id, listing, matching, not_begun, version }
 
 // The clip is file 1. Each list has the files under one root, and all of them match the clip.
 fn verdict_with(roots: [List<Int>]) -> Verdict {
@@ -31,11 +30,11 @@ test "a clip holds up its card until both comparisons end, and again once a copy
   var inventory = Inventory { roots: [listing([("x", version(2))]), listing([("y", version(3))])] }
   var evidence = matching(version(1), [version(2)])
   held = Judgment { verdict: :hold, held_up_by: ["clip"] }
-  pair = Pair { clip: version(1), backup: version(3) }
-  evidence.record_comparison(pair, :same_up_to(99))
+  all_but_a_byte = not_begun(version(1), version(3)).extended(99)
+  evidence.record_comparison(all_but_a_byte)
   expect Census(inventory).judge(evidence, card) == held
 
-  evidence.record_comparison(pair, :same)
+  evidence.record_comparison(all_but_a_byte.extended(100))
   expect Census(inventory).judge(evidence, card) == Judgment { verdict: :safe, held_up_by: [] }
 
   inventory.roots[0].files["x"] = version(2, since: 1s)

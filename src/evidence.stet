@@ -1,17 +1,12 @@
 // What has been learned by reading files. All of it is about versions, so none of it applies to a
 // file that has changed since.
+import ./comparison { Comparison, Outcome, Pair }
 import ./inventory { Version }
-
-// A clip, and a file under a backup root that may be a copy of it.
-pub data Pair { clip: Version, backup: Version }
-
-// Two files are compared a slice at a time, from the start.
-pub type Comparison = same_up_to(Size) | same | different
 
 // Why a file couldn't be checked. The texts are the system's reasons.
 pub type Trouble = changed | being_written | unreadable(Text) | unsaved(Text)
 
-pub type Finding = compared(Pair, Comparison) | sampled(Version, u64) | set_back(Version, Trouble)
+pub type Finding = compared(Comparison) | sampled(Version, u64) | set_back(Version, Trouble)
 
 data Setback { trouble: Trouble, retry_at: MonotonicTime }
 
@@ -21,6 +16,10 @@ pub type Evidence {
   unmatched: Map<Pair, Comparison> = Map(),
   samples: Map<Version, u64> = Map(),
   setbacks: Map<Version, Setback> = Map(),
+}
+
+spec fn is_match(comparison: Comparison, clip: Version, backup: Version) -> Bool {
+  comparison.outcome is :same and comparison.pair == Pair { clip, backup }
 }
 
 pub fn Evidence.new() -> Evidence {
@@ -33,19 +32,25 @@ pub fn Evidence.matches_of(self, clip: Version) -> [Version] {
   if @matches.get(clip) is some(found) { found[..] } else { [] }
 }
 
-pub fn Evidence.comparison(self, pair: Pair) -> Comparison {
+pub fn Evidence.outcome(self, pair: Pair) -> Outcome {
   if @matches_of(pair.clip).has(pair.backup) { return :same }
-  @unmatched.get(pair) else :same_up_to(0)
+  @unmatched.get(pair)?.outcome else :undecided
 }
 
-pub fn Evidence.record_comparison(edit self, pair: Pair, comparison: Comparison) {
+// The comparison to go on with, or none if it's decided.
+pub fn Evidence.unfinished(self, pair: Pair) -> Comparison? {
+  if @outcome(pair) is not :undecided { return none }
+  @unmatched.get(pair) else Comparison(pair)
+}
+
+pub fn Evidence.record_comparison(edit self, comparison: Comparison) {
   claim every clip: Version, backup: Version {
     @matches_of(clip).has(backup)
-      == ((old self).matches_of(clip).has(backup)
-        or (comparison is :same and clip == pair.clip and backup == pair.backup))
+      == ((old self).matches_of(clip).has(backup) or is_match(comparison, clip, backup))
   }
 
-  if comparison is :same {
+  pair = comparison.pair
+  if comparison.outcome is :same {
     @matches.get_or_insert(pair.clip, []).push_unique(pair.backup)
     @unmatched.swap_remove(pair)
   } else {
@@ -74,14 +79,14 @@ pub fn Evidence.record(edit self, finding: Finding, retry_at: MonotonicTime) {
   claim every clip: Version, backup: Version {
     @matches_of(clip).has(backup)
       == ((old self).matches_of(clip).has(backup)
-        or (finding is :compared(pair, :same) and clip == pair.clip and backup == pair.backup))
+        or (finding is :compared(comparison) and is_match(comparison, clip, backup)))
   }
 
   match finding {
-    :compared(pair, comparison) => {
-      @record_comparison(pair, comparison)
-      @setbacks.swap_remove(pair.clip)
-      @setbacks.swap_remove(pair.backup)
+    :compared(comparison) => {
+      @record_comparison(comparison)
+      @setbacks.swap_remove(comparison.pair.clip)
+      @setbacks.swap_remove(comparison.pair.backup)
     }
     :sampled(version, sample) => {
       @samples[version] = sample

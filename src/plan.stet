@@ -1,13 +1,14 @@
 // Decides what to read next, so that the cards that are nearly finished are finished first.
 import ./candidates { Candidates, Source, Timing, Wanted }
 import ./clearance { Census, Credit, Judgment, Verdict }
-import ./evidence { Evidence, Pair }
+import ./comparison { Comparison, Pair }
+import ./evidence { Evidence }
 import ./inventory { Inventory, Listing }
 
 // A sample's three seeks take about as long as reading this many bytes.
 const sample_cost = 1 << 20
 
-pub type Job = sample(Source) | compare(clip: Source, backup: Source, from: Size)
+pub type Job = sample(Source) | compare(clip: Source, backup: Source, so_far: Comparison)
 
 // A credit that a clip has, or would have if `unverified` were compared with it and matched.
 pub data Prospect { credit: Credit, unverified: Source? = none, bytes_left: Int = 0 }
@@ -89,8 +90,7 @@ fn Planner.clip(self, clip: Source) -> ClipPlan {
   var prospects = @census.credits(@evidence, clip.version).map(credit => Prospect { credit })
   for root, candidates in @roots {
     for backup in candidates.likely_copies(clip, @evidence) {
-      pair = Pair { clip: clip.version, backup: backup.version }
-      :same_up_to(done) = @evidence.comparison(pair) else panic("a likely copy is undecided")
+      done = @so_far(clip, backup).same_up_to
       credit = Credit { root, backup: backup.version }
       prospects.push(Prospect { credit, unverified: backup, bytes_left: size - done })
     }
@@ -109,6 +109,11 @@ fn Planner.clip(self, clip: Source) -> ClipPlan {
 
   ready_at = @evidence.ready_at(clip.version, @timing.settle)
   ClipPlan { clip, prospects, chosen, searching, ready_at }
+}
+
+fn Planner.so_far(self, clip: Source, likely_copy: Source) -> Comparison {
+  pair = Pair { clip: clip.version, backup: likely_copy.version }
+  @evidence.unfinished(pair) else panic("a likely copy is undecided")
 }
 
 // Returns the two independent prospects that need the least reading, or failing that the best one.
@@ -158,7 +163,7 @@ fn Planner.jobs(self, cards: [CardPlan]) -> List<Job> {
       (clip, size) = (plan.clip, plan.clip.version.stamp.size)
       for prospect in plan.chosen {
         backup = prospect.unverified else continue
-        jobs.push(:compare(clip, backup, Size(size - prospect.bytes_left)))
+        jobs.push(:compare(clip, backup, @so_far(clip, backup)))
       }
 
       if plan.searching.is_empty() { continue }

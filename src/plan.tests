@@ -1,6 +1,6 @@
 import ./evidence { Finding }
 import ./inventory { Version }
-import ./samples { at, listing, version }
+import ./samples { at, listing, not_begun, version }
 
 type Files = List<(Text, Version)>
 
@@ -16,7 +16,7 @@ fn plan_of(cards: [(Text, Files)], roots: [Files], evidence: Evidence = Evidence
 fn Plan.described(self) -> List<Text> {
   @jobs.map(job => match job {
     :sample(source) => "sample {source.path}"
-    :compare(_, backup, from) => "{backup.path} from {from}"
+    :compare(_, backup, so_far) => "{backup.path} from {so_far.same_up_to}"
   })
 }
 
@@ -30,10 +30,7 @@ test "the card with the least left to read goes first, however large it is" {
     == ["1/b from 0", "2/b from 0", "1/a from 0", "2/a from 0"]
 
   var evidence = samples.matching(version(1, 900), [version(3, 900)])
-  evidence.record_comparison(
-    Pair { clip: version(1, 900), backup: version(5, 900) },
-    :same_up_to(800),
-  )
+  evidence.record_comparison(not_begun(version(1, 900), version(5, 900)).extended(800))
   expect plan_of(cards, roots, evidence).described() == ["2/a from 800", "1/b from 0", "2/b from 0"]
 }
 
@@ -83,10 +80,9 @@ fn perform(job: Job, contents: [Content; 8]) -> Finding {
       source.version,
       if contents[source.version.stamp.id.inode] is :other { 1 } else { 0 },
     )
-    :compare(clip, backup, _) => {
+    :compare(clip, backup, so_far) => {
       are_same = contents[clip.version.stamp.id.inode] == contents[backup.version.stamp.id.inode]
-      pair = Pair { clip: clip.version, backup: backup.version }
-      :compared(pair, if are_same { :same } else { :different })
+      :compared(if are_same { so_far.extended(clip.version.stamp.size) } else { so_far.refuted() })
     }
   }
 }

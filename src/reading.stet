@@ -3,7 +3,8 @@
 import file_details
 import io
 import xxh
-import ./evidence { Comparison, Trouble }
+import ./comparison { Comparison, Pair }
+import ./evidence { Trouble }
 import ./inventory { Version }
 import ./scanning
 
@@ -117,15 +118,16 @@ spec fn was_confirmed(version: Version) -> Bool {
   any Opened.confirm(opened) returned _ { opened.located.version == version }
 }
 
-// Compares up to `max_bytes` more of two files, which are known to be the same up to `from`.
-pub fn compare(clip: Located, backup: Located, from: Size, max_bytes: Size) -> Comparison {
-  require from <= clip.version.stamp.size
-  claim if succeeds and result is not :different {
+// Compares up to `max_bytes` more of two files.
+pub fn compare(clip: Located, backup: Located, so_far: Comparison, max_bytes: Size) -> Comparison {
+  require so_far.pair == Pair { clip: clip.version, backup: backup.version }
+  claim if succeeds and result.outcome is not :different {
     any have_same_bytes(one, other, start, end) returned true {
       one.located.version == clip.version
         and other.located.version == backup.version
-        and start == from
-        and if result is :same_up_to(next) { end == next } else { end == backup.version.stamp.size }
+        and start == so_far.same_up_to
+        and end
+          == if result.outcome is :same { backup.version.stamp.size } else { result.same_up_to }
     }
   }
 
@@ -140,12 +142,12 @@ pub fn compare(clip: Located, backup: Located, from: Size, max_bytes: Size) -> C
     }
   }
 
-  claim if succeeds and result is :same {
+  claim if succeeds and result.outcome is :same {
     any Opened.flush(flushed) returned _ { flushed.located.version == backup.version }
   }
 
-  size = clip.version.stamp.size
-  if backup.version.stamp.size != size { return :different }
+  (from, size) = (so_far.same_up_to, clip.version.stamp.size)
+  if backup.version.stamp.size != size { return so_far.refuted() }
   (original, copied) = (clip.open(), backup.open())
   to = min(from + max_bytes, size)
   are_same = have_same_bytes(original, copied, from, to)
@@ -153,7 +155,7 @@ pub fn compare(clip: Located, backup: Located, from: Size, max_bytes: Size) -> C
 
   original.confirm()
   copied.confirm()
-  if not are_same { :different } else if to < size { :same_up_to(to) } else { :same }
+  if are_same { so_far.extended(to) } else { so_far.refuted() }
 }
 
 // Hashes a file's start, middle and end. Files with different samples can't be copies of each

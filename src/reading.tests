@@ -1,6 +1,7 @@
 import system { FakeDisk }
 import tasks
-import ./samples { at }
+import ./comparison { Outcome }
+import ./samples { at, not_begun }
 
 with Fs, Disk, FileInfo, FileControl = FakeDisk.new()
 
@@ -14,13 +15,13 @@ fn located(path: Str) -> Located {
   Located { top: "top", path, version }
 }
 
-fn compare_all(clip: Located, backup: Located, slice: Size = 1 << 30) -> Comparison {
-  var from: Size = 0
+fn compare_all(clip: Located, backup: Located, slice: Size = 1 << 30) -> Outcome {
+  var so_far = not_begun(clip.version, backup.version)
   loop {
-    comparison = compare(clip, backup, from, slice)
-    :same_up_to(next) = comparison else return comparison
-    expect next == from + slice
-    from = next
+    next = compare(clip, backup, so_far, slice)
+    if next.outcome is not :undecided { return next.outcome }
+    expect next.same_up_to == so_far.same_up_to + slice
+    so_far = next
   }
 }
 
@@ -124,7 +125,7 @@ test "a slice doesn't count if either file is touched while it's read" {
   (clip, backup) = (put("clip", "dance"), put("copy", "dance"))
   (touched, meddling) = (if each(true, false) { clip } else { backup }, each(Meddling.all))
   with Disk = MeddledDisk { path: touched.path, meddling, reads_left: each(1, 2) } {
-    _ = compare(clip, backup, 0, each(3, 5)) catch e {
+    _ = compare(clip, backup, not_begun(clip.version, backup.version), each(3, 5)) catch e {
       expect e == Unusable { version: touched.version, trouble: meddling.trouble }
       return
     }

@@ -1,6 +1,7 @@
 // Made-up files for the tests of the rules.
 import system { FileTime }
-import ./evidence { Evidence, Pair }
+import ./comparison { Comparison, Pair }
+import ./evidence { Evidence }
 import ./inventory { FileId, Listing, Stamp, Version }
 
 pub fn at(time: Duration) -> MonotonicTime { MonotonicTime.distant_past() + time }
@@ -19,9 +20,15 @@ pub fn version(inode: Int, size: Size = 100, since: Duration = 0s) -> Version {
 
 pub fn listing(files: [(Text, Version)]) -> Listing { Listing { files: Map.of_pairs(files) } }
 
+pub fn not_begun(clip: Version, backup: Version) -> Comparison { Comparison(Pair { clip, backup }) }
+
+pub fn matched(clip: Version, backup: Version) -> Comparison {
+  not_begun(clip, backup).extended(clip.stamp.size)
+}
+
 // Evidence that each of these files is the same as the clip.
 pub fn matching(clip: Version, backups: [Version]) -> Evidence {
   var evidence = Evidence()
-  for backup in backups { evidence.record_comparison(Pair { clip, backup }, :same) }
+  for backup in backups { evidence.record_comparison(matched(clip, backup)) }
   evidence
 }
