@@ -1,7 +1,7 @@
 import system { FakeDisk }
-import ./comparison { Comparison }
+import ./comparison { Comparison, Pair }
 import ./inventory { Place, Version }
-import ./samples { at, matched, not_begun, version }
+import ./samples { at, not_begun, version }
 import ./scanning
 
 fn source(inode: Int) -> Source {
@@ -14,13 +14,19 @@ fn comparing(clip: Int, backup: Int, from: Size = 0) -> Job {
   :compare(source(clip), source(backup), pair(clip, backup).extended(from))
 }
 
+fn JobQueue.is_next(edit self, clip: Int, backup: Int, from: Size = 0) -> Bool {
+  some(:compare(one, other, so_far)) = @next() else return false
+  (one, other, so_far.pair, so_far.same_up_to)
+    == (source(clip), source(backup), pair(clip, backup).pair, from)
+}
+
 test "a comparison that a new plan has overtaken goes on from where it stopped" {
   var queue = JobQueue()
   queue.assign([comparing(3, 4), comparing(1, 2)])
   queue.report(:compared(pair(1, 2).extended(50)))
-  expect queue.next() == comparing(3, 4)
+  expect queue.is_next(3, 4)
   queue.report(:compared(pair(3, 4).extended(100)))
-  expect queue.next() == comparing(1, 2, 50)
+  expect queue.is_next(1, 2, 50)
   expect queue.take_findings().size == 2 and queue.take_findings().is_empty()
 }
 
@@ -36,7 +42,7 @@ test "a setback drops every job that needs the file" {
   var queue = JobQueue()
   queue.assign([comparing(1, 2), comparing(5, 6), :sample(source(2)), comparing(3, 2)])
   queue.report(:set_back(version(2), :changed))
-  expect queue.next() == comparing(5, 6)
+  expect queue.is_next(5, 6)
   queue.report(:compared(pair(5, 6).extended(100)))
   expect queue.next() is none
 }
@@ -49,7 +55,7 @@ test "what's found while a plan is being made applies to that plan, and not to t
   expect queue.next() is none
   _ = queue.take_findings()
   queue.assign([comparing(3, 4)])
-  expect queue.next() == comparing(3, 4)
+  expect queue.is_next(3, 4)
 }
 
 test "the checker reports on each job"
@@ -64,6 +70,8 @@ test "the checker reports on each job"
 
   Jobs.assign([:compare(clip, backup, not_begun(clip.version, backup.version)), :sample(source(9))])
   tasks.limit_waits(1s, () => run(folders))
-  expect Jobs.take_findings()
-    == [:compared(matched(clip.version, backup.version)), :set_back(version(9), :changed)]
+  expect Jobs.take_findings() is [:compared(comparison), :set_back(missing, :changed)]
+    and comparison.pair == Pair { clip: clip.version, backup: backup.version }
+    and comparison.outcome is :same
+    and missing == version(9)
 }

@@ -8,21 +8,61 @@ pub data Pair { clip: Version, backup: Version }
 
 pub type Outcome = undecided | same | different
 
+pub data Span { from: Size, to: Size }
+
 pub type Comparison {
   pub readonly pair: Pair,
   pub readonly same_up_to: Size = 0,
   pub readonly outcome: Outcome = :undecided,
+  // The slices that were read and found the same.
+  pub readonly passed: ProofOnly<List<Span>> = proof_only([]),
+}
+  claim covers(@passed, @same_up_to)
+  claim @same_up_to <= @pair.clip.stamp.size
+  claim if @outcome is :same {
+    @same_up_to == @pair.clip.stamp.size and @same_up_to == @pair.backup.stamp.size
+  }
+
+// Whether every byte before `end` is in one of these.
+spec fn covers(spans: [Span], end: Int) -> Bool {
+  every at in 0..end {
+    any span in spans { span.from <= at < span.to }
+  }
 }
 
-pub fn Comparison.new(pair: Pair) -> Comparison { Comparison { pair } }
+// These three are the only ways to make one. A rule in main.stet says when a slice may be added.
+pub fn Comparison.new(pair: Pair) -> Comparison {
+  claim result.pair == pair and result.passed.is_empty() and result.outcome is :undecided
+
+  Comparison { pair }
+}
 
 // Adds the next slice, which ends at `to` and was the same in both files.
 pub fn Comparison.extended(self, to: Size) -> Comparison {
   require @same_up_to <= to <= @pair.clip.stamp.size
   require @pair.clip.stamp.size == @pair.backup.stamp.size
+  claim result.pair == @pair and result.passed == @passed + [Span { from: @same_up_to, to }]
+  claim result.same_up_to == to and (result.outcome is :same) == (to == @pair.clip.stamp.size)
 
   outcome: Outcome = if to == @pair.clip.stamp.size { :same } else { :undecided }
-  Comparison { pair: @pair, same_up_to: to, outcome }
+  spec passed = @passed + [Span { from: @same_up_to, to }]
+  Comparison { pair: @pair, same_up_to: to, outcome, passed: proof_only(passed) }
 }
 
-pub fn Comparison.refuted(self) -> Comparison { Comparison { pair: @pair, outcome: :different } }
+pub fn Comparison.refuted(self) -> Comparison {
+  claim result.pair == @pair and result.passed.is_empty() and result.outcome is :different
+
+  Comparison { pair: @pair, outcome: :different }
+}
+
+// The harm: a copy with one wrong byte, wherever that is, is taken for a match.
+pub proof fn no_wrong_byte_is_missed(comparison: Comparison, original: [u8], copied: [u8]) {
+  require original.size == comparison.pair.clip.stamp.size
+  require copied.size == comparison.pair.backup.stamp.size
+  require every span in comparison.passed {
+    span.from <= span.to <= min(original.size, copied.size)
+      and original[span.from..span.to] == copied[span.from..span.to]
+  }
+
+  claim if comparison.outcome is :same { original == copied }
+}

@@ -16,7 +16,15 @@ pub type Evidence {
   unmatched: Map<Pair, Comparison> = Map(),
   samples: Map<Version, u64> = Map(),
   setbacks: Map<Version, Setback> = Map(),
+  recorded: ProofOnly<List<Comparison>> = proof_only([]),
 }
+  // Every match comes from a comparison of those two files that reached their last byte.
+  claim every clip, backups in @matches, backup in backups {
+    any comparison in @recorded { is_match(comparison, clip, backup) }
+  }
+  claim every pair, comparison in @unmatched {
+    comparison.pair == pair and comparison.outcome is not :same
+  }
 
 spec fn is_match(comparison: Comparison, clip: Version, backup: Version) -> Bool {
   comparison.outcome is :same and comparison.pair == Pair { clip, backup }
@@ -39,6 +47,8 @@ pub fn Evidence.outcome(self, pair: Pair) -> Outcome {
 
 // The comparison to go on with, or none if it's decided.
 pub fn Evidence.unfinished(self, pair: Pair) -> Comparison? {
+  claim if result is some(so_far) { so_far.pair == pair }
+
   if @outcome(pair) is not :undecided { return none }
   @unmatched.get(pair) else Comparison(pair)
 }
@@ -50,6 +60,7 @@ pub fn Evidence.record_comparison(edit self, comparison: Comparison) {
   }
 
   pair = comparison.pair
+  @recorded = proof_only(@recorded + [comparison])
   if comparison.outcome is :same {
     @matches.get_or_insert(pair.clip, []).push_unique(pair.backup)
     @unmatched.swap_remove(pair)
@@ -104,11 +115,18 @@ pub fn Evidence.record(edit self, finding: Finding, retry_at: MonotonicTime) {
 // Frees what's known about versions that have gone, since none of them can come back.
 pub fn Evidence.keep_only(edit self, current: Set<Version>) {
   claim every clip: Version, backup: Version {
-    if @matches_of(clip).has(backup) { (old self).matches_of(clip).has(backup) }
+    @matches_of(clip).has(backup)
+      == ((old self).matches_of(clip).has(backup) and current.has(clip) and current.has(backup))
   }
 
   @matches.retain((clip, _) => current.has(clip))
+  spec before = @matches
   for _, edit backups in @matches { backups.retain(backup => current.has(backup)) }
+  prove every clip: Version { @matches.has(clip) == before.has(clip) }
+  prove every clip, kept in @matches, backup: Version {
+    kept.has(backup) == (before[clip].has(backup) and current.has(backup))
+  }
+
   @unmatched.retain((pair, _) => current.has(pair.clip) and current.has(pair.backup))
   @samples.retain((version, _) => current.has(version))
   @setbacks.retain((version, _) => current.has(version))

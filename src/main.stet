@@ -5,11 +5,16 @@ import system
 import tasks
 import terminal
 import ./checker { JobQueue, Jobs }
+import ./comparison { Comparison }
 import ./folders { Folders }
 import ./journal
 import ./noticeboard { Notice, Noticeboard }
+import ./reading
 import ./screen
 import ./watcher
+
+// A comparison only ever gets further by reading the files. The claims of `compare` say how.
+claim never uses Comparison.extended except [reading.compare]
 
 const program = "safe-to-wipe"
 

@@ -121,6 +121,17 @@ spec fn was_confirmed(version: Version) -> Bool {
 // Compares up to `max_bytes` more of two files.
 pub fn compare(clip: Located, backup: Located, so_far: Comparison, max_bytes: Size) -> Comparison {
   require so_far.pair == Pair { clip: clip.version, backup: backup.version }
+  claim if succeeds { result.pair == so_far.pair }
+
+  // A slice is added only if just those bytes of just these files were read and found the same.
+  claim before Comparison.extended(known, to) {
+    any have_same_bytes(one, other, start, end) returned true {
+      known.pair == Pair { clip: one.located.version, backup: other.located.version }
+        and start == known.same_up_to
+        and end == to
+    }
+  }
+
   claim if succeeds and result.outcome is not :different {
     any have_same_bytes(one, other, start, end) returned true {
       one.located.version == clip.version
