@@ -1,8 +1,12 @@
 import system { FakeDisk }
+import ./candidates { Timing }
 import ./comparison { Comparison, Pair }
-import ./inventory { Place, Version }
+import ./inventory { Inventory, Place, Version }
+import ./plan { Plan }
 import ./samples { at, not_begun, version }
 import ./scanning
+
+with Fs, Disk, FileInfo, FileControl = FakeDisk.new()
 
 fn source(inode: Int) -> Source {
   Source { place: :root(0), path: "{inode}", version: version(inode) }
@@ -58,8 +62,7 @@ test "what's found while a plan is being made applies to that plan, and not to t
   expect queue.is_next(3, 4)
 }
 
-test "the checker reports on each job"
-    with Fs, Disk, FileInfo, FileControl = FakeDisk.new(), Jobs = JobQueue() {
+test "the checker reports on each job" with Jobs = JobQueue() {
   folders = Folders { cards: "cards", roots: ["raid"] }
   Fs.files["cards/A/clip"] = "dance".bytes
   Fs.files["raid/clip"] = "dance".bytes
@@ -74,4 +77,62 @@ test "the checker reports on each job"
     and comparison.pair == Pair { clip: clip.version, backup: backup.version }
     and comparison.outcome is :same
     and missing == version(9)
+}
+
+// The checker reads slices while the watcher takes findings and makes plans, in any order.
+type Step = read_slice | take_findings | replan
+type Steps = List<Step> where it.size <= 16
+type SliceBytes = Int where 1 <= it <= 4
+
+const dance = "ten bytes!"
+
+type Pipeline { folders: Folders, inventory: Inventory, evidence: Evidence, queue: JobQueue }
+
+fn Pipeline.new(on_ssd: [u8]) -> Pipeline {
+  Fs.files["cards/A/clip"] = dance.bytes
+  Fs.files["raid/clip"] = dance.bytes
+  Fs.files["ssd/clip"] = copy on_ssd
+  folders = Folders { cards: "cards", roots: ["raid", "ssd"] }
+  var inventory = Inventory(2)
+  for place in [Place.card("A"), :root(0), :root(1)] {
+    inventory.listing(place).update(scanning.scan(folders.path(place)), at(0s))
+  }
+
+  Pipeline { folders, inventory, evidence: Evidence(), queue: JobQueue() }
+}
+
+fn Pipeline.plan(self) -> Plan {
+  Plan(@inventory, @evidence, Timing { now: at(10s), settle: 2s })
+}
+
+fn Pipeline.advance(edit self, step: Step, slice_bytes: Size) {
+  match step {
+    :read_slice => if @queue.next() is some(job) {
+      @queue.report(perform(@folders, job, slice_bytes))
+    }
+    :take_findings => for finding in @queue.take_findings() { @evidence.record(finding, at(0s)) }
+    :replan => @queue.assign(@plan().jobs)
+  }
+}
+
+test "a wrong byte is found wherever it is, however slices and plans interleave" (
+  steps: Steps,
+  slice_bytes: SliceBytes,
+) {
+  wrong_at = each(0..=dance.size)  // The last choice leaves the copy whole.
+  var on_ssd = copy dance.bytes
+  if wrong_at < on_ssd.size { on_ssd[wrong_at] = '?' }
+  var pipeline = Pipeline(on_ssd)
+  for step in steps { pipeline.advance(step, slice_bytes) }
+  pipeline.advance(:replan, slice_bytes)
+  for _ in 0..2 * dance.size { pipeline.advance(:read_slice, slice_bytes) }
+  pipeline.advance(:take_findings, slice_bytes)
+
+  is_whole = wrong_at == dance.size
+  expect pipeline.plan().cards[0].verdict == if is_whole { :safe } else { :hold }
+
+  // No slice is read twice, either. Each takes one read of the clip and one of the copy.
+  if is_whole {
+    expect Disk.read_at_yielding.calls.size == 4 * dance.size.ceil_div(slice_bytes)
+  }
 }
