@@ -9,7 +9,7 @@ pub data Credit { root: Size, backup: Version }
 
 // An index of one Inventory, by what the rule asks of it.
 pub type Census {
-  inventory: ProofOnly<Inventory>,
+  pub readonly inventory: ProofOnly<Inventory>,
   on_cards: Set<FileId>,
   under_roots: List<Set<Version>>,
 }
@@ -47,6 +47,22 @@ spec fn has_two_copies(inventory: Inventory, evidence: Evidence, clip: Version) 
       and any first in 0..inventory.roots.size, second in 0..inventory.roots.size {
         first != second and is_backup(inventory, first, one) and is_backup(inventory, second, other)
       }
+  }
+}
+
+// Whether the file at this path is a clip that holds up its card.
+pub spec fn holds_up(inventory: Inventory, evidence: Evidence, card: Listing, path: Text) -> Bool {
+  card.files.get(path) is some(clip) and not has_two_copies(inventory, evidence, clip)
+}
+
+// A card with no files isn't called safe, since that's also how one that isn't mounted looks.
+pub spec fn right_verdict(inventory: Inventory, evidence: Evidence, card: Listing) -> Verdict {
+  if not card.obstacles.is_empty() { return :hold }
+  if card.files.is_empty() { return :empty }
+  if every _, clip in card.files { has_two_copies(inventory, evidence, clip) } {
+    :safe
+  } else {
+    :hold
   }
 }
 
@@ -127,17 +143,19 @@ pub fn Census.is_backed_up(self, evidence: Evidence, clip: Version) -> Bool {
 
 pub data Judgment { verdict: Verdict, held_up_by: List<Text> }
 
-// A card with no files isn't called safe, since that's also how one that isn't mounted looks.
-pub fn Census.judge(self, evidence: Evidence, card: Listing) -> Judgment {
-  claim every path: Text {
-    result.held_up_by.has(path)
-      == (card.files.get(path) is some(clip) and not has_two_copies(@inventory, evidence, clip))
+pub spec fn Judgment.is_right(
+  self,
+  inventory: Inventory,
+  evidence: Evidence,
+  card: Listing,
+) -> Bool {
+  @verdict == right_verdict(inventory, evidence, card) and every path: Text {
+    @held_up_by.has(path) == holds_up(inventory, evidence, card, path)
   }
+}
 
-  claim (result.verdict is :safe)
-    == (card.obstacles.is_empty()
-      and not card.files.is_empty()
-      and every _, clip in card.files { has_two_copies(@inventory, evidence, clip) })
+pub fn Census.judge(self, evidence: Evidence, card: Listing) -> Judgment {
+  claim result.is_right(@inventory, evidence, card)
 
   var held_up_by = List<Text>()
   for path, clip in card.files {

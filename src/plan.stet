@@ -1,6 +1,6 @@
 // Decides what to read next, so that the cards that are nearly finished are finished first.
 import ./candidates { Candidates, Source, Timing, Wanted }
-import ./clearance { Census, Credit, Judgment, Verdict }
+import ./clearance { Census, Credit, Judgment, Verdict, holds_up, right_verdict }
 import ./comparison { Comparison, Pair }
 import ./evidence { Evidence }
 import ./inventory { Inventory, Listing }
@@ -37,10 +37,39 @@ pub data Plan {
 
 type Planner { census: read Census, evidence: read Evidence, roots: [Candidates], timing: Timing }
 
+// Whether this has the verdict of the card that it names, and just the clips that hold that one up.
+pub spec fn CardPlan.is_right(self, inventory: Inventory, evidence: Evidence) -> Bool {
+  inventory.cards.get(@name) is some(card)
+    and @verdict == right_verdict(inventory, evidence, card)
+    and every path: Text {
+      (any held in @clips { held.clip.path == path }) == holds_up(inventory, evidence, card, path)
+    }
+}
+
+// Whether this has every card once, and is right about each.
+pub spec fn Plan.is_right(self, inventory: Inventory, evidence: Evidence) -> Bool {
+  @cards.size == inventory.cards.size
+    and (every name, _ in inventory.cards {
+      any card in @cards { card.name == name }
+    })
+    and every card in @cards { card.is_right(inventory, evidence) }
+}
+
 pub fn Plan.new(inventory: Inventory, evidence: Evidence, timing: Timing) -> Plan {
+  claim result.is_right(inventory, evidence)
+
   census = Census(inventory)
   var judgments = Map<Text, Judgment>(), wanted = Wanted {}
   for name, card in inventory.cards {
+    invariant judgments.size + _rest.size() == inventory.cards.size
+    invariant every done: Text {
+      judgments.has(done) == (inventory.cards.has(done) and not _rest.has(done))
+    }
+
+    invariant every done, judgment in judgments {
+      judgment.is_right(inventory, evidence, inventory.cards[done])
+    }
+
     judgment = census.judge(evidence, card)
     for path in judgment.held_up_by { wanted.add(path, card.files[path]) }
     judgments[name] = judgment
@@ -51,23 +80,27 @@ pub fn Plan.new(inventory: Inventory, evidence: Evidence, timing: Timing) -> Pla
   })
 
   planner = Planner { census, evidence, roots, timing }
-  var cards = judgments.map((name, judgment) => planner.card(name, inventory.cards[name], judgment))
-  cards.sort_by(card => card.name[..])
-  var ranked = List<((Bool, i128), CardPlan)>()
-  for card in take cards {
-    ranked.push((planner.rank(card, inventory.cards[card.name]), card))
+  unordered = judgments.map((name, judgment) => planner.card(name, inventory.cards[name], judgment))
+  prove unordered.size == inventory.cards.size
+  prove every card in unordered { card.is_right(inventory, evidence) }
+  prove every name, _ in inventory.cards {
+    any card in unordered { card.name == name }
   }
 
-  ranked.sort_by(entry => entry.0)
-
-  var ordered = List<CardPlan>()
-  for entry in take ranked { ordered.push(take entry.1) }
-  jobs = planner.jobs(ordered)
-  expires_at = planner.expiry(ordered)
-  Plan { cards: ordered, jobs, candidates: roots, expires_at }
+  spec judged = unordered
+  cards = planner.in_order(unordered, inventory)
+  prove every card in cards { judged.has(card) }
+  prove every card in judged { cards.has(card) }
+  jobs = planner.jobs(cards)
+  expires_at = planner.expiry(cards)
+  Plan { cards, jobs, candidates: roots, expires_at }
 }
 
 pub fn Plan.safe_cards(self) -> Set<Text> {
+  claim every name: Text {
+    result.has(name) == any card in @cards { card.name == name and card.verdict is :safe }
+  }
+
   var names = Set<Text>()
   for card in @cards {
     if card.verdict is :safe { names.add(card.name) }
@@ -77,6 +110,11 @@ pub fn Plan.safe_cards(self) -> Set<Text> {
 }
 
 fn Planner.card(self, name: Str, listing: Listing, judgment: Judgment) -> CardPlan {
+  claim result.name == name and result.verdict == judgment.verdict
+  claim every path: Text {
+    (any held in result.clips { held.clip.path == path }) == judgment.held_up_by.has(path)
+  }
+
   var clips = judgment.held_up_by.map(path => {
     @clip(Source { place: :card(name), path, version: listing.files[path] })
   })
@@ -86,6 +124,8 @@ fn Planner.card(self, name: Str, listing: Listing, judgment: Judgment) -> CardPl
 }
 
 fn Planner.clip(self, clip: Source) -> ClipPlan {
+  claim result.clip == clip
+
   size = clip.version.stamp.size
   var prospects = @census.credits(@evidence, clip.version).map(credit => Prospect { credit })
   for root, candidates in @roots {
@@ -136,6 +176,32 @@ fn choose(prospects: [Prospect]) -> List<Prospect> {
 // A copy that hasn't been found yet will have to be read in full.
 fn ClipPlan.bytes_left(self) -> i128 {
   @chosen.sum(prospect => prospect.bytes_left) + (2 - @chosen.size) * @clip.version.stamp.size
+}
+
+fn Planner.in_order(self, take cards: List<CardPlan>, inventory: Inventory) -> List<CardPlan> {
+  claim is_permutation(result, old cards)
+
+  cards.sort_by(card => card.name[..])
+  var ranked = List<((Bool, i128), CardPlan)>()
+  spec by_name = cards
+  for at, card in take cards {
+    invariant ranked.map(entry => entry.1) == by_name[..at]
+
+    ranked.push((@rank(card, inventory.cards[card.name]), card))
+  }
+
+  ranked.sort_by(entry => entry.0)
+  spec by_rank = ranked.map(entry => entry.1)
+  prove is_permutation(by_rank, by_name)
+
+  var ordered = List<CardPlan>()
+  for at, entry in take ranked {
+    invariant ordered == by_rank[..at]
+
+    ordered.push(take entry.1)
+  }
+
+  ordered
 }
 
 // Cards that can be finished with the copies that are there come first, since reading can't free
