@@ -2,7 +2,7 @@
 import printf
 import unicode
 import ./candidates { Candidates, Source }
-import ./clearance { Verdict }
+import ./clearance { Verdict, holds_up, right_verdict }
 import ./evidence { Evidence, Trouble }
 import ./inventory { Inventory, Listing }
 import ./plan { CardPlan, ClipPlan, Plan, Prospect }
@@ -27,6 +27,34 @@ pub table headline(verdict: Verdict) -> Str {
   :empty => "EMPTY"
 }
 
+// Only a safe card gets the words that allow a wipe.
+claim every verdict: Verdict { (headline(verdict) == "SAFE TO WIPE") == (verdict is :safe) }
+
+// Whether this has the name and the verdict of that card, and lists just what holds it up.
+pub spec fn Card.shows(self, name: Text, inventory: Inventory, evidence: Evidence) -> Bool {
+  inventory.cards.get(name) is some(card)
+    and @name == printable(name)
+    and @verdict == right_verdict(inventory, evidence, card)
+    and every listed: Text {
+      (any holdup in @holdups { holdup.path == listed })
+        == ((any path, _ in card.obstacles { listed == obstacle_name(path) })
+          or any path, _ in card.files {
+            holds_up(inventory, evidence, card, path) and listed == printable(path)
+          })
+    }
+}
+
+// Whether this shows every card, and nothing else.
+pub spec fn Board.is_right(self, inventory: Inventory, evidence: Evidence) -> Bool {
+  @cards.size == inventory.cards.size
+    and (every name, _ in inventory.cards {
+      any shown in @cards { shown.shows(name, inventory, evidence) }
+    })
+    and every shown in @cards {
+      any name, _ in inventory.cards { shown.shows(name, inventory, evidence) }
+    }
+}
+
 type Facts {
   inventory: read Inventory,
   evidence: read Evidence,
@@ -40,6 +68,9 @@ pub fn Board.new(
   plan: Plan,
   root_names: [Text],
 ) -> Board {
+  proved require plan.is_right(inventory, evidence)
+  claim result.is_right(inventory, evidence)
+
   facts = Facts { inventory, evidence, plan, root_names }
   var cards = plan.cards.map(card => facts.card(card))
   cards.sort_by(card => Int(card.verdict))
@@ -48,15 +79,33 @@ pub fn Board.new(
 
 pub fn printable(text: Str) -> Text { printf.replace_control_chars(text) }
 
+fn obstacle_name(path: Str) -> Text {
+  if path.is_empty() { "(the whole card)" } else { printable(path) }
+}
+
 fn Facts.card(self, card: CardPlan) -> Card {
+  claim if card.is_right(@inventory, @evidence) { result.shows(card.name, @inventory, @evidence) }
+
   listing = @inventory.cards[card.name]
   var holdups = listing.obstacles.map((path, reason) => Holdup {
-    path: if path.is_empty() { "(the whole card)" } else { printable(path) },
+    path: obstacle_name(path),
     reason: "can't be checked: {reason}",
   })
 
-  for clip in card.clips {
+  for at, clip in card.clips {
+    invariant every listed: Text {
+      (any holdup in holdups { holdup.path == listed })
+        == ((any path, _ in listing.obstacles { listed == obstacle_name(path) })
+          or any done in card.clips[..at] { listed == printable(done.clip.path) })
+    }
+
     holdups.push(Holdup { path: printable(clip.clip.path), reason: printable(@reason(clip)) })
+  }
+
+  prove if card.is_right(@inventory, @evidence) {
+    every held in card.clips {
+      listing.files.has(held.clip.path) and holds_up(@inventory, @evidence, listing, held.clip.path)
+    }
   }
 
   summary = summarize(card, listing)
