@@ -4,6 +4,7 @@ import tasks
 import ./board { Board }
 import ./candidates { Timing }
 import ./checker { Jobs }
+import ./clearance { right_verdict }
 import ./evidence { Evidence }
 import ./folders { Folders }
 import ./follower { Follower }
@@ -29,12 +30,26 @@ type Watcher {
   next_sweep: MonotonicTime = MonotonicTime.distant_past(),
 }
 
+// Whether the board is right about all that has been noticed and compared so far.
+spec fn Watcher.is_up_to_date(self) -> Bool {
+  @board.is_right(@follower.inventory, @evidence) and every name: Text {
+    @safe_cards.has(name)
+      == (@follower.inventory.cards.get(name) is some(card)
+        and right_verdict(@follower.inventory, @evidence, card) is :safe)
+  }
+}
+
 fn Watcher.new(folders: Folders, settle: Duration, retry_delay: Duration) -> Watcher {
+  claim result.is_up_to_date()
+
   Watcher { follower: Follower(folders), root_names: folders.root_names(), settle, retry_delay }
 }
 
 // Checks all that's there now, and returns the board. It doesn't wait for copying to finish.
 pub fn check_once(folders: Folders, settle: Duration) -> Frozen<Board> {
+  claim last Watcher.round(watcher) returned _
+    and result.is_right(watcher.follower.inventory, watcher.evidence)
+
   var watcher = Watcher(folders, settle, retry_delay: forever)
   watcher.round()
   settled_at = Clock.monotonic() + settle
@@ -44,6 +59,12 @@ pub fn check_once(folders: Folders, settle: Duration) -> Frozen<Board> {
 
 // Keeps the noticeboard up to date until it's canceled.
 pub fn watch(folders: Folders, settle: Duration) {
+  claim before Noticeboard.post(board, confirmed_at) {
+    last Watcher.round(watcher) returned _
+      and board.is_right(watcher.follower.inventory, watcher.evidence)
+      and confirmed_at == watcher.listened_at
+  }
+
   var watcher = Watcher(folders, settle, retry_delay: 3s)
   while not tasks.is_canceled() {
     watcher.round()
@@ -54,6 +75,11 @@ pub fn watch(folders: Folders, settle: Duration) {
 // Besides the regular sweeps, there's one just before any card is cleared, which is when a missed
 // change would matter most.
 fn Watcher.round(edit self) {
+  proved require @is_up_to_date()
+  claim @is_up_to_date()
+  claim Follower.sweep called or (old @safe_cards).has_all(@safe_cards)
+  claim before Watcher.update(_, is_swept) { not is_swept or Follower.sweep returned _ }
+
   if Clock.monotonic() < @next_sweep and @update(is_swept: false) { return }
 
   started = Clock.monotonic()
@@ -68,14 +94,25 @@ fn Watcher.round(edit self) {
 
 // Returns false, and leaves the board as it was, if clearing a card has to wait for a sweep.
 fn Watcher.update(edit self, is_swept: Bool) -> Bool {
+  claim if is_swept { result } else { (old @safe_cards).has_all(@safe_cards) }
+  claim if result and (is_swept or (old self).is_up_to_date()) { @is_up_to_date() }
+
   @follower.listen(round_time)
   @listened_at = Clock.monotonic()
   has_changed = @follower.catch_up()
 
   now = Clock.monotonic()
   findings = Jobs.take_findings()
-  for finding in findings { @evidence.record(finding, now + @retry_delay) }
+  for at, finding in findings {
+    invariant at > 0 or identical(@evidence, old @evidence)
+
+    @evidence.record(finding, now + @retry_delay)
+  }
+
   if not is_swept and not has_changed and findings.is_empty() and now < @plan_expires_at {
+    prove identical(@evidence, old @evidence)
+    prove identical(@follower.inventory, old @follower.inventory)
+    prove identical(@board, old @board) and identical(@safe_cards, old @safe_cards)
     return true
   }
 
@@ -85,8 +122,11 @@ fn Watcher.update(edit self, is_swept: Bool) -> Bool {
 
   var next = Board(@follower.inventory, @evidence, plan, @root_names)
   next.warnings.append(@follower.warnings().map(warning => board.printable(warning)))
+  prove next.is_right(@follower.inventory, @evidence)
   (@board, @safe_cards) = (Frozen.of(next), safe_cards)
   (@has_jobs, @plan_expires_at) = (not plan.jobs.is_empty(), plan.expires_at)
+  prove @board.is_right(@follower.inventory, @evidence)
+  prove @is_up_to_date()
   Jobs.assign(take plan.jobs)
   true
 }
