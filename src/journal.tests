@@ -1,4 +1,5 @@
 import ./board { Card, Holdup }
+import ./clearance { Verdict }
 
 fn held(name: Str, paths: [Str]) -> Card {
   holdups = paths.map(path => Holdup { path, reason: "no copy" })
@@ -18,4 +19,41 @@ test "only what has changed is printed" {
     "Warning: slow",
     "No longer so: unplugged",
   ]
+}
+
+type Name = a | b | c
+type Sketch = List<(Name, Verdict, List<Name>)> where it.size <= 3
+
+fn board_from(sketch: Sketch) -> Board {
+  cards = Map.of(sketch, ((name, verdict, clips)) => {
+    (name, Card { ..held(name.name, Set.of(clips).map(clip => clip.name)), verdict })
+  })
+
+  Board { cards: cards.values() }
+}
+
+test "the journal's latest word on each card and clip is what the board says" (
+  sketches: List<Sketch>,
+) {
+  var shown = Board {}, said = Map<Text, Text>()
+  for sketch in sketches {
+    current = board_from(sketch)
+    for line in changes(shown, current) {
+      (subject, some(state)) = line.cut_text(": ") else panic("each line has a subject")
+      if state is "gone" | "no longer listed" {
+        said.swap_remove(subject)
+      } else {
+        said[subject] = state
+      }
+    }
+
+    expect said.size == current.cards.sum(card => 1 + card.holdups.size)
+    for card in current.cards {
+      words = ["SAFE TO WIPE", "DO NOT WIPE", "EMPTY"][Int(card.verdict)]
+      expect said.get(card.name) == "{words}, {card.summary}"
+      expect card.holdups.all(holdup => said.get("{card.name}/{holdup.path}") == holdup.reason)
+    }
+
+    shown = current
+  }
 }

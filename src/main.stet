@@ -16,6 +16,10 @@ import ./watcher
 // A comparison only ever gets further by reading the files. The claims of `compare` say how.
 claim never uses Comparison.extended except [reading.compare]
 
+// No card or backup is ever changed. A flush only saves what another program has written.
+claim never uses files except [files.read, io.File.sync, io.Folder.sync]
+claim never uses programs
+
 const program = "safe-to-wipe"
 
 // Shows which camera cards have two verified copies of every clip, and so can be wiped.

@@ -95,6 +95,30 @@ test "a symbolic link isn't a copy" with scenarios {
   })
 }
 
+test "a card that can't be read in full isn't safe, though every clip that was found is"
+    with scenarios {
+  on_set(() => {
+    write_file("ssd/take 2", "other dance")
+    write_file("cards/A/PRIVATE/C3.MP4", "never copied")
+    main_host().run_function(() => {
+      file_details.chmod("cards/A/PRIVATE", 0) catch e { panic("{e}") }
+      file_details.make_symlink("DCIM/C1.MP4", "cards/A/latest") catch e { panic("{e}") }
+    })
+
+    expect check() == CommandResult {
+      exit_code: 1,
+      stdout: """
+        A  DO NOT WIPE   2 of 2 clips verified twice, and some of it can't be checked
+
+        A is held up by:
+          PRIVATE  can't be checked: access is denied
+          latest  can't be checked: a symbolic link
+
+        """,
+    }
+  })
+}
+
 test "folders that are missing are warned about, and clear nothing" with scenarios {
   on_set(() => {
     expect run_command("--once --cards typo --backup raid --backup gone") == CommandResult {

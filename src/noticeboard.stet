@@ -14,6 +14,8 @@ pub type Notice { latest: (Frozen<Board>, MonotonicTime)? = none }
 pub fn Notice.new() -> Notice { Notice {} }
 
 pub fn Notice.post(edit self, board: Frozen<Board>, confirmed_at: MonotonicTime) {
+  claim @latest is some((latest, since)) and latest == board and since == confirmed_at
+
   @latest = (board, confirmed_at)
   posted.wake_all()
 }
@@ -23,6 +25,8 @@ pub fn Notice.current(self, now: MonotonicTime) -> Frozen<Board>? {
   claim if result is some(shown) and shown.cards.any(card => card.verdict is :safe) {
     @latest is some((latest, confirmed_at)) and latest == shown and now - confirmed_at <= 5s
   }
+
+  claim if @latest is some((latest, confirmed_at)) and now - confirmed_at <= 5s { result == latest }
 
   (latest, confirmed_at) = try @latest
   if now - confirmed_at <= trusted_for { latest } else { Frozen.of(latest.unconfirmed()) }

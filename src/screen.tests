@@ -26,3 +26,25 @@ test "every card and every clip can be scrolled to" {
   session.send_event(:key(:end, :plain))
   expect drawn(edit session, shown).contains("K29  DO NOT WIPE")
 }
+
+test "each row has its own card's verdict, and each clip its own card's name" (
+  cards: [(Verdict, Bool); 4],
+) {
+  shown = Board {
+    cards: List.filled_by(cards.size, n => Card {
+      name: "K{n}",
+      verdict: cards[n].0,
+      summary: "summary {n}",
+      bytes_left: 0,
+      holdups: if cards[n].1 { [Holdup { path: "C{n}", reason: "reason {n}" }] } else { [] },
+    }),
+  }
+
+  var session = ui.Session.new((60, 20))
+  text = drawn(edit session, shown)
+  for n, (verdict, is_held_up) in cards {
+    words = ["SAFE TO WIPE", "DO NOT WIPE ", "EMPTY       "][Int(verdict)]
+    expect text.contains("K{n}  {words}  summary {n}")
+    expect text.contains("K{n}  C{n}  reason {n}") == is_held_up
+  }
+}
