@@ -30,3 +30,11 @@ test "roots have short names unless those clash" {
   expect Folders { cards: "c", roots: ["/mnt/raid/", "ssd"] }.root_names() == ["raid", "ssd"]
   expect Folders { cards: "c", roots: ["a/day", "b/day"] }.root_names() == ["a/day", "b/day"]
 }
+
+test "whichever call fails, a card isn't left out in silence" {
+  for path in ["media/A/x", "media/B/x", "raid/x"] { Fs.files[path] = [] }
+  Fs.failing_calls = [each(0..20)]
+  survey = Folders { cards: "media", roots: ["raid"] }.survey()
+  cards = survey.tops.keys().filter(place => place is :card(_))
+  expect cards == if survey.failure is none { [Place.card("A"), :card("B")][..] } else { [] }
+}

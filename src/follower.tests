@@ -67,6 +67,46 @@ test "a write through a hard link in one root renews the file in the other" {
   expect follower.step() and follower.on_raid("day/clip") != before
 }
 
+test "a write renews the file even if the name that it went through is new, or has gone since" {
+  is_new = each(true, false)
+  file_details.make_hard_link("raid/day/clip", if is_new { "outside" } else { "ssd/link" })
+  var follower = started()
+  before = follower.on_raid("day/clip") else panic("it was scanned")
+  if is_new { io.rename("outside", "ssd/link") } else { io.rename("ssd/link", "outside") }
+  follower.followed[1].changes.push(unix.Change { id: 0, kind: :written, name: "link".bytes })
+  expect follower.catch_up()
+  expect follower.on_raid("day/clip") is some(after) and after.since > before.since
+}
+
+test "when the watches fail, every file is a new version, and they're watched again" {
+  var follower = started()
+  before = follower.inventory.versions()
+  for _ in follower.followed { Watch.read.answer_next(:failed(:other)) }
+  expect follower.step()
+  expect follower.inventory.versions().size == 3
+    and not follower.inventory.versions().has_any(before)
+  io.remove("raid/day/clip")
+  expect follower.step() and follower.on_raid("day/clip") is none
+}
+
+test "a card that leaves and returns between two rounds is started afresh, and watched again" {
+  var follower = started()
+  before = follower.inventory.cards["A"].files["clip"]
+  io.rename("cards/A", "ejected")
+  follower.listen(1s)
+  io.rename("ejected", "cards/A")
+  expect follower.catch_up() and follower.inventory.cards["A"].files["clip"] != before
+  io.save("cards/A/more", "x")
+  expect follower.step() and follower.inventory.cards["A"].files.size == 2
+}
+
+test "a folder on a card that can no longer be read is an obstacle at once" {
+  io.make_folders("cards/A/DCIM")
+  var follower = started()
+  file_details.chmod("cards/A/DCIM", 0)
+  expect follower.step() and follower.inventory.cards["A"].obstacles.keys() == ["DCIM"]
+}
+
 test "a file that's replaced by a symbolic link is gone" {
   var follower = started()
   io.remove("raid/day/clip")

@@ -46,12 +46,21 @@ pub fn Listing.update(edit self, scan: Scan, now: MonotonicTime) {
     version.since == now or any _, earlier in old @files { earlier == version }
   }
 
-  claim @obstacles == scan.obstacles
+  // A version that was superseded under one of a file's names doesn't come back through another.
+  claim every _, version in @files, _, earlier in old @files {
+    if earlier.stamp == version.stamp { earlier.since <= version.since }
+  }
+
+  claim @obstacles == scan.obstacles and @top == scan.top and @folders == scan.folders
 
   var known = Map<Stamp, Version>()
   for _, version in @files {
     invariant every stamp, kept in known {
       kept.stamp == stamp and any _, earlier in @files { earlier == kept }
+    }
+
+    invariant every path, seen in @files {
+      _rest.has(path) or (known.get(seen.stamp) is some(kept) and seen.since <= kept.since)
     }
 
     // Hard links may have been seen at different times, and only the latest is sure to be right.
@@ -72,6 +81,12 @@ pub fn Listing.update_file(edit self, path: Str, found: Stamp?, now: MonotonicTi
   claim @files.get(path)?.stamp == found
   claim if @files.get(path) is some(version) {
     version.since == now or (old @files).get(path) == version
+  }
+
+  claim every other: Text {
+    other == path
+      or (@files.get(other) == (old @files).get(other)
+        and @obstacles.get(other) == (old @obstacles).get(other))
   }
 
   @obstacles.swap_remove(path)

@@ -11,6 +11,10 @@ pub fn id_of(metadata: unix.Metadata) -> FileId {
 }
 
 pub fn stamp_of(metadata: unix.Metadata) -> Stamp {
+  claim result.id == FileId { device: metadata.device, inode: metadata.inode }
+  claim result.size == metadata.size
+  claim result.modified == metadata.modified and result.changed == metadata.changed
+
   unix.Metadata { size, modified, changed, .. } = metadata
   Stamp { id: id_of(metadata), size: Size(size), modified, changed }
 }

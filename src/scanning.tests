@@ -38,3 +38,15 @@ test "what can't be read is an obstacle" {
 test "single files get the stamps that a scan gives them" {
   expect stamps("card", ["DCIM/a", "gone"]) == [scan("card").files.get("DCIM/a"), none]
 }
+
+test "a pipe is an obstacle, and not a file" {
+  file_details.make_pipe("card/pipe", 0x1a4)
+  expect scan("card").obstacles == Map.of_pairs([("pipe", "not a regular file")])
+  expect stamps("card", ["pipe"]) fails io.Error { .. }
+}
+
+test "whichever call fails, a scan that misses a file has an obstacle" {
+  Fs.failing_calls = [each(0..20)]
+  found = scan("card")
+  expect found.files.size == 2 or not found.obstacles.is_empty()
+}
