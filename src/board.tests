@@ -77,3 +77,45 @@ test "safe cards come first, and no name can forge a line" {
 
     """
 }
+
+// For each clip of a card, whether the raid and the shuttle have a verified copy.
+type Copies = List<(Bool, Bool)> where 1 <= it.size <= 4
+
+test "the printed board has each card's verdict and count, and every clip that's lacking" (
+  cards: [Copies; 3],
+) {
+  var inventory = Inventory(2), evidence = Evidence(), rows = "", lists = ""
+  for number, clips in cards {
+    var lacking = List<Text>()
+    for index, (on_raid, on_shuttle) in clips {
+      // Each clip has a size of its own, so that no other file is a likely copy.
+      (path, size) = ("C{index}", Size(10 * number + index))
+      clip = version(3 * size, size)
+      inventory.listing(:card("K{number}")).files[path] = clip
+      for root, has_copy in [on_raid, on_shuttle] {
+        if not has_copy { continue }
+        backup = version(3 * size + 1 + root, size)
+        inventory.roots[root].files["take {size}"] = backup
+        evidence.record_comparison(samples.matched(clip, backup))
+      }
+
+      words = [on_raid, on_shuttle].map(has_copy => if has_copy { "verified" } else { "no copy" })
+      if not (on_raid and on_shuttle) {
+        lacking.push("  {path}  raid: {words[0]}; shuttle: {words[1]}\n")
+      }
+    }
+
+    count = "{clips.size - lacking.size} of {clips.size.with_noun("clip", "clips")} verified twice"
+    if lacking.is_empty() {
+      rows.add("K{number}  SAFE TO WIPE  {count}\n")
+    } else {
+      rows.add("K{number}  DO NOT WIPE   {count}\n")
+      lists.add("\nK{number} is held up by:\n{lacking.join("")}")
+    }
+  }
+
+  // The order of the cards is the plan's business.
+  text = board_of(inventory, evidence).text()
+  expect text.lines().sorted() == (rows + lists).lines().sorted()
+  for list in lists.split_text("\n\n") { expect text.contains(list) }
+}

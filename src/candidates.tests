@@ -38,6 +38,18 @@ test "a renamed copy is found by its sample, until it proves to be different" {
   expect likely(files, evidence).is_empty()
 }
 
+test "two different files are likely, in case one is a hard link to the copy under another root" {
+  var evidence = Evidence()
+  for inode in 1..=4 { evidence.record(:sampled(version(inode), 7), at(0s)) }
+  files: List<(Text, Version)> = [
+    ("a", version(2)),
+    ("b", version(3)),
+    ("c", version(4)),
+    ("d", version(4)),
+  ]
+  expect likely(files, evidence) == ["d", "b"]
+}
+
 test "a file isn't likely before it has settled" {
   files: List<(Text, Version)> = [("C1.MP4", version(2, since: 9s))]
   expect likely(files).is_empty() and candidates(files).changes_at == at(11s)

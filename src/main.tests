@@ -207,6 +207,21 @@ test "a drive that hangs withdraws the clearance until it answers" with scenario
   })
 }
 
+test "a copy that's removed while a drive hangs isn't credited when the drive answers"
+    with scenarios {
+  once_cleared(process => {
+    set_disk_fault(:stalled("ssd"))
+    write_file("ssd/note", "x")
+    expect becomes_true(11s, () => not is_safe(process))
+    remove_file("raid/A/finale.mp4")
+    printed = process.stdout().size
+    set_disk_fault(:ok)
+    wait(10s)
+    expect latest(process, "A") == "DO NOT WIPE, 1 of 2 clips verified twice"
+    expect not process.stdout()[printed..].contains("SAFE")
+  })
+}
+
 fn on_screen(process: HostProcess) -> Text {
   var pane = tui.Pane.new(80, 24, 0)
   _ = pane.push(process.terminal_output().bytes)

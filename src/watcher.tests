@@ -2,6 +2,8 @@ import io
 import system { Disks, FakeDisk }
 import unix { FakeWatch, Watch }
 import ./checker { JobQueue }
+import ./clearance { Verdict }
+import ./noticeboard { Notice }
 
 // Card A has both of its copies, and card B lacks the one on the ssd.
 fn disk() -> FakeDisk {
@@ -69,11 +71,30 @@ test "a change that nobody reported withdraws a clearance at the next regular sw
   while watcher.step() == ["A"] { expect Clock.monotonic() - changed_at < 5.5s }
 }
 
-test "a file that couldn't be read is tried again after the delay" {
+fn verdicts_after(time: Duration) -> List<Verdict> {
+  _ = tasks.sleep(time)
+  shown = Noticeboard.current(Clock.monotonic()) else panic("a board has been posted")
+  shown.cards.map(card => card.verdict)
+}
+
+test "a file that couldn't be read is tried again after 3 s" with Noticeboard = Notice() {
   Disk.read_at_yielding.answer_next(:failed(:other))
-  var watcher = Watcher(on_set(), settle: 100ms, retry_delay: 3s)
-  expect watcher.step() == [] and watcher.step() == []
-  failed_at = Clock.monotonic()
-  while watcher.step() == [] { expect Clock.monotonic() - failed_at < 4s }
-  expect Clock.monotonic() - failed_at >= 3s
+  tasks.limit_waits(5s, () => {
+    _ = tasks.all(
+      () => {
+        expect verdicts_after(3s) == [:hold, :hold]
+        expect verdicts_after(1.5s) == [:safe, :hold]
+      },
+      () => watch(on_set(), 100ms),
+      () => checker.run(on_set()),
+    )
+  })
+}
+
+test "a single check doesn't try a file again" {
+  Disk.read_at_yielding.answer_next(:failed(:other))
+  tasks.limit_waits(10s, () => {
+    (shown, _) = tasks.all(() => check_once(on_set(), 100ms), () => checker.run(on_set()))
+    expect shown.cards.map(card => card.verdict) == [:hold, :hold]
+  })
 }
