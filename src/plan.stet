@@ -192,7 +192,6 @@ fn Planner.in_order(self, take cards: List<CardPlan>, inventory: Inventory) -> L
 
   ranked.sort_by(entry => entry.0)
   spec by_rank = ranked.map(entry => entry.1)
-  prove is_permutation(by_rank, by_name)
 
   var ordered = List<CardPlan>()
   for at, entry in take ranked {

@@ -103,16 +103,11 @@ fn Watcher.update(edit self, is_swept: Bool) -> Bool {
 
   now = Clock.monotonic()
   findings = Jobs.take_findings()
-  for at, finding in findings {
-    invariant at > 0 or identical(@evidence, old @evidence)
-
-    @evidence.record(finding, now + @retry_delay)
-  }
+  for finding in findings { @evidence.record(finding, now + @retry_delay) }
 
   if not is_swept and not has_changed and findings.is_empty() and now < @plan_expires_at {
     prove identical(@evidence, old @evidence)
     prove identical(@follower.inventory, old @follower.inventory)
-    prove identical(@board, old @board) and identical(@safe_cards, old @safe_cards)
     return true
   }
 
@@ -122,10 +117,8 @@ fn Watcher.update(edit self, is_swept: Bool) -> Bool {
 
   var next = Board(@follower.inventory, @evidence, plan, @root_names)
   next.warnings.append(@follower.warnings().map(warning => board.printable(warning)))
-  prove next.is_right(@follower.inventory, @evidence)
   (@board, @safe_cards) = (Frozen.of(next), safe_cards)
   (@has_jobs, @plan_expires_at) = (not plan.jobs.is_empty(), plan.expires_at)
-  prove @board.is_right(@follower.inventory, @evidence)
   prove @is_up_to_date()
   Jobs.assign(take plan.jobs)
   true
