@@ -68,6 +68,9 @@ fn check_once(folders: Folders, settle: Duration) {
     is_all_safe = not board.cards.is_empty() and board.cards.all(card => card.verdict is :safe)
     tasks.quit(if is_all_safe { 0 } else { 1 })
   })
+
+  // Returning to main would exit with 0, whatever the board said.
+  panic("the first thread ends by quitting")
 }
 
 fn run(options: Options, folders: Folders) {
