@@ -1,6 +1,6 @@
 import io
 import system { Disks, FakeDisk }
-import unix { FakeWatch, Watch }
+import unix { FakeWatch, FileInfo, Watch }
 import ./checker { JobQueue }
 import ./clearance { Verdict }
 import ./noticeboard { Notice }
@@ -69,6 +69,62 @@ test "a change that nobody reported withdraws a clearance at the next regular sw
   Fs.write_file("raid/A/one", "RED")
   changed_at = Clock.monotonic()
   while watcher.step() == ["A"] { expect Clock.monotonic() - changed_at < 5.5s }
+}
+
+// Another program renames "take 0" on card B to "take 1", and so on, just before some of the calls
+// that look at a file.
+type Renamer { first_call: Int, call_count: Int }
+
+Renamer is FileInfo {
+  fn stat(self, at: system.At, follow: Bool) -> FileInfo.stat {
+    if 0 <= FileInfo.stat.calls.size - @first_call < @call_count {
+      rename_take() catch e { panic("{e}") }
+    }
+
+    FileInfo.stat(at, follow)
+  }
+
+  forward stat_of,
+    id_of,
+    open_parent,
+    read_folder,
+    read_names,
+    read_link_in,
+    disk_space,
+    get_attribute,
+    read_attributes,
+    check_access,
+    has_writer_in,
+    real_path_of,
+    take_cause,
+    forget_causes,
+    are_new_files_private
+}
+
+fn rename_take() {
+  card = io.Folder.open_to_edit("cards/B")
+  var number = 0
+  while not card.exists("take {number}") { number += 1 }
+  (from, to) = ("take {number}", "take {number + 1}")
+  expect FileControl.rename_new_in(card.handle, from, card.handle, to) is :done
+}
+
+test "a card with an uncopied clip is never safe or empty, whenever that's renamed" {
+  set_time_limit(120s)
+  Fs.files[each("cards/B/take 0", "cards/B/take 0/clip")] = "never copied".bytes
+  Fs.files["ssd/B/two"] = "tan".bytes
+  if each(true, false) { io.remove("cards/B/two") }
+
+  // Without Linux's reports, only a rename that stops can be told from a removal.
+  (max_watches, call_count) = each((none, 1), (none, 15), (none, 1000), (some(0), 1))
+  Fs.max_watches = max_watches
+  var watcher = Watcher(on_set(), settle: 100ms, retry_delay: 3s)
+  with FileInfo = Renamer { first_call: FileInfo.stat.calls.size + each(0..100), call_count } {
+    for _ in 0..3 {
+      _ = watcher.step()
+      expect watcher.board.cards.any(card => card.name == "B" and card.verdict is :hold)
+    }
+  }
 }
 
 fn verdicts_after(time: Duration) -> List<Verdict> {
