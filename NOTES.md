@@ -14,11 +14,14 @@
 3. A hard link or a symbolic link never counts as an extra copy.
 4. Once a copy or a clip is seen to have changed or gone, no earlier comparison of it counts.
 5. A card that can't be read in full is never called safe.
-6. The board names exactly the clips that hold a card up, and a card that none holds up is cleared.
+6. The board names exactly the clips that hold a card up, and a card that none holds up is cleared
+   once it has stopped changing.
 7. The watcher never changes a card or a backup.
 
 ## Other rules
 - A card with no files is EMPTY and not safe, since a card that isn't mounted looks the same.
+- Any change on a card makes it DO NOT WIPE until it has been quiet for 0.2 s, since a clip that's
+  being renamed can be missed.
 - A symbolic link, pipe or device on a card holds it up, as something that can't be checked.
 - Names don't matter, so one copy serves any number of clips that have the same bytes.
 - A file that's a hard link to anything on any card isn't a copy. Hard links under the roots count as

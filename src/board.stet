@@ -120,6 +120,10 @@ fn Facts.card(self, card: CardPlan) -> Card {
 
 fn summarize(card: CardPlan, listing: Listing) -> Text {
   if card.verdict is :empty { return "no clips" }
+  if listing.may_be_changing and card.clips.is_empty() and listing.obstacles.is_empty() {
+    return "its files may still be changing"
+  }
+
   total = listing.files.size
   verified = total - card.clips.size
   counts = "{verified.with_commas()} of {total.with_noun("clip", "clips")} verified twice"

@@ -57,7 +57,7 @@ pub spec fn holds_up(inventory: Inventory, evidence: Evidence, card: Listing, pa
 
 // A card with no files isn't called safe, since that's also how one that isn't mounted looks.
 pub spec fn right_verdict(inventory: Inventory, evidence: Evidence, card: Listing) -> Verdict {
-  if not card.obstacles.is_empty() { return :hold }
+  if card.may_be_changing or not card.obstacles.is_empty() { return :hold }
   if card.files.is_empty() { return :empty }
   if every _, clip in card.files { has_two_copies(inventory, evidence, clip) } {
     :safe
@@ -163,7 +163,8 @@ pub fn Census.judge(self, evidence: Evidence, card: Listing) -> Judgment {
   }
 
   prove if not held_up_by.is_empty() { held_up_by.has(held_up_by[0]) }
-  verdict: Verdict = if not held_up_by.is_empty() or not card.obstacles.is_empty() {
+  is_known_in_full = card.obstacles.is_empty() and not card.may_be_changing
+  verdict: Verdict = if not held_up_by.is_empty() or not is_known_in_full {
     :hold
   } else if card.files.is_empty() {
     :empty

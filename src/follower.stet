@@ -47,14 +47,15 @@ pub fn Follower.sweep(edit self) {
   _ = @catch_up()
 }
 
-// Collects Linux's reports of changes for this long.
+// Collects Linux's reports of changes for this long. Each watch has its own time limit, so that a
+// card isn't taken to be quiet just because another watch kept the thread busy.
 pub fn Follower.listen(edit self, time: Duration) {
   claim identical(@inventory, old @inventory)
 
-  tasks.limit_waits(time, () => {
-    tasks.each(edit @followed, (_, followed) => followed.listen())
+  tasks.each(edit @followed, (_, followed) => tasks.limit_waits(time, () => {
+    followed.listen()
     _ = tasks.sleep(forever)
-  })
+  }))
 }
 
 fn Followed.listen(edit self) {
@@ -72,19 +73,26 @@ fn Followed.listen(edit self) {
   }
 }
 
-// Brings the inventory up to date, and returns whether it may have changed.
+// Brings the inventory up to date, and returns whether it may have changed. Call `listen` first,
+// since a card with no reports is taken to have stayed as it was last seen.
 pub fn Follower.catch_up(edit self) -> Bool {
   claim result or identical(@inventory, old @inventory)
 
   var has_changed = @survey(), written = Set<FileId>()
   for edit followed in @followed {
-    if not followed.needs_scan and followed.changes.is_empty() { continue }
-    followed.catch_up(
-      @folders.path(followed.place),
-      edit @inventory.listing(followed.place),
-      edit written,
-    )
-    has_changed = true
+    has_reports = not followed.changes.is_empty()
+    if has_reports or followed.needs_scan {
+      followed.catch_up(
+        @folders.path(followed.place),
+        edit @inventory.listing(followed.place),
+        edit written,
+      )
+      has_changed = true
+    }
+
+    if followed.place is :card(name) {
+      if @inventory.set_changing(name, has_reports or followed.needs_scan) { has_changed = true }
+    }
   }
 
   if not written.is_empty() { @inventory.renew(written, Clock.monotonic()) }
@@ -188,6 +196,8 @@ fn Followed.scan(edit self, top: Path, edit listing: Listing) {
   }
 
   found = scanning.scan(top)
+
+  // A rename in mid-scan isn't always reported, so a card is scanned until two scans agree.
+  @needs_scan = @place is :card(_) and not listing.agrees_with(found)
   listing.update(found, Clock.monotonic())
-  @needs_scan = false
 }

@@ -15,6 +15,7 @@ with Fs, Disk, Disks, FileInfo, FileControl = disk(), Watch = FakeWatch.new()
 fn started() -> Follower {
   var follower = Follower(Folders { cards: "cards", roots: ["raid", "ssd"] })
   follower.sweep()
+  _ = follower.step()
   follower
 }
 

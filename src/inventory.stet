@@ -27,6 +27,9 @@ pub data Listing {
   folders: Set<FileId> = Set(),
   files: Map<Text, Version> = Map(),
   obstacles: Map<Text, Text> = Map(),
+  // A file that's renamed while a card is looked through can be missed under both of its names. So
+  // a card's list may be incomplete until a moment has passed with no sign of a change.
+  may_be_changing: Bool = false,
 }
 
 // Backup roots are numbered in the order of the command line.
@@ -74,6 +77,13 @@ pub fn Listing.update(edit self, scan: Scan, now: MonotonicTime) {
   }
 
   self = Listing { top: scan.top, folders: scan.folders, files, obstacles: scan.obstacles }
+}
+
+// Whether a scan is of the same folder, and has found files of just the same names.
+pub fn Listing.agrees_with(self, scan: Scan) -> Bool {
+  @top == scan.top
+    and @files.size == scan.files.size
+    and @files.all((path, _) => scan.files.has(path))
 }
 
 // Records what's at one path now, which is none if it's gone.
@@ -127,6 +137,15 @@ pub fn Inventory.listing(edit self, place: Place) -> edit Listing {
     :card(name) => @cards.get_or_insert(name, Listing {})
     :root(root) => @roots[root]
   }
+}
+
+// Returns whether that's news.
+pub fn Inventory.set_changing(edit self, card: Str, may_be_changing: Bool) -> Bool {
+  claim result or identical(self, old self)
+
+  if @cards[card].may_be_changing == may_be_changing { return false }
+  @cards[card].may_be_changing = may_be_changing
+  true
 }
 
 pub fn Inventory.versions(self) -> Set<Version> {

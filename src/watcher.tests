@@ -127,6 +127,14 @@ test "a card with an uncopied clip is never safe or empty, whenever that's renam
   }
 }
 
+test "a card that changes is cleared again as soon as it has been quiet for a round" {
+  var watcher = started()
+  io.make_folders("cards/A/DCIM")
+  expect watcher.step() == []
+  expect watcher.board.text().contains("A  DO NOT WIPE   its files may still be changing\n")
+  expect watcher.step() == ["A"]
+}
+
 fn verdicts_after(time: Duration) -> List<Verdict> {
   _ = tasks.sleep(time)
   shown = Noticeboard.current(Clock.monotonic()) else panic("a board has been posted")
