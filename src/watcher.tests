@@ -135,6 +135,23 @@ test "a card that changes is cleared again as soon as it has been quiet for a ro
   expect watcher.step() == ["A"]
 }
 
+// Card B's last copy is on the ssd, but the flush of it failed, so its bytes are only in memory.
+fn with_unsaved_copy() -> Watcher {
+  var watcher = started()
+  io.make_folders("ssd/B")
+  io.save("ssd/B/two", "tan", durable: false)
+  Fs.failing_syncs = 1
+  for _ in 0..3 { expect watcher.step() == ["A"] }
+  expect watcher.board.text().contains("B/two couldn't be flushed")
+  watcher
+}
+
+test "a copy that couldn't be flushed doesn't count once it has been renamed" {
+  var watcher = with_unsaved_copy()
+  io.rename("ssd/B/two", "ssd/B/finale", durable: false)
+  for _ in 0..5 { expect watcher.step() == ["A"] }
+}
+
 fn verdicts_after(time: Duration) -> List<Verdict> {
   _ = tasks.sleep(time)
   shown = Noticeboard.current(Clock.monotonic()) else panic("a board has been posted")
