@@ -1,3 +1,4 @@
+import file_details
 import io
 import system { Disks, FakeDisk }
 import unix { FakeWatch, FileInfo, Watch }
@@ -150,6 +151,42 @@ test "a copy that couldn't be flushed doesn't count once it has been renamed" {
   var watcher = with_unsaved_copy()
   io.rename("ssd/B/two", "ssd/B/finale", durable: false)
   for _ in 0..5 { expect watcher.step() == ["A"] }
+}
+
+// None of these writes the file.
+type Handling = rename | rename_folder | link | change_mode | lose_reports | wait_for_sweep
+type Handlings = List<Handling> where it.size <= 4
+
+test "a copy that couldn't be flushed counts only after it's written again" (handlings: Handlings) {
+  var watcher = with_unsaved_copy(), folder = copy "B", name = copy "two"
+  for number, handling in handlings {
+    path: Path = "ssd/{folder}/{name}"
+    fresh = "{number}"
+    match handling {
+      :rename => {
+        io.rename(path, "ssd/{folder}/{fresh}", durable: false)
+        name = fresh
+      }
+      :rename_folder => {
+        io.rename("ssd/{folder}", "ssd/{fresh}", durable: false)
+        folder = fresh
+      }
+      :link => file_details.make_hard_link(path, "ssd/{folder}/{fresh}")
+      :change_mode => file_details.chmod(path, 0x180)
+      :lose_reports => for _ in 0..4 { Watch.read.answer_next(:failed(:other)) }
+      :wait_for_sweep => _ = tasks.sleep(6s)
+    }
+
+    for _ in 0..5 { expect not watcher.step().has("B") }
+  }
+
+  // Copying it again mends it, even if the copier keeps the file and puts its time back.
+  path: Path = "ssd/{folder}/{name}"
+  before = file_details.metadata(path, false) else panic("it's there")
+  io.open_to_write(path).write_at(0, "tan")
+  file_details.set_times(path, before.modified, before.accessed)
+  for _ in 0..5 { _ = watcher.step() }
+  expect watcher.step() == ["A", "B"]
 }
 
 fn verdicts_after(time: Duration) -> List<Verdict> {
