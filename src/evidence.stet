@@ -1,7 +1,8 @@
-// What has been learned by reading files. All of it is about versions, so none of it applies to a
-// file that has changed since.
+// What has been learned by reading files. All that's in a file's favor is about one version, so
+// none of it applies to a file that has changed since.
+import system { FileTime }
 import ./comparison { Comparison, Outcome, Pair }
-import ./inventory { Version }
+import ./inventory { FileId, Version }
 
 // Why a file couldn't be checked. The texts are the system's reasons.
 pub type Trouble = changed | being_written | unreadable(Text) | unsaved(Text)
@@ -10,12 +11,21 @@ pub type Finding = compared(Comparison) | sampled(Version, u64) | set_back(Versi
 
 data Setback { trouble: Trouble, retry_at: MonotonicTime }
 
+// The part of a version that's the same after a rename, a new link or a gap in the reports.
+data Content { id: FileId, size: Size, modified: FileTime }
+
+fn content_of(version: Version) -> Content {
+  Content { id: version.stamp.id, size: version.stamp.size, modified: version.stamp.modified }
+}
+
 pub type Evidence {
   // For each clip, the files that have proved to be the same as it.
   matches: Map<Version, List<Version>> = Map(),
   unmatched: Map<Pair, Comparison> = Map(),
   samples: Map<Version, u64> = Map(),
   setbacks: Map<Version, Setback> = Map(),
+  // Linux reports a failed flush only once, so a second try would succeed with the bytes lost.
+  unsaved: Map<Content, Text> = Map(),
   recorded: ProofOnly<List<Comparison>> = proof_only([]),
 }
   // Every match comes from a comparison of those two files that reached their last byte.
@@ -72,12 +82,16 @@ pub fn Evidence.record_comparison(edit self, comparison: Comparison) {
 pub fn Evidence.sample(self, version: Version) -> u64? { @samples.get(version) }
 
 // What went wrong the last time that this file was read, if anything did.
-pub fn Evidence.trouble(self, version: Version) -> Trouble? { @setbacks.get(version)?.trouble }
+pub fn Evidence.trouble(self, version: Version) -> Trouble? {
+  if @unsaved.get(content_of(version)) is some(reason) { return :unsaved(reason) }
+  @setbacks.get(version)?.trouble
+}
 
 // When a file may be read: once it has been left alone for `settle`, and any retry is due.
 pub fn Evidence.ready_at(self, version: Version, settle: Duration) -> MonotonicTime {
   claim result >= version.since + settle
 
+  if @unsaved.has(content_of(version)) { return MonotonicTime.distant_future() }
   settled_at = version.since + settle
   if @setbacks.get(version) is some(setback) {
     max(settled_at, setback.retry_at)
@@ -103,13 +117,14 @@ pub fn Evidence.record(edit self, finding: Finding, retry_at: MonotonicTime) {
       @samples[version] = sample
       @setbacks.swap_remove(version)
     }
-    // Linux reports a failed flush only once, so a second try would succeed with the bytes lost.
-    :set_back(version, :unsaved(reason)) => @setbacks[version] = Setback {
-      trouble: :unsaved(reason),
-      retry_at: MonotonicTime.distant_future(),
-    }
+    :set_back(version, :unsaved(reason)) => @unsaved[content_of(version)] = reason
     :set_back(version, trouble) => @setbacks[version] = Setback { trouble, retry_at }
   }
+}
+
+// A file that has been written again may be flushed again, even if its time was put back.
+pub fn Evidence.forgive(edit self, written: Set<FileId>) {
+  @unsaved.retain((content, _) => not written.has(content.id))
 }
 
 // Frees what's known about versions that have gone, since none of them can come back.
@@ -130,4 +145,8 @@ pub fn Evidence.keep_only(edit self, current: Set<Version>) {
   @unmatched.retain((pair, _) => current.has(pair.clip) and current.has(pair.backup))
   @samples.retain((version, _) => current.has(version))
   @setbacks.retain((version, _) => current.has(version))
+  if not @unsaved.is_empty() {
+    contents = Set.of(current.map(version => content_of(version)))
+    @unsaved.retain((content, _) => contents.has(content))
+  }
 }

@@ -22,6 +22,7 @@ pub type Follower {
   pub readonly inventory: Inventory,
   followed: List<Followed> = [],
   cards_failure: Text? = none,
+  written: Set<FileId> = Set(),
 }
 
 pub fn Follower.new(folders: Folders) -> Follower {
@@ -96,8 +97,12 @@ pub fn Follower.catch_up(edit self) -> Bool {
   }
 
   if not written.is_empty() { @inventory.renew(written, Clock.monotonic()) }
+  @written.add_all(written)
   has_changed
 }
+
+// Returns the files that have been reported as written since the last call.
+pub fn Follower.take_written(edit self) -> Set<FileId> { replace(edit @written, Set()) }
 
 spec fn knows_no_files(inventory: Inventory, place: Place) -> Bool {
   match place {

@@ -103,13 +103,14 @@ fn Watcher.update(edit self, is_swept: Bool) -> Bool {
 
   now = Clock.monotonic()
   findings = Jobs.take_findings()
-  for finding in findings { @evidence.record(finding, now + @retry_delay) }
-
   if not is_swept and not has_changed and findings.is_empty() and now < @plan_expires_at {
     prove identical(@evidence, old @evidence)
     prove identical(@follower.inventory, old @follower.inventory)
     return true
   }
+
+  @evidence.forgive(@follower.take_written())
+  for finding in findings { @evidence.record(finding, now + @retry_delay) }
 
   var plan = Plan(@follower.inventory, @evidence, Timing { now, settle: @settle })
   safe_cards = plan.safe_cards()
