@@ -222,6 +222,26 @@ test "a copy that's removed while a drive hangs isn't credited when the drive an
   })
 }
 
+test "--once doesn't credit a copy that was removed while a drive hung" with scenarios {
+  on_set(() => {
+    write_file("ssd/take 2", "other dance")
+    process = start_command("{usual_arguments} --once --settle 100ms")
+
+    // The hang begins in each of its rounds in turn.
+    wait(50ms + 100ms * each(0..12))
+    if process.exit_code() is not none { return }
+    set_disk_fault(:stalled("ssd"))
+    write_file("ssd/note", "x")
+    wait(10s)
+    expect process.exit_code() is none
+    remove_file("raid/A/finale.mp4")
+    wait(10s)
+    set_disk_fault(:ok)
+    expect process.wait_for_exit(10s) == 1
+    expect process.stdout().contains("DCIM/C2.MP4  raid: no copy; ssd: verified")
+  })
+}
+
 fn on_screen(process: HostProcess) -> Text {
   var pane = tui.Pane.new(80, 24, 0)
   _ = pane.push(process.terminal_output().bytes)
