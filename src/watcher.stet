@@ -50,6 +50,11 @@ pub fn check_once(folders: Folders, settle: Duration) -> Frozen<Board> {
   claim last Watcher.round(watcher) returned _
     and result.is_right(watcher.follower.inventory, watcher.evidence)
 
+  // As on the live board, every change that was reported over 5 s ago has been taken in.
+  claim last Watcher.round(watcher) returned _
+    and last Clock.monotonic returned now
+    and now - watcher.listened_at <= 5s
+
   var watcher = Watcher(folders, settle, retry_delay: forever)
   watcher.round()
   settled_at = Clock.monotonic() + settle
