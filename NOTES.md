@@ -33,7 +33,8 @@
 - Changes that Linux doesn't report are found by a sweep of every folder. There's one every 5 s, or
   after ten times as long as the last one took, and one just before any card is cleared. The board
   isn't updated during a sweep, so a withdrawal can wait for one to end.
-- While a drive keeps the watcher waiting for over 5 s, every card shows DO NOT WIPE.
+- While a drive keeps the watcher waiting for over 5 s, every card shows DO NOT WIPE. `--once`
+  waits for the drive, and then looks again before it prints.
 - "Nearly finished" means the fewest bytes left to compare. Cards that have a likely copy for all
   that they need go before those that are still waiting for one.
 - A file that can't be read, or is open for writing, is tried again after 3 s, but not with `--once`.

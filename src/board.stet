@@ -32,6 +32,7 @@ claim every verdict: Verdict { (headline(verdict) == "SAFE TO WIPE") == (verdict
 
 // Whether this has the name and the verdict of that card, and lists just what holds it up.
 pub spec fn Card.shows(self, name: Text, inventory: Inventory, evidence: Evidence) -> Bool {
+  opaque
   inventory.cards.get(name) is some(card)
     and @name == printable(name)
     and @verdict == right_verdict(inventory, evidence, card)
@@ -46,6 +47,7 @@ pub spec fn Card.shows(self, name: Text, inventory: Inventory, evidence: Evidenc
 
 // Whether this shows every card, and nothing else.
 pub spec fn Board.is_right(self, inventory: Inventory, evidence: Evidence) -> Bool {
+  opaque
   @cards.size == inventory.cards.size
     and (every name, _ in inventory.cards {
       any shown in @cards { shown.shows(name, inventory, evidence) }
@@ -74,6 +76,23 @@ pub fn Board.new(
   facts = Facts { inventory, evidence, plan, root_names }
   var cards = plan.cards.map(card => facts.card(card))
   cards.sort_by(card => Int(card.verdict))
+  prove every shown in cards {
+    any card in plan.cards { shown.shows(card.name, inventory, evidence) }
+  }
+
+  prove every card in plan.cards {
+    any shown in cards { shown.shows(card.name, inventory, evidence) }
+  }
+
+  prove every name, _ in inventory.cards {
+    any shown in cards { shown.shows(name, inventory, evidence) }
+  }
+
+  prove every card in plan.cards { inventory.cards.has(card.name) }
+  prove every shown in cards {
+    any name, _ in inventory.cards { shown.shows(name, inventory, evidence) }
+  }
+
   Board { cards, warnings: facts.warnings() }
 }
 

@@ -3,7 +3,7 @@ import tasks
 import ./board { Board }
 
 // A board that hasn't been confirmed for this long may be about a card that's been swapped since.
-const trusted_for = 5s
+pub const trusted_for = 5s
 
 pub const posted = tasks.Notify.new()
 

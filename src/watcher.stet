@@ -8,7 +8,7 @@ import ./clearance { right_verdict }
 import ./evidence { Evidence }
 import ./folders { Folders }
 import ./follower { Follower }
-import ./noticeboard { Noticeboard }
+import ./noticeboard { Noticeboard, trusted_for }
 import ./plan { Plan }
 
 const round_time = 200ms
@@ -58,7 +58,15 @@ pub fn check_once(folders: Folders, settle: Duration) -> Frozen<Board> {
   var watcher = Watcher(folders, settle, retry_delay: forever)
   watcher.round()
   settled_at = Clock.monotonic() + settle
-  while watcher.has_jobs or watcher.plan_expires_at <= settled_at { watcher.round() }
+  while watcher.has_jobs
+      or watcher.plan_expires_at <= settled_at
+      or Clock.monotonic() - watcher.listened_at > trusted_for {
+    invariant watcher.is_up_to_date()
+    invariant last Watcher.round(latest) returned _ and identical(latest, watcher)
+
+    watcher.round()
+  }
+
   watcher.board
 }
 
