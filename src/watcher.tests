@@ -65,6 +65,19 @@ test "a change that nobody reported is found before a card is cleared" {
   for _ in 0..5 { expect watcher.step() == ["A"] }
 }
 
+test "a withdrawal doesn't wait for the sweep that another card needs" {
+  var watcher = started()
+  io.save("ssd/two", "tan")
+  expect watcher.step() == ["A"] and watcher.step() == ["A"]
+  finish_jobs()
+  if each(true, false) { io.remove("raid/A/one") } else { io.save("cards/A/new", "blue") }
+
+  // This is as far as a round gets before it sweeps.
+  _ = watcher.update(is_swept: false)
+  expect watcher.board.cards.all(card => card.verdict is :hold)
+  expect watcher.step() == ["B"]
+}
+
 test "a change that nobody reported withdraws a clearance at the next regular sweep" {
   var watcher = started()
   Fs.write_file("raid/A/one", "RED")
