@@ -110,6 +110,12 @@ fn Watcher.update(edit self, is_swept: Bool) -> Bool {
   claim if is_swept { result } else { (old @safe_cards).has_all(@safe_cards) }
   claim if result and (is_swept or (old self).is_up_to_date()) { @is_up_to_date() }
 
+  // Even if the board is left as it was, no card stays on it as safe that's known not to be.
+  claim result or every name in @safe_cards {
+    @follower.inventory.cards.get(name) is some(card)
+      and right_verdict(@follower.inventory, @evidence, card) is :safe
+  }
+
   @follower.listen(round_time)
   @listened_at = Clock.monotonic()
   has_changed = @follower.catch_up()
