@@ -31,8 +31,8 @@
 - Nothing is remembered between runs, or about a card or a drive that's been away. If Linux drops
   its reports of changes for a card or a root, all of that one is compared again.
 - Changes that Linux doesn't report are found by a sweep of every folder. There's one every 5 s, or
-  after ten times as long as the last one took, and one just before any card is cleared. The board
-  isn't updated during a sweep, so a withdrawal can wait for one to end.
+  after ten times as long as the last one took, and one just before any card is cleared. Nothing
+  else is noticed during a sweep, so a change that's made then waits for it to end.
 - While a drive keeps the watcher waiting for over 5 s, every card shows DO NOT WIPE. `--once`
   waits for the drive, and then looks again before it prints.
 - "Nearly finished" means the fewest bytes left to compare. Cards that have a likely copy for all

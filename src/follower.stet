@@ -101,6 +101,11 @@ pub fn Follower.catch_up(edit self) -> Bool {
   has_changed
 }
 
+// Treats these cards as changing, until they're next found to be quiet.
+pub fn Follower.doubt(edit self, cards: Set<Text>) {
+  for name in cards { _ = @inventory.set_changing(name, true) }
+}
+
 // Returns the files that have been reported as written since the last call.
 pub fn Follower.take_written(edit self) -> Set<FileId> { replace(edit @written, Set()) }
 

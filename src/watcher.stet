@@ -131,9 +131,21 @@ fn Watcher.update(edit self, is_swept: Bool) -> Bool {
   @evidence.forgive(@follower.take_written())
   for finding in findings { @evidence.record(finding, now + @retry_delay) }
 
-  var plan = Plan(@follower.inventory, @evidence, Timing { now, settle: @settle })
-  safe_cards = plan.safe_cards()
-  if not is_swept and not @safe_cards.has_all(safe_cards) { return false }
+  timing = Timing { now, settle: @settle }
+  var plan = Plan(@follower.inventory, @evidence, timing), safe_cards = plan.safe_cards()
+  while not is_swept and not @safe_cards.has_all(safe_cards) {
+    invariant plan.is_right(@follower.inventory, @evidence)
+    invariant every name: Text {
+      safe_cards.has(name) == any card in plan.cards { card.name == name and card.verdict is :safe }
+    }
+
+    if safe_cards.has_all(@safe_cards) { return false }
+
+    // A withdrawal mustn't wait for the sweep, so the newly safe cards wait for the next round.
+    @follower.doubt(safe_cards.difference(@safe_cards))
+    plan = Plan(@follower.inventory, @evidence, timing)
+    safe_cards = plan.safe_cards()
+  }
 
   var next = Board(@follower.inventory, @evidence, plan, @root_names)
   next.warnings.append(@follower.warnings().map(warning => board.printable(warning)))
