@@ -161,6 +161,19 @@ fn latest(process: HostProcess, subject: Str) -> Text {
 
 fn is_safe(process: HostProcess) -> Bool { latest(process, "A").starts_with("SAFE TO WIPE") }
 
+test "the journal doesn't call a card empty because another one's name looks like it"
+    with scenarios {
+  on_set(() => {
+    write_file("cards/B\t/C1.MP4", "never copied")
+    write_file("cards/B\n/C1.MP4", "")
+    remove_file("cards/B\n/C1.MP4")
+    process = start_command(usual_arguments)
+    wait(1s)
+    expect process.stdout().contains(": DO NOT WIPE, 0 of 1 clip verified twice")
+    expect process.stdout().count(": EMPTY") == 1
+  })
+}
+
 // Runs a scene from the moment that a running watcher has cleared card A.
 fn once_cleared(scene: fn(HostProcess)) {
   on_set(() => {
