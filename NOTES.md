@@ -42,3 +42,4 @@
 - A missing root or cards folder is a warning, and is picked up when it appears. A root that turns
   out to be within another while the watcher runs gives no credit.
 - `--once` doesn't wait for copying to finish. A file that's still changing holds its card up.
+- A control character or an invalid byte in a name is shown like `\x0a`, and a backslash as `\\`.

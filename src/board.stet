@@ -1,5 +1,5 @@
 // Puts a plan into words: which cards can be wiped, and what holds up each of the others.
-import printf
+import system
 import unicode
 import ./candidates { Candidates, Source }
 import ./clearance { Verdict, holds_up, right_verdict }
@@ -96,7 +96,22 @@ pub fn Board.new(
   Board { cards, warnings: facts.warnings() }
 }
 
-pub fn printable(text: Str) -> Text { printf.replace_control_chars(text) }
+// Spells out control characters and invalid bytes, as in \x0a, so that different names stay
+// different.
+pub fn printable(text: Str) -> Text {
+  var shown = ""
+  for char in text.chars {
+    if char.is_unsafe_to_print() {
+      for byte in system.raw_name_bytes("{char}") { shown.add("\\x{byte.hex(2)}") }
+    } else if char == '\\' {
+      shown.add(`\\`)
+    } else {
+      shown.push_char(char)
+    }
+  }
+
+  shown
+}
 
 fn obstacle_name(path: Str) -> Text {
   if path.is_empty() { "(the whole card)" } else { printable(path) }

@@ -72,7 +72,7 @@ test "safe cards come first, and no name can forge a line" {
 
     B is held up by:
       DCIM  can't be checked: denied
-      x�B  SAFE  raid: no copy; shuttle: no copy
+      x\\x0aB  SAFE  raid: no copy; shuttle: no copy
 
     Warning: raid and shuttle are on the same disk
 
@@ -97,6 +97,7 @@ test "no two names are printed alike, and every one is safe to print" {
   }
 
   expect printable("नाच 1.mp4") == "नाच 1.mp4"
+  expect printable(system.decode_file_name([0xfe, '\\', '\n'])) == `\xfe\\\x0a`
 }
 
 // For each clip of a card, whether the raid and the shuttle have a verified copy.

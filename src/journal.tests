@@ -21,12 +21,6 @@ test "only what has changed is printed" {
   ]
 }
 
-test "two cards whose names look alike are called safe only if both are" {
-  // A board has its safe cards first.
-  both = Board { cards: [Card { ..held("A�", []), verdict: :safe }, held("A�", ["1"])] }
-  expect changes(Board {}, both) == ["A�: DO NOT WIPE, 1 to go", "A�/1: no copy"]
-}
-
 type Name = a | b | c
 type Sketch = List<(Name, Verdict, List<Name>)> where it.size <= 3
 
