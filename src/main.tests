@@ -134,6 +134,14 @@ test "folders that are missing are warned about, and clear nothing" with scenari
   })
 }
 
+test "a root on a drive that isn't plugged in yet is only a warning" with scenarios {
+  on_set(() => {
+    result = run_command("{usual_arguments} --backup shuttle/monday --once")
+    expect result.exit_code == 1
+    expect result.stdout.ends_with("Warning: monday can't be read: no such file or folder\n")
+  })
+}
+
 test "a command line that could never give two separate copies is refused" with scenarios {
   on_set(() => {
     for more in [
