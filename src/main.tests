@@ -169,6 +169,24 @@ fn latest(process: HostProcess, subject: Str) -> Text {
 
 fn is_safe(process: HostProcess) -> Bool { latest(process, "A").starts_with("SAFE TO WIPE") }
 
+test "any folder is picked up when it appears, however much of its path was missing"
+    with scenarios {
+  scenarios.run(main, autostart: false, () => {
+    (late, below) = (each(0..3), each("", "/crew", "/crew/monday"))
+    [cards, raid, ssd] = ["cards{below}", "raid{below}", "ssd{below}"]
+    clips = ["{cards}/A/C1.MP4", "{raid}/C1.MP4", "{ssd}/C1.MP4"]
+    for index, clip in clips {
+      if index != late { write_file(clip, "dance") }
+    }
+
+    process = start_command("--cards {cards} --backup {raid} --backup {ssd}")
+    wait(3s)
+    expect process.stdout().contains("can't be read: no such file or folder")
+    write_file(clips[late], "dance")
+    expect becomes_true(5s, () => is_safe(process))
+  })
+}
+
 test "the journal doesn't call a card empty because another one's name looks like it"
     with scenarios {
   on_set(() => {
