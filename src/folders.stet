@@ -24,18 +24,24 @@ pub fn Folders.root_names(self) -> List<Text> {
 // Says what's wrong if two of the folders aren't separate. They needn't exist yet.
 pub fn Folders.overlap(self) -> Text? {
   for index, root in @roots {
-    if io.is_within(@cards, root) {
+    if is_seen_within(@cards, root) {
       return "the cards folder is within the backup root {root.display()}"
     }
 
     for other_index, other in @roots {
-      if index != other_index and io.is_within(root, other) {
+      if index != other_index and is_seen_within(root, other) {
         return "the backup root {root.display()} is the same as {other.display()}, or within it"
       }
     }
   }
 
   none
+}
+
+// Placing a path whose parent is missing takes a look above it, which the limits in package.stet
+// deny. If it turns out to overlap once it's there, the inventory sees that, and gives no credit.
+fn is_seen_within(path: Path, folder: Path) -> Bool {
+  io.is_within(path, folder) catch io.Error { reason: :denied, .. } { false }
 }
 
 // Each card and root, with the folder that its path leads to now, if that can be found out. A mount

@@ -142,6 +142,19 @@ test "a root on a drive that isn't plugged in yet is only a warning" with scenar
   })
 }
 
+test "roots that turn out to overlap once their drive is there clear nothing" with scenarios {
+  on_set(() => {
+    inner = each("shuttle/monday", "shuttle/monday/again")
+    process = start_command("--cards cards --backup shuttle/monday --backup {inner}")
+    wait(1s)
+    for path in ["1", "again/1"] { write_file("shuttle/monday/{path}", "first dance") }
+    for path in ["2", "again/2"] { write_file("shuttle/monday/{path}", "other dance") }
+    wait(10s)
+    expect process.stdout().contains("is within another backup root, so it doesn't count")
+    expect not process.stdout().contains("SAFE")
+  })
+}
+
 test "a command line that could never give two separate copies is refused" with scenarios {
   on_set(() => {
     for more in [
