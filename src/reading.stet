@@ -61,6 +61,13 @@ fn Opened.fill(self, at: Int, edit buffer: [u8]) -> Bool {
 
 // A copy that's only in memory would be lost if its drive were pulled out after the wipe.
 fn Opened.flush(self) {
+  claim if succeeds {
+    (any io.File.sync(file) returned _ { file.name == @file.name })
+      or any io.File.sync(file) failed io.Error { reason: :invalid | :unsupported, .. } {
+        file.name == @file.name
+      }
+  }
+
   {
     // The failure is :invalid on a file system that has nothing to flush.
     @file.sync() catch io.Error { reason: :invalid | :unsupported, .. } {}
