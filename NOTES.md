@@ -6,6 +6,18 @@
 - **What is a clip?** SPEC.md doesn't say, so every file on a card is one, including sound, sidecars
   and hidden files. Wiping the card destroys those too.
 - **Does "clears a card" mean erasing it?** It's taken to mean giving permission. A person wipes it.
+- **Should a symbolic link or a loose file in the cards folder hold things up?** Neither is a card, so
+  neither is shown, and `--once` can exit with 0 while it has footage that was never copied. They
+  could be listed as DO NOT WIPE, but then any stray file there would keep that code at 1.
+- **Does a copy in the trash count?** If a root is a whole drive, a file manager's Delete moves the
+  copy to .Trash-1000 under that root, and the card stays safe until the trash is emptied. Trash
+  folders could be left out by name.
+- **Must a copy be read back from the drive itself?** Linux may serve the comparison from memory, and
+  reports a failed flush only once. So after such a failure, a restart or a second `--once` can accept
+  the copy. Reading past the memory would take a library in C, and slow the checks.
+- **Is up to 5 s soon enough to withdraw a card?** It's usually 0.2 s. But a sweep or a new folder
+  means scanning a whole root, and the board waits for that: 1 s with 400,000 files on a fast disk.
+  The cure is to give scans a thread of their own.
 
 ## Rules that must always hold
 1. A card is called safe only while every clip on it has a copy under each of two different backup
