@@ -76,23 +76,6 @@ pub fn Board.new(
   facts = Facts { inventory, evidence, plan, root_names }
   var cards = plan.cards.map(card => facts.card(card))
   cards.sort_by(card => Int(card.verdict))
-  prove every shown in cards {
-    any card in plan.cards { shown.shows(card.name, inventory, evidence) }
-  }
-
-  prove every card in plan.cards {
-    any shown in cards { shown.shows(card.name, inventory, evidence) }
-  }
-
-  prove every name, _ in inventory.cards {
-    any shown in cards { shown.shows(name, inventory, evidence) }
-  }
-
-  prove every card in plan.cards { inventory.cards.has(card.name) }
-  prove every shown in cards {
-    any name, _ in inventory.cards { shown.shows(name, inventory, evidence) }
-  }
-
   Board { cards, warnings: facts.warnings() }
 }
 

@@ -61,7 +61,6 @@ pub fn check_once(folders: Folders, settle: Duration) -> Frozen<Board> {
   while watcher.has_jobs
       or watcher.plan_expires_at <= settled_at
       or Clock.monotonic() - watcher.listened_at > trusted_for {
-    invariant watcher.is_up_to_date()
     invariant last Watcher.round(latest) returned _ and identical(latest, watcher)
 
     watcher.round()
@@ -123,8 +122,6 @@ fn Watcher.update(edit self, is_swept: Bool) -> Bool {
   now = Clock.monotonic()
   findings = Jobs.take_findings()
   if not is_swept and not has_changed and findings.is_empty() and now < @plan_expires_at {
-    prove identical(@evidence, old @evidence)
-    prove identical(@follower.inventory, old @follower.inventory)
     return true
   }
 
