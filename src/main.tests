@@ -409,3 +409,52 @@ test "no failure of the disk gets a damaged copy accepted, or a part of the card
     expect result.exit_code != 0 and not result.stdout.contains("SAFE")
   })
 }
+
+const same_disk = "\nWarning: raid and ssd are on the same disk\n"
+
+// Checks a machine that has just these files, all on one disk.
+fn expect_board(files: [(Str, [u8])], exit_code: u8, lines: Str) {
+  scenarios.run(main, autostart: false, files: files, () => {
+    expect run_command("{usual_arguments} --settle 50ms --once")
+      == CommandResult { exit_code, stdout: "{lines}\n{same_disk}" }
+  })
+}
+
+test "a copy that was deleted into the trash doesn't clear its card" with scenarios {
+  files: List<(Str, [u8])> = [
+    ("cards/A001/C0001.MP4", "dance\n"),
+    ("raid/A001/C0001.MP4", "dance\n"),
+    ("ssd/.Trash-1000/files/A001/C0001.MP4", "dance\n"),
+  ]
+
+  expect_board(files, 1, """
+    A001  DO NOT WIPE   0 of 1 clip verified twice
+
+    A001 is held up by:
+      C0001.MP4  raid: verified; ssd: no copy
+    """)
+}
+
+fn move(from: Path, to: Path) {
+  main_host().run_function(() => io.rename(from, to) catch e { panic("{e}") })
+}
+
+fn make_folders(path: Path) {
+  main_host().run_function(() => io.make_folders(path) catch e { panic("{e}") })
+}
+
+test "a copy loses its credit as it's moved to a new trash, and regains it when it's moved back"
+    with scenarios {
+  once_cleared(process => {
+    moved: Path = each("ssd/day 1", "ssd/day 1/C1.MP4")
+    make_folders("ssd/.Trash-1000/files")
+    move(moved, "ssd/.Trash-1000/files/deleted")
+    wait(500ms)
+    expect not is_safe(process)
+    wait(20s)
+    expect latest(process, "A") == "DO NOT WIPE, 1 of 2 clips verified twice"
+    expect latest(process, "A/DCIM/C1.MP4") == "raid: verified; ssd: no copy"
+    move("ssd/.Trash-1000/files/deleted", moved)
+    expect becomes_true(10s, () => is_safe(process))
+  })
+}
