@@ -1,6 +1,7 @@
 // Decides whether a card may be wiped. Nothing else does.
 import ./evidence { Evidence }
 import ./inventory { FileId, Inventory, Listing, Version }
+import ./trash { is_in_trash }
 
 pub type Verdict = safe | hold | empty
 
@@ -17,11 +18,12 @@ pub type Census {
   claim every id: FileId { @on_cards.has(id) == is_on_a_card(@inventory, id) }
   claim every root in 0..@under_roots.size, version: Version {
     @under_roots[root].has(version)
-      == (not @inventory.is_nested(root) and lists(@inventory.roots[root], version))
+      == (not @inventory.is_nested(root) and keeps(@inventory.roots[root], version))
   }
 
-spec fn lists(listing: Listing, version: Version) -> Bool {
-  any _, listed in listing.files { listed == version }
+// Whether a root would still have this file once its trash was emptied.
+spec fn keeps(root: Listing, version: Version) -> Bool {
+  any path, listed in root.files { listed == version and not is_in_trash(path) }
 }
 
 spec fn holds(listing: Listing, id: FileId) -> Bool {
@@ -32,11 +34,12 @@ spec fn is_on_a_card(inventory: Inventory, id: FileId) -> Bool {
   any _, card in inventory.cards { holds(card, id) }
 }
 
-// Whether this file is under this root now, and would outlast the wiping of every card.
+// Whether this file is under this root now, and would outlast the wiping of every card and the
+// emptying of the trash.
 spec fn is_backup(inventory: Inventory, root: Int, backup: Version) -> Bool {
   0 <= root < inventory.roots.size
     and not inventory.is_nested(root)
-    and lists(inventory.roots[root], backup)
+    and keeps(inventory.roots[root], backup)
     and not is_on_a_card(inventory, backup.stamp.id)
 }
 
@@ -99,7 +102,7 @@ fn ids_in(listing: Listing) -> Set<FileId> {
 }
 
 fn versions_in(listing: Listing) -> Set<Version> {
-  claim every version: Version { result.has(version) == lists(listing, version) }
+  claim every version: Version { result.has(version) == keeps(listing, version) }
 
   Set.of(listing.files.values())
 }
@@ -175,8 +178,8 @@ pub fn Census.judge(self, evidence: Evidence, card: Listing) -> Judgment {
   Judgment { verdict, held_up_by }
 }
 
-// The harm: a safe card is wiped, and then any one root is lost, and so is any one file under all
-// of its names. Each clip must survive either of those.
+// The harm: a safe card is wiped and the trash is emptied. Then any one root is lost, or any one
+// file under all of its names. Each clip must survive either of those.
 pub proof fn one_mishap_loses_no_clip(
   inventory: Inventory,
   evidence: Evidence,
@@ -188,11 +191,11 @@ pub proof fn one_mishap_loses_no_clip(
   claim if Census(inventory).judge(evidence, inventory.cards[name]).verdict is :safe {
     every _, clip in inventory.cards[name].files {
       (any kept in evidence.matches_of(clip), root in 0..inventory.roots.size {
-        root != lost_root and lists(inventory.roots[root], kept) and kept.stamp.id != clip.stamp.id
+        root != lost_root and keeps(inventory.roots[root], kept) and kept.stamp.id != clip.stamp.id
       })
         and any kept in evidence.matches_of(clip), root in 0..inventory.roots.size {
           kept.stamp.id != lost_file
-            and lists(inventory.roots[root], kept)
+            and keeps(inventory.roots[root], kept)
             and kept.stamp.id != clip.stamp.id
         }
     }

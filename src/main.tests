@@ -458,3 +458,59 @@ test "a copy loses its credit as it's moved to a new trash, and regains it when 
     expect becomes_true(10s, () => is_safe(process))
   })
 }
+
+table Location | folder: Str            | is_trash: Bool {
+  plain        | "A"                    | false
+  from_card    | "A/.Trashes/501"       | false
+  lookalike    | ".Trash-1000-old"      | false
+  shared_trash | ".Trash/1000/files/A"  | true
+  user_trash   | ".Trash-1000/files/A"  | true
+  mac_trash    | ".Trashes/501"         | true
+  recycle_bin  | "$RECYCLE.BIN/S-1-5"   | true
+  nas_trash    | "#recycle/A"           | true
+  home_trash   | ".local/share/Trash/A" | true
+}
+
+// Each could be taken for a copy of card A's second clip. The hard link is to the first one's copy,
+// which has to keep its credit.
+type Item = good | renamed | damaged | cut_short | symbolic_link | hard_link
+type Items = List<(Location, Item)> where it.size <= 4
+
+fn put_on_ssd(folder: Str, item: Item) {
+  main_host().run_function(() => {
+    {
+      ssd = io.Folder.open_to_edit("ssd")
+      ssd.make_folders(folder)
+      path = Path.inside("ssd", "{folder}/{if item is :renamed { "take 2" } else { "C2.MP4" }}")
+        else panic("it's below the root")
+      match item {
+        :good | :renamed => io.save(path, "other dance")
+        :damaged => io.save(path, "other dancE")
+        :cut_short => io.save(path, "other")
+        :symbolic_link => file_details.make_symlink("elsewhere", path)
+        :hard_link => file_details.make_hard_link("ssd/day 1/C1.MP4", path)
+      }
+    } catch e {
+      panic("{e}")
+    }
+  })
+}
+
+test "the board is what it would be with nothing in the trash" (drawn: Items) with scenarios {
+  set_time_limit(120s)
+  items = Map.of_pairs(drawn)
+  on_set(() => {
+    for location, item in items {
+      if not location.is_trash { put_on_ssd(location.folder, item) }
+    }
+
+    without_trash = check()
+    has_copy = items.any((location, item) => not location.is_trash and item is :good | :renamed)
+    expect (without_trash.exit_code == 0) == has_copy
+    for location, item in items {
+      if location.is_trash { put_on_ssd(location.folder, item) }
+    }
+
+    expect check() == without_trash
+  })
+}
