@@ -9,9 +9,6 @@
 - **Should a symbolic link or a loose file in the cards folder hold things up?** Neither is a card, so
   neither is shown, and `--once` can exit with 0 while it has footage that was never copied. They
   could be listed as DO NOT WIPE, but then any stray file there would keep that code at 1.
-- **Does a copy in the trash count?** If a root is a whole drive, a file manager's Delete moves the
-  copy to .Trash-1000 under that root, and the card stays safe until the trash is emptied. Trash
-  folders could be left out by name.
 - **Must a copy be read back from the drive itself?** Linux may serve the comparison from memory, and
   reports a failed flush only once. So after such a failure, a restart or a second `--once` can accept
   the copy. Reading past the memory would take a library in C, and slow the checks.
@@ -29,6 +26,7 @@
 6. The board names exactly the clips that hold a card up, and a card that none holds up is cleared
    once it has stopped changing.
 7. The watcher never changes a card or a backup.
+8. A file in a root's trash never counts as a copy.
 
 ## Other rules
 - A card with no files is EMPTY and not safe, since a card that isn't mounted looks the same.
@@ -38,6 +36,9 @@
 - Names don't matter, so one copy serves any number of clips that have the same bytes.
 - A file that's a hard link to anything on any card isn't a copy. Hard links under the roots count as
   one copy between them.
+- The board is what it would be with nothing in a root's trash, so a copy keeps its credit beside a
+  hard link there. Moving a copy there withdraws it as promptly as removing it, and it can count
+  again once it's moved out. A folder of a trash's name is ordinary on a card, or deeper in a root.
 - Renaming a file, linking it, or changing its mode or times withdraws its credit until it has been
   compared again, since that can't be told from an edit. Renaming a folder within a root doesn't.
 - Nothing is remembered between runs, or about a card or a drive that's been away. If Linux drops

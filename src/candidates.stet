@@ -4,6 +4,7 @@ import ./clearance { Census }
 import ./comparison { Outcome, Pair }
 import ./evidence { Evidence }
 import ./inventory { Listing, Place, Version }
+import ./trash { is_in_trash }
 
 pub data Source { place: Place, path: Text, version: Version }
 
@@ -46,6 +47,7 @@ pub fn Candidates.new(
 ) -> Candidates {
   var sources = List<Source>()
   for path, version in listing.files {
+    if is_in_trash(path) { continue }
     if wanted.sizes.has(version.stamp.size) or wanted.names.has(name_in(path)) {
       sources.push(Source { place: :root(root), path, version })
     }
@@ -54,6 +56,7 @@ pub fn Candidates.new(
   sources.sort_by(source => source.version.stamp.changed)
   var found = Candidates {}
   for path, reason in listing.obstacles {
+    if is_in_trash(path) { continue }
     if wanted.names.has(name_in(path)) { found.obstacles[name_in(path)] = (path, reason) }
   }
 

@@ -23,6 +23,7 @@ pub type Census {
 
 // Whether a root would still have this file once its trash was emptied.
 spec fn keeps(root: Listing, version: Version) -> Bool {
+  opaque
   any path, listed in root.files { listed == version and not is_in_trash(path) }
 }
 
@@ -74,7 +75,7 @@ pub fn Census.new(inventory: Inventory) -> Census {
 
   var under_roots = List<Set<Version>>()
   for root, listing in inventory.roots {
-    under_roots.push(if inventory.is_nested(root) { Set() } else { versions_in(listing) })
+    under_roots.push(if inventory.is_nested(root) { Set() } else { kept_in(listing) })
   }
 
   Census { inventory: proof_only(inventory), on_cards: ids_on_cards(inventory), under_roots }
@@ -101,10 +102,15 @@ fn ids_in(listing: Listing) -> Set<FileId> {
   Set.of(listing.files.map((_, version) => version.stamp.id))
 }
 
-fn versions_in(listing: Listing) -> Set<Version> {
-  claim every version: Version { result.has(version) == keeps(listing, version) }
+fn kept_in(root: Listing) -> Set<Version> {
+  claim every version: Version { result.has(version) == keeps(root, version) }
 
-  Set.of(listing.files.values())
+  var kept = Set<Version>()
+  for path, version in root.files {
+    if not is_in_trash(path) { kept.add(version) }
+  }
+
+  kept
 }
 
 pub fn Census.has_backup(self, root: Size, backup: Version) -> Bool {

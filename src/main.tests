@@ -413,15 +413,16 @@ test "no failure of the disk gets a damaged copy accepted, or a part of the card
 const same_disk = "\nWarning: raid and ssd are on the same disk\n"
 
 // Checks a machine that has just these files, all on one disk.
-fn expect_board(files: [(Str, [u8])], exit_code: u8, lines: Str) {
-  scenarios.run(main, autostart: false, files: files, () => {
+fn expect_board(files: [(Text, Text)], exit_code: u8, lines: Str) {
+  scenarios.run(main, autostart: false, () => {
+    for (path, contents) in files { write_file(path, contents) }
     expect run_command("{usual_arguments} --settle 50ms --once")
       == CommandResult { exit_code, stdout: "{lines}\n{same_disk}" }
   })
 }
 
 test "a copy that was deleted into the trash doesn't clear its card" with scenarios {
-  files: List<(Str, [u8])> = [
+  files: List<(Text, Text)> = [
     ("cards/A001/C0001.MP4", "dance\n"),
     ("raid/A001/C0001.MP4", "dance\n"),
     ("ssd/.Trash-1000/files/A001/C0001.MP4", "dance\n"),
@@ -432,6 +433,66 @@ test "a copy that was deleted into the trash doesn't clear its card" with scenar
 
     A001 is held up by:
       C0001.MP4  raid: verified; ssd: no copy
+    """)
+}
+
+// Card A001 has a clip for each of these folders of the ssd, with a copy there and one on the raid.
+fn takes_in(folders: [Str]) -> List<(Text, Text)> {
+  var files = List<(Text, Text)>()
+  for index, folder in folders {
+    number = index + 1
+    for name in [
+      "cards/A001/C{number}.MP4",
+      "raid/A001/C{number}.MP4",
+      "ssd/{folder}/C{number}.MP4",
+    ] {
+      files.push((name, "take {number}\n"))
+    }
+  }
+
+  files
+}
+
+test "no kind of trash holds a copy" with scenarios {
+  files = takes_in([
+    ".Trash/1000/files", ".Trash-0/files", ".Trashes/501", "$RECYCLE.BIN/S-1-5", "#recycle",
+    ".local/share/Trash/files", "A001",
+  ])
+
+  expect_board(files, 1, """
+    A001  DO NOT WIPE   1 of 7 clips verified twice
+
+    A001 is held up by:
+      C1.MP4  raid: verified; ssd: no copy
+      C2.MP4  raid: verified; ssd: no copy
+      C3.MP4  raid: verified; ssd: no copy
+      C4.MP4  raid: verified; ssd: no copy
+      C5.MP4  raid: verified; ssd: no copy
+      C6.MP4  raid: verified; ssd: no copy
+    """)
+}
+
+test "a copy counts in a folder that only looks like a trash, even with another in the trash"
+    with scenarios {
+  var files = takes_in([".Trash-", ".Trash-1000-old", "Trash", ".local/share/Trash scene"])
+  files.push(("ssd/.Trash-1000/files/C1.MP4", "take 1\n"))
+  expect_board(files, 0, "A001  SAFE TO WIPE  4 of 4 clips verified twice")
+}
+
+test "a card's own trash holds clips, and their copies count" with scenarios {
+  var files: List<(Text, Text)> = [("cards/B002/.Trashes/501/old.MP4", "never copied\n")]
+  for top in ["cards", "raid", "ssd"] {
+    files.push(("{top}/A001/C1.MP4", "take 1\n"))
+    files.push(("{top}/A001/.Trashes/501/old.MP4", "old take\n"))
+    files.push(("{top}/B002/C1.MP4", "song\n"))
+  }
+
+  expect_board(files, 1, """
+    A001  SAFE TO WIPE  2 of 2 clips verified twice
+    B002  DO NOT WIPE   1 of 2 clips verified twice
+
+    B002 is held up by:
+      .Trashes/501/old.MP4  raid: no copy; ssd: no copy
     """)
 }
 

@@ -1,4 +1,7 @@
 // Recognizes the folders that file managers move deleted files to.
+//
+// A trash gives no credit, but it's still scanned and watched. A file there may be a hard link that
+// a copy is written through, and one whose flush failed may be moved back out.
 
 // The path is relative to a backup root. Only a trash at the top is the root's own, since a card's
 // .Trashes gets copied along with the card. A file that just has a trash's name isn't in one.

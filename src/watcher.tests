@@ -78,6 +78,14 @@ test "a withdrawal doesn't wait for the sweep that another card needs" {
   expect watcher.step() == ["B"]
 }
 
+test "a copy that's written through a hard link in the trash is withdrawn at once" {
+  io.make_folders("ssd/.Trash")
+  file_details.make_hard_link("ssd/A/one", "ssd/.Trash/one")
+  var watcher = started()
+  io.open_to_write("ssd/.Trash/one").write_at(0, "RED")
+  expect watcher.step() == []
+}
+
 test "a change that nobody reported withdraws a clearance at the next regular sweep" {
   var watcher = started()
   Fs.write_file("raid/A/one", "RED")
@@ -167,7 +175,15 @@ test "a copy that couldn't be flushed doesn't count once it has been renamed" {
 }
 
 // None of these writes the file.
-type Handling = rename | rename_folder | link | change_mode | lose_reports | wait_for_sweep
+type Handling =
+  | rename
+  | rename_folder
+  | trash_and_restore
+  | link
+  | change_mode
+  | lose_reports
+  | wait_for_sweep
+
 type Handlings = List<Handling> where it.size <= 4
 
 test "a copy that couldn't be flushed counts only after it's written again" (handlings: Handlings) {
@@ -183,6 +199,12 @@ test "a copy that couldn't be flushed counts only after it's written again" (han
       :rename_folder => {
         io.rename("ssd/{folder}", "ssd/{fresh}", durable: false)
         folder = fresh
+      }
+      :trash_and_restore => {
+        io.rename("ssd/{folder}", "ssd/.Trash", durable: false)
+        _ = tasks.sleep(6s)
+        _ = watcher.step()
+        io.rename("ssd/.Trash", "ssd/{folder}", durable: false)
       }
       :link => file_details.make_hard_link(path, "ssd/{folder}/{fresh}")
       :change_mode => file_details.chmod(path, 0x180)

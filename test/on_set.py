@@ -91,6 +91,14 @@ def copies_and_links(watcher):
     assert not watcher.since(start, HOLD), "renaming a folder shouldn't cost its credit"
 
 
+def trash(watcher):
+    with watcher.says(CLIP + "no copy", never=SAFE):
+        os.makedirs("ssd/.Trash-1000/files")
+        os.rename("ssd/monday", "ssd/.Trash-1000/files/monday")
+    with watcher.says(SAFE):
+        os.rename("ssd/.Trash-1000/files/monday", "ssd/monday")
+
+
 def damage(watcher):
     copy = "ssd/monday/नाच 1.mp4"
     with watcher.says(CLIP + "no copy (monday/नाच 1.mp4 differs)", never=SAFE):
@@ -146,7 +154,7 @@ put("cards/A/DCIM/C1.MP4", dance)
 os.mkdir("raid")
 running = Watcher()
 try:
-    for scene in [copies_and_links, damage, reuse, many_copiers]:
+    for scene in [copies_and_links, trash, damage, reuse, many_copiers]:
         scene(running)
 finally:
     running.process.terminate()
