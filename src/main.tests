@@ -496,6 +496,18 @@ test "a card's own trash holds clips, and their copies count" with scenarios {
     """)
 }
 
+test "a root's trash holds no copy for another root that turns out to be around it" with scenarios {
+  on_set(() => {
+    roots = "--backup raid --backup shuttle/monday --backup shuttle/monday/ssd"
+    process = start_command("--cards cards {roots}")
+    wait(1s)
+    write_file("shuttle/monday/ssd/C1.MP4", "first dance")
+    write_file("shuttle/monday/ssd/.Trash-1000/files/C2.MP4", "other dance")
+    wait(10s)
+    expect latest(process, "A") == "DO NOT WIPE, 1 of 2 clips verified twice"
+  })
+}
+
 fn move(from: Path, to: Path) {
   main_host().run_function(() => io.rename(from, to) catch e { panic("{e}") })
 }
