@@ -35,6 +35,19 @@ spec fn is_on_a_card(inventory: Inventory, id: FileId) -> Bool {
   any _, card in inventory.cards { holds(card, id) }
 }
 
+// To the root around it, a nested root's trash looks like an ordinary folder.
+spec fn is_in_nested_trash(inventory: Inventory, id: FileId) -> Bool {
+  opaque
+  any root in 0..inventory.roots.size {
+    inventory.is_nested(root) and has_in_trash(inventory.roots[root], id)
+  }
+}
+
+spec fn has_in_trash(root: Listing, id: FileId) -> Bool {
+  opaque
+  any path, listed in root.files { listed.stamp.id == id and is_in_trash(path) }
+}
+
 // Whether this file is under this root now, and would outlast the wiping of every card and the
 // emptying of the trash.
 spec fn is_backup(inventory: Inventory, root: Int, backup: Version) -> Bool {
@@ -42,6 +55,7 @@ spec fn is_backup(inventory: Inventory, root: Int, backup: Version) -> Bool {
     and not inventory.is_nested(root)
     and keeps(inventory.roots[root], backup)
     and not is_on_a_card(inventory, backup.stamp.id)
+    and not is_in_nested_trash(inventory, backup.stamp.id)
 }
 
 // The rule, as SPEC.md gives it.
