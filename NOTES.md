@@ -53,6 +53,7 @@
 - A file that can't be read, or is open for writing, is tried again after 3 s, but not with `--once`.
   A copy that couldn't be flushed isn't tried again, under any name, until it's written or touched.
 - A missing root or cards folder is a warning, and is picked up when it appears. A root that turns
-  out to be within another while the watcher runs gives no credit.
+  out to be within another while the watcher runs gives no credit, and a file in its trash gives
+  none to any root, under any name.
 - `--once` doesn't wait for copying to finish. A file that's still changing holds its card up.
 - A control character or an invalid byte in a name is shown like `\x0a`, and a backslash as `\\`.

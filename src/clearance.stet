@@ -12,10 +12,14 @@ pub data Credit { root: Size, backup: Version }
 pub type Census {
   pub readonly inventory: ProofOnly<Inventory>,
   on_cards: Set<FileId>,
+  in_nested_trash: Set<FileId>,
   under_roots: List<Set<Version>>,
 }
   claim @under_roots.size == @inventory.roots.size
   claim every id: FileId { @on_cards.has(id) == is_on_a_card(@inventory, id) }
+  claim every id: FileId {
+    @in_nested_trash.has(id) == is_in_nested_trash(@inventory, id)
+  }
   claim every root in 0..@under_roots.size, version: Version {
     @under_roots[root].has(version)
       == (not @inventory.is_nested(root) and keeps(@inventory.roots[root], version))
@@ -92,7 +96,40 @@ pub fn Census.new(inventory: Inventory) -> Census {
     under_roots.push(if inventory.is_nested(root) { Set() } else { kept_in(listing) })
   }
 
-  Census { inventory: proof_only(inventory), on_cards: ids_on_cards(inventory), under_roots }
+  Census {
+    inventory: proof_only(inventory),
+    on_cards: ids_on_cards(inventory),
+    in_nested_trash: ids_in_nested_trash(inventory),
+    under_roots,
+  }
+}
+
+fn ids_in_nested_trash(inventory: Inventory) -> Set<FileId> {
+  claim every id: FileId { result.has(id) == is_in_nested_trash(inventory, id) }
+
+  var ids = Set<FileId>()
+  for root, listing in inventory.roots {
+    invariant every id: FileId {
+      ids.has(id) == any done in 0..root {
+        inventory.is_nested(done) and has_in_trash(inventory.roots[done], id)
+      }
+    }
+
+    if inventory.is_nested(root) { ids.add_all(ids_in_trash(listing)) }
+  }
+
+  ids
+}
+
+fn ids_in_trash(root: Listing) -> Set<FileId> {
+  claim every id: FileId { result.has(id) == has_in_trash(root, id) }
+
+  var ids = Set<FileId>()
+  for path, version in root.files {
+    if is_in_trash(path) { ids.add(version.stamp.id) }
+  }
+
+  ids
 }
 
 fn ids_on_cards(inventory: Inventory) -> Set<FileId> {
@@ -128,7 +165,9 @@ fn kept_in(root: Listing) -> Set<Version> {
 }
 
 pub fn Census.has_backup(self, root: Size, backup: Version) -> Bool {
-  @under_roots[root].has(backup) and not @on_cards.has(backup.stamp.id)
+  @under_roots[root].has(backup)
+    and not @on_cards.has(backup.stamp.id)
+    and not @in_nested_trash.has(backup.stamp.id)
 }
 
 pub fn Census.credits(self, evidence: Evidence, clip: Version) -> List<Credit> {
