@@ -587,3 +587,67 @@ test "the board is what it would be with nothing in the trash" (drawn: Items) wi
     expect check() == without_trash
   })
 }
+
+test "a loose file beside safe cards is on the board, and keeps the exit code at 1" with scenarios {
+  var files: List<(Text, Text)> = [("cards/TOP.braw", "never copied\n")]
+  for top in ["cards", "raid", "ssd"] {
+    files.push(("{top}/DCIM/C1.MP4", "take 1\n"))
+    files.push(("{top}/PRIVATE/C1.XML", "<clip/>\n"))
+  }
+
+  expect_board(files, 1, """
+    DCIM      SAFE TO WIPE  1 of 1 clip verified twice
+    PRIVATE   SAFE TO WIPE  1 of 1 clip verified twice
+    TOP.braw  DO NOT WIPE   not a folder, so it isn't checked
+    """)
+}
+
+test "loose files follow the cards that are held up, even if they're hidden or have copies"
+    with scenarios {
+  var files: List<(Text, Text)> = [
+    ("cards/.note", ""),
+    ("cards/B002/C1.MP4", "song\n"),
+    ("raid/B002/C1.MP4", "song\n"),
+  ]
+  for top in ["cards", "raid", "ssd"] {
+    files.push(("{top}/A.MP4", "loose take\n"))
+    files.push(("{top}/C003/C2.MP4", "take 2\n"))
+  }
+
+  expect_board(files, 1, """
+    C003   SAFE TO WIPE  1 of 1 clip verified twice
+    B002   DO NOT WIPE   0 of 1 clip verified twice
+    .note  DO NOT WIPE   not a folder, so it isn't checked
+    A.MP4  DO NOT WIPE   not a folder, so it isn't checked
+
+    B002 is held up by:
+      C1.MP4  raid: verified; ssd: no copy
+    """)
+}
+
+test "a symbolic link to a card is on the board until it's removed" with scenarios {
+  on_set(() => {
+    write_file("ssd/take 2", "other dance")
+    write_file("elsewhere/C1.MP4", "never copied")
+    main_host().run_function(() => {
+      file_details.make_symlink("../elsewhere", "cards/B") catch e { panic("{e}") }
+    })
+
+    expect check() == CommandResult {
+      exit_code: 1,
+      stdout: """
+        A  SAFE TO WIPE  2 of 2 clips verified twice
+        B  DO NOT WIPE   a symbolic link, so it isn't checked
+
+        """,
+    }
+
+    process = start_command(usual_arguments)
+    expect becomes_true(5s, () => is_safe(process))
+    expect latest(process, "B") == "DO NOT WIPE, a symbolic link, so it isn't checked"
+    printed = process.stdout().size
+    main_host().run_function(() => io.remove("cards/B") catch e { panic("{e}") })
+    wait(500ms)
+    expect process.stdout()[printed..].cut(' ').1 == "B: gone\n"
+  })
+}
