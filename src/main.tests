@@ -651,3 +651,64 @@ test "a symbolic link to a card is on the board until it's removed" with scenari
     expect process.stdout()[printed..].cut(' ').1 == "B: gone\n"
   })
 }
+
+// What a name in the cards folder can be, in the board's order. A backup drive has no line.
+table Entry          | line: Str? {
+  safe_card          | "SAFE TO WIPE  1 of 1 clip verified twice"
+  held_card          | "DO NOT WIPE   0 of 1 clip verified twice"
+  copied_file        | "DO NOT WIPE   not a folder, so it isn't checked"
+  file_named_as_root | "DO NOT WIPE   not a folder, so it isn't checked"
+  pipe               | "DO NOT WIPE   not a folder, so it isn't checked"
+  link_to_folder     | "DO NOT WIPE   a symbolic link, so it isn't checked"
+  link_to_file       | "DO NOT WIPE   a symbolic link, so it isn't checked"
+  link_to_root       | "DO NOT WIPE   a symbolic link, so it isn't checked"
+  broken_link        | "DO NOT WIPE   a symbolic link, so it isn't checked"
+  empty_card         | "EMPTY         no clips"
+  backup_drive       | none
+}
+
+fn make_entry(path: Path, entry: Entry) {
+  match entry {
+    :safe_card | :held_card => {
+      io.make_folders(path)
+      io.save("{path}/clip", if entry is :safe_card { "red" } else { "never copied" })
+    }
+    :copied_file | :file_named_as_root => io.save(path, "red")
+    :pipe => file_details.make_pipe(path, 0x1a4)
+    :link_to_folder => file_details.make_symlink("../elsewhere", path)
+    :link_to_file => file_details.make_symlink("../elsewhere/clip", path)
+    :link_to_root => file_details.make_symlink("../raid", path)
+    :broken_link => file_details.make_symlink("nowhere", path)
+    :empty_card => io.make_folders(path)
+    :backup_drive => io.make_folders("{path}/backups")
+  }
+}
+
+test "all that's in the cards folder is on the board, except a folder that holds a root" (
+  entries: [Entry?; 4],
+) with scenarios {
+  set_time_limit(120s)
+  files: List<(Str, [u8])> = [("raid/1", "red"), ("ssd/1", "red"), ("elsewhere/clip", "red")]
+  scenarios.run(main, autostart: false, files: files, () => {
+    make_folders("cards")
+    var arguments = copy usual_arguments, rows = List<(Int, Text)>()
+    for index, name in [".a", "A1", "B2", "c3"] {
+      entry = entries[index] else continue
+      main_host().run_function(() => make_entry("cards/{name}", entry) catch e { panic("{e}") })
+      if entry is :backup_drive { arguments.add(" --backup cards/{name}/backups") }
+      if entry is :file_named_as_root { arguments.add(" --backup cards/{name}") }
+      line = entry.line else continue
+
+      // All that isn't a folder is in one group.
+      group = if line.ends_with("isn't checked") { Entry.copied_file } else { entry }
+      rows.push((Int(group), "{name}  {line}"))
+    }
+
+    result = run_command("{arguments} --settle 50ms --once")
+    expected = rows.sorted().map(row => row.1)
+    expect result.stdout.cut_text("\n\n").0
+      == if rows.is_empty() { "No cards." } else { expected.join("\n") }
+    is_all_safe = not rows.is_empty() and expected.all(row => row.contains("SAFE"))
+    expect result.exit_code == if is_all_safe { 0 } else { 1 }
+  })
+}
