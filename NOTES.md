@@ -6,9 +6,6 @@
 - **What is a clip?** SPEC.md doesn't say, so every file on a card is one, including sound, sidecars
   and hidden files. Wiping the card destroys those too.
 - **Does "clears a card" mean erasing it?** It's taken to mean giving permission. A person wipes it.
-- **Should a symbolic link or a loose file in the cards folder hold things up?** Neither is a card, so
-  neither is shown, and `--once` can exit with 0 while it has footage that was never copied. They
-  could be listed as DO NOT WIPE, but then any stray file there would keep that code at 1.
 - **Must a copy be read back from the drive itself?** Linux may serve the comparison from memory, and
   reports a failed flush only once. So after such a failure, a restart or a second `--once` can accept
   the copy. Reading past the memory would take a library in C, and slow the checks.
@@ -27,12 +24,16 @@
    once it has stopped changing.
 7. The watcher never changes a card or a backup.
 8. A file in a root's trash never counts as a copy.
+9. Everything in the cards folder is on the board, except a folder that holds a backup root.
 
 ## Other rules
 - A card with no files is EMPTY and not safe, since a card that isn't mounted looks the same.
 - Any change on a card makes it DO NOT WIPE until it has been quiet for 0.2 s, since a clip that's
   being renamed can be missed.
 - A symbolic link, pipe or device on a card holds it up, as something that can't be checked.
+- A line for something in the cards folder that isn't a folder has no list under it, and changes no
+  card's verdict. Such lines come after the cards that are held up and before the empty ones, in order
+  of name. A link there is never followed, and has its line even if it leads to a backup root.
 - Names don't matter, so one copy serves any number of clips that have the same bytes.
 - A file that's a hard link to anything on any card isn't a copy. Hard links under the roots count as
   one copy between them.

@@ -4,12 +4,13 @@ import unicode
 import ./candidates { Candidates, Source }
 import ./clearance { Verdict, holds_up, right_verdict }
 import ./evidence { Evidence, Trouble }
-import ./inventory { Inventory, Listing }
+import ./inventory { Inventory, Listing, Stray }
 import ./plan { CardPlan, ClipPlan, Plan, Prospect }
 
 // A clip that lacks a copy, or a part of a card that can't be checked.
 pub data Holdup { path: Text, reason: Text }
 
+// A card's line, or a stray's.
 pub data Card {
   name: Text,
   verdict: Verdict,
@@ -45,15 +46,25 @@ pub spec fn Card.shows(self, name: Text, inventory: Inventory, evidence: Evidenc
     }
 }
 
-// Whether this shows every card, and nothing else.
+// Whether this has the name of that stray, and holds it up with no list.
+pub spec fn Card.shows_stray(self, name: Text) -> Bool {
+  opaque
+  @name == printable(name) and @verdict is :hold and @holdups.is_empty()
+}
+
+// Whether this shows every card and every stray, and nothing else.
 pub spec fn Board.is_right(self, inventory: Inventory, evidence: Evidence) -> Bool {
   opaque
-  @cards.size == inventory.cards.size
+  @cards.size == inventory.cards.size + inventory.strays.size
     and (every name, _ in inventory.cards {
       any shown in @cards { shown.shows(name, inventory, evidence) }
     })
+    and (every name, _ in inventory.strays {
+      any shown in @cards { shown.shows_stray(name) }
+    })
     and every shown in @cards {
-      any name, _ in inventory.cards { shown.shows(name, inventory, evidence) }
+      (any name, _ in inventory.cards { shown.shows(name, inventory, evidence) })
+        or any name, _ in inventory.strays { shown.shows_stray(name) }
     }
 }
 
@@ -75,8 +86,22 @@ pub fn Board.new(
 
   facts = Facts { inventory, evidence, plan, root_names }
   var cards = plan.cards.map(card => facts.card(card))
+  cards.append(inventory.strays.map((name, stray) => stray_line(name, stray)))
+
+  // The sort is stable, so the strays follow the cards that are held up.
   cards.sort_by(card => Int(card.verdict))
   Board { cards, warnings: facts.warnings() }
+}
+
+fn stray_line(name: Text, stray: Stray) -> Card {
+  claim result.shows_stray(name)
+
+  summary = match stray {
+    :link => "a symbolic link, so it isn't checked"
+    :other => "not a folder, so it isn't checked"
+  }
+
+  Card { name: printable(name), verdict: :hold, summary, bytes_left: 0, holdups: [] }
 }
 
 // Spells out control characters and invalid bytes, as in \x0a, so that different names stay

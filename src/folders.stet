@@ -1,7 +1,7 @@
 // The folders that the operator named, and the cards that are in one of them.
 import file_details
 import io
-import ./inventory { FileId, Place }
+import ./inventory { FileId, Place, Stray }
 import ./scanning
 
 pub data Folders { cards: Path, roots: List<Path> }
@@ -46,7 +46,11 @@ fn is_seen_within(path: Path, folder: Path) -> Bool {
 
 // Each card and root, with the folder that its path leads to now, if that can be found out. A mount
 // changes the folder, and Linux reports that to no watch.
-pub data Survey { tops: Map<Place, FileId?> = Map(), failure: Text? = none }
+pub data Survey {
+  tops: Map<Place, FileId?> = Map(),
+  strays: Map<Text, Stray> = Map(),
+  failure: Text? = none,
+}
 
 pub fn Folders.survey(self) -> Survey {
   var survey = Survey {}
@@ -65,16 +69,20 @@ fn Folders.add_cards(self, edit survey: Survey) {
   for name in io.list_names(@cards) {
     // A desktop mounts the backup drives beside the cards.
     prefix = "{real_cards.trim_suffix("/")}/{name}/"
-    if real_roots.any(root => "{root}/".starts_with(prefix)) { continue }
+    holds_root = real_roots.any(root => "{root}/".starts_with(prefix))
 
     place = Place.card(name)
     metadata = file_details.metadata(@path(place), false) catch _ {
-      survey.tops[place] = none  // It may be a failing card, and its scan will say what's wrong.
+      // It may be a failing card, and its scan will say what's wrong.
+      if not holds_root { survey.tops[place] = none }
       continue
     }
 
-    if metadata is some(found) and found.kind is :folder {
-      survey.tops[place] = scanning.id_of(found)
+    found = metadata else continue
+    match found.kind {
+      :folder => if not holds_root { survey.tops[place] = scanning.id_of(found) }
+      :link => survey.strays[name] = :link
+      else => survey.strays[name] = :other
     }
   }
 }

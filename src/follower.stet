@@ -127,6 +127,7 @@ fn Follower.survey(edit self) -> Bool {
         or knows_no_files(@inventory, place)
     }
 
+  claim last Folders.survey(_) returned found and @inventory.strays == found.strays
   claim result or identical(@inventory, old @inventory)
 
   (survey, card_count) = (@folders.survey(), @inventory.cards.size)
@@ -153,6 +154,7 @@ fn Follower.survey(edit self) -> Bool {
     has_changed = true
   }
 
+  if survey.strays != @inventory.strays { (@inventory.strays, has_changed) = (survey.strays, true) }
   @cards_failure = survey.failure
   has_changed
 }

@@ -1,4 +1,4 @@
-// What is known to be on each card and under each backup root.
+// What is known to be in the cards folder, on each card and under each backup root.
 import system { FileTime }
 
 // All the hard links to a file have the same id.
@@ -35,7 +35,14 @@ pub data Listing {
 // Backup roots are numbered in the order of the command line.
 pub type Place = card(Text) | root(Size)
 
-pub data Inventory { cards: Map<Text, Listing> = Map(), roots: List<Listing> }
+// Something in the cards folder that isn't a folder. It may hold footage, but it's never checked.
+pub type Stray = link | other
+
+pub data Inventory {
+  cards: Map<Text, Listing> = Map(),
+  strays: Map<Text, Stray> = Map(),  // in order of name
+  roots: List<Listing>,
+}
 
 pub fn Inventory.new(root_count: Size) -> Inventory {
   Inventory { roots: List.filled(root_count, Listing {}) }

@@ -652,6 +652,43 @@ test "a symbolic link to a card is on the board until it's removed" with scenari
   })
 }
 
+test "a name's line follows it at once, as it becomes a file, a link and a card" with scenarios {
+  once_cleared(process => {
+    printed = process.stdout().size
+    for (entry, state) in [
+      (Entry.copied_file, "DO NOT WIPE, not a folder, so it isn't checked"),
+      (Entry.link_to_root, "DO NOT WIPE, a symbolic link, so it isn't checked"),
+      (Entry.empty_card, "EMPTY, no clips"),
+      (Entry.pipe, "DO NOT WIPE, not a folder, so it isn't checked"),
+    ] {
+      main_host().run_function(() => {
+        {
+          io.remove("cards/B\n")
+          make_entry("cards/B\n", entry)
+        } catch e {
+          panic("{e}")
+        }
+      })
+
+      wait(700ms)
+      expect latest(process, `B\x0a`) == state
+    }
+
+    expect not process.stdout()[printed..].contains(" A: ")
+  })
+}
+
+test "a terminal shows a loose file among the cards" with scenarios {
+  on_set(() => {
+    write_file("cards/TOP.braw", "never copied")
+    process = start_command(usual_arguments, has_terminal: true)
+    line = "TOP.braw  DO NOT WIPE   not a folder, so it isn't checked"
+    expect becomes_true(1s, () => on_screen(process).contains(line))
+    remove_file("cards/TOP.braw")
+    expect becomes_true(500ms, () => not on_screen(process).contains("TOP.braw"))
+  })
+}
+
 // What a name in the cards folder can be, in the board's order. A backup drive has no line.
 table Entry          | line: Str? {
   safe_card          | "SAFE TO WIPE  1 of 1 clip verified twice"

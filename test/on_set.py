@@ -99,6 +99,19 @@ def trash(watcher):
         os.rename("ssd/.Trash-1000/files/monday", "ssd/monday")
 
 
+def strays(watcher):
+    put("elsewhere/C1.MP4", b"never copied")
+    for make, summary in [
+        (lambda path: os.symlink("../elsewhere", path), "a symbolic link"),
+        (lambda path: put(path, b"never copied"), "not a folder"),
+        (os.mkfifo, "not a folder"),
+    ]:
+        with watcher.says(f"B002: DO NOT WIPE, {summary}, so it isn't checked", never=HOLD):
+            make("cards/B002")
+        with watcher.says("B002: gone"):
+            os.remove("cards/B002")
+
+
 def damage(watcher):
     copy = "ssd/monday/नाच 1.mp4"
     with watcher.says(CLIP + "no copy (monday/नाच 1.mp4 differs)", never=SAFE):
@@ -154,7 +167,7 @@ put("cards/A/DCIM/C1.MP4", dance)
 os.mkdir("raid")
 running = Watcher()
 try:
-    for scene in [copies_and_links, trash, damage, reuse, many_copiers]:
+    for scene in [copies_and_links, trash, strays, damage, reuse, many_copiers]:
         scene(running)
 finally:
     running.process.terminate()
