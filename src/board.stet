@@ -270,17 +270,20 @@ pub fn Board.unconfirmed(self) -> Board {
   Board { cards, warnings: ["a drive is slow to answer"] }
 }
 
-pub fn Board.padded_name(self, card: Card) -> Text {
-  width = unicode.display_width(card.name)
-  widest = @cards.map(other => unicode.display_width(other.name)).max() else width
-  card.name + " ".repeat(widest - width)
+pub fn Board.name_width(self) -> Int {
+  @cards.map(card => unicode.display_width(card.name)).max() else 0
+}
+
+pub fn Card.padded_name(self, width: Int) -> Text {
+  @name + " ".repeat(width - unicode.display_width(@name))
 }
 
 // The whole board as plain text. The cards come first, so that no long list of clips hides one.
 pub fn Board.text(self) -> Text {
   var text = if @cards.is_empty() { copy "No cards.\n" } else { "" }
+  width = @name_width()
   for card in @cards {
-    text.add("{@padded_name(card)}  {headline(card.verdict).pad_end(12)}  {card.summary}\n")
+    text.add("{card.padded_name(width)}  {headline(card.verdict).pad_end(12)}  {card.summary}\n")
   }
 
   for card in @cards {

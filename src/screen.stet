@@ -39,11 +39,12 @@ fn sections(shown: Board, rows: Int) {
   ui.panel("Cards", () => {
     if shown.cards.is_empty() { return ui.label("No cards.") }
     height = min(shown.cards.size, max(rows / 2, 1))
+    name_width = shown.name_width()
     ui.scroll_list(
       "cards",
       shown.cards.size,
       height: :fixed(height),
-      index => card_row(shown, shown.cards[index]),
+      index => card_row(shown.cards[index], name_width),
     )
   })
 
@@ -60,9 +61,9 @@ table badge_style(verdict: Verdict) -> Style {
   :empty => Style { dim: true }
 }
 
-fn card_row(shown: Board, card: Card) {
+fn card_row(card: Card, name_width: Int) {
   runs = [
-    Run { text: "{shown.padded_name(card)} ", style: Style { bold: true } },
+    Run { text: "{card.padded_name(name_width)} ", style: Style { bold: true } },
     Run { text: " {board.headline(card.verdict)} ".pad_end(14), style: badge_style(card.verdict) },
     Run { text: " {card.summary}" },
     Run { text: work_left(card), style: Style { dim: true } },
