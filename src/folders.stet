@@ -64,13 +64,17 @@ pub fn Folders.survey(self) -> Survey {
 }
 
 fn Folders.add_cards(self, edit survey: Survey) {
+  // No name that was listed is left out, whatever looking it up says, unless a root is below it.
+  claim if succeeds {
+    last io.list_names(_) returned names and every name in names {
+      survey.tops.has(:card(name)) or survey.strays.has(name) or holds_a_root(name) returned true
+    }
+  }
+
   real_cards = io.real_path(@cards)
   real_roots = @roots.filter_map(root => some(io.real_path(root)) catch _ { none })
   for name in io.list_names(@cards) {
-    // A desktop mounts the backup drives beside the cards.
-    prefix = "{real_cards.trim_suffix("/")}/{name}/"
-    holds_root = real_roots.any(root => "{root}/".starts_with(prefix))
-
+    holds_root = holds_a_root(name, real_cards, real_roots)
     place = Place.card(name)
     metadata = file_details.metadata(@path(place), false) catch _ {
       // It may be a failing card, and its scan will say what's wrong.
@@ -85,4 +89,10 @@ fn Folders.add_cards(self, edit survey: Survey) {
       else => survey.strays[name] = :other
     }
   }
+}
+
+// A desktop mounts the backup drives beside the cards.
+fn holds_a_root(name: Text, real_cards: Str, real_roots: [Text]) -> Bool {
+  prefix = "{real_cards.trim_suffix("/")}/{name}/"
+  real_roots.any(root => "{root}/".starts_with(prefix))
 }

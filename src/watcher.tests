@@ -93,14 +93,14 @@ test "a change that nobody reported withdraws a clearance at the next regular sw
   while watcher.step() == ["A"] { expect Clock.monotonic() - changed_at < 5.5s }
 }
 
-// Another program renames "take 0" on card B to "take 1", and so on, just before some of the calls
-// that look at a file.
-type Renamer { first_call: Int, call_count: Int }
+// Another program renames "take 0" in a folder to "take 1", and so on, just before some of the
+// calls that look at a file.
+type Renamer { folder: Path, first_call: Int, call_count: Int }
 
 Renamer is FileInfo {
   fn stat(self, at: system.At, follow: Bool) -> FileInfo.stat {
     if 0 <= FileInfo.stat.calls.size - @first_call < @call_count {
-      rename_take() catch e { panic("{e}") }
+      rename_take(@folder) catch e { panic("{e}") }
     }
 
     FileInfo.stat(at, follow)
@@ -123,12 +123,12 @@ Renamer is FileInfo {
     are_new_files_private
 }
 
-fn rename_take() {
-  card = io.Folder.open_to_edit("cards/B")
+fn rename_take(path: Path) {
+  folder = io.Folder.open_to_edit(path)
   var number = 0
-  while not card.exists("take {number}") { number += 1 }
+  while not folder.exists("take {number}") { number += 1 }
   (from, to) = ("take {number}", "take {number + 1}")
-  expect FileControl.rename_new_in(card.handle, from, card.handle, to) is :done
+  expect FileControl.rename_new_in(folder.handle, from, folder.handle, to) is :done
 }
 
 test "a card with an uncopied clip is never safe or empty, whenever that's renamed" {
@@ -141,10 +141,26 @@ test "a card with an uncopied clip is never safe or empty, whenever that's renam
   (max_watches, call_count) = each((none, 1), (none, 15), (none, 1000), (some(0), 1))
   Fs.max_watches = max_watches
   var watcher = Watcher(on_set(), settle: 100ms, retry_delay: 3s)
-  with FileInfo = Renamer { first_call: FileInfo.stat.calls.size + each(0..100), call_count } {
+  first_call = FileInfo.stat.calls.size + each(0..100)
+  with FileInfo = Renamer { folder: "cards/B", first_call, call_count } {
     for _ in 0..3 {
       _ = watcher.step()
       expect watcher.board.cards.any(card => card.name == "B" and card.verdict is :hold)
+    }
+  }
+}
+
+test "a loose file or a card is always on the board, whenever it's renamed" {
+  set_time_limit(120s)
+  Fs.files[each("cards/take 0", "cards/take 0/clip")] = "never copied".bytes
+  var watcher = Watcher(on_set(), settle: 100ms, retry_delay: 3s)
+  first_call = FileInfo.stat.calls.size + each(0..100)
+  with FileInfo = Renamer { folder: "cards", first_call, call_count: each(1, 1000) } {
+    for _ in 0..3 {
+      _ = watcher.step()
+      expect watcher.board.cards.any(
+        card => card.name.starts_with("take") and card.verdict is :hold
+      )
     }
   }
 }
