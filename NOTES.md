@@ -34,6 +34,8 @@
 - A line for something in the cards folder that isn't a folder has no list under it, and changes no
   card's verdict. Such lines come after the cards that are held up and before the empty ones, in order
   of name. A link there is never followed, and has its line even if it leads to a backup root.
+- A name in the cards folder that can't be looked up, as when it's just being renamed, is shown as a
+  card that can't be checked.
 - Names don't matter, so one copy serves any number of clips that have the same bytes.
 - A file that's a hard link to anything on any card isn't a copy. Hard links under the roots count as
   one copy between them.

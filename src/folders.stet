@@ -74,19 +74,14 @@ fn Folders.add_cards(self, edit survey: Survey) {
   real_cards = io.real_path(@cards)
   real_roots = @roots.filter_map(root => some(io.real_path(root)) catch _ { none })
   for name in io.list_names(@cards) {
-    holds_root = holds_a_root(name, real_cards, real_roots)
+    // A name that can't be looked up may be a failing card, or footage that has just been renamed.
+    // It's taken for a card, and its scan will say what's wrong.
     place = Place.card(name)
-    metadata = file_details.metadata(@path(place), false) catch _ {
-      // It may be a failing card, and its scan will say what's wrong.
-      if not holds_root { survey.tops[place] = none }
-      continue
-    }
-
-    found = metadata else continue
-    match found.kind {
-      :folder => if not holds_root { survey.tops[place] = scanning.id_of(found) }
-      :link => survey.strays[name] = :link
-      else => survey.strays[name] = :other
+    metadata = file_details.metadata(@path(place), false) catch _ { none }
+    if metadata is some(found) and found.kind is not :folder {
+      survey.strays[name] = if found.kind is :link { :link } else { :other }
+    } else if not holds_a_root(name, real_cards, real_roots) {
+      survey.tops[place] = metadata.map(folder => scanning.id_of(folder))
     }
   }
 }
