@@ -1,17 +1,7 @@
 # Notes
 
 ## Open questions
-- **Must the two backup roots be on different disks?** SPEC.md asks only for different roots, so two
-  roots on one file system do clear a card. The board warns about it.
-- **What is a clip?** SPEC.md doesn't say, so every file on a card is one, including sound, sidecars
-  and hidden files. Wiping the card destroys those too.
-- **Does "clears a card" mean erasing it?** It's taken to mean giving permission. A person wipes it.
-- **Must a copy be read back from the drive itself?** Linux may serve the comparison from memory, and
-  reports a failed flush only once. So after such a failure, a restart or a second `--once` can accept
-  the copy. Reading past the memory would take a library in C, and slow the checks.
-- **Is up to 5 s soon enough to withdraw a card?** It's usually 0.2 s. But a sweep or a new folder
-  means scanning a whole root, and the board waits for that: 1 s with 400,000 files on a fast disk.
-  The cure is to give scans a thread of their own.
+None.
 
 ## Rules that must always hold
 1. A card is called safe only while every clip on it has a copy under each of two different backup
@@ -27,6 +17,14 @@
 9. Everything in the cards folder is on the board, except a folder that holds a backup root.
 
 ## Other rules
+The owner has decided these five:
+- Two roots on one disk clear a card, and the board warns about it.
+- Every file on a card is a clip, including sound, sidecars and hidden files.
+- The program never wipes a card. Clearing one gives a person permission to.
+- A withdrawal may wait up to 5 s for a scan of a root. It's usually 0.2 s.
+- A comparison may be served from memory, and needn't read the drive itself.
+
+The rest:
 - A card with no files is EMPTY and not safe, since a card that isn't mounted looks the same.
 - Any change on a card makes it DO NOT WIPE until it has been quiet for 0.2 s, since a clip that's
   being renamed can be missed.
