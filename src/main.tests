@@ -569,23 +569,30 @@ fn put_on_ssd(folder: Str, item: Item) {
   })
 }
 
+fn check_with(items: [(Location, Item)]) -> CommandResult {
+  var result = CommandResult {}
+  on_set(() => {
+    for (location, item) in items {
+      wait(2s)  // A reason names the newest of several files, so no two may have the same time.
+      put_on_ssd(location.folder, item)
+    }
+
+    result = check()
+  })
+
+  result
+}
+
 test "the board is what it would be with nothing in the trash" (drawn: Items) with scenarios {
   set_time_limit(120s)
-  items = Map.of_pairs(drawn)
-  on_set(() => {
-    for location, item in items {
-      if not location.is_trash { put_on_ssd(location.folder, item) }
-    }
+  items = Map.of_pairs(drawn).map((location, item) => (location, item))
+  (deleted, kept) =
+    (items.filter(pair => pair.0.is_trash), items.filter(pair => not pair.0.is_trash))
+  without_trash = check_with(kept)
+  expect (without_trash.exit_code == 0) == kept.any(pair => pair.1 is :good | :renamed)
 
-    without_trash = check()
-    has_copy = items.any((location, item) => not location.is_trash and item is :good | :renamed)
-    expect (without_trash.exit_code == 0) == has_copy
-    for location, item in items {
-      if location.is_trash { put_on_ssd(location.folder, item) }
-    }
-
-    expect check() == without_trash
-  })
+  // The trash is filled first, since linking a file makes it newer under all of its names.
+  expect check_with(deleted + kept) == without_trash
 }
 
 test "a loose file beside safe cards is on the board, and keeps the exit code at 1" with scenarios {
