@@ -1,7 +1,9 @@
 # Notes
 
 ## Open questions
-None.
+- Should a records folder that vanishes while the watcher runs be made again? The ticket says that a
+  missing one is made, so it is, and its records leave the board as if they'd been removed by hand.
+  That also happens if it was on a drive that's unplugged, and its path can still be written.
 
 ## Rules that must always hold
 1. A card is called safe only while every clip on it has a copy under each of two different backup
@@ -15,6 +17,10 @@ None.
 7. The watcher never changes a card or a backup.
 8. A file in a root's trash never counts as a copy.
 9. Everything in the cards folder is on the board, except a folder that holds a backup root.
+10. With `--records`, a card is called safe only once all its clips are in one saved, flushed record.
+11. A record is KEPT only while each of its clips has two independent, verified copies.
+12. Nothing is written outside the records folder, and no record is ever overwritten.
+13. A record never replaces a card's byte-for-byte comparison, and one at risk holds up no card.
 
 ## Other rules
 The owner has decided these five:
@@ -42,8 +48,8 @@ The rest:
   again once it's moved out. A folder of a trash's name is ordinary on a card, or deeper in a root.
 - Renaming a file, linking it, or changing its mode or times withdraws its credit until it has been
   compared again, since that can't be told from an edit. Renaming a folder within a root doesn't.
-- Nothing is remembered between runs, or about a card or a drive that's been away. If Linux drops
-  its reports of changes for a card or a root, all of that one is compared again.
+- Nothing but the records is remembered between runs, or about a card or a drive that's been away.
+  If Linux drops its reports of changes for a card or a root, all of that one is read again.
 - Changes that Linux doesn't report are found by a sweep of every folder. There's one every 5 s, or
   after ten times as long as the last one took, and one just before any card is cleared. Nothing
   else is noticed during a sweep, so a change that's made then waits for it to end.
@@ -58,3 +64,23 @@ The rest:
   none to any root, under any name.
 - `--once` doesn't wait for copying to finish. A file that's still changing holds its card up.
 - A control character or an invalid byte in a name is shown like `\x0a`, and a backslash as `\\`.
+
+With `--records`:
+- Records are read, and saved, as part of a sweep. A save that failed is tried again at each one. A
+  safe card whose record is removed or damaged gets a new one.
+- A record that's already there is flushed before it serves. If that fails, another is saved.
+- While the records folder can't be made, listed or flushed, or turns out to be within the cards
+  folder or a root, there's a warning, nothing is saved, and no card is safe. The records that were
+  last read are still guarded.
+- A record's number has no leading zero, so `A001.0.record` and `A001.01.record` are ignored. A folder
+  or a link with a record's name is a record that can't be read, and its number is taken.
+- A record is malformed if it has a path twice, or a control character, as with CR LF line ends. Its
+  lines may be in any order. "In order of path" goes by the path as it's shown.
+- A file that's open for writing counts as settling. One that couldn't be read or flushed isn't
+  waiting to be read, so it can leave a record AT RISK.
+- Where the only copies of a recorded clip are hard links to one file, the first root that has it
+  says `verified as`. A hard link to a file on a card is `only a hard link` too.
+- Among the records, those at risk are read for first, and files with a clip's name before others.
+- While a drive keeps the watcher waiting, every record says `can't be confirmed just now`, with no
+  list. One that was AT RISK stays so, and the others are CHECKING.
+- The journal gives a clip that's short of copies as `Record A001.1/PATH`.
