@@ -1,11 +1,11 @@
 // Puts a plan into words: which cards can be wiped, and what holds up each of the others.
-import system
 import unicode
 import ./candidates { Candidates, Source }
 import ./clearance { Verdict, holds_up, right_verdict }
 import ./evidence { Evidence, Trouble }
 import ./inventory { Inventory, Listing, Stray }
 import ./plan { CardPlan, ClipPlan, Plan, Prospect }
+import ./printing { printable }
 
 // A clip that lacks a copy, or a part of a card that can't be checked.
 pub data Holdup { path: Text, reason: Text }
@@ -102,23 +102,6 @@ fn stray_line(name: Text, stray: Stray) -> Card {
   }
 
   Card { name: printable(name), verdict: :hold, summary, bytes_left: 0, holdups: [] }
-}
-
-// Spells out control characters and invalid bytes, as in \x0a, so that different names stay
-// different.
-pub fn printable(text: Str) -> Text {
-  var shown = ""
-  for char in text.chars {
-    if char.is_unsafe_to_print() {
-      for byte in system.raw_name_bytes("{char}") { shown.add("\\x{byte.hex(2)}") }
-    } else if char == '\\' {
-      shown.add(`\\`)
-    } else {
-      shown.push_char(char)
-    }
-  }
-
-  shown
 }
 
 fn obstacle_name(path: Str) -> Text {

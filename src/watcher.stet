@@ -10,6 +10,7 @@ import ./folders { Folders }
 import ./follower { Follower }
 import ./noticeboard { Noticeboard, trusted_for }
 import ./plan { Plan }
+import ./printing { printable }
 
 const round_time = 200ms
 const min_sweep_interval = 5s
@@ -145,7 +146,7 @@ fn Watcher.update(edit self, is_swept: Bool) -> Bool {
   }
 
   var next = Board(@follower.inventory, @evidence, plan, @root_names)
-  next.warnings.append(@follower.warnings().map(warning => board.printable(warning)))
+  next.warnings.append(@follower.warnings().map(warning => printable(warning)))
   (@board, @safe_cards) = (Frozen.of(next), safe_cards)
   (@has_jobs, @plan_expires_at) = (not plan.jobs.is_empty(), plan.expires_at)
   prove @is_up_to_date()
