@@ -78,7 +78,13 @@ fn attempt(folders: Folders, job: Job, slice_bytes: Size) -> Finding {
   match job {
     :sample(source) => :sampled(source.version, reading.sample(locate(folders, source)))
     :compare(clip, backup, so_far) => :compared(
-      reading.compare(locate(folders, clip), locate(folders, backup), so_far, slice_bytes)
+      reading.compare(
+        locate(folders, clip),
+        locate(folders, backup),
+        so_far,
+        slice_bytes,
+        is_hashed: folders.records is not none,
+      )
     )
   }
 }

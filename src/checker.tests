@@ -1,8 +1,10 @@
+import sha256
 import system { FakeDisk }
 import ./candidates { Timing }
 import ./comparison { Comparison, Pair }
 import ./inventory { Inventory, Place, Version }
 import ./plan { Plan }
+import ./record { Fingerprint }
 import ./samples { at, not_begun, version }
 import ./scanning
 
@@ -88,11 +90,11 @@ const dance = "ten bytes!"
 
 type Pipeline { folders: Folders, inventory: Inventory, evidence: Evidence, queue: JobQueue }
 
-fn Pipeline.new(on_ssd: [u8]) -> Pipeline {
+fn Pipeline.new(on_ssd: [u8], records: Path? = none) -> Pipeline {
   Fs.files["cards/A/clip"] = dance.bytes
   Fs.files["raid/clip"] = dance.bytes
   Fs.files["ssd/clip"] = copy on_ssd
-  folders = Folders { cards: "cards", roots: ["raid", "ssd"] }
+  folders = Folders { cards: "cards", roots: ["raid", "ssd"], records }
   var inventory = Inventory(2)
   for place in [Place.card("A"), :root(0), :root(1)] {
     inventory.listing(place).update(scanning.scan(folders.path(place)), at(0s))
@@ -135,4 +137,23 @@ test "a wrong byte is found wherever it is, however slices and plans interleave"
   if is_whole {
     expect Disk.read_at_yielding.calls.size == 4 * dance.size.ceil_div(slice_bytes)
   }
+}
+
+test "with records, comparing gives each file's fingerprint, and takes no more reading" (
+  steps: Steps,
+  slice_bytes: SliceBytes,
+) {
+  has_records = each(true, false)
+  var pipeline = Pipeline(dance, if has_records { "records" } else { none })
+  for step in steps { pipeline.advance(step, slice_bytes) }
+  pipeline.advance(:replan, slice_bytes)
+  for _ in 0..2 * dance.size { pipeline.advance(:read_slice, slice_bytes) }
+  pipeline.advance(:take_findings, slice_bytes)
+
+  print = Fingerprint { size: dance.size, digest: sha256.sha256(dance) }
+  expect pipeline.evidence.clip_prints.values()
+    == List.filled(if has_records { 1 } else { 0 }, print)
+  expect pipeline.evidence.backup_prints.values()
+    == List.filled(if has_records { 2 } else { 0 }, print)
+  expect Disk.read_at_yielding.calls.size == 4 * dance.size.ceil_div(slice_bytes)
 }

@@ -1,6 +1,7 @@
 // How far two files have been compared. That's done a slice at a time, and between slices it passes
 // through the queue, the evidence and the plan. None of those can set its fields, so none of them
 // can skip a byte.
+import ./hashing { Hashing }
 import ./inventory { Version }
 
 // A clip, and a file under a backup root that may be a copy of it.
@@ -14,6 +15,8 @@ pub type Comparison {
   pub readonly pair: Pair,
   pub readonly same_up_to: Size = 0,
   pub readonly outcome: Outcome = :undecided,
+  // If records are kept, the same bytes are hashed, so that no file is read again for its record.
+  pub readonly hashing: Frozen<Hashing>? = none,
   // The slices that were read and found the same.
   pub readonly passed: ProofOnly<List<Span>> = proof_only([]),
 }
@@ -38,15 +41,22 @@ pub fn Comparison.new(pair: Pair) -> Comparison {
 }
 
 // Adds the next slice, which ends at `to` and was the same in both files.
-pub fn Comparison.extended(self, to: Size) -> Comparison {
+pub fn Comparison.extended(self, to: Size, hashing: Hashing? = none) -> Comparison {
   require @same_up_to <= to <= @pair.clip.stamp.size
   require @pair.clip.stamp.size == @pair.backup.stamp.size
+  require if hashing is some(hash) { hash.version == @pair.backup and hash.hashed_up_to() == to }
   claim result.pair == @pair and result.passed == @passed + [Span { from: @same_up_to, to }]
   claim result.same_up_to == to and (result.outcome is :same) == (to == @pair.clip.stamp.size)
 
   outcome: Outcome = if to == @pair.clip.stamp.size { :same } else { :undecided }
   spec passed = @passed + [Span { from: @same_up_to, to }]
-  Comparison { pair: @pair, same_up_to: to, outcome, passed: proof_only(passed) }
+  Comparison {
+    pair: @pair,
+    same_up_to: to,
+    outcome,
+    hashing: hashing.map(hash => Frozen.of(hash)),
+    passed: proof_only(passed),
+  }
 }
 
 pub fn Comparison.refuted(self) -> Comparison {

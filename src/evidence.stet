@@ -3,6 +3,7 @@
 import system { FileTime }
 import ./comparison { Comparison, Outcome, Pair }
 import ./inventory { FileId, Version }
+import ./record { Fingerprint }
 
 // Why a file couldn't be checked. The texts are the system's reasons.
 pub type Trouble = changed | being_written | unreadable(Text) | unsaved(Text)
@@ -22,6 +23,9 @@ pub type Evidence {
   // For each clip, the files that have proved to be the same as it.
   matches: Map<Version, List<Version>> = Map(),
   unmatched: Map<Pair, Comparison> = Map(),
+  // These are only taken if records are kept. The two are apart because only a backup is flushed.
+  pub readonly clip_prints: Map<Version, Fingerprint> = Map(),
+  pub readonly backup_prints: Map<Version, Fingerprint> = Map(),
   samples: Map<Version, u64> = Map(),
   setbacks: Map<Version, Setback> = Map(),
   // Linux reports a failed flush only once, so a second try would succeed with the bytes lost.
@@ -74,6 +78,9 @@ pub fn Evidence.record_comparison(edit self, comparison: Comparison) {
   if comparison.outcome is :same {
     @matches.get_or_insert(pair.clip, []).push_unique(pair.backup)
     @unmatched.swap_remove(pair)
+    if comparison.hashing?.fingerprint() is some(print) {
+      (@clip_prints[pair.clip], @backup_prints[pair.backup]) = (print, print)
+    }
   } else {
     @unmatched[pair] = comparison
   }
@@ -143,6 +150,8 @@ pub fn Evidence.keep_only(edit self, current: Set<Version>) {
   }
 
   @unmatched.retain((pair, _) => current.has(pair.clip) and current.has(pair.backup))
+  @clip_prints.retain((version, _) => current.has(version))
+  @backup_prints.retain((version, _) => current.has(version))
   @samples.retain((version, _) => current.has(version))
   @setbacks.retain((version, _) => current.has(version))
   if not @unsaved.is_empty() {

@@ -4,7 +4,7 @@ import io
 import ./inventory { FileId, Place, Stray }
 import ./scanning
 
-pub data Folders { cards: Path, roots: List<Path> }
+pub data Folders { cards: Path, roots: List<Path>, records: Path? = none }
 
 pub fn Folders.path(self, place: Place) -> Path {
   match place {

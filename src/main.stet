@@ -7,6 +7,7 @@ import terminal
 import ./checker { JobQueue, Jobs }
 import ./comparison { Comparison }
 import ./folders { Folders }
+import ./hashing { Hashing }
 import ./journal
 import ./noticeboard { Notice, Noticeboard }
 import ./reading
@@ -15,6 +16,7 @@ import ./watcher
 
 // A comparison only ever gets further by reading the files. The claims of `compare` say how.
 claim never uses Comparison.extended except [reading.compare]
+claim never uses Hashing.add except [reading.compare]
 
 // No card or backup is ever changed. A flush only saves what another program has written.
 claim never uses files except [files.read, io.File.sync, io.Folder.sync]

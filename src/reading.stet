@@ -5,6 +5,7 @@ import io
 import xxh
 import ./comparison { Comparison, Pair }
 import ./evidence { Trouble }
+import ./hashing { Hashing }
 import ./inventory { Version }
 import ./scanning
 
@@ -81,7 +82,13 @@ fn Opened.flush(self) {
   }
 }
 
-fn have_same_bytes(clip: Opened, backup: Opened, from: Size, to: Size) -> Bool {
+fn have_same_bytes(
+  clip: Opened,
+  backup: Opened,
+  from: Size,
+  to: Size,
+  edit hashing: Hashing?,
+) -> Bool {
   require from <= to
   claim never uses files except [files.read]
   claim every original: List<u8>, copied: List<u8> {
@@ -115,6 +122,7 @@ fn have_same_bytes(clip: Opened, backup: Opened, from: Size, to: Size) -> Bool {
       if io.holds(clip.file.name, contents) { contents[at..at + size] == ours[..size] }
     }
 
+    if edit hashing is some(hash) { hash.add(theirs[..size]) }
     at += size
   }
 
@@ -126,13 +134,19 @@ spec fn was_confirmed(version: Version) -> Bool {
 }
 
 // Compares up to `max_bytes` more of two files.
-pub fn compare(clip: Located, backup: Located, so_far: Comparison, max_bytes: Size) -> Comparison {
+pub fn compare(
+  clip: Located,
+  backup: Located,
+  so_far: Comparison,
+  max_bytes: Size,
+  is_hashed: Bool = false,
+) -> Comparison {
   require so_far.pair == Pair { clip: clip.version, backup: backup.version }
   claim if succeeds { result.pair == so_far.pair }
 
   // A slice is added only if just those bytes of just these files were read and found the same.
-  claim before Comparison.extended(known, to) {
-    any have_same_bytes(one, other, start, end) returned true {
+  claim before Comparison.extended(known, to, _) {
+    any have_same_bytes(one, other, start, end, _) returned true {
       known.pair == Pair { clip: one.located.version, backup: other.located.version }
         and start == known.same_up_to
         and end == to
@@ -140,7 +154,7 @@ pub fn compare(clip: Located, backup: Located, so_far: Comparison, max_bytes: Si
   }
 
   claim if succeeds and result.outcome is not :different {
-    any have_same_bytes(one, other, start, end) returned true {
+    any have_same_bytes(one, other, start, end, _) returned true {
       one.located.version == clip.version
         and other.located.version == backup.version
         and start == so_far.same_up_to
@@ -150,12 +164,12 @@ pub fn compare(clip: Located, backup: Located, so_far: Comparison, max_bytes: Si
   }
 
   // Both files are checked before a slice is read, and again afterward.
-  claim before have_same_bytes(_, _, _, _) {
+  claim before have_same_bytes(_, _, _, _, _) {
     was_confirmed(clip.version) and was_confirmed(backup.version)
   }
 
   claim if succeeds {
-    after have_same_bytes(_, _, _, _) returned _ {
+    after have_same_bytes(_, _, _, _, _) returned _ {
       was_confirmed(clip.version) and was_confirmed(backup.version)
     }
   }
@@ -168,12 +182,14 @@ pub fn compare(clip: Located, backup: Located, so_far: Comparison, max_bytes: Si
   if backup.version.stamp.size != size { return so_far.refuted() }
   (original, copied) = (clip.open(), backup.open())
   to = min(from + max_bytes, size)
-  are_same = have_same_bytes(original, copied, from, to)
+  var hashing: Hashing? = none
+  if is_hashed { hashing = so_far.hashing?.value else Hashing(backup.version) }
+  are_same = have_same_bytes(original, copied, from, to, edit hashing)
   if are_same and to == size { copied.flush() }
 
   original.confirm()
   copied.confirm()
-  if are_same { so_far.extended(to) } else { so_far.refuted() }
+  if are_same { so_far.extended(to, hashing) } else { so_far.refuted() }
 }
 
 // Hashes a file's start, middle and end. Files with different samples can't be copies of each
