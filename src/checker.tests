@@ -1,10 +1,8 @@
-import sha256
 import system { FakeDisk }
 import ./candidates { Timing }
 import ./comparison { Comparison, Pair }
 import ./inventory { Inventory, Place, Version }
 import ./plan { Plan }
-import ./record { Fingerprint }
 import ./samples { at, not_begun, version }
 import ./scanning
 
@@ -150,7 +148,7 @@ test "with records, comparing gives each file's fingerprint, and takes no more r
   for _ in 0..2 * dance.size { pipeline.advance(:read_slice, slice_bytes) }
   pipeline.advance(:take_findings, slice_bytes)
 
-  print = Fingerprint { size: dance.size, digest: sha256.sha256(dance) }
+  print = samples.fingerprint(dance)
   expect pipeline.evidence.clip_prints.values()
     == List.filled(if has_records { 1 } else { 0 }, print)
   expect pipeline.evidence.backup_prints.values()

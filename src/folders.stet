@@ -38,6 +38,17 @@ pub fn Folders.overlap(self) -> Text? {
   none
 }
 
+// Names the cards folder or the root that a path is within, if there is one. It needn't exist yet.
+pub fn Folders.around(self, path: Path) -> Text? {
+  // This fails if the path itself can't be placed, which mustn't pass for being somewhere else.
+  _ = io.is_within(path, path)
+  for root in @roots {
+    if is_seen_within(path, root) { return "the backup root {root.display()}" }
+  }
+
+  if is_seen_within(path, @cards) { "the cards folder {@cards.display()}" } else { none }
+}
+
 // Placing a path whose parent is missing takes a look above it, which the limits in package.stet
 // deny. If it turns out to overlap once it's there, the inventory sees that, and gives no credit.
 fn is_seen_within(path: Path, folder: Path) -> Bool {

@@ -1,5 +1,6 @@
-// What is known to be in the cards folder, on each card and under each backup root.
+// What is known to be in the cards folder, on each card, under each backup root and in the records.
 import system { FileTime }
+import ./record { Clips, RecordName }
 
 // All the hard links to a file have the same id.
 pub data FileId { device: Int, inode: Int }
@@ -37,6 +38,13 @@ pub type Place = card(Text) | root(Size)
 
 // Something in the cards folder that isn't a folder. It may hold footage, but it's never checked.
 pub type Stray = link | other
+
+// One that can't be read has no clips.
+pub data Record { clips: Clips = Map(), is_flushed: Bool = false }
+
+// What's in the records folder. While that has a problem, this may be out of date, or not yet
+// flushed.
+pub data Shelf { records: Map<RecordName, Record> = Map(), problem: Text? = none }
 
 pub data Inventory {
   cards: Map<Text, Listing> = Map(),

@@ -1,8 +1,10 @@
 // Made-up files for the tests of the rules.
+import sha256
 import system { FileTime }
 import ./comparison { Comparison, Pair }
 import ./evidence { Evidence }
 import ./inventory { FileId, Listing, Stamp, Version }
+import ./record { Fingerprint }
 
 pub fn at(time: Duration) -> MonotonicTime { MonotonicTime.distant_past() + time }
 
@@ -19,6 +21,10 @@ pub fn version(inode: Int, size: Size = 100, since: Duration = 0s) -> Version {
 }
 
 pub fn listing(files: [(Text, Version)]) -> Listing { Listing { files: Map.of_pairs(files) } }
+
+pub fn fingerprint(contents: [u8]) -> Fingerprint {
+  Fingerprint { size: contents.size, digest: sha256.sha256(contents) }
+}
 
 pub fn not_begun(clip: Version, backup: Version) -> Comparison { Comparison(Pair { clip, backup }) }
 

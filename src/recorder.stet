@@ -1,0 +1,92 @@
+// Looks after the records folder. Nothing else writes a file, or makes a folder.
+import file_details
+import io
+import ./folders { Folders }
+import ./inventory { Record, Shelf, Stamp }
+import ./record { RecordName }
+import ./scanning
+
+// Why the records folder can't be used, as a sentence.
+pub data Unavailable { problem: Text }
+
+fn unavailable(verb: Str, error: io.Error) -> Unavailable {
+  Unavailable { problem: "the records folder can't be {verb}: {error.reason}" }
+}
+
+// This comes before every write, since a link or a mount can change where a path leads.
+fn check_place(folders: Folders, records: Path) {
+  around = folders.around(records) catch e { fail unavailable("read", e) }
+  if around is some(folder) {
+    fail Unavailable { problem: "the records folder is the same as {folder}, or within it" }
+  }
+}
+
+// Returns the names in the records folder, which is made if it's missing.
+pub fn list(folders: Folders, records: Path) -> List<Text> {
+  check_place(folders, records)
+  io.list_names(records) catch e {
+    if e.reason is not :missing { fail unavailable("read", e) }
+    io.make_folders(records) catch error { fail unavailable("made", error) }
+    io.list_names(records) catch error { fail unavailable("read", error) }
+  }
+}
+
+pub type Recorder {
+  folders: Folders,
+  path: Path,
+  // Whether each file's flush worked. Linux reports a failure only once, so there's no second try.
+  flushes: Map<Stamp, Bool> = Map(),
+  has_unflushed_names: Bool = false,
+}
+
+// Returns none if no records are kept.
+pub fn Recorder.of(folders: Folders) -> Recorder? {
+  Recorder { folders, path: try folders.records }
+}
+
+// Reads every record again. If the folder can't be listed, the last ones that were read stay on
+// the shelf, since their footage still needs guarding.
+pub fn Recorder.refresh(edit self, edit shelf: Shelf) {
+  {
+    names = list(@folders, @path).filter_map(name => RecordName.of_file(name))
+    shelf.records = Map.of(names, name => (name, @read(name)))
+    @flush_names()
+    shelf.problem = none
+  } catch e {
+    shelf.problem = e.problem
+  }
+}
+
+// A record that someone else put there may still be only in memory, so each one is flushed.
+fn Recorder.read(edit self, name: RecordName) -> Record {
+  {
+    file = io.Folder.open_to_read(@path).open(name.file_name())
+    stamp = scanning.stamp_of(file_details.metadata_of(file))
+    clips = record.parse(file.read_all()) else return Record {}
+    if not @flushes.has(stamp) {
+      (@flushes[stamp], @has_unflushed_names) = (flush(file), true)
+    }
+
+    Record { clips, is_flushed: @flushes[stamp] }
+  } catch _ {
+    Record {}
+  }
+}
+
+// The failure is :invalid on a file system that has nothing to flush.
+fn flush(file: io.File) -> Bool {
+  file.sync() catch e { return e.reason is :invalid | :unsupported }
+  true
+}
+
+fn Recorder.flush_names(edit self) {
+  if not @has_unflushed_names { return }
+  {
+    io.Folder.open_to_read(@path).sync() catch io.Error { reason: :invalid | :unsupported, .. } {}
+    io.sync_parent(@path)
+  } catch e {
+    fail unavailable("flushed", e)
+  }
+
+  @has_unflushed_names = false
+}

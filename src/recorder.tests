@@ -1,0 +1,85 @@
+import system { FakeDisk }
+import ./record { Clips }
+import ./samples { fingerprint }
+
+with Fs, Disk, FileInfo, FileControl = FakeDisk.new()
+
+fn on_set() -> Recorder {
+  for path in ["cards/A/one", "raid/one", "ssd/one"] { Fs.files[path] = "red".bytes }
+  Recorder.of(Folders { cards: "cards", roots: ["raid", "ssd"], records: "log/records" })
+    else panic("it has a folder")
+}
+
+fn takes(contents: [Str]) -> Clips { Map.of(contents, bytes => (copy bytes, fingerprint(bytes))) }
+
+fn Recorder.shelf(edit self) -> Shelf {
+  var shelf = Shelf {}
+  @refresh(edit shelf)
+  shelf
+}
+
+fn by_hand(name: Str, contents: [Str]) {
+  io.make_folders("log/records", durable: false)
+  io.save("log/records/{name}", record.format(takes(contents)), durable: false)
+}
+
+test "the folder is made whenever it's missing" {
+  var recorder = on_set()
+  for _ in 0..2 {
+    expect recorder.shelf() == Shelf {} and Fs.is_folder("log/records")
+    io.remove_tree("log")
+  }
+}
+
+test "anything with a record's name is on the shelf, even if it can't be read" {
+  var recorder = on_set()
+  for name in ["A.1.record", "A.5.record", "notes.txt"] { by_hand(name, ["red"]) }
+  by_hand("A.2.record", [])
+  io.make_folders("log/records/A.3.record")
+  file_details.make_symlink("A.1.record", "log/records/A.4.record")
+  Fs.denied = ["log/records/A.5.record"]
+  expect recorder.shelf().records.map((name, found) => (name.shown(), found.clips.size))
+    == [("A.1", 1), ("A.2", 0), ("A.3", 0), ("A.4", 0), ("A.5", 0)]
+}
+
+test "records stay on the shelf while their folder can't be listed" {
+  var recorder = on_set()
+  by_hand("A.1.record", ["red"])
+  before = recorder.shelf()
+  var shelf = copy before
+  io.rename("log/records", "log/away")
+  io.save("log/records", "")
+  recorder.refresh(edit shelf)
+  expect shelf == Shelf { ..before, problem: "the records folder can't be read: it isn't a folder" }
+  io.remove("log/records")
+  io.rename("log/away", "log/records")
+  recorder.refresh(edit shelf)
+  expect shelf == before
+}
+
+test "a record that was put there by hand survives a power cut once it has been read" {
+  var recorder = on_set()
+  io.make_folders("log")
+  by_hand("A.1.record", ["red"])
+  shelf = recorder.shelf()
+  expect shelf.records.values() == [Record { clips: takes(["red"]), is_flushed: true }]
+  Disk.restart(each(0..9))
+  expect recorder.shelf() == shelf
+}
+
+test "a record whose flush failed is never taken for flushed" {
+  var recorder = on_set()
+  by_hand("A.1.record", ["red"])
+  Fs.failing_syncs = 1
+  for _ in 0..2 {
+    expect recorder.shelf().records.values() == [Record { clips: takes(["red"]) }]
+  }
+}
+
+test "no folder is made once its path leads to a card or a root" {
+  var recorder = on_set()
+  target: Path = each("cards", "cards/A", "raid", "ssd")
+  file_details.make_symlink(target, "log")
+  expect recorder.shelf().problem is some(problem) and problem.ends_with("or within it")
+  expect not io.exists("{target}/records")
+}
