@@ -46,7 +46,7 @@ pub fn Folders.around(self, path: Path) -> Text? {
     if is_seen_within(path, root) { return "the backup root {root.display()}" }
   }
 
-  if is_seen_within(path, @cards) { "the cards folder {@cards.display()}" } else { none }
+  if is_seen_within(path, @cards) { "the cards folder" } else { none }
 }
 
 // Placing a path whose parent is missing takes a look above it, which the limits in package.stet

@@ -42,6 +42,13 @@ pub type Stray = link | other
 // One that can't be read has no clips.
 pub data Record { clips: Clips = Map(), is_flushed: Bool = false }
 
+// Whether a card with these clips needs no other record.
+pub fn Record.serves(self, clips: Clips) -> Bool {
+  claim result == (@is_flushed and every path, clip in clips { @clips.get(path) == clip })
+
+  @is_flushed and clips.all((path, clip) => @clips.get(path) == clip)
+}
+
 // What's in the records folder. While that has a problem, this may be out of date, or not yet
 // flushed.
 pub data Shelf { records: Map<RecordName, Record> = Map(), problem: Text? = none }

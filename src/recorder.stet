@@ -3,8 +3,11 @@ import file_details
 import io
 import ./folders { Folders }
 import ./inventory { Record, Shelf, Stamp }
-import ./record { RecordName }
+import ./record { Clips, RecordName }
 import ./scanning
+
+// Another watcher's save of the same name is waited for, since its record will usually serve.
+const other_watcher_wait = 5s
 
 // Why the records folder can't be used, as a sentence.
 pub data Unavailable { problem: Text }
@@ -17,7 +20,7 @@ fn unavailable(verb: Str, error: io.Error) -> Unavailable {
 fn check_place(folders: Folders, records: Path) {
   around = folders.around(records) catch e { fail unavailable("read", e) }
   if around is some(folder) {
-    fail Unavailable { problem: "the records folder is the same as {folder}, or within it" }
+    fail Unavailable { problem: "the records folder is within {folder}" }
   }
 }
 
@@ -55,6 +58,34 @@ pub fn Recorder.refresh(edit self, edit shelf: Shelf) {
   } catch e {
     shelf.problem = e.problem
   }
+}
+
+// Saves a record of these clips, and reads it back onto the shelf. If it fails, the shelf still has
+// no record that serves.
+pub fn Recorder.save(edit self, edit shelf: Shelf, card: Str, clips: Clips) {
+  if shelf.problem is some(problem) { fail Unavailable { problem } }
+
+  latest = shelf.records.keys().filter(name => name.card == card).max_by(name => name.order())
+  var name = latest?.next() else RecordName.first(card)
+  loop {
+    is_ours = @write(name, record.format(clips))
+    found = @read(name)
+    @flush_names()
+    shelf.records[name] = found
+    if is_ours or found.serves(clips) { return }
+    name = name.next()
+  }
+}
+
+// Returns false if the name has been taken since the folder was listed.
+fn Recorder.write(self, name: RecordName, text: Str) -> Bool {
+  check_place(@folders, @path)
+  io.save_new("{@path}/{name.file_name()}", text, wait: other_watcher_wait) catch e {
+    if e.reason is :exists { return false }
+    fail unavailable("written", e)
+  }
+
+  true
 }
 
 // A record that someone else put there may still be only in memory, so each one is flushed.

@@ -1,5 +1,4 @@
 import system { FakeDisk }
-import ./record { Clips }
 import ./samples { fingerprint }
 
 with Fs, Disk, FileInfo, FileControl = FakeDisk.new()
@@ -19,6 +18,7 @@ fn Recorder.shelf(edit self) -> Shelf {
 }
 
 fn by_hand(name: Str, contents: [Str]) {
+  io.make_folders("log")
   io.make_folders("log/records", durable: false)
   io.save("log/records/{name}", record.format(takes(contents)), durable: false)
 }
@@ -59,7 +59,6 @@ test "records stay on the shelf while their folder can't be listed" {
 
 test "a record that was put there by hand survives a power cut once it has been read" {
   var recorder = on_set()
-  io.make_folders("log")
   by_hand("A.1.record", ["red"])
   shelf = recorder.shelf()
   expect shelf.records.values() == [Record { clips: takes(["red"]), is_flushed: true }]
@@ -80,6 +79,57 @@ test "no folder is made once its path leads to a card or a root" {
   var recorder = on_set()
   target: Path = each("cards", "cards/A", "raid", "ssd")
   file_details.make_symlink(target, "log")
-  expect recorder.shelf().problem is some(problem) and problem.ends_with("or within it")
+  expect recorder.shelf().problem is some(problem) and problem.contains("is within the")
   expect not io.exists("{target}/records")
+}
+
+test "a record gets one more than its own card's highest number, and is there after a power cut" {
+  var recorder = on_set()
+  for name in ["A.2.record", "A.10.record", "A.9.record", "AB.20.record", "A.30.1.record"] {
+    by_hand(name, [])
+  }
+
+  var shelf = recorder.shelf()
+  for card in ["A", "B", "A"] { recorder.save(edit shelf, card, takes(["red"])) }
+  Disk.restart(each(0..9))
+  for name in ["A.11.record", "A.12.record", "B.1.record"] {
+    expect io.read_text("log/records/{name}") == record.format(takes(["red"]))
+    expect shelf.records[RecordName.of_file(name) else panic("it's valid")].serves(takes(["red"]))
+  }
+}
+
+test "a name that's taken meanwhile is left alone, and serves if it has all the lines" {
+  var recorder = on_set(), shelf = recorder.shelf()
+  has_all = each(true, false)
+  theirs: List<Str> = if has_all { ["red", "tan"] } else { ["tan"] }
+  by_hand("A.1.record", theirs)
+  recorder.save(edit shelf, "A", takes(["red"]))
+  expect shelf.records.values().map(found => found.clips)
+    == if has_all { [takes(theirs)][..] } else { [takes(theirs), takes(["red"])][..] }
+  expect recorder.shelf() == shelf
+}
+
+test "whichever call fails, a record is whole or absent, and only serves if it will last" {
+  var recorder = on_set(), shelf = recorder.shelf()
+  if each(true, false) {
+    Fs.failing_calls = [each(0..40)]
+  } else {
+    Fs.failing_changes = [each(0..12)]
+  }
+
+  recorder.save(edit shelf, "A", takes(["red"])) catch _ {}
+  (Fs.failing_calls, Fs.failing_changes) = ([], [])
+  Disk.restart(each(0..4))
+  lasting = recorder.shelf().records.values()
+  expect lasting.all(found => found.clips == takes(["red"]))
+  expect not lasting.is_empty() or not shelf.records.any((_, found) => found.serves(takes(["red"])))
+}
+
+test "no record is saved once the folder's path leads to a card or a root" {
+  var recorder = on_set(), shelf = recorder.shelf()
+  target: Path = each("../cards", "../cards/A", "../raid")
+  io.remove("log/records")
+  file_details.make_symlink(target, "log/records")
+  expect recorder.save(edit shelf, "A", takes(["red"])) fails Unavailable { .. }
+  expect Fs.files.keys().sorted() == ["cards/A/one", "raid/one", "ssd/one"]
 }
