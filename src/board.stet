@@ -36,7 +36,7 @@ pub spec fn Card.shows(self, name: Text, inventory: Inventory, evidence: Evidenc
   opaque
   inventory.cards.get(name) is some(card)
     and @name == printable(name)
-    and @verdict == right_verdict(inventory, evidence, card)
+    and @verdict == right_verdict(inventory, evidence, name, card)
     and every listed: Text {
       (any holdup in @holdups { holdup.path == listed })
         == ((any path, _ in card.obstacles { listed == obstacle_name(path) })
@@ -145,6 +145,7 @@ fn Facts.card(self, card: CardPlan) -> Card {
 
 fn summarize(card: CardPlan, listing: Listing) -> Text {
   if card.verdict is :empty { return "no clips" }
+  if card.only_lacks_record { return "its record can't be saved" }
   if listing.may_be_changing and card.clips.is_empty() and listing.obstacles.is_empty() {
     return "its files may still be changing"
   }
@@ -235,6 +236,7 @@ fn Facts.warnings(self) -> List<Text> {
     }
   }
 
+  if @inventory.shelf?.problem is some(problem) { warnings.push(problem) }
   warnings.map(warning => printable(warning))
 }
 

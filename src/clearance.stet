@@ -1,6 +1,8 @@
 // Decides whether a card may be wiped. Nothing else does.
 import ./evidence { Evidence }
-import ./inventory { FileId, Inventory, Listing, Version }
+import ./inventory { FileId, Inventory, Listing, Record, Shelf, Version }
+import ./printing { printable }
+import ./record { Clips }
 import ./trash { is_in_trash }
 
 pub type Verdict = safe | hold | empty
@@ -14,7 +16,9 @@ pub type Census {
   on_cards: Set<FileId>,
   in_nested_trash: Set<FileId>,
   under_roots: List<Set<Version>>,
+  shelf: read Shelf?,
 }
+  claim identical(@shelf, @inventory.shelf)
   claim @under_roots.size == @inventory.roots.size
   claim every id: FileId { @on_cards.has(id) == is_on_a_card(@inventory, id) }
   claim every id: FileId {
@@ -77,10 +81,34 @@ pub spec fn holds_up(inventory: Inventory, evidence: Evidence, card: Listing, pa
   card.files.get(path) is some(clip) and not has_two_copies(inventory, evidence, clip)
 }
 
+// Whether one flushed record of this card's name has a line for each of its clips.
+spec fn is_recorded(shelf: Shelf, evidence: Evidence, name: Text, card: Listing) -> Bool {
+  opaque
+  shelf.problem is none and any record_name, record in shelf.records {
+    record_name.card == name and record.is_flushed and has_lines(record, evidence, card)
+  }
+}
+
+spec fn has_lines(record: Record, evidence: Evidence, card: Listing) -> Bool {
+  every path, clip in card.files {
+    evidence.clip_prints.has(clip)
+      and record.clips.get(printable(path)) == evidence.clip_prints.get(clip)
+  }
+}
+
 // A card with no files isn't called safe, since that's also how one that isn't mounted looks.
-pub spec fn right_verdict(inventory: Inventory, evidence: Evidence, card: Listing) -> Verdict {
+pub spec fn right_verdict(
+  inventory: Inventory,
+  evidence: Evidence,
+  name: Text,
+  card: Listing,
+) -> Verdict {
   if card.may_be_changing or not card.obstacles.is_empty() { return :hold }
   if card.files.is_empty() { return :empty }
+  if inventory.shelf is some(shelf) and not is_recorded(shelf, evidence, name, card) {
+    return :hold
+  }
+
   if every _, clip in card.files { has_two_copies(inventory, evidence, clip) } {
     :safe
   } else {
@@ -101,6 +129,7 @@ pub fn Census.new(inventory: Inventory) -> Census {
     on_cards: ids_on_cards(inventory),
     in_nested_trash: ids_in_nested_trash(inventory),
     under_roots,
+    shelf: inventory.shelf,
   }
 }
 
@@ -203,21 +232,43 @@ pub fn Census.is_backed_up(self, evidence: Evidence, clip: Version) -> Bool {
   credits.any(one => credits.any(other => one.is_independent_of(other)))
 }
 
-pub data Judgment { verdict: Verdict, held_up_by: List<Text> }
+fn has_record(shelf: Shelf, evidence: Evidence, name: Text, card: Listing) -> Bool {
+  claim result == is_recorded(shelf, evidence, name, card)
+
+  shelf.problem is none and shelf.records.any((record_name, record) => {
+    record_name.card == name and record.is_flushed and card.files.all((path, clip) => {
+      evidence.clip_prints.get(clip) is some(print) and record.clips.get(printable(path)) == print
+    })
+  })
+}
+
+// What to save for a card that only lacks its record.
+pub fn clips_to_record(evidence: Evidence, card: Listing) -> Clips {
+  var clips = Clips()
+  for path, clip in card.files {
+    clips[printable(path)] =
+      evidence.clip_prints.get(clip) else panic("a match gives a fingerprint")
+  }
+
+  clips
+}
+
+pub data Judgment { verdict: Verdict, held_up_by: List<Text>, only_lacks_record: Bool = false }
 
 pub spec fn Judgment.is_right(
   self,
   inventory: Inventory,
   evidence: Evidence,
+  name: Text,
   card: Listing,
 ) -> Bool {
-  @verdict == right_verdict(inventory, evidence, card) and every path: Text {
+  @verdict == right_verdict(inventory, evidence, name, card) and every path: Text {
     @held_up_by.has(path) == holds_up(inventory, evidence, card, path)
   }
 }
 
-pub fn Census.judge(self, evidence: Evidence, card: Listing) -> Judgment {
-  claim result.is_right(@inventory, evidence, card)
+pub fn Census.judge(self, evidence: Evidence, name: Text, card: Listing) -> Judgment {
+  claim result.is_right(@inventory, evidence, name, card)
 
   var held_up_by = List<Text>()
   for path, clip in card.files {
@@ -226,15 +277,14 @@ pub fn Census.judge(self, evidence: Evidence, card: Listing) -> Judgment {
 
   prove if not held_up_by.is_empty() { held_up_by.has(held_up_by[0]) }
   is_known_in_full = card.obstacles.is_empty() and not card.may_be_changing
-  verdict: Verdict = if not held_up_by.is_empty() or not is_known_in_full {
-    :hold
-  } else if card.files.is_empty() {
-    :empty
-  } else {
-    :safe
+  if not held_up_by.is_empty() or not is_known_in_full {
+    return Judgment { verdict: :hold, held_up_by }
   }
 
-  Judgment { verdict, held_up_by }
+  if card.files.is_empty() { return Judgment { verdict: :empty, held_up_by } }
+
+  only_lacks_record = @shelf is some(shelf) and not has_record(shelf, evidence, name, card)
+  Judgment { verdict: if only_lacks_record { :hold } else { :safe }, held_up_by, only_lacks_record }
 }
 
 // The harm: a safe card is wiped and the trash is emptied. Then any one root is lost, or any one
@@ -247,7 +297,7 @@ pub proof fn one_mishap_loses_no_clip(
   lost_file: FileId,
 ) {
   require inventory.cards.has(name)
-  claim if Census(inventory).judge(evidence, inventory.cards[name]).verdict is :safe {
+  claim if Census(inventory).judge(evidence, name, inventory.cards[name]).verdict is :safe {
     every _, clip in inventory.cards[name].files {
       (any kept in evidence.matches_of(clip), root in 0..inventory.roots.size {
         root != lost_root and keeps(inventory.roots[root], kept) and kept.stamp.id != clip.stamp.id

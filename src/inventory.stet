@@ -57,6 +57,7 @@ pub data Inventory {
   cards: Map<Text, Listing> = Map(),
   strays: Map<Text, Stray> = Map(),  // in order of name
   roots: List<Listing>,
+  shelf: Shelf? = none,  // none if no records are kept
 }
 
 pub fn Inventory.new(root_count: Size) -> Inventory {

@@ -25,7 +25,13 @@ pub data ClipPlan {
   ready_at: MonotonicTime,
 }
 
-pub data CardPlan { name: Text, verdict: Verdict, clips: List<ClipPlan>, bytes_left: i128 }
+pub data CardPlan {
+  name: Text,
+  verdict: Verdict,
+  only_lacks_record: Bool,
+  clips: List<ClipPlan>,
+  bytes_left: i128,
+}
 
 pub data Plan {
   cards: List<CardPlan>,  // nearly finished first
@@ -40,7 +46,7 @@ type Planner { census: read Census, evidence: read Evidence, roots: [Candidates]
 // Whether this has the verdict of the card that it names, and just the clips that hold that one up.
 pub spec fn CardPlan.is_right(self, inventory: Inventory, evidence: Evidence) -> Bool {
   inventory.cards.get(@name) is some(card)
-    and @verdict == right_verdict(inventory, evidence, card)
+    and @verdict == right_verdict(inventory, evidence, @name, card)
     and every path: Text {
       (any held in @clips { held.clip.path == path }) == holds_up(inventory, evidence, card, path)
     }
@@ -67,10 +73,10 @@ pub fn Plan.new(inventory: Inventory, evidence: Evidence, timing: Timing) -> Pla
     }
 
     invariant every done, judgment in judgments {
-      judgment.is_right(inventory, evidence, inventory.cards[done])
+      judgment.is_right(inventory, evidence, done, inventory.cards[done])
     }
 
-    judgment = census.judge(evidence, card)
+    judgment = census.judge(evidence, name, card)
     for path in judgment.held_up_by { wanted.add(path, card.files[path]) }
     judgments[name] = judgment
   }
@@ -109,6 +115,11 @@ pub fn Plan.safe_cards(self) -> Set<Text> {
   names
 }
 
+// The cards that would be safe if their records were saved.
+pub fn Plan.unrecorded_cards(self) -> Set<Text> {
+  Set.of(@cards.filter_map(card => if card.only_lacks_record { card.name } else { none }))
+}
+
 fn Planner.card(self, name: Str, listing: Listing, judgment: Judgment) -> CardPlan {
   claim result.name == name and result.verdict == judgment.verdict
   claim every path: Text {
@@ -120,7 +131,13 @@ fn Planner.card(self, name: Str, listing: Listing, judgment: Judgment) -> CardPl
   })
 
   clips.sort_by(plan => plan.clip.path[..])
-  CardPlan { name, verdict: judgment.verdict, bytes_left: clips.sum(ClipPlan.bytes_left), clips }
+  CardPlan {
+    name,
+    verdict: judgment.verdict,
+    only_lacks_record: judgment.only_lacks_record,
+    bytes_left: clips.sum(ClipPlan.bytes_left),
+    clips,
+  }
 }
 
 fn Planner.clip(self, clip: Source) -> ClipPlan {

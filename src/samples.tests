@@ -3,6 +3,7 @@ import sha256
 import system { FileTime }
 import ./comparison { Comparison, Pair }
 import ./evidence { Evidence }
+import ./hashing { Hashing }
 import ./inventory { FileId, Listing, Stamp, Version }
 import ./record { Fingerprint }
 
@@ -30,6 +31,12 @@ pub fn not_begun(clip: Version, backup: Version) -> Comparison { Comparison(Pair
 
 pub fn matched(clip: Version, backup: Version) -> Comparison {
   not_begun(clip, backup).extended(clip.stamp.size)
+}
+
+pub fn hashed(file: Version, contents: [u8]) -> Hashing {
+  var hashing = Hashing(file)
+  hashing.add(contents)
+  hashing
 }
 
 // Evidence that each of these files is the same as the clip.

@@ -36,7 +36,7 @@ spec fn Watcher.is_up_to_date(self) -> Bool {
   @board.is_right(@follower.inventory, @evidence) and every name: Text {
     @safe_cards.has(name)
       == (@follower.inventory.cards.get(name) is some(card)
-        and right_verdict(@follower.inventory, @evidence, card) is :safe)
+        and right_verdict(@follower.inventory, @evidence, name, card) is :safe)
   }
 }
 
@@ -113,7 +113,7 @@ fn Watcher.update(edit self, is_swept: Bool) -> Bool {
   // Even if the board is left as it was, no card stays on it as safe that's known not to be.
   claim result or every name in @safe_cards {
     @follower.inventory.cards.get(name) is some(card)
-      and right_verdict(@follower.inventory, @evidence, card) is :safe
+      and right_verdict(@follower.inventory, @evidence, name, card) is :safe
   }
 
   @follower.listen(round_time)
