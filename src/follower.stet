@@ -4,7 +4,9 @@ import system
 import tasks
 import unix
 import ./folders { Folders }
-import ./inventory { FileId, Inventory, Listing, Place }
+import ./inventory { FileId, Inventory, Listing, Place, Shelf }
+import ./record { Clips }
+import ./recorder { Recorder }
 import ./scanning
 
 // A card or a root. Each has its own inotify watch, which Linux ends when the drive is unmounted.
@@ -20,13 +22,16 @@ type Followed {
 pub type Follower {
   folders: Folders,
   pub readonly inventory: Inventory,
+  recorder: Recorder?,
   followed: List<Followed> = [],
   cards_failure: Text? = none,
   written: Set<FileId> = Set(),
 }
 
 pub fn Follower.new(folders: Folders) -> Follower {
-  Follower { folders, inventory: Inventory(folders.roots.size) }
+  var inventory = Inventory(folders.roots.size)
+  if folders.records is not none { inventory.shelf = Shelf {} }
+  Follower { folders, inventory, recorder: Recorder.of(folders) }
 }
 
 pub fn Follower.warnings(self) -> List<Text> {
@@ -42,10 +47,21 @@ pub fn Follower.warnings(self) -> List<Text> {
 }
 
 // Looks through every card and root again, for the changes that Linux doesn't report, such as one
-// made through a hard link elsewhere or by another machine.
+// made through a hard link elsewhere or by another machine. It reads the records too.
 pub fn Follower.sweep(edit self) {
+  if edit @recorder is some(recorder) and edit @inventory.shelf is some(shelf) {
+    recorder.refresh(edit shelf)
+  }
+
   for edit followed in @followed { followed.needs_scan = true }
   _ = @catch_up()
+}
+
+// If this fails, the inventory still has no record that serves the card, and so it's held up.
+pub fn Follower.save_record(edit self, card: Str, clips: Clips) {
+  if edit @recorder is some(recorder) and edit @inventory.shelf is some(shelf) {
+    recorder.save(edit shelf, card, clips) catch _ {}
+  }
 }
 
 // Collects Linux's reports of changes for this long. Each watch has its own time limit, so that a

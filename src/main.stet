@@ -11,6 +11,7 @@ import ./hashing { Hashing }
 import ./journal
 import ./noticeboard { Notice, Noticeboard }
 import ./reading
+import ./recorder
 import ./screen
 import ./watcher
 
@@ -18,8 +19,19 @@ import ./watcher
 claim never uses Comparison.extended except [reading.compare]
 claim never uses Hashing.add except [reading.compare]
 
-// No card or backup is ever changed. A flush only saves what another program has written.
-claim never uses files except [files.read, io.File.sync, io.Folder.sync]
+// No card or backup is ever changed. A flush only saves what has been written already. The rest
+// replaces nothing, and package.stet confines it to the records folder.
+claim never uses files except [
+  files.read,
+  io.File.sync,
+  io.Folder.sync,
+  io.sync_parent,
+  io.make_folders,
+  io.save_new,
+]
+
+claim never uses io.make_folders except [recorder.list]
+claim never uses io.save_new except [recorder.Recorder.write]
 claim never uses programs
 
 const program = "safe-to-wipe"
@@ -28,6 +40,7 @@ const program = "safe-to-wipe"
 data Options {
   cards: cli.File,  // the folder in which each card is a folder
   backups: Backups,  // a backup root: name at least two
+  records: cli.File?,  // where to record each cleared card, so that its copies stay guarded
   settle: Settle = 2s,  // how long a file must be left alone before it's compared
   once: Bool,  // check what's there, print the board, and exit with 0 only if every card is safe
 }
@@ -35,6 +48,7 @@ data Options {
 Options is cli.Cli {
   cards as "--cards FOLDER"
   backups as "--backup FOLDER"
+  records as "--records FOLDER"
   settle as "--settle DURATION"
 }
 
@@ -43,7 +57,7 @@ type Settle = Duration where it > 0s, "has to be more than 0s"
 
 // Each part has a thread, so that reading a long clip doesn't delay noticing a change, and a drive
 // that hangs doesn't freeze the board. For the same reason, the program ends without waiting for
-// the other threads, which only read.
+// the other threads. A record that's being saved then is whole or absent.
 fn watch<E: Copy>(folders: Folders, settle: Duration, show: concurrent fn() fails E) {
   cores.each(3, thread => match thread {
     0 => show()
@@ -94,10 +108,21 @@ fn run(options: Options, folders: Folders) {
 
 fn main() -> u8 {
   options = cli.read<Options>(program) catch e { return cli.report(e) }
-  folders = Folders { cards: options.cards.path(), roots: options.backups.map(root => root.path()) }
+  folders = Folders {
+    cards: options.cards.path(),
+    roots: options.backups.map(root => root.path()),
+    records: options.records?.path(),
+  }
+
   overlap = folders.overlap() catch e { return io.report(2, "safe-to-wipe: {e}") }
   if overlap is some(problem) {
     return io.report(2, "safe-to-wipe: {system.unquoted_line(problem)}")
+  }
+
+  if folders.records is some(records) {
+    _ = recorder.list(folders, records) catch e {
+      return io.report(2, "safe-to-wipe: {system.unquoted_line(e.problem)}")
+    }
   }
 
   with Jobs = JobQueue(), Noticeboard = Notice() {

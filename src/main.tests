@@ -1,10 +1,12 @@
 // These tests run the real main on a simulated machine.
+import codec
 import file_details
 import io
+import sha256
 import extra/tui
 import server/scenarios {
-  CommandResult, HostProcess, becomes_true, main_host, remove_file, run_command, set_disk_fault,
-  start_command, wait, write_file,
+  CommandResult, HostProcess, becomes_true, main_host, read_file, remove_file, run_command,
+  set_disk_fault, start_command, wait, write_file,
 }
 
 const usual_arguments = "--cards cards --backup raid --backup ssd"
@@ -754,5 +756,160 @@ test "all that's in the cards folder is on the board, except a folder that holds
       == if rows.is_empty() { "No cards." } else { expected.join("\n") }
     is_all_safe = not rows.is_empty() and expected.all(row => row.contains("SAFE"))
     expect result.exit_code == if is_all_safe { 0 } else { 1 }
+  })
+}
+
+const with_records = "{usual_arguments} --records records --settle 50ms"
+
+// A record's line for a clip.
+fn line_for(path: Str, contents: Str) -> Text {
+  "{codec.hex(sha256.sha256(contents))} {contents.size} {path}\n"
+}
+
+fn record_of_a() -> Text {
+  line_for("DCIM/C1.MP4", "first dance") + line_for("DCIM/C2.MP4", "other dance")
+}
+
+fn names_in(folder: Path) -> List<Text> {
+  main_host().run_function(() => io.list_names(folder) catch e { panic("{e}") })
+}
+
+fn remove_tree(path: Path) {
+  main_host().run_function(() => io.remove_tree(path) catch e { panic("{e}") })
+}
+
+// Runs a scene from the moment that a running watcher has recorded and cleared card A.
+fn once_recorded(scene: fn(HostProcess)) {
+  on_set(() => {
+    process = start_command(with_records)
+    wait(1s)
+    expect names_in("records").is_empty()
+    write_file("ssd/take 2", "other dance")
+    expect becomes_true(2s, () => is_safe(process))
+    expect read_file("records/A.1.record") == record_of_a()
+    expect not process.stdout().contains("can't be saved")
+    scene(process)
+  })
+}
+
+test "a safe card's record is saved again if it's removed or damaged" with scenarios {
+  once_recorded(process => {
+    is_removed = each(true, false)
+    if is_removed { remove_tree("records") } else { write_file("records/A.1.record", "") }
+    wait(6s)
+    expect is_safe(process)
+    expect read_file("records/A.{if is_removed { 1 } else { 2 }}.record") == record_of_a()
+  })
+}
+
+test "a card that's partly wiped needs no new record" with scenarios {
+  once_recorded(process => {
+    remove_file("cards/A/DCIM/C1.MP4")
+    wait(6s)
+    expect latest(process, "A") == "SAFE TO WIPE, 1 of 1 clip verified twice"
+    expect names_in("records") == ["A.1.record"]
+  })
+}
+
+test "no card is cleared while the records folder is a plain file" with scenarios {
+  once_recorded(process => {
+    move("records", "away")
+    write_file("records", "")
+    for top in ["cards", "raid", "ssd"] { write_file("{top}/B002/S1.WAV", "song") }
+    wait(20s)
+    for card in ["A", "B002"] {
+      expect latest(process, card) == "DO NOT WIPE, its record can't be saved"
+    }
+
+    expect not process.stdout().contains("B002: SAFE")
+    expect latest(process, "Warning") == "the records folder can't be read: it isn't a folder"
+
+    remove_file("records")
+    move("away", "records")
+    expect becomes_true(6s, () => latest(process, "B002").starts_with("SAFE") and is_safe(process))
+    expect names_in("records") == ["A.1.record", "B002.1.record"]
+    expect read_file("records/B002.1.record") == line_for("S1.WAV", "song")
+  })
+}
+
+test "a card isn't cleared while the disk is too full for its record" with scenarios {
+  on_set(() => {
+    write_file("ssd/take 2", "other dance")
+    make_folders("records")
+    main_host().edit_disk(disk => disk.free_bytes = 0)
+    expect run_command("{with_records} --once")
+      == CommandResult { exit_code: 1, stdout: "A  DO NOT WIPE   its record can't be saved\n" }
+
+    process = start_command(with_records)
+    wait(20s)
+    expect not process.stdout().contains("SAFE") and names_in("records").is_empty()
+    main_host().edit_disk(disk => disk.free_bytes = 1000)
+    expect becomes_true(6s, () => is_safe(process))
+  })
+}
+
+test "a records folder that's in the wrong place, or can't be made or listed, is refused"
+    with scenarios {
+  on_set(() => {
+    write_file("ssd/take 2", "other dance")
+    write_file("plain", "")
+    main_host()
+      .run_function(() => file_details.make_symlink("ssd", "alias") catch e { panic("{e}") })
+    before = main_host().edit_disk(disk => (copy disk.files, copy disk.folders))
+    for (more, problem) in [
+      ("raid/records", "is within the backup root raid"),
+      ("raid", "is within the backup root raid"),
+      ("alias/new/records", "is within the backup root ssd"),
+      ("van/day/records --backup van/day", "is within the backup root van/day"),
+      ("cards", "is within the cards folder"),
+      ("cards/A/records", "is within the cards folder"),
+      ("plain", "can't be read: it isn't a folder"),
+      ("plain/records", "can't be read: it isn't a folder"),
+    ] {
+      expect run_command("{usual_arguments} --once --records {more}")
+        == CommandResult { exit_code: 2, stderr: "safe-to-wipe: the records folder {problem}\n" }
+    }
+
+    expect main_host().edit_disk(disk => (copy disk.files, copy disk.folders)) == before
+  })
+}
+
+test "two watchers share a record, or each save their own if their cards differ" with scenarios {
+  set_time_limit(120s)
+  on_set(() => {
+    write_file("ssd/take 2", "other dance")
+    write_file("other/A/C1.MP4", "first dance")
+    second = each("cards", "other")
+    codes = simulate(only: [:slow], () => {
+      ["cards", second]
+        .map(
+          cards => start_command(
+            "--cards {cards} --backup raid --backup ssd --records records --settle 50ms --once"
+          )
+        )
+        .map(process => process.wait_for_exit(10m))
+    })
+
+    expect codes == [some(0), some(0)]
+    saved = names_in("records").map(name => read_file("records/{name}") else panic("it's listed"))
+    expect Set.of(saved).size == saved.size
+    expect Set.of(saved) == Set.of([
+      record_of_a(),
+      if second == "cards" { record_of_a() } else { line_for("C1.MP4", "first dance") },
+    ])
+  })
+}
+
+test "whatever fails, a card that was called safe has its record, and no record is partial"
+    with scenarios {
+  set_time_limit(120s)
+  on_set(() => {
+    write_file("ssd/take 2", "other dance")
+    make_folders("records")
+    result = simulate(() => run_command("{with_records} --once"))
+    scenarios.power_loss()
+    saved = names_in("records").filter(name => name.ends_with(".record"))
+    expect saved.all(name => read_file("records/{name}") == record_of_a())
+    expect not saved.is_empty() or not result.stdout.contains("SAFE")
   })
 }

@@ -26,6 +26,8 @@ fn check_place(folders: Folders, records: Path) {
 
 // Returns the names in the records folder, which is made if it's missing.
 pub fn list(folders: Folders, records: Path) -> List<Text> {
+  claim before io.make_folders(_, _) { last Folders.around(_, _) returned none }
+
   check_place(folders, records)
   io.list_names(records) catch e {
     if e.reason is not :missing { fail unavailable("read", e) }
@@ -79,6 +81,8 @@ pub fn Recorder.save(edit self, edit shelf: Shelf, card: Str, clips: Clips) {
 
 // Returns false if the name has been taken since the folder was listed.
 fn Recorder.write(self, name: RecordName, text: Str) -> Bool {
+  claim before io.save_new(_, _, _) { last Folders.around(_, _) returned none }
+
   check_place(@folders, @path)
   io.save_new("{@path}/{name.file_name()}", text, wait: other_watcher_wait) catch e {
     if e.reason is :exists { return false }

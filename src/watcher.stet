@@ -4,7 +4,7 @@ import tasks
 import ./board { Board }
 import ./candidates { Timing }
 import ./checker { Jobs }
-import ./clearance { right_verdict }
+import ./clearance { clips_to_record, right_verdict }
 import ./evidence { Evidence }
 import ./folders { Folders }
 import ./follower { Follower }
@@ -28,6 +28,8 @@ type Watcher {
   has_jobs: Bool = false,
   plan_expires_at: MonotonicTime = MonotonicTime.distant_past(),
   safe_cards: Set<Text> = Set(),
+  // The cards whose records couldn't be saved. Each sweep tries them again.
+  unrecorded_cards: Set<Text> = Set(),
   next_sweep: MonotonicTime = MonotonicTime.distant_past(),
 }
 
@@ -130,8 +132,14 @@ fn Watcher.update(edit self, is_swept: Bool) -> Bool {
   for finding in findings { @evidence.record(finding, now + @retry_delay) }
 
   timing = Timing { now, settle: @settle }
-  var plan = Plan(@follower.inventory, @evidence, timing), safe_cards = plan.safe_cards()
-  while not is_swept and not @safe_cards.has_all(safe_cards) {
+  var plan = Plan(@follower.inventory, @evidence, timing)
+  if is_swept and not plan.unrecorded_cards().is_empty() {
+    @save_records(plan.unrecorded_cards())
+    plan = Plan(@follower.inventory, @evidence, timing)
+  }
+
+  var safe_cards = plan.safe_cards()
+  while not is_swept and not @newly_finished(plan).is_empty() {
     invariant plan.is_right(@follower.inventory, @evidence)
     invariant every name: Text {
       safe_cards.has(name) == any card in plan.cards { card.name == name and card.verdict is :safe }
@@ -139,8 +147,8 @@ fn Watcher.update(edit self, is_swept: Bool) -> Bool {
 
     if safe_cards.has_all(@safe_cards) { return false }
 
-    // A withdrawal mustn't wait for the sweep, so the newly safe cards wait for the next round.
-    @follower.doubt(safe_cards.difference(@safe_cards))
+    // A withdrawal mustn't wait for the sweep, so the finished cards wait for the next round.
+    @follower.doubt(@newly_finished(plan))
     plan = Plan(@follower.inventory, @evidence, timing)
     safe_cards = plan.safe_cards()
   }
@@ -148,8 +156,22 @@ fn Watcher.update(edit self, is_swept: Bool) -> Bool {
   var next = Board(@follower.inventory, @evidence, plan, @root_names)
   next.warnings.append(@follower.warnings().map(warning => printable(warning)))
   (@board, @safe_cards) = (Frozen.of(next), safe_cards)
+  @unrecorded_cards = plan.unrecorded_cards()
   (@has_jobs, @plan_expires_at) = (not plan.jobs.is_empty(), plan.expires_at)
   prove @is_up_to_date()
   Jobs.assign(take plan.jobs)
   true
+}
+
+// The cards that need a sweep, either to be cleared or to be recorded.
+fn Watcher.newly_finished(self, plan: Plan) -> Set<Text> {
+  plan.safe_cards()
+    .difference(@safe_cards)
+    .union(plan.unrecorded_cards().difference(@unrecorded_cards))
+}
+
+fn Watcher.save_records(edit self, cards: Set<Text>) {
+  for name in cards {
+    @follower.save_record(name, clips_to_record(@evidence, @follower.inventory.cards[name]))
+  }
 }
