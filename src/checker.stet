@@ -58,6 +58,11 @@ fn rest_of(job: Job, recent: Evidence) -> Job? {
       latest = try recent.unfinished(planned.pair)
       :compare(clip, backup, if latest.same_up_to > planned.same_up_to { latest } else { planned })
     }
+    :hash(backup, planned) => {
+      if recent.trouble(backup.version) is not none { return none }
+      latest = try recent.unfinished_hash(backup.version)
+      :hash(backup, if latest.hashed_up_to() > planned.hashed_up_to() { latest } else { planned })
+    }
   }
 }
 
@@ -77,6 +82,7 @@ fn perform(folders: Folders, job: Job, slice_bytes: Size = usual_slice_bytes) ->
 fn attempt(folders: Folders, job: Job, slice_bytes: Size) -> Finding {
   match job {
     :sample(source) => :sampled(source.version, reading.sample(locate(folders, source)))
+    :hash(backup, so_far) => :hashed(reading.hash(locate(folders, backup), so_far, slice_bytes))
     :compare(clip, backup, so_far) => :compared(
       reading.compare(
         locate(folders, clip),

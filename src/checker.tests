@@ -1,6 +1,7 @@
 import system { FakeDisk }
 import ./candidates { Timing }
 import ./comparison { Comparison, Pair }
+import ./hashing { Hashing }
 import ./inventory { Inventory, Place, Version }
 import ./plan { Plan }
 import ./samples { at, not_begun, version }
@@ -60,6 +61,22 @@ test "what's found while a plan is being made applies to that plan, and not to t
   _ = queue.take_findings()
   queue.assign([comparing(3, 4)])
   expect queue.is_next(3, 4)
+}
+
+test "a hash goes on from where it stopped, until its fingerprint is known or it has a setback" {
+  var queue = JobQueue()
+  queue.assign([:hash(source(2), Hashing(version(2)))])
+  queue.report(:hashed(samples.hashed(version(2), "dance")))
+  expect queue.next() is some(:hash(_, so_far)) and so_far.hashed_up_to() == 5
+
+  whole = samples.hashed(version(2), "x".repeat(100))
+  queue.report(match each(0..3) {
+    0 => :hashed(whole)
+    1 => :compared(pair(1, 2).extended(100, whole))
+    else => :set_back(version(2), :changed)
+  })
+
+  expect queue.next() is none
 }
 
 test "the checker reports on each job" with Jobs = JobQueue() {

@@ -2,13 +2,18 @@
 // none of it applies to a file that has changed since.
 import system { FileTime }
 import ./comparison { Comparison, Outcome, Pair }
+import ./hashing { Hashing }
 import ./inventory { FileId, Version }
 import ./record { Fingerprint }
 
 // Why a file couldn't be checked. The texts are the system's reasons.
 pub type Trouble = changed | being_written | unreadable(Text) | unsaved(Text)
 
-pub type Finding = compared(Comparison) | sampled(Version, u64) | set_back(Version, Trouble)
+pub type Finding =
+  | compared(Comparison)
+  | hashed(Hashing)
+  | sampled(Version, u64)
+  | set_back(Version, Trouble)
 
 data Setback { trouble: Trouble, retry_at: MonotonicTime }
 
@@ -26,6 +31,7 @@ pub type Evidence {
   // These are only taken if records are kept. The two are apart because only a backup is flushed.
   pub readonly clip_prints: Map<Version, Fingerprint> = Map(),
   pub readonly backup_prints: Map<Version, Fingerprint> = Map(),
+  partly_hashed: Map<Version, Hashing> = Map(),
   samples: Map<Version, u64> = Map(),
   setbacks: Map<Version, Setback> = Map(),
   // Linux reports a failed flush only once, so a second try would succeed with the bytes lost.
@@ -86,6 +92,12 @@ pub fn Evidence.record_comparison(edit self, comparison: Comparison) {
   }
 }
 
+// The hash of a backup to go on with, or none if its fingerprint is known.
+pub fn Evidence.unfinished_hash(self, backup: Version) -> Hashing? {
+  if @backup_prints.has(backup) { return none }
+  @partly_hashed.get(backup) else Hashing(backup)
+}
+
 pub fn Evidence.sample(self, version: Version) -> u64? { @samples.get(version) }
 
 // What went wrong the last time that this file was read, if anything did.
@@ -120,6 +132,16 @@ pub fn Evidence.record(edit self, finding: Finding, retry_at: MonotonicTime) {
       @setbacks.swap_remove(comparison.pair.clip)
       @setbacks.swap_remove(comparison.pair.backup)
     }
+    :hashed(hashing) => {
+      if hashing.fingerprint() is some(print) {
+        @backup_prints[hashing.version] = print
+        @partly_hashed.swap_remove(hashing.version)
+      } else {
+        @partly_hashed[hashing.version] = hashing
+      }
+
+      @setbacks.swap_remove(hashing.version)
+    }
     :sampled(version, sample) => {
       @samples[version] = sample
       @setbacks.swap_remove(version)
@@ -152,6 +174,7 @@ pub fn Evidence.keep_only(edit self, current: Set<Version>) {
   @unmatched.retain((pair, _) => current.has(pair.clip) and current.has(pair.backup))
   @clip_prints.retain((version, _) => current.has(version))
   @backup_prints.retain((version, _) => current.has(version))
+  @partly_hashed.retain((version, _) => current.has(version))
   @samples.retain((version, _) => current.has(version))
   @setbacks.retain((version, _) => current.has(version))
   if not @unsaved.is_empty() {

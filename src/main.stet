@@ -15,9 +15,9 @@ import ./recorder
 import ./screen
 import ./watcher
 
-// A comparison only ever gets further by reading the files. The claims of `compare` say how.
+// A comparison or a hash only ever gets further by reading the files. Those calls' claims say how.
 claim never uses Comparison.extended except [reading.compare]
-claim never uses Hashing.add except [reading.compare]
+claim never uses Hashing.add except [reading.compare, reading.hash]
 
 // No card or backup is ever changed. A flush only saves what has been written already. The rest
 // replaces nothing, and package.stet confines it to the records folder.

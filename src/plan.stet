@@ -3,12 +3,16 @@ import ./candidates { Candidates, Source, Timing, Wanted }
 import ./clearance { Census, Credit, Judgment, Verdict, holds_up, right_verdict }
 import ./comparison { Comparison, Pair }
 import ./evidence { Evidence }
+import ./hashing { Hashing }
 import ./inventory { Inventory, Listing }
 
 // A sample's three seeks take about as long as reading this many bytes.
 const sample_cost = 1 << 20
 
-pub type Job = sample(Source) | compare(clip: Source, backup: Source, so_far: Comparison)
+pub type Job =
+  | sample(Source)
+  | compare(clip: Source, backup: Source, so_far: Comparison)
+  | hash(backup: Source, so_far: Hashing)
 
 // A credit that a clip has, or would have if `unverified` were compared with it and matched.
 pub data Prospect { credit: Credit, unverified: Source? = none, bytes_left: Int = 0 }

@@ -17,6 +17,7 @@ fn Plan.described(self) -> List<Text> {
   @jobs.map(job => match job {
     :sample(source) => "sample {source.path}"
     :compare(_, backup, so_far) => "{backup.path} from {so_far.same_up_to}"
+    :hash(backup, so_far) => "hash {backup.path} from {so_far.hashed_up_to()}"
   })
 }
 
@@ -80,6 +81,7 @@ fn perform(job: Job, contents: [Content; 8]) -> Finding {
       source.version,
       if contents[source.version.stamp.id.inode] is :other { 1 } else { 0 },
     )
+    :hash(_, _) => panic("there are no records")
     :compare(clip, backup, so_far) => {
       are_same = contents[clip.version.stamp.id.inode] == contents[backup.version.stamp.id.inode]
       :compared(if are_same { so_far.extended(clip.version.stamp.size) } else { so_far.refuted() })

@@ -1,5 +1,5 @@
-// Reads the contents of files, to sample one or compare two. No file stays open between calls, so a
-// card that isn't being checked can be unmounted.
+// Reads the contents of files, to sample or hash one, or compare two. No file stays open between
+// calls, so a card that isn't being checked can be unmounted.
 import file_details
 import io
 import xxh
@@ -190,6 +190,46 @@ pub fn compare(
   original.confirm()
   copied.confirm()
   if are_same { so_far.extended(to, hashing) } else { so_far.refuted() }
+}
+
+// Hashes up to `max_bytes` more of a file that may be a recorded clip's copy.
+pub fn hash(backup: Located, so_far: Hashing, max_bytes: Size) -> Hashing {
+  require so_far.version == backup.version
+  claim if succeeds { result.version == backup.version }
+
+  // As in a comparison, the file is checked before and after, and flushed before it can count.
+  claim before hash_slice(_, _, _) { was_confirmed(backup.version) }
+  claim if succeeds {
+    after hash_slice(_, _, _) returned _ { was_confirmed(backup.version) }
+  }
+
+  claim if succeeds and result.fingerprint() is not none {
+    any Opened.flush(flushed) returned _ { flushed.located.version == backup.version }
+  }
+
+  opened = backup.open()
+  var hashing = so_far
+  hash_slice(
+    opened,
+    min(so_far.hashed_up_to() + max_bytes, backup.version.stamp.size),
+    edit hashing,
+  )
+  if hashing.fingerprint() is not none { opened.flush() }
+  opened.confirm()
+  hashing
+}
+
+fn hash_slice(opened: Opened, to: Size, edit hashing: Hashing) {
+  var buffer = List.filled(min(chunk_size, to - hashing.hashed_up_to()), u8(0))
+  while hashing.hashed_up_to() < to {
+    at = hashing.hashed_up_to()
+    size = min(buffer.size, to - at)
+    if not opened.fill(at, edit buffer[..size]) {
+      fail Unusable { version: opened.located.version, trouble: :changed }
+    }
+
+    hashing.add(buffer[..size])
+  }
 }
 
 // Hashes a file's start, middle and end. Files with different samples can't be copies of each

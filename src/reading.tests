@@ -1,7 +1,8 @@
 import system { FakeDisk }
 import tasks
 import ./comparison { Outcome }
-import ./samples { at, not_begun }
+import ./record { Fingerprint }
+import ./samples { at, fingerprint, not_begun }
 
 with Fs, Disk, FileInfo, FileControl = FakeDisk.new()
 
@@ -174,4 +175,40 @@ test "copies have the same sample, and files that start or end differently don't
   expect sample(put("c", concat(["X", body, "y"]))) != original
   expect sample(put("d", concat(["x", body, "Y"]))) != original
   expect sample(put("e", "")) == sample(put("f", ""))
+}
+
+fn hash_all(backup: Located, slice: Size = 1 << 30) -> Fingerprint {
+  var so_far = Hashing(backup.version)
+  loop {
+    next = hash(backup, so_far, slice)
+    if next.fingerprint() is some(print) { return print }
+    expect next.hashed_up_to() == so_far.hashed_up_to() + slice
+    so_far = next
+  }
+}
+
+test "a file's fingerprint doesn't depend on its slices" (contents: List<u8>, slice: u8) {
+  expect hash_all(put("copy", contents), Int(slice) + 1) == fingerprint(contents)
+}
+
+test "hashing and comparing both take in every chunk" {
+  bytes = List.filled_by(2 * chunk_size + 9, at => u8(at % 251))
+  (clip, backup) = (put("clip", bytes), put("copy", bytes))
+  expect hash_all(backup, chunk_size + 5) == fingerprint(bytes)
+  compared =
+    compare(clip, backup, not_begun(clip.version, backup.version), 1 << 30, is_hashed: true)
+  expect compared.hashing?.fingerprint() == fingerprint(bytes)
+}
+
+test "a hash doesn't count if the file is touched while it's read" {
+  (backup, meddling) = (put("copy", "dance"), each(Meddling.all))
+  with Disk = MeddledDisk { path: "copy", meddling, reads_left: each(1, 2) } {
+    expect hash_all(backup, 3) fails Unusable { trouble, .. } and trouble == meddling.trouble
+  }
+}
+
+test "a file that can't be flushed gets no fingerprint, even if it's empty" {
+  backup = put("copy", each("", "dance"))
+  Fs.failing_syncs = 1
+  expect hash_all(backup) fails Unusable { trouble: :unsaved(_), .. }
 }
