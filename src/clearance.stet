@@ -58,7 +58,7 @@ spec fn has_in_trash(root: Listing, id: FileId) -> Bool {
 
 // Whether this file is under this root now, and would outlast the wiping of every card and the
 // emptying of the trash.
-spec fn is_backup(inventory: Inventory, root: Int, backup: Version) -> Bool {
+pub spec fn is_backup(inventory: Inventory, root: Int, backup: Version) -> Bool {
   0 <= root < inventory.roots.size
     and not inventory.is_nested(root)
     and keeps(inventory.roots[root], backup)
@@ -192,6 +192,8 @@ fn kept_in(root: Listing) -> Set<Version> {
 
   kept
 }
+
+pub fn Census.root_count(self) -> Size { @under_roots.size }
 
 pub fn Census.has_backup(self, root: Size, backup: Version) -> Bool {
   @under_roots[root].has(backup)
