@@ -16,7 +16,7 @@ pub fn Wanted.add(edit self, path: Str, clip: Version) {
   @names.add(name_in(path))
 }
 
-fn name_in(path: Str) -> Str {
+pub fn name_in(path: Str) -> Str {
   if path.find_last('/') is some(slash) { path[slash + 1..] } else { path }
 }
 

@@ -201,6 +201,11 @@ pub fn Census.has_backup(self, root: Size, backup: Version) -> Bool {
     and not @in_nested_trash.has(backup.stamp.id)
 }
 
+// Whether this file is under this root, but is a hard link to one on a card.
+pub fn Census.has_card_link(self, root: Size, file: Version) -> Bool {
+  @under_roots[root].has(file) and @on_cards.has(file.stamp.id)
+}
+
 pub fn Census.credits(self, evidence: Evidence, clip: Version) -> List<Credit> {
   claim every credit: Credit {
     result.has(credit)
