@@ -1,11 +1,15 @@
-// Puts a plan into words: which cards can be wiped, and what holds up each of the others.
+// Puts a plan into words: which cards can be wiped, what holds up each of the others, and whether
+// the recorded ones still have their copies.
 import unicode
 import ./candidates { Candidates, Source }
 import ./clearance { Verdict, holds_up, right_verdict }
+import ./custody { is_kept }
 import ./evidence { Evidence, Trouble }
+import ./guard { RecordPlan, Standing, Status }
 import ./inventory { Inventory, Listing, Stray }
 import ./plan { CardPlan, ClipPlan, Plan, Prospect }
 import ./printing { printable }
+import ./record { RecordName }
 
 // A clip that lacks a copy, or a part of a card that can't be checked.
 pub data Holdup { path: Text, reason: Text }
@@ -19,8 +23,17 @@ pub data Card {
   holdups: List<Holdup>,
 }
 
-// Every text here is safe to print, whatever the files are named.
-pub data Board { cards: List<Card> = [], warnings: List<Text> = [] }
+// Only a record that's at risk has a list.
+pub data RecordLine {
+  name: RecordName,
+  status: Status,
+  summary: Text,
+  shortages: List<Holdup> = [],
+}
+
+// Every text here is safe to print, whatever the files are named, and so is a record's `shown`
+// name.
+pub data Board { cards: List<Card> = [], records: List<RecordLine> = [], warnings: List<Text> = [] }
 
 pub table headline(verdict: Verdict) -> Str {
   :safe  => "SAFE TO WIPE"
@@ -30,6 +43,12 @@ pub table headline(verdict: Verdict) -> Str {
 
 // Only a safe card gets the words that allow a wipe.
 claim every verdict: Verdict { (headline(verdict) == "SAFE TO WIPE") == (verdict is :safe) }
+
+pub table status_word(status: Status) -> Str {
+  :at_risk  => "AT RISK"
+  :checking => "CHECKING"
+  :kept     => "KEPT"
+}
 
 // Whether this has the name and the verdict of that card, and lists just what holds it up.
 pub spec fn Card.shows(self, name: Text, inventory: Inventory, evidence: Evidence) -> Bool {
@@ -52,10 +71,25 @@ pub spec fn Card.shows_stray(self, name: Text) -> Bool {
   @name == printable(name) and @verdict is :hold and @holdups.is_empty()
 }
 
-// Whether this shows every card and every stray, and nothing else.
+// Whether these have every record once, and call just the right ones KEPT.
+spec fn show_records(lines: [RecordLine], inventory: Inventory, evidence: Evidence) -> Bool {
+  opaque
+  shelf = inventory.shelf else return lines.is_empty()
+  lines.size == shelf.records.size
+    and (every name, _ in shelf.records {
+      any line in lines { line.name == name }
+    })
+    and every line in lines {
+      shelf.records.get(line.name) is some(record)
+        and (line.status is :kept) == is_kept(inventory, evidence, record)
+    }
+}
+
+// Whether this shows every card, every stray and every record, and nothing else.
 pub spec fn Board.is_right(self, inventory: Inventory, evidence: Evidence) -> Bool {
   opaque
   @cards.size == inventory.cards.size + inventory.strays.size
+    and show_records(@records, inventory, evidence)
     and (every name, _ in inventory.cards {
       any shown in @cards { shown.shows(name, inventory, evidence) }
     })
@@ -90,7 +124,7 @@ pub fn Board.new(
 
   // The sort is stable, so the strays follow the cards that are held up.
   cards.sort_by(card => Int(card.verdict))
-  Board { cards, warnings: facts.warnings() }
+  Board { cards, records: facts.records(), warnings: facts.warnings() }
 }
 
 fn stray_line(name: Text, stray: Stray) -> Card {
@@ -150,10 +184,12 @@ fn summarize(card: CardPlan, listing: Listing) -> Text {
     return "its files may still be changing"
   }
 
-  total = listing.files.size
-  verified = total - card.clips.size
-  counts = "{verified.with_commas()} of {total.with_noun("clip", "clips")} verified twice"
+  counts = count_verified(listing.files.size, card.clips.size)
   if listing.obstacles.is_empty() { counts } else { "{counts}, and some of it can't be checked" }
+}
+
+fn count_verified(total: Size, lacking: Size) -> Text {
+  "{(total - lacking).with_commas()} of {total.with_noun("clip", "clips")} verified twice"
 }
 
 fn Facts.reason(self, clip: ClipPlan) -> Text {
@@ -221,6 +257,48 @@ fn Facts.near_miss(self, clip: Source, candidates: Candidates) -> Text? {
   if size > wanted { "{namesake.path} is longer" } else { none }
 }
 
+fn Facts.records(self) -> List<RecordLine> {
+  claim if guard.are_right(@plan.records, @inventory, @evidence) {
+    show_records(result, @inventory, @evidence)
+  }
+
+  @plan.records.map(plan => @record(plan))
+}
+
+fn Facts.record(self, plan: RecordPlan) -> RecordLine {
+  claim result.name == plan.name and result.status == plan.status
+
+  summary = if plan.clip_count == 0 {
+    copy "its record can't be read"
+  } else {
+    count_verified(plan.clip_count, plan.shortages.size)
+  }
+
+  if plan.status is not :at_risk {
+    return RecordLine { name: plan.name, status: plan.status, summary }
+  }
+
+  // A record has its paths as they're shown already.
+  shortages = plan.shortages.map(shortage => {
+    by_root = List.filled_by(
+      @root_names.size,
+      root => "{@root_names[root]}: {standing_words(shortage.standings[root])}",
+    )
+    Holdup { path: shortage.path, reason: printable(by_root.join("; ")) }
+  })
+
+  RecordLine { name: plan.name, status: plan.status, summary, shortages }
+}
+
+fn standing_words(standing: Standing) -> Text {
+  match standing {
+    :verified(path) => "verified as {path}"
+    :hard_link => "only a hard link"
+    :being_checked => "being checked"
+    :no_copy => "no copy"
+  }
+}
+
 fn Facts.warnings(self) -> List<Text> {
   var warnings = List<Text>()
   for root, listing in @inventory.roots {
@@ -243,37 +321,64 @@ fn Facts.warnings(self) -> List<Text> {
 // What to show in place of a board that's out of date.
 pub fn Board.unconfirmed(self) -> Board {
   claim result.cards.all(card => card.verdict is :hold)
+  claim result.records.all(line => line.status is not :kept)
 
+  summary = "can't be confirmed just now"
   cards = @cards.map(card => Card {
     name: card.name,
     verdict: :hold,
-    summary: "can't be confirmed just now",
+    summary,
     bytes_left: 0,
     holdups: [],
   })
 
-  Board { cards, warnings: ["a drive is slow to answer"] }
+  var records = @records.map(line => {
+    RecordLine {
+      name: line.name,
+      status: if line.status is :at_risk { :at_risk } else { :checking },
+      summary,
+    }
+  })
+
+  records.sort_by(line => (Int(line.status), line.name.order()))
+  Board { cards, records, warnings: ["a drive is slow to answer"] }
 }
 
 pub fn Board.name_width(self) -> Int {
   @cards.map(card => unicode.display_width(card.name)).max() else 0
 }
 
-pub fn Card.padded_name(self, width: Int) -> Text {
-  @name + " ".repeat(width - unicode.display_width(@name))
+pub fn Board.record_name_width(self) -> Int {
+  @records.map(line => unicode.display_width(line.name.shown())).max() else 0
 }
 
-// The whole board as plain text. The cards come first, so that no long list of clips hides one.
+pub fn padded(name: Str, width: Int) -> Text {
+  name + " ".repeat(width - unicode.display_width(name))
+}
+
+// The whole board as plain text. The lists come last, so that no long one hides a card or a record.
 pub fn Board.text(self) -> Text {
   var text = if @cards.is_empty() { copy "No cards.\n" } else { "" }
   width = @name_width()
   for card in @cards {
-    text.add("{card.padded_name(width)}  {headline(card.verdict).pad_end(12)}  {card.summary}\n")
+    text.add("{padded(card.name, width)}  {headline(card.verdict).pad_end(12)}  {card.summary}\n")
+  }
+
+  if not @records.is_empty() { text.add("\nRecords:\n") }
+  record_width = @record_name_width()
+  for line in @records {
+    name = padded(line.name.shown(), record_width)
+    text.add("{name}  {status_word(line.status).pad_end(12)}  {line.summary}\n")
   }
 
   for card in @cards {
     if not card.holdups.is_empty() { text.add("\n{card.name} is held up by:\n") }
     for holdup in card.holdups { text.add("  {holdup.path}  {holdup.reason}\n") }
+  }
+
+  for line in @records {
+    if not line.shortages.is_empty() { text.add("\n{line.name.shown()} is short of copies:\n") }
+    for shortage in line.shortages { text.add("  {shortage.path}  {shortage.reason}\n") }
   }
 
   if not @warnings.is_empty() { text.add("\n") }

@@ -72,7 +72,8 @@ fn check_once(folders: Folders, settle: Duration) {
     any watcher.check_once(_, _) returned board {
       spec is_all_safe = board.cards.size > 0
         and every card in board.cards { card.verdict is :safe }
-      (code == if is_all_safe { 0 } else { 1 })
+      spec is_all_kept = every line in board.records { line.status is :kept }
+      (code == if not is_all_kept { 3 } else if is_all_safe { 0 } else { 1 })
         and any io.write_stdout(printed) returned _ { printed == board.text().bytes }
     }
   }
@@ -81,6 +82,7 @@ fn check_once(folders: Folders, settle: Duration) {
     if thread == 1 { return checker.run(folders) }
     board = watcher.check_once(folders, settle)
     io.write_stdout(board.text())
+    if board.records.any(line => line.status is not :kept) { tasks.quit(3) }
     is_all_safe = not board.cards.is_empty() and board.cards.all(card => card.verdict is :safe)
     tasks.quit(if is_all_safe { 0 } else { 1 })
   })

@@ -913,3 +913,191 @@ test "whatever fails, a card that was called safe has its record, and no record 
     expect not saved.is_empty() or not result.stdout.contains("SAFE")
   })
 }
+
+// Adds these files to a machine with one disk, and checks it.
+fn expect_records(files: [(Text, Text)], exit_code: u8, lines: Str, arguments: Str = with_records) {
+  for (path, contents) in files { write_file(path, contents) }
+  expect run_command("{arguments} --once")
+    == CommandResult { exit_code, stdout: "{lines}\n{same_disk}" }
+}
+
+fn copied_twice(path: Str, contents: Str) -> List<(Text, Text)> {
+  ["cards", "raid", "ssd"].map(top => ("{top}/{path}", copy contents))
+}
+
+test "a card is recorded once, and a next load that's copied over it puts it at risk"
+    with scenarios {
+  scenarios.run(main, autostart: false, () => {
+    files = copied_twice("A001/CLIP/C0001.MP4", "dance\n")
+      + copied_twice("A001/CLIP/C0001.XML", "<clip/>\n")
+    for added in [files, []] {
+      expect_records(added, 0, """
+        A001  SAFE TO WIPE  2 of 2 clips verified twice
+
+        Records:
+        A001.1  KEPT          2 of 2 clips verified twice
+        """)
+      expect names_in("records") == ["A001.1.record"]
+      expect read_file("records/A001.1.record")
+        == line_for("CLIP/C0001.MP4", "dance\n") + line_for("CLIP/C0001.XML", "<clip/>\n")
+    }
+
+    next_load = ["cards/A001/CLIP", "raid/A001 second load", "ssd/A001/CLIP"].map(
+      folder => ("{folder}/C0001.MP4", copy "twirl\n")
+    )
+    expect_records(next_load, 3, """
+      A001  SAFE TO WIPE  2 of 2 clips verified twice
+
+      Records:
+      A001.1  AT RISK       1 of 2 clips verified twice
+      A001.2  KEPT          2 of 2 clips verified twice
+
+      A001.1 is short of copies:
+        CLIP/C0001.MP4  raid: verified as A001/CLIP/C0001.MP4; ssd: no copy
+      """)
+  })
+}
+
+const beside_cards =
+  "--cards media --backup media/raid --backup media/ssd --records records --settle 50ms"
+
+test "a record is kept by copies of any name, with no card there" with scenarios {
+  files: List<(Text, Text)> = [
+    ("records/A001.1.record", line_for("C1.MP4", "take 1\n") + line_for("take 2.wav", "take 2\n")),
+    ("media/raid/song/wide.mp4", "take 1\n"),
+    ("media/raid/song/C1.MP4", "take 2\n"),
+    ("media/ssd/x", "take 1\n"),
+    ("media/ssd/y", "take 2\n"),
+    ("media/ssd/A001/C1.MP4", "take 9\n"),
+  ]
+
+  scenarios.run(
+    main,
+    autostart: false,
+    () => expect_records(
+      files,
+      1,
+      """
+        No cards.
+
+        Records:
+        A001.1  KEPT          2 of 2 clips verified twice
+        """,
+      beside_cards,
+    ),
+  )
+}
+
+test "a recorded clip's copy doesn't count if it's in the trash, cut short or different"
+    with scenarios {
+  files: List<(Text, Text)> = [
+    ("records/A001.1.record", [1, 2, 3, 4].map(n => line_for("C{n}.MP4", "take {n}\n")).join("")),
+    ("media/raid/song/wide.mp4", "take 1\n"),
+    ("media/ssd/.Trash-1000/files/C1.MP4", "take 1\n"),
+    ("media/raid/A001/C2.MP4", "take"),
+    ("media/ssd/close.mp4", "take 2\n"),
+    ("media/raid/A001/C3.MP4", "take 8\n"),
+    ("media/ssd/A001/C3.MP4", "take 8\n"),
+    ("media/raid/A001/C4.MP4", "take 4\n"),
+    ("media/ssd/A001/C4.MP4", "take 4\n"),
+  ]
+
+  scenarios.run(
+    main,
+    autostart: false,
+    () => expect_records(
+      files,
+      3,
+      """
+        No cards.
+
+        Records:
+        A001.1  AT RISK       1 of 4 clips verified twice
+
+        A001.1 is short of copies:
+          C1.MP4  raid: verified as song/wide.mp4; ssd: no copy
+          C2.MP4  raid: no copy; ssd: verified as close.mp4
+          C3.MP4  raid: no copy; ssd: no copy
+        """,
+      beside_cards,
+    ),
+  )
+}
+
+test "a record that was cut short is at risk, and keeps its bytes and its number" with scenarios {
+  cut_short = line_for("C1.MP4", "finale\n").trim_end()
+  files: List<(Text, Text)> = [
+    ("records/A001.2.record", line_for("C1.MP4", "song\n")),
+    ("raid/old/C1.MP4", "song\n"),
+    ("ssd/old/C1.MP4", "song\n"),
+    ("records/A001.9.record", cut_short),
+    ("records/notes.txt", "day 1\n"),
+  ]
+
+  scenarios.run(main, autostart: false, () => {
+    expect_records(files + copied_twice("A001/C1.MP4", "finale\n"), 3, """
+      A001  SAFE TO WIPE  1 of 1 clip verified twice
+
+      Records:
+      A001.9   AT RISK       its record can't be read
+      A001.2   KEPT          1 of 1 clip verified twice
+      A001.10  KEPT          1 of 1 clip verified twice
+      """)
+    expect read_file("records/A001.9.record") == cut_short
+  })
+}
+
+test "a record with more lines serves, and none clears a card that lacks a copy" with scenarios {
+  files: List<(Text, Text)> = [
+    ("raid/A001/C1.MP4", "take 1\n"),
+    ("ssd/A001/C1.MP4", "take 1\n"),
+    ("records/A001.1.record", line_for("C1.MP4", "take 1\n") + line_for("C2.MP4", "take 2\n")),
+    ("cards/B002/S1.WAV", "song\n"),
+    ("raid/B002/S1.WAV", "song\n"),
+    ("records/B002.1.record", line_for("S1.WAV", "song\n")),
+    ("cards/C003/N1.MP4", "never copied\n"),
+  ]
+
+  scenarios.run(
+    main,
+    autostart: false,
+    () => expect_records(files + copied_twice("A001/C2.MP4", "take 2\n"), 3, """
+      A001  SAFE TO WIPE  1 of 1 clip verified twice
+      B002  DO NOT WIPE   0 of 1 clip verified twice
+      C003  DO NOT WIPE   0 of 1 clip verified twice
+
+      Records:
+      B002.1  AT RISK       0 of 1 clip verified twice
+      A001.1  KEPT          2 of 2 clips verified twice
+
+      B002 is held up by:
+        S1.WAV  raid: verified; ssd: no copy
+
+      C003 is held up by:
+        N1.MP4  raid: no copy; ssd: no copy
+
+      B002.1 is short of copies:
+        S1.WAV  raid: verified as B002/S1.WAV; ssd: no copy
+      """),
+  )
+}
+
+test "odd names are spelled out once, in a record and on the board" with scenarios {
+  scenarios.run(main, autostart: false, () => {
+    for (path, contents) in copied_twice("A\n/C\\\t", "dance") { write_file(path, contents) }
+    expect run_command("{with_records} --once").exit_code == 0
+    expect read_file("records/A\n.1.record") == line_for(`C\\\x09`, "dance")
+    remove_tree("cards/A\n")
+    remove_tree("ssd/A\n")
+    (card, clip) = (`A\x0a`, `C\\\x09`)
+    expect_records([], 3, """
+      No cards.
+
+      Records:
+      {card}.1  AT RISK       0 of 1 clip verified twice
+
+      {card}.1 is short of copies:
+        {clip}  raid: verified as {card}/{clip}; ssd: no copy
+      """)
+  })
+}

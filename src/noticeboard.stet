@@ -22,7 +22,9 @@ pub fn Notice.post(edit self, board: Frozen<Board>, confirmed_at: MonotonicTime)
 
 // Returns none until the first look at the folders is done.
 pub fn Notice.current(self, now: MonotonicTime) -> Frozen<Board>? {
-  claim if result is some(shown) and shown.cards.any(card => card.verdict is :safe) {
+  claim if result is some(shown)
+      and (shown.cards.any(card => card.verdict is :safe)
+        or shown.records.any(line => line.status is :kept)) {
     @latest is some((latest, confirmed_at)) and latest == shown and now - confirmed_at <= 5s
   }
 

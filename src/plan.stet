@@ -3,6 +3,7 @@ import ./candidates { Candidates, Source, Timing, Wanted }
 import ./clearance { Census, Credit, Judgment, Verdict, holds_up, right_verdict }
 import ./comparison { Comparison, Pair }
 import ./evidence { Evidence }
+import ./guard { Guard, RecordPlan }
 import ./hashing { Hashing }
 import ./inventory { Inventory, Listing }
 
@@ -39,6 +40,7 @@ pub data CardPlan {
 
 pub data Plan {
   cards: List<CardPlan>,  // nearly finished first
+  records: List<RecordPlan>,
   jobs: List<Job>,
   candidates: List<Candidates>,  // for each root
   // When the plan will be out of date just because time has passed.
@@ -56,13 +58,14 @@ pub spec fn CardPlan.is_right(self, inventory: Inventory, evidence: Evidence) ->
     }
 }
 
-// Whether this has every card once, and is right about each.
+// Whether this has every card and every record once, and is right about each.
 pub spec fn Plan.is_right(self, inventory: Inventory, evidence: Evidence) -> Bool {
   @cards.size == inventory.cards.size
     and (every name, _ in inventory.cards {
       any card in @cards { card.name == name }
     })
-    and every card in @cards { card.is_right(inventory, evidence) }
+    and (every card in @cards { card.is_right(inventory, evidence) })
+    and guard.are_right(@records, inventory, evidence)
 }
 
 pub fn Plan.new(inventory: Inventory, evidence: Evidence, timing: Timing) -> Plan {
@@ -101,9 +104,22 @@ pub fn Plan.new(inventory: Inventory, evidence: Evidence, timing: Timing) -> Pla
   cards = planner.in_order(unordered, inventory)
   prove every card in cards { judged.has(card) }
   prove every card in judged { cards.has(card) }
-  jobs = planner.jobs(cards)
-  expires_at = planner.expiry(cards)
-  Plan { cards, jobs, candidates: roots, expires_at }
+
+  // Reading for cards always goes first.
+  Guard { records, to_read, expires_at } = Guard(inventory, census, evidence, timing)
+  var jobs = planner.jobs(cards)
+  for backup in take to_read {
+    so_far = evidence.unfinished_hash(backup.version) else panic("it has no fingerprint yet")
+    jobs.push(:hash(backup, so_far))
+  }
+
+  Plan {
+    expires_at: min(planner.expiry(cards), expires_at),
+    cards,
+    records,
+    jobs,
+    candidates: roots,
+  }
 }
 
 pub fn Plan.safe_cards(self) -> Set<Text> {

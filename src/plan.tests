@@ -1,5 +1,6 @@
 import ./evidence { Finding }
-import ./inventory { Version }
+import ./inventory { Record, Shelf, Version }
+import ./record { RecordName }
 import ./samples { at, listing, not_begun, version }
 
 type Files = List<(Text, Version)>
@@ -59,6 +60,23 @@ test "a clip that hasn't settled isn't read, and the plan says when it will be" 
   plan =
     plan_of([("A", [("a", version(1, since: 9s))])], [[("a", version(2))], [("a", version(3))]])
   expect plan.jobs.is_empty() and plan.expires_at == at(11s)
+}
+
+test "reading for a record comes after all that for cards, and goes on from where it stopped" {
+  record = Record { clips: Map.of_pairs([("old", samples.fingerprint("dance"))]) }
+  inventory = Inventory {
+    cards: Map.of_pairs([("A", listing([("a", version(1, 900))]))]),
+    roots: [
+      listing([("old", version(2, 5)), ("1/a", version(3, 900))]),
+      listing([("2/x", version(4, 900))]),
+    ],
+    shelf: Shelf { records: Map.of_pairs([(RecordName.first("A"), record)]) },
+  }
+
+  var evidence = Evidence()
+  evidence.record(:hashed(samples.hashed(version(2, 5), "da")), at(0s))
+  expect Plan(inventory, evidence, Timing { now: at(10s), settle: 2s }).described()
+    == ["1/a from 0", "sample a", "sample 2/x", "hash old from 2"]
 }
 
 // A small world, in which a file's inode decides its contents, and so hard links agree.

@@ -63,7 +63,7 @@ table badge_style(verdict: Verdict) -> Style {
 
 fn card_row(card: Card, name_width: Int) {
   runs = [
-    Run { text: "{card.padded_name(name_width)} ", style: Style { bold: true } },
+    Run { text: "{board.padded(card.name, name_width)} ", style: Style { bold: true } },
     Run { text: " {board.headline(card.verdict)} ".pad_end(14), style: badge_style(card.verdict) },
     Run { text: " {card.summary}" },
     Run { text: work_left(card), style: Style { dim: true } },
