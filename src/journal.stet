@@ -19,7 +19,9 @@ pub fn print_changes() {
 // The cards' own lines come first, since one of them may withdraw a clearance.
 fn changes(before: Board, after: Board) -> List<Text> {
   var lines = differences(statuses(before), statuses(after), "gone")
+  lines.append(differences(record_statuses(before), record_statuses(after), "gone"))
   lines.append(differences(holdups(before), holdups(after), "no longer listed"))
+  lines.append(differences(shortages(before), shortages(after), "no longer listed"))
   for warning in after.warnings {
     if not before.warnings.has(warning) { lines.push("Warning: {warning}") }
   }
@@ -39,6 +41,23 @@ fn holdups(shown: Board) -> Map<Text, Text> {
   var reasons = Map<Text, Text>()
   for card in shown.cards {
     for holdup in card.holdups { reasons["{card.name}/{holdup.path}"] = holdup.reason }
+  }
+
+  reasons
+}
+
+fn record_statuses(shown: Board) -> Map<Text, Text> {
+  Map.of(
+    shown.records,
+    line => ("Record {line.name.shown()}", "{board.status_word(line.status)}, {line.summary}"),
+  )
+}
+
+fn shortages(shown: Board) -> Map<Text, Text> {
+  var reasons = Map<Text, Text>()
+  for line in shown.records {
+    name = line.name.shown()
+    for shortage in line.shortages { reasons["Record {name}/{shortage.path}"] = shortage.reason }
   }
 
   reasons

@@ -1,5 +1,6 @@
-import ./board { Card, Holdup }
+import ./board { Card, Holdup, RecordLine }
 import ./clearance { Verdict }
+import ./record { RecordName }
 
 fn held(name: Str, paths: [Str]) -> Card {
   holdups = paths.map(path => Holdup { path, reason: "no copy" })
@@ -19,6 +20,22 @@ test "only what has changed is printed" {
     "Warning: slow",
     "No longer so: unplugged",
   ]
+}
+
+test "a record's changes are printed, and a card that's named like it hides none" {
+  kept = RecordLine { name: RecordName.first("A"), status: :kept, summary: "1 of 1" }
+  at_risk = RecordLine {
+    ..kept,
+    status: :at_risk,
+    summary: "0 of 1",
+    shortages: [Holdup { path: "C1", reason: "no copy" }],
+  }
+
+  cards: List<Card> = [held("Record A.1", ["C1"])]
+  expect changes(Board { cards, records: [kept] }, Board { cards, records: [at_risk] })
+    == ["Record A.1: AT RISK, 0 of 1", "Record A.1/C1: no copy"]
+  expect changes(Board { cards, records: [at_risk] }, Board { cards })
+    == ["Record A.1: gone", "Record A.1/C1: no longer listed"]
 }
 
 type Name = a | b | c

@@ -296,11 +296,13 @@ test "--once doesn't credit a copy that was removed while a drive hung" with sce
   })
 }
 
-fn on_screen(process: HostProcess) -> Text {
+fn frame_of(process: HostProcess) -> tui.Frame {
   var pane = tui.Pane.new(80, 24, 0)
   _ = pane.push(process.terminal_output().bytes)
-  pane.frame(0).text()
+  pane.frame(0)
 }
+
+fn on_screen(process: HostProcess) -> Text { frame_of(process).text() }
 
 test "a terminal shows the live board, and can quit while a drive hangs" with scenarios {
   on_set(() => {
@@ -1099,5 +1101,97 @@ test "odd names are spelled out once, in a record and on the board" with scenari
       {card}.1 is short of copies:
         {clip}  raid: verified as {card}/{clip}; ssd: no copy
       """)
+  })
+}
+
+fn is_kept(process: HostProcess) -> Bool { latest(process, "Record A.1").starts_with("KEPT") }
+
+test "a wiped card's record stays KEPT until a copy is replaced by a hard link" with scenarios {
+  scenarios.run(main, autostart: false, () => {
+    for (path, contents) in copied_twice("A001/C0001.MP4", "dance") { write_file(path, contents) }
+    process = start_command(with_records)
+    expect becomes_true(2s, () => latest(process, "A001").starts_with("SAFE"))
+    remove_tree(each("cards/A001", "cards/A001/C0001.MP4"))
+    wait(20s)
+    expect process.stdout().count("Record") == 1
+    expect latest(process, "Record A001.1") == "KEPT, 1 of 1 clip verified twice"
+
+    remove_file("ssd/A001/C0001.MP4")
+    main_host().run_function(() => {
+      file_details.make_hard_link("raid/A001/C0001.MP4", "ssd/A001/C0001.MP4") catch e {
+        panic("{e}")
+      }
+    })
+
+    wait(20s)
+    expect process.stdout().count("Record A001.1: ") == 2
+    expect latest(process, "Record A001.1") == "AT RISK, 0 of 1 clip verified twice"
+    expect latest(process, "Record A001.1/C0001.MP4")
+      == "raid: verified as A001/C0001.MP4; ssd: only a hard link"
+
+    write_file("ssd/rescued.mp4", "dance")
+    expect becomes_true(1s, () => latest(process, "Record A001.1").starts_with("KEPT"))
+    expect latest(process, "Record A001.1/C0001.MP4") == "no longer listed"
+  })
+}
+
+test "records that are added, changed and removed by hand are noticed by the next sweep"
+    with scenarios {
+  once_recorded(process => {
+    for (contents, state) in [
+      (line_for("C1", "first dance"), "KEPT, 1 of 1 clip verified twice"),
+      (line_for("C1", "first dancE"), "AT RISK, 0 of 1 clip verified twice"),
+      (copy "notes", "AT RISK, its record can't be read"),
+    ] {
+      write_file("records/B.7.record", contents)
+      expect becomes_true(6s, () => latest(process, "Record B.7") == state)
+    }
+
+    remove_file("records/B.7.record")
+    expect becomes_true(6s, () => latest(process, "Record B.7") == "gone")
+    expect process.stdout().count(" A: SAFE") == 1 and is_safe(process)
+  })
+}
+
+test "a record is still guarded while its folder is away" with scenarios {
+  once_recorded(process => {
+    remove_tree("cards/A")
+    move("records", "away")
+    write_file("records", "")
+    wait(10s)
+    expect is_kept(process)
+    remove_file("ssd/take 2")
+    expect becomes_true(500ms, () => latest(process, "Record A.1").starts_with("AT RISK"))
+  })
+}
+
+test "no record is KEPT while a drive hangs, and none stops being at risk" with scenarios {
+  once_recorded(process => {
+    write_file("records/B.1.record", "")
+    wait(6s)
+    set_disk_fault(:stalled("ssd"))
+    expect becomes_true(
+      11s,
+      () => latest(process, "Record A.1") == "CHECKING, can't be confirmed just now",
+    )
+    expect latest(process, "Record B.1") == "AT RISK, can't be confirmed just now"
+    set_disk_fault(:ok)
+    expect becomes_true(2s, () => is_kept(process))
+  })
+}
+
+test "a terminal shows a record at risk in red, with its clips" with scenarios {
+  on_set(() => {
+    remove_tree("cards/A")
+    write_file("records/A.1.record", record_of_a())
+    process = start_command(with_records, has_terminal: true)
+    expect becomes_true(
+      2s,
+      () => on_screen(process)
+        .contains("A.1  DCIM/C2.MP4  raid: verified as A/finale.mp4; ssd: no copy"),
+    )
+    expect on_screen(process).contains("A.1  AT RISK       1 of 2 clips verified twice")
+    runs = frame_of(process).runs().join([])
+    expect runs.any(run => run.text.trim() == "AT RISK" and run.style.color == :red)
   })
 }

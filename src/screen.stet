@@ -4,8 +4,9 @@ import screen_io
 import terminal
 import extra/term_ui as ui
 import extra/tui { Run, Style }
-import ./board { Board, Card }
+import ./board { Board, Card, Holdup, RecordLine }
 import ./clearance { Verdict }
+import ./guard { Status }
 import ./noticeboard { Noticeboard }
 
 // Runs until the user quits. The board is on the alternate screen, so none of it is left behind to
@@ -35,10 +36,12 @@ fn view(current: Frozen<Board>?) {
 }
 
 fn sections(shown: Board, rows: Int) {
+  // Records take two more panels, which leaves less of the screen for the cards.
+  card_rows = rows / if shown.records.is_empty() { 2 } else { 3 }
   ui.autofocus("holdups")
   ui.panel("Cards", () => {
     if shown.cards.is_empty() { return ui.label("No cards.") }
-    height = min(shown.cards.size, max(rows / 2, 1))
+    height = min(shown.cards.size, max(card_rows, 1))
     name_width = shown.name_width()
     ui.scroll_list(
       "cards",
@@ -48,11 +51,16 @@ fn sections(shown: Board, rows: Int) {
     )
   })
 
+  if not shown.records.is_empty() { ui.panel("Records", () => records(shown, max(rows / 6, 1))) }
+
   for warning in shown.warnings {
     ui.text(" Warning: {warning}", style: Style { color: :yellow })
   }
 
   ui.panel("Holding them up", () => holdups(shown))
+  if shown.records.any(line => not line.shortages.is_empty()) {
+    ui.panel("Short of copies", () => shortages(shown.records))
+  }
 }
 
 table badge_style(verdict: Verdict) -> Style {
@@ -87,15 +95,58 @@ fn holdups(shown: Board) {
 fn holdup(all_cards: [Card], index: Size) {
   var within = index
   for card in all_cards {
-    if card.holdups.get(within) is some(item) {
-      ui.styled_text([
-        Run { text: "{card.name}  ", style: Style { bold: true } },
-        Run { text: "{item.path}  ", style: Style { color: :cyan } },
-        Run { text: item.reason },
-      ])
-      return
-    }
-
+    if card.holdups.get(within) is some(item) { return clip_row(card.name, item) }
     within -= card.holdups.size
+  }
+}
+
+fn clip_row(owner: Str, item: Holdup) {
+  ui.styled_text([
+    Run { text: "{owner}  ", style: Style { bold: true } },
+    Run { text: "{item.path}  ", style: Style { color: :cyan } },
+    Run { text: item.reason },
+  ])
+}
+
+fn records(shown: Board, max_height: Int) {
+  (count, name_width) = (shown.records.size, shown.record_name_width())
+  ui.scroll_list(
+    "records",
+    count,
+    height: :fixed(min(count, max_height)),
+    index => record_row(shown.records[index], name_width),
+  )
+}
+
+// KEPT isn't reversed, so that it can't be mistaken for SAFE TO WIPE from across the set.
+table status_style(status: Status) -> Style {
+  :at_risk  => Style { color: :red, bold: true }
+  :checking => Style { color: :yellow }
+  :kept     => Style { color: :green }
+}
+
+fn record_row(line: RecordLine, name_width: Int) {
+  runs = [
+    Run { text: "{board.padded(line.name.shown(), name_width)} ", style: Style { bold: true } },
+    Run {
+      text: " {board.status_word(line.status)} ".pad_end(14),
+      style: status_style(line.status),
+    },
+    Run { text: " {line.summary}" },
+  ]
+
+  ui.styled_text(runs, wraps: false)
+}
+
+fn shortages(lines: [RecordLine]) {
+  count = lines.sum(line => line.shortages.size)
+  ui.scroll_list("shortages", Size(count), index => shortage(lines, index))
+}
+
+fn shortage(lines: [RecordLine], index: Size) {
+  var within = index
+  for line in lines {
+    if line.shortages.get(within) is some(item) { return clip_row(line.name.shown(), item) }
+    within -= line.shortages.size
   }
 }

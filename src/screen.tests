@@ -1,4 +1,4 @@
-import ./board { Holdup }
+import ./record { RecordName }
 
 fn drawn(edit session: ui.Session, shown: Board) -> Text {
   session.render((edit provider) => with ui.View = edit provider { view(Frozen.of(shown)) }).text()
@@ -47,4 +47,43 @@ test "each row has its own card's verdict, and each clip its own card's name" (
     expect text.contains("K{n}  {words}  summary {n}")
     expect text.contains("K{n}  C{n}  reason {n}") == is_held_up
   }
+}
+
+test "every record and every clip that's short of copies can be scrolled to, on a busy screen" {
+  shown = Board {
+    cards: List.filled_by(30, n => Card {
+      name: "K{n}",
+      verdict: :hold,
+      summary: "waiting",
+      bytes_left: 0,
+      holdups: [Holdup { path: "C{n}", reason: "no copy" }],
+    }),
+    records: List.filled_by(30, n => RecordLine {
+      name: RecordName { card: "A", number: "{n + 1}" },
+      status: Status.all[min(n / 2, 2)],
+      summary: "summary {n + 1}",
+      shortages: List.filled_by(if n < 2 { 9 } else { 0 }, clip => Holdup {
+        path: "C{clip}",
+        reason: "lost",
+      }),
+    }),
+    warnings: ["raid and ssd are on the same disk"],
+  }
+
+  var session = ui.Session.new((80, 24))
+  first = drawn(edit session, shown)
+  expect first.contains("K0   DO NOT WIPE   waiting") and first.contains("K0  C0  no copy")
+  expect first.contains("A.2   AT RISK       summary 2")
+    and first.contains("A.3   CHECKING      summary 3")
+  expect first.contains("A.1  C0  lost") and first.contains("q quit")
+
+  for _ in 0..4 {
+    session.send_event(:key(:end, :plain))
+    _ = drawn(edit session, shown)
+    session.send_keys("\t")
+  }
+
+  last = drawn(edit session, shown)
+  expect last.contains("A.30  KEPT          summary 30") and last.contains("A.2  C8  lost")
+  expect last.contains("K29  DO NOT WIPE") and last.contains("K29  C29  no copy")
 }
