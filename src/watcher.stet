@@ -5,6 +5,7 @@ import ./board { Board }
 import ./candidates { Timing }
 import ./checker { Jobs }
 import ./clearance { clips_to_record, right_verdict }
+import ./custody { is_kept }
 import ./evidence { Evidence }
 import ./folders { Folders }
 import ./follower { Follower }
@@ -118,6 +119,15 @@ fn Watcher.update(edit self, is_swept: Bool) -> Bool {
       and right_verdict(@follower.inventory, @evidence, name, card) is :safe
   }
 
+  // Nor does a record stay on it as KEPT.
+  claim result or every line in @board.records {
+    if line.status is :kept {
+      @follower.inventory.shelf is some(shelf)
+        and shelf.records.get(line.name) is some(record)
+        and is_kept(@follower.inventory, @evidence, record)
+    }
+  }
+
   @follower.listen(round_time)
   @listened_at = Clock.monotonic()
   has_changed = @follower.catch_up()
@@ -145,7 +155,7 @@ fn Watcher.update(edit self, is_swept: Bool) -> Bool {
       safe_cards.has(name) == any card in plan.cards { card.name == name and card.verdict is :safe }
     }
 
-    if safe_cards.has_all(@safe_cards) { return false }
+    if safe_cards.has_all(@safe_cards) and not @withdraws_a_record(plan) { return false }
 
     // A withdrawal mustn't wait for the sweep, so the finished cards wait for the next round.
     @follower.doubt(@newly_finished(plan))
@@ -168,6 +178,16 @@ fn Watcher.newly_finished(self, plan: Plan) -> Set<Text> {
   plan.safe_cards()
     .difference(@safe_cards)
     .union(plan.unrecorded_cards().difference(@unrecorded_cards))
+}
+
+fn Watcher.withdraws_a_record(self, plan: Plan) -> Bool {
+  kept = Set.of(plan.records.filter_map(record => if record.status is :kept {
+    record.name
+  } else {
+    none
+  }))
+
+  @board.records.any(line => line.status is :kept and not kept.has(line.name))
 }
 
 fn Watcher.save_records(edit self, cards: Set<Text>) {

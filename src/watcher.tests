@@ -4,6 +4,7 @@ import system { Disks, FakeDisk }
 import unix { FakeWatch, FileInfo, Watch }
 import ./checker { JobQueue }
 import ./clearance { Verdict }
+import ./guard { Status }
 import ./noticeboard { Notice }
 
 // Card A has both of its copies, and card B lacks the one on the ssd.
@@ -266,4 +267,86 @@ test "a single check doesn't try a file again" {
     (shown, _) = tasks.all(() => check_once(on_set(), 100ms), () => checker.run(on_set()))
     expect shown.cards.map(card => card.verdict) == [:hold, :hold]
   })
+}
+
+fn with_records() -> Folders { Folders { ..on_set(), records: "records" } }
+
+fn finish_hashed_jobs() { tasks.limit_waits(100ms, () => checker.run(with_records())) }
+
+// Like `step`, for a watcher that keeps records. Returns how each of those stands.
+fn Watcher.guard_step(edit self) -> List<Status> {
+  finish_hashed_jobs()
+  @round()
+  @board.records.map(line => line.status)
+}
+
+// Returns a watcher that has recorded and cleared card A, well before its next regular sweep.
+fn recording() -> Watcher {
+  var watcher = Watcher(with_records(), settle: 100ms, retry_delay: 3s)
+  expect watcher.guard_step() == [] and watcher.guard_step() == [:kept]
+  watcher
+}
+
+test "a clip that nobody reported is found before its card is recorded" {
+  var watcher = recording()
+  io.save("ssd/two", "tan")
+  for _ in 0..2 { expect watcher.guard_step() == [:kept] }
+  finish_hashed_jobs()
+  make_unreported(each(Unreported.all))
+  for _ in 0..5 { expect watcher.guard_step() == [:kept] }
+  expect io.list_names("records") == ["A.1.record"]
+}
+
+test "a record's alarm doesn't wait for the sweep that a card needs" {
+  var watcher = recording()
+  io.remove_tree("cards/A")
+  io.save("ssd/two", "tan")
+  for _ in 0..2 { expect watcher.guard_step() == [:kept] }
+  finish_hashed_jobs()
+  io.remove("raid/A/one")
+
+  // This is as far as a round gets before it sweeps.
+  _ = watcher.update(is_swept: false)
+  expect watcher.board.records.map(line => line.status) == [:at_risk]
+  expect watcher.guard_step() == [:at_risk, :kept] and watcher.safe_cards == Set.of(["B"])
+}
+
+// Each sweep reads the record again, but only a clip or a copy has three bytes.
+fn footage_reads() -> Int {
+  Disk.read_at_yielding.calls.count(call => call.result is :ok(3))
+}
+
+test "wiping a card causes no reading and no alarm" {
+  var watcher = recording()
+  io.remove_tree("cards/B")
+  _ = watcher.guard_step()
+  reads = footage_reads()
+  io.remove_tree(each("cards/A", "cards/A/one", "cards"))
+  for _ in 0..40 {
+    expect watcher.guard_step() == [:kept] and not watcher.has_jobs
+  }
+
+  expect reads > 0 and footage_reads() == reads
+}
+
+test "a record that can't be saved doesn't make every round a sweep" {
+  Fs.free_bytes = 0
+  var watcher = Watcher(with_records(), settle: 100ms, retry_delay: 3s)
+  for _ in 0..2 { expect watcher.guard_step() == [] }
+  next_sweep = watcher.next_sweep
+  for number in 0..5 {
+    io.make_folders("raid/{number}")
+    expect watcher.guard_step() == [] and watcher.next_sweep == next_sweep
+    expect watcher.board.text().contains("A  DO NOT WIPE   its record can't be saved\n")
+  }
+}
+
+test "a recorded clip's copy that couldn't be flushed doesn't count, even renamed" {
+  var watcher = recording()
+  io.remove_tree("cards")
+  io.save("ssd/A/one", "red", durable: false)
+  Fs.failing_syncs = 1
+  expect List.filled_by(3, _ => watcher.guard_step()) == [[:checking], [:checking], [:at_risk]]
+  io.rename("ssd/A/one", "ssd/again", durable: false)
+  for _ in 0..5 { expect watcher.guard_step() == [:at_risk] }
 }
