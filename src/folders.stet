@@ -43,10 +43,16 @@ pub fn Folders.around(self, path: Path) -> Text? {
   // This fails if the path itself can't be placed, which mustn't pass for being somewhere else.
   _ = io.is_within(path, path)
   for root in @roots {
-    if is_seen_within(path, root) { return "the backup root {root.display()}" }
+    if lies_within(path, root) { return "the backup root {root.display()}" }
   }
 
-  if is_seen_within(path, @cards) { "the cards folder" } else { none }
+  if lies_within(path, @cards) { "the cards folder" } else { none }
+}
+
+// What's there can't be within what isn't. Trying to place a drive that has just been unplugged
+// would log a denial across the live board.
+fn lies_within(path: Path, folder: Path) -> Bool {
+  (io.exists(folder) or not io.exists(path)) and is_seen_within(path, folder)
 }
 
 // Placing a path whose parent is missing takes a look above it, which the limits in package.stet

@@ -1195,3 +1195,15 @@ test "a terminal shows a record at risk in red, with its clips" with scenarios {
     expect runs.any(run => run.text.trim() == "AT RISK" and run.style.color == :red)
   })
 }
+
+test "unplugging a spare drive logs nothing, and holds up no card or record" with scenarios {
+  on_set(() => {
+    write_file("ssd/take 2", "other dance")
+    make_folders("van/monday")
+    process = start_command("{with_records} --backup van/monday")
+    wait(2s)
+    remove_tree("van")
+    wait(10s)
+    expect process.stderr() == "" and is_safe(process) and is_kept(process)
+  })
+}
