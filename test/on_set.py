@@ -1,55 +1,7 @@
 #!/usr/bin/env python3
 """Plays a day on set against the built program, with real files and real inotify."""
-import contextlib, mmap, os, shutil, subprocess, threading, time
-from pathlib import Path
-
-PROGRAM = os.environ["PROGRAM"]
-ARGUMENTS = "--cards cards --backup raid --backup ssd --settle 300ms".split()
-
-
-class Watcher:
-    def __init__(self):
-        self.process = subprocess.Popen([PROGRAM, *ARGUMENTS], stdout=subprocess.PIPE, text=True)
-        self.lines = []
-        threading.Thread(target=self.read, daemon=True).start()
-
-    def read(self):
-        for line in self.process.stdout:
-            self.lines.append(line.rstrip("\n").split(" ", 1)[1])
-
-    def since(self, start, prefix):
-        return [line for line in self.lines[start:] if line.startswith(prefix)]
-
-    def await_line(self, start, prefix, seconds=30):
-        deadline = time.monotonic() + seconds
-        while not self.since(start, prefix):
-            assert time.monotonic() < deadline, f"no {prefix!r} in:\n" + "\n".join(self.lines)
-            time.sleep(0.02)
-
-    @contextlib.contextmanager
-    def says(self, prefix, never=None):
-        """The block's actions must lead to a line that starts with `prefix`."""
-        start = len(self.lines)
-        yield
-        self.await_line(start, prefix)
-        if never:
-            time.sleep(1)
-            assert not self.since(start, never), "\n".join(self.lines)
-
-
-def put(path, contents):
-    Path(path).parent.mkdir(parents=True, exist_ok=True)
-    Path(path).write_bytes(contents)
-
-
-def poke(path, at, byte):
-    """Changes one byte, and puts the modification time back."""
-    before = os.stat(path)
-    with open(path, "r+b") as file:
-        file.seek(at)
-        file.write(bytes([byte]))
-    os.utime(path, ns=(before.st_atime_ns, before.st_mtime_ns))
-
+import mmap, os, shutil, subprocess, time
+from watching import ARGUMENTS, PROGRAM, play, poke, put
 
 SAFE, HOLD = "A: SAFE TO WIPE", "A: DO NOT WIPE"
 CLIP = "A/DCIM/C1.MP4: raid: verified; ssd: "
@@ -165,12 +117,5 @@ def many_copiers(watcher):
 
 put("cards/A/DCIM/C1.MP4", dance)
 os.mkdir("raid")
-running = Watcher()
-try:
-    for scene in [copies_and_links, trash, strays, damage, reuse, many_copiers]:
-        scene(running)
-finally:
-    running.process.terminate()
-    running.process.wait()
-
+play([copies_and_links, trash, strays, damage, reuse, many_copiers])
 assert subprocess.run([PROGRAM, *ARGUMENTS, "--once"], stdout=subprocess.DEVNULL).returncode == 0
