@@ -50,6 +50,8 @@ pub table status_word(status: Status) -> Str {
   :kept     => "KEPT"
 }
 
+claim every status: Status { (status_word(status) == "KEPT") == (status is :kept) }
+
 // Whether this has the name and the verdict of that card, and lists just what holds it up.
 pub spec fn Card.shows(self, name: Text, inventory: Inventory, evidence: Evidence) -> Bool {
   opaque

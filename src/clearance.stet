@@ -30,7 +30,7 @@ pub type Census {
   }
 
 // Whether a root would still have this file once its trash was emptied.
-spec fn keeps(root: Listing, version: Version) -> Bool {
+pub spec fn keeps(root: Listing, version: Version) -> Bool {
   opaque
   any path, listed in root.files { listed == version and not is_in_trash(path) }
 }

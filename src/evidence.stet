@@ -79,6 +79,13 @@ pub fn Evidence.record_comparison(edit self, comparison: Comparison) {
       == ((old self).matches_of(clip).has(backup) or is_match(comparison, clip, backup))
   }
 
+  claim every backup, print in @backup_prints {
+    (old @backup_prints).get(backup) == print
+      or (comparison.outcome is :same
+        and comparison.pair.backup == backup
+        and comparison.hashing?.fingerprint() == print)
+  }
+
   pair = comparison.pair
   @recorded = proof_only(@recorded + [comparison])
   if comparison.outcome is :same {
@@ -124,6 +131,18 @@ pub fn Evidence.record(edit self, finding: Finding, retry_at: MonotonicTime) {
     @matches_of(clip).has(backup)
       == ((old self).matches_of(clip).has(backup)
         or (finding is :compared(comparison) and is_match(comparison, clip, backup)))
+  }
+
+  // A backup only gets a fingerprint from a hash of that very version that reached its last byte.
+  claim every backup, print in @backup_prints {
+    (old @backup_prints).get(backup) == print
+      or (finding is :hashed(hashing)
+        and hashing.version == backup
+        and hashing.fingerprint() == print)
+      or (finding is :compared(comparison)
+        and comparison.outcome is :same
+        and comparison.pair.backup == backup
+        and comparison.hashing?.fingerprint() == print)
   }
 
   match finding {
