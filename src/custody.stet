@@ -88,19 +88,7 @@ pub fn Custody.new(census: Census, evidence: Evidence) -> Custody {
   claim identical(result.inventory, census.inventory) and identical(result.evidence, evidence)
 
   var copies = Copies()
-  for backup, print in evidence.backup_prints {
-    invariant every clip, credits in copies, credit in credits {
-      is_copy(census.inventory, evidence, credit, clip)
-    }
-
-    invariant every clip: Fingerprint, credit: Credit {
-      if is_copy(census.inventory, evidence, credit, clip) and not _rest.has(credit.backup) {
-        covers(copies, clip, credit)
-      }
-    }
-
-    add_backup(edit copies, census, backup, print)
-  }
+  for backup, print in evidence.backup_prints { add_backup(edit copies, census, backup, print) }
 
   Custody { inventory: census.inventory, evidence: proof_only(evidence), copies }
 }
