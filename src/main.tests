@@ -855,6 +855,8 @@ test "a records folder that's in the wrong place, or can't be made or listed, is
   on_set(() => {
     write_file("ssd/take 2", "other dance")
     write_file("plain", "")
+    make_folders("locked")
+    main_host().run_function(() => file_details.chmod("locked", 0x140) catch e { panic("{e}") })
     main_host()
       .run_function(() => file_details.make_symlink("ssd", "alias") catch e { panic("{e}") })
     before = main_host().edit_disk(disk => (copy disk.files, copy disk.folders))
@@ -867,6 +869,7 @@ test "a records folder that's in the wrong place, or can't be made or listed, is
       ("cards/A/records", "is within the cards folder"),
       ("plain", "can't be read: it isn't a folder"),
       ("plain/records", "can't be read: it isn't a folder"),
+      ("locked/records", "can't be made: access is denied"),
     ] {
       expect run_command("{usual_arguments} --once --records {more}")
         == CommandResult { exit_code: 2, stderr: "safe-to-wipe: the records folder {problem}\n" }
@@ -1205,5 +1208,53 @@ test "unplugging a spare drive logs nothing, and holds up no card or record" wit
     remove_tree("van")
     wait(10s)
     expect process.stderr() == "" and is_safe(process) and is_kept(process)
+  })
+}
+
+// Whether a take would outlast the wiping of the card, in two different files under the two roots.
+fn should_be_kept(model: Map<Spot, ModelFile>, wanted: Take) -> Bool {
+  copies = model.filter((_, file) => {
+    file.take_name == wanted and not model.any((spot, clip) => spot.top == "card" and clip == file)
+  })
+
+  copies.any((first, one) => copies.any((second, other) => {
+    first.top == "raid" and second.top == "ssd" and one.number != other.number
+  }))
+}
+
+test "the records agree with a model, whatever the assistant does" (actions: Actions)
+    with scenarios {
+  set_time_limit(120s)
+  files: List<(Str, [u8])> = [("cards/A/one", "red"), ("raid/one", "red"), ("ssd/one", "red")]
+  scenarios.run(main, autostart: false, files: files, () => {
+    var model = Map.of([Spot.clip, :raid, :ssd], spot => {
+      (spot, ModelFile { number: -1 - Int(spot), take_name: :red })
+    })
+
+    process = start_command(with_records)
+    expect becomes_true(5s, () => is_safe(process))
+    for index, (action, pauses) in actions {
+      main_host().run_function(() => perform(action, index, edit model) catch e { panic("{e}") })
+      if not pauses and index < actions.size - 1 { continue }
+
+      wait(8s)
+      expect is_safe(process) == should_be_safe(model)
+      saved = Map.of(
+        names_in("records"),
+        name => (name, read_file("records/{name}") else panic("it's listed")),
+      )
+      for name, text in saved {
+        takes =
+          Take.all.filter(each_take => text.contains(codec.hex(sha256.sha256(each_take.name))))
+        status = if takes.all(wanted => should_be_kept(model, wanted)) { "KEPT" } else { "AT RISK" }
+        expect latest(process, "Record {name.trim_suffix(".record")}").starts_with(status)
+      }
+
+      lines = model.filter_map((spot, file) => {
+        line_for(try spot.path.display().strip_prefix("cards/A/"), file.take_name.name)
+      })
+
+      expect not is_safe(process) or saved.any((_, text) => lines.all(line => text.contains(line)))
+    }
   })
 }
