@@ -47,14 +47,15 @@ pub fn Follower.warnings(self) -> List<Text> {
 }
 
 // Looks through every card and root again, for the changes that Linux doesn't report, such as one
-// made through a hard link elsewhere or by another machine. It reads the records too.
+// made through a hard link elsewhere or by another machine.
 pub fn Follower.sweep(edit self) {
+  for edit followed in @followed { followed.needs_scan = true }
+  _ = @catch_up()
+
+  // Nothing watches the records, so they're read last, after what may be a long scan.
   if edit @recorder is some(recorder) and edit @inventory.shelf is some(shelf) {
     recorder.refresh(edit shelf)
   }
-
-  for edit followed in @followed { followed.needs_scan = true }
-  _ = @catch_up()
 }
 
 // If this fails, the inventory still has no record that serves the card, and so it's held up.
