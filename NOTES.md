@@ -1,9 +1,7 @@
 # Notes
 
 ## Open questions
-- Should a records folder that vanishes while the watcher runs be made again? The ticket says that a
-  missing one is made, so it is, and its records leave the board as if they'd been removed by hand.
-  That also happens if it was on a drive that's unplugged, and its path can still be written.
+None.
 
 ## Rules that must always hold
 1. A card is called safe only while every clip on it has a copy under each of two different backup
@@ -13,7 +11,7 @@
 4. Once a copy or a clip is seen to have changed or gone, no earlier comparison of it counts.
 5. A card that can't be read in full is never called safe.
 6. The board names exactly the clips that hold a card up, and a card that none holds up is cleared
-   once it has stopped changing.
+   once it has stopped changing, unless `--only` skips it.
 7. The watcher never changes a card or a backup.
 8. A file in a root's trash never counts as a copy.
 9. Everything in the cards folder is on the board, except a folder that holds a backup root.
@@ -21,6 +19,8 @@
 11. A record is KEPT only while each of its clips has two independent, verified copies.
 12. Nothing is written outside the records folder, and no record is ever overwritten.
 13. A record never replaces a card's byte-for-byte comparison, and one at risk holds up no card.
+14. With `--only`, exit code 0 means that every named card is there and SAFE TO WIPE.
+15. A skipped card is never called safe or recorded.
 
 ## Other rules
 The owner has decided these five:
@@ -69,9 +69,10 @@ With `--records`:
 - Records are read, and saved, as part of a sweep. A save that failed is tried again at each one. A
   safe card whose record is removed or damaged gets a new one.
 - A record that's already there is flushed before it serves. If that fails, another is saved.
-- While the records folder can't be made, listed or flushed, or turns out to be within the cards
-  folder or a root, there's a warning, nothing is saved, and no card is safe. The records that were
-  last read are still guarded.
+- A missing records folder is made only at the start. While it's gone, can't be listed or flushed, or
+  turns out to be within the cards folder or a root, there's a warning, nothing is saved, and no card
+  is safe. The records that were last read are still guarded. Any folder at its path counts as its
+  being back, even an empty one, such as a bare mount point.
 - A record's number has no leading zero, so `A001.0.record` and `A001.01.record` are ignored. A folder
   or a link with a record's name is a record that can't be read, and its number is taken.
 - A record is malformed if it has a path twice, or a control character, as with CR LF line ends. Its
@@ -84,3 +85,10 @@ With `--records`:
 - While a drive keeps the watcher waiting, every record says `can't be confirmed just now`, with no
   list. One that was AT RISK stays so, and the others are CHECKING.
 - The journal gives a clip that's short of copies as `Record A001.1/PATH`.
+
+With `--only`:
+- None of a skipped card's clips is read. Its files are still listed, since a hard link to one isn't a
+  copy. Such a link isn't read either, so a record's list says `no copy` for it.
+- A NAME is never taken for a path, so `A001/` is `no such card`. So is a folder that holds a backup
+  root, and so is every NAME if the cards folder can't be read.
+- A record whose card name wasn't given isn't opened, so even a malformed one changes nothing.
