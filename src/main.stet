@@ -30,7 +30,7 @@ claim never uses files except [
   io.save_new,
 ]
 
-claim never uses io.make_folders except [recorder.list]
+claim never uses io.make_folders except [recorder.prepare]
 claim never uses io.save_new except [recorder.Recorder.write]
 claim never uses programs
 
@@ -92,6 +92,9 @@ fn check_once(folders: Folders, settle: Duration) {
 }
 
 fn run(options: Options, folders: Folders) {
+  // A records folder that vanishes isn't made again.
+  claim never uses io.make_folders
+
   if options.once {
     check_once(folders, options.settle)
   } else if Terminal.is_terminal(:output) and Terminal.is_terminal(:input) {
@@ -122,7 +125,7 @@ fn main() -> u8 {
   }
 
   if folders.records is some(records) {
-    _ = recorder.list(folders, records) catch e {
+    recorder.prepare(folders, records) catch e {
       return io.report(2, "safe-to-wipe: {system.unquoted_line(e.problem)}")
     }
   }

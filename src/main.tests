@@ -797,7 +797,12 @@ fn once_recorded(scene: fn(HostProcess)) {
 test "a safe card's record is saved again if it's removed or damaged" with scenarios {
   once_recorded(process => {
     is_removed = each(true, false)
-    if is_removed { remove_tree("records") } else { write_file("records/A.1.record", "") }
+    if is_removed {
+      remove_file("records/A.1.record")
+    } else {
+      write_file("records/A.1.record", "")
+    }
+
     wait(6s)
     expect is_safe(process)
     expect read_file("records/A.{if is_removed { 1 } else { 2 }}.record") == record_of_a()
@@ -1165,6 +1170,40 @@ test "a record is still guarded while its folder is away" with scenarios {
     expect is_kept(process)
     remove_file("ssd/take 2")
     expect becomes_true(500ms, () => latest(process, "Record A.1").starts_with("AT RISK"))
+  })
+}
+
+const folder_is_gone = "the records folder can't be read: no such file or folder"
+
+test "a records folder that's moved away isn't made again, and its records stay guarded"
+    with scenarios {
+  once_recorded(process => {
+    remove_tree("cards/A")
+    move("records", "away")
+    wait(20s)
+    expect latest(process, "Warning") == folder_is_gone and not names_in(".").has("records")
+    expect is_kept(process) and process.stdout().count("Record") == 1
+
+    remove_file("ssd/take 2")
+    expect becomes_true(500ms, () => latest(process, "Record A.1").starts_with("AT RISK"))
+    move("away", "records")
+    expect becomes_true(6s, () => latest(process, "No longer so") == folder_is_gone)
+  })
+}
+
+test "no card is safe while the records folder's drive is unplugged" with scenarios {
+  on_set(() => {
+    write_file("ssd/take 2", "other dance")
+    process = start_command("{usual_arguments} --records van/monday/records --settle 50ms")
+    expect becomes_true(2s, () => is_safe(process))
+    move("van", "away")
+    wait(20s)
+    expect latest(process, "A") == "DO NOT WIPE, its record can't be saved"
+    expect latest(process, "Warning") == folder_is_gone and not names_in(".").has("van")
+
+    move("away", "van")
+    expect becomes_true(6s, () => is_safe(process))
+    expect names_in("van/monday/records") == ["A.1.record"] and process.stderr() == ""
   })
 }
 

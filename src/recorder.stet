@@ -24,12 +24,13 @@ fn check_place(folders: Folders, records: Path) {
   }
 }
 
-// Returns the names in the records folder, which is made if it's missing.
-pub fn list(folders: Folders, records: Path) -> List<Text> {
+// Makes the records folder if it's missing, and checks that it can be listed. This is only for the
+// start, since an empty folder in place of one that has vanished would end its records' guarding.
+pub fn prepare(folders: Folders, records: Path) {
   claim before io.make_folders(_, _) { last Folders.around(_, _) returned none }
 
   check_place(folders, records)
-  io.list_names(records) catch e {
+  _ = io.list_names(records) catch e {
     if e.reason is not :missing { fail unavailable("read", e) }
     io.make_folders(records) catch error { fail unavailable("made", error) }
     io.list_names(records) catch error { fail unavailable("read", error) }
@@ -53,13 +54,18 @@ pub fn Recorder.of(folders: Folders) -> Recorder? {
 // the shelf, since their footage still needs guarding.
 pub fn Recorder.refresh(edit self, edit shelf: Shelf) {
   {
-    names = list(@folders, @path).filter_map(name => RecordName.of_file(name))
-    shelf.records = Map.of(names, name => (name, @read(name)))
+    shelf.records = Map.of(@list(), name => (name, @read(name)))
     @flush_names()
     shelf.problem = none
   } catch e {
     shelf.problem = e.problem
   }
+}
+
+fn Recorder.list(self) -> List<RecordName> {
+  check_place(@folders, @path)
+  file_names = io.list_names(@path) catch e { fail unavailable("read", e) }
+  file_names.filter_map(name => RecordName.of_file(name))
 }
 
 // Saves a record of these clips, and reads it back onto the shelf. If it fails, the shelf still has
@@ -94,8 +100,11 @@ fn Recorder.write(self, name: RecordName, text: Str) -> Bool {
 
 // A record that someone else put there may still be only in memory, so each one is flushed.
 fn Recorder.read(edit self, name: RecordName) -> Record {
+  // The folder may have gone since it was listed, which mustn't pass for damage to its records.
+  folder = io.Folder.open_to_read(@path) catch e { fail unavailable("read", e) }
+
   {
-    file = io.Folder.open_to_read(@path).open(name.file_name())
+    file = folder.open(name.file_name())
     stamp = scanning.stamp_of(file_details.metadata_of(file))
     clips = record.parse(file.read_all()) else return Record {}
     if not @flushes.has(stamp) {

@@ -5,8 +5,9 @@ with Fs, Disk, FileInfo, FileControl = FakeDisk.new()
 
 fn on_set() -> Recorder {
   for path in ["cards/A/one", "raid/one", "ssd/one"] { Fs.files[path] = "red".bytes }
-  Recorder.of(Folders { cards: "cards", roots: ["raid", "ssd"], records: "log/records" })
-    else panic("it has a folder")
+  folders = Folders { cards: "cards", roots: ["raid", "ssd"], records: "log/records" }
+  prepare(folders, "log/records")
+  Recorder.of(folders) else panic("it has a folder")
 }
 
 fn takes(contents: [Str]) -> Clips { Map.of(contents, bytes => (copy bytes, fingerprint(bytes))) }
@@ -23,12 +24,14 @@ fn by_hand(name: Str, contents: [Str]) {
   io.save("log/records/{name}", record.format(takes(contents)), durable: false)
 }
 
-test "the folder is made whenever it's missing" {
-  var recorder = on_set()
-  for _ in 0..2 {
-    expect recorder.shelf() == Shelf {} and Fs.is_folder("log/records")
-    io.remove_tree("log")
-  }
+test "the folder is made at the start, and not by a later save or refresh" {
+  var recorder = on_set(), shelf = recorder.shelf()
+  expect shelf == Shelf {} and Fs.is_folder("log/records")
+  removed: Path = each("log", "log/records")
+  io.remove_tree(removed)
+  expect recorder.save(edit shelf, "A", takes(["red"])) fails Unavailable { .. }
+  expect recorder.shelf().problem == "the records folder can't be read: no such file or folder"
+  expect not Fs.is_folder(removed.display())
 }
 
 test "anything with a record's name is on the shelf, even if it can't be read" {
@@ -57,8 +60,17 @@ test "records stay on the shelf while their folder can't be listed" {
   expect shelf == before
 }
 
+test "a folder that goes just after it's listed doesn't make its records unreadable" {
+  var recorder = on_set()
+  by_hand("A.1.record", ["red"])
+  names = recorder.list()
+  io.rename("log/records", "log/away")
+  expect recorder.read(names[0]) fails Unavailable { .. }
+}
+
 test "a record that was put there by hand survives a power cut once it has been read" {
   var recorder = on_set()
+  io.remove("log/records")  // Its folder is put there by hand too.
   by_hand("A.1.record", ["red"])
   shelf = recorder.shelf()
   expect shelf.records.values() == [Record { clips: takes(["red"]), is_flushed: true }]
@@ -78,7 +90,9 @@ test "a record whose flush failed is never taken for flushed" {
 test "no folder is made once its path leads to a card or a root" {
   var recorder = on_set()
   target: Path = each("cards", "cards/A", "raid", "ssd")
+  io.remove_tree("log")
   file_details.make_symlink(target, "log")
+  expect prepare(recorder.folders, recorder.path) fails Unavailable { .. }
   expect recorder.shelf().problem is some(problem) and problem.contains("is within the")
   expect not io.exists("{target}/records")
 }

@@ -282,6 +282,7 @@ fn Watcher.guard_step(edit self) -> List<Status> {
 
 // Returns a watcher that has recorded and cleared card A, well before its next regular sweep.
 fn recording() -> Watcher {
+  io.make_folders("records")
   var watcher = Watcher(with_records(), settle: 100ms, retry_delay: 3s)
   expect watcher.guard_step() == [] and watcher.guard_step() == [:kept]
   watcher
@@ -330,6 +331,7 @@ test "wiping a card causes no reading and no alarm" {
 }
 
 test "a record that can't be saved doesn't make every round a sweep" {
+  io.make_folders("records")
   Fs.free_bytes = 0
   var watcher = Watcher(with_records(), settle: 100ms, retry_delay: 3s)
   for _ in 0..2 { expect watcher.guard_step() == [] }

@@ -40,7 +40,10 @@ def after_the_wipe(watcher):
 
 
 def records_folder_away(watcher):
-    os.rename("records", "away")
+    with watcher.says("Warning: the records folder can't be read: no such file", never="Record"):
+        os.rename("records", "away")
+    assert not os.path.exists("records")
+
     put("records", b"")
     with watcher.says("B002: DO NOT WIPE, its record can't be saved", never="B002: SAFE"):
         for top in ["cards", "raid", "ssd"]:
