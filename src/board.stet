@@ -6,7 +6,7 @@ import ./clearance { Verdict, holds_up, right_verdict }
 import ./custody { is_kept }
 import ./evidence { Evidence, Trouble }
 import ./guard { RecordPlan, Standing, Status }
-import ./inventory { Inventory, Listing, Stray }
+import ./inventory { Inventory, Listing, Unchecked }
 import ./plan { CardPlan, ClipPlan, Plan, Prospect }
 import ./printing { printable }
 import ./record { RecordName }
@@ -14,7 +14,7 @@ import ./record { RecordName }
 // A clip that lacks a copy, or a part of a card that can't be checked.
 pub data Holdup { path: Text, reason: Text }
 
-// A card's line, or a stray's.
+// The line for a card, or for a name that isn't checked.
 pub data Card {
   name: Text,
   verdict: Verdict,
@@ -67,8 +67,8 @@ pub spec fn Card.shows(self, name: Text, inventory: Inventory, evidence: Evidenc
     }
 }
 
-// Whether this has the name of that stray, and holds it up with no list.
-pub spec fn Card.shows_stray(self, name: Text) -> Bool {
+// Whether this has that name, and holds it up with no list.
+pub spec fn Card.shows_unchecked(self, name: Text) -> Bool {
   opaque
   @name == printable(name) and @verdict is :hold and @holdups.is_empty()
 }
@@ -87,20 +87,20 @@ spec fn show_records(lines: [RecordLine], inventory: Inventory, evidence: Eviden
     }
 }
 
-// Whether this shows every card, every stray and every record, and nothing else.
+// Whether this shows every card, every unchecked name and every record, and nothing else.
 pub spec fn Board.is_right(self, inventory: Inventory, evidence: Evidence) -> Bool {
   opaque
-  @cards.size == inventory.cards.size + inventory.strays.size
+  @cards.size == inventory.cards.size + inventory.unchecked.size
     and show_records(@records, inventory, evidence)
     and (every name, _ in inventory.cards {
       any shown in @cards { shown.shows(name, inventory, evidence) }
     })
-    and (every name, _ in inventory.strays {
-      any shown in @cards { shown.shows_stray(name) }
+    and (every name, _ in inventory.unchecked {
+      any shown in @cards { shown.shows_unchecked(name) }
     })
     and every shown in @cards {
       (any name, _ in inventory.cards { shown.shows(name, inventory, evidence) })
-        or any name, _ in inventory.strays { shown.shows_stray(name) }
+        or any name, _ in inventory.unchecked { shown.shows_unchecked(name) }
     }
 }
 
@@ -122,19 +122,19 @@ pub fn Board.new(
 
   facts = Facts { inventory, evidence, plan, root_names }
   var cards = plan.cards.map(card => facts.card(card))
-  cards.append(inventory.strays.map((name, stray) => stray_line(name, stray)))
+  cards.append(inventory.unchecked.map((name, reason) => unchecked_line(name, reason)))
 
-  // The sort is stable, so the strays follow the cards that are held up.
+  // The sort is stable, so the unchecked names follow the cards that are held up.
   cards.sort_by(card => Int(card.verdict))
   Board { cards, records: facts.records(), warnings: facts.warnings() }
 }
 
-fn stray_line(name: Text, stray: Stray) -> Card {
-  claim result.shows_stray(name)
+fn unchecked_line(name: Text, reason: Unchecked) -> Card {
+  claim result.shows_unchecked(name)
 
-  summary = match stray {
+  summary = match reason {
     :link => "a symbolic link, so it isn't checked"
-    :other => "not a folder, so it isn't checked"
+    :not_folder => "not a folder, so it isn't checked"
   }
 
   Card { name: printable(name), verdict: :hold, summary, bytes_left: 0, holdups: [] }

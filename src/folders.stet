@@ -1,7 +1,7 @@
 // The folders that the operator named, and the cards that are in one of them.
 import file_details
 import io
-import ./inventory { FileId, Place, Stray }
+import ./inventory { FileId, Place, Unchecked }
 import ./scanning
 
 pub data Folders { cards: Path, roots: List<Path>, records: Path? = none }
@@ -65,7 +65,7 @@ fn is_seen_within(path: Path, folder: Path) -> Bool {
 // changes the folder, and Linux reports that to no watch.
 pub data Survey {
   tops: Map<Place, FileId?> = Map(),
-  strays: Map<Text, Stray> = Map(),
+  unchecked: Map<Text, Unchecked> = Map(),
   failure: Text? = none,
 }
 
@@ -84,7 +84,7 @@ fn Folders.add_cards(self, edit survey: Survey) {
   // No name that was listed is left out, whatever looking it up says, unless a root is below it.
   claim if succeeds {
     last io.list_names(_) returned names and every name in names {
-      survey.tops.has(:card(name)) or survey.strays.has(name) or holds_a_root(name) returned true
+      survey.tops.has(:card(name)) or survey.unchecked.has(name) or holds_a_root(name) returned true
     }
   }
 
@@ -96,7 +96,7 @@ fn Folders.add_cards(self, edit survey: Survey) {
     place = Place.card(name)
     metadata = file_details.metadata(@path(place), false) catch _ { none }
     if metadata is some(found) and found.kind is not :folder {
-      survey.strays[name] = if found.kind is :link { :link } else { :other }
+      survey.unchecked[name] = if found.kind is :link { :link } else { :not_folder }
     } else if not holds_a_root(name, real_cards, real_roots) {
       survey.tops[place] = metadata.map(folder => scanning.id_of(folder))
     }

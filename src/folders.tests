@@ -7,7 +7,7 @@ test "each folder in the cards folder is a card, unless it holds a backup root" 
   file_details.make_symlink("A", "media/link")
   survey = Folders { cards: "media", roots: ["media/AB1/backups", "unplugged"] }.survey()
   expect survey.tops.keys() == [:root(0), :root(1), :card("A"), :card("AB")]
-  expect survey.strays == Map.of_pairs([("link", Stray.link), ("notes.txt", :other)])
+  expect survey.unchecked == Map.of_pairs([("link", Unchecked.link), ("notes.txt", :not_folder)])
   expect survey.tops[:root(0)] is not none and survey.tops[:root(1)] is none
 }
 

@@ -144,7 +144,7 @@ fn Follower.survey(edit self) -> Bool {
         or knows_no_files(@inventory, place)
     }
 
-  claim last Folders.survey(_) returned found and @inventory.strays == found.strays
+  claim last Folders.survey(_) returned found and @inventory.unchecked == found.unchecked
   claim result or identical(@inventory, old @inventory)
 
   (survey, card_count) = (@folders.survey(), @inventory.cards.size)
@@ -171,7 +171,10 @@ fn Follower.survey(edit self) -> Bool {
     has_changed = true
   }
 
-  if survey.strays != @inventory.strays { (@inventory.strays, has_changed) = (survey.strays, true) }
+  if survey.unchecked != @inventory.unchecked {
+    (@inventory.unchecked, has_changed) = (survey.unchecked, true)
+  }
+
   @cards_failure = survey.failure
   has_changed
 }

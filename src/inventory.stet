@@ -36,8 +36,8 @@ pub data Listing {
 // Backup roots are numbered in the order of the command line.
 pub type Place = card(Text) | root(Size)
 
-// Something in the cards folder that isn't a folder. It may hold footage, but it's never checked.
-pub type Stray = link | other
+// Why a name on the board is never checked, though there may be footage behind it.
+pub type Unchecked = link | not_folder
 
 // One that can't be read has no clips.
 pub data Record { clips: Clips = Map(), is_flushed: Bool = false }
@@ -55,7 +55,7 @@ pub data Shelf { records: Map<RecordName, Record> = Map(), problem: Text? = none
 
 pub data Inventory {
   cards: Map<Text, Listing> = Map(),
-  strays: Map<Text, Stray> = Map(),  // in order of name
+  unchecked: Map<Text, Unchecked> = Map(),  // in order of name
   roots: List<Listing>,
   shelf: Shelf? = none,  // none if no records are kept
 }
