@@ -135,6 +135,8 @@ fn unchecked_line(name: Text, reason: Unchecked) -> Card {
   summary = match reason {
     :link => "a symbolic link, so it isn't checked"
     :not_folder => "not a folder, so it isn't checked"
+    :not_named => "not named, so it isn't checked"
+    :no_such_card => "no such card"
   }
 
   Card { name: printable(name), verdict: :hold, summary, bytes_left: 0, holdups: [] }

@@ -14,13 +14,17 @@ pub data Credit { root: Size, backup: Version }
 pub type Census {
   pub readonly inventory: ProofOnly<Inventory>,
   on_cards: Set<FileId>,
+  on_skipped_cards: Set<FileId>,
   in_nested_trash: Set<FileId>,
   under_roots: List<Set<Version>>,
   shelf: read Shelf?,
 }
   claim identical(@shelf, @inventory.shelf)
   claim @under_roots.size == @inventory.roots.size
-  claim every id: FileId { @on_cards.has(id) == is_on_a_card(@inventory, id) }
+  claim every id: FileId { @on_cards.has(id) == is_on_a_card(@inventory.cards, id) }
+  claim every id: FileId {
+    @on_skipped_cards.has(id) == is_on_a_card(@inventory.skipped_cards, id)
+  }
   claim every id: FileId {
     @in_nested_trash.has(id) == is_in_nested_trash(@inventory, id)
   }
@@ -39,8 +43,8 @@ spec fn holds(listing: Listing, id: FileId) -> Bool {
   any _, listed in listing.files { listed.stamp.id == id }
 }
 
-spec fn is_on_a_card(inventory: Inventory, id: FileId) -> Bool {
-  any _, card in inventory.cards { holds(card, id) }
+spec fn is_on_a_card(cards: Map<Text, Listing>, id: FileId) -> Bool {
+  any _, card in cards { holds(card, id) }
 }
 
 // To the root around it, a nested root's trash looks like an ordinary folder.
@@ -62,7 +66,8 @@ pub spec fn is_backup(inventory: Inventory, root: Int, backup: Version) -> Bool 
   0 <= root < inventory.roots.size
     and not inventory.is_nested(root)
     and keeps(inventory.roots[root], backup)
-    and not is_on_a_card(inventory, backup.stamp.id)
+    and not is_on_a_card(inventory.cards, backup.stamp.id)
+    and not is_on_a_card(inventory.skipped_cards, backup.stamp.id)
     and not is_in_nested_trash(inventory, backup.stamp.id)
 }
 
@@ -126,7 +131,8 @@ pub fn Census.new(inventory: Inventory) -> Census {
 
   Census {
     inventory: proof_only(inventory),
-    on_cards: ids_on_cards(inventory),
+    on_cards: ids_on_cards(inventory.cards),
+    on_skipped_cards: ids_on_cards(inventory.skipped_cards),
     in_nested_trash: ids_in_nested_trash(inventory),
     under_roots,
     shelf: inventory.shelf,
@@ -161,13 +167,13 @@ fn ids_in_trash(root: Listing) -> Set<FileId> {
   ids
 }
 
-fn ids_on_cards(inventory: Inventory) -> Set<FileId> {
-  claim every id: FileId { result.has(id) == is_on_a_card(inventory, id) }
+fn ids_on_cards(cards: Map<Text, Listing>) -> Set<FileId> {
+  claim every id: FileId { result.has(id) == is_on_a_card(cards, id) }
 
   var ids = Set<FileId>()
-  for _, card in inventory.cards {
+  for _, card in cards {
     invariant every id: FileId {
-      ids.has(id) == any name, done in inventory.cards { not _rest.has(name) and holds(done, id) }
+      ids.has(id) == any name, done in cards { not _rest.has(name) and holds(done, id) }
     }
 
     ids.add_all(ids_in(card))
@@ -198,10 +204,11 @@ pub fn Census.root_count(self) -> Size { @under_roots.size }
 pub fn Census.has_backup(self, root: Size, backup: Version) -> Bool {
   @under_roots[root].has(backup)
     and not @on_cards.has(backup.stamp.id)
+    and not @on_skipped_cards.has(backup.stamp.id)
     and not @in_nested_trash.has(backup.stamp.id)
 }
 
-// Whether this file is under this root, but is a hard link to one on a card.
+// Whether this file is under this root, but is a hard link to one on a card that may be read.
 pub fn Census.has_card_link(self, root: Size, file: Version) -> Bool {
   @under_roots[root].has(file) and @on_cards.has(file.stamp.id)
 }

@@ -4,11 +4,18 @@ import io
 import ./inventory { FileId, Place, Unchecked }
 import ./scanning
 
-pub data Folders { cards: Path, roots: List<Path>, records: Path? = none }
+pub data Folders {
+  cards: Path,
+  roots: List<Path>,
+  records: Path? = none,
+  only: Set<Text> = Set(),  // the cards that were named with --only
+}
+
+pub fn Folders.skips(self, card: Text) -> Bool { not @only.is_empty() and not @only.has(card) }
 
 pub fn Folders.path(self, place: Place) -> Path {
   match place {
-    :card(name) => "{@cards}/{name}"
+    :card(name) | :skipped_card(name) => "{@cards}/{name}"
     :root(root) => @roots[root]
   }
 }
@@ -77,7 +84,17 @@ pub fn Folders.survey(self) -> Survey {
   }
 
   @add_cards(edit survey) catch e { survey.failure = "{e.reason}" }
+  survey.add_missing(@only)
   survey
+}
+
+// Gives a line to each of these names that would have none.
+fn Survey.add_missing(edit self, names: Set<Text>) {
+  missing = names.filter(name => not @tops.has(:card(name)) and not @unchecked.has(name))
+  if missing.is_empty() { return }
+
+  for name in missing { @unchecked[name] = :no_such_card }
+  @unchecked = Map.of(@unchecked.keys().sorted(), name => (name, @unchecked[name]))
 }
 
 fn Folders.add_cards(self, edit survey: Survey) {
@@ -93,12 +110,13 @@ fn Folders.add_cards(self, edit survey: Survey) {
   for name in io.list_names(@cards) {
     // A name that can't be looked up may be a failing card, or footage that has just been renamed.
     // It's taken for a card, and its scan will say what's wrong.
-    place = Place.card(name)
+    place: Place = if @skips(name) { :skipped_card(name) } else { :card(name) }
     metadata = file_details.metadata(@path(place), false) catch _ { none }
     if metadata is some(found) and found.kind is not :folder {
       survey.unchecked[name] = if found.kind is :link { :link } else { :not_folder }
     } else if not holds_a_root(name, real_cards, real_roots) {
       survey.tops[place] = metadata.map(folder => scanning.id_of(folder))
+      if place is :skipped_card(_) { survey.unchecked[name] = :not_named }
     }
   }
 }

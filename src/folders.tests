@@ -39,3 +39,18 @@ test "whichever call fails, a card isn't left out in silence" {
   cards = survey.tops.keys().filter(place => place is :card(_))
   expect cards == if survey.failure is none { [Place.card("A"), :card("B")][..] } else { [] }
 }
+
+test "cards that weren't named are skipped, and a name with no line gets one, all in order" {
+  for path in ["A/x", "C/x", "D/backups/x", "E/x", "notes.txt"] { Fs.files["media/{path}"] = [] }
+  only = Set<Text>.of(["notes.txt", "D", "C", "B", "A/"])
+  survey = Folders { cards: "media", roots: ["media/D/backups"], only }.survey()
+  expect survey.tops.keys() == [:root(0), :skipped_card("A"), :card("C"), :skipped_card("E")]
+  expect survey.unchecked.into_list() == [
+    ("A", :not_named),
+    ("A/", :no_such_card),
+    ("B", :no_such_card),
+    ("D", :no_such_card),
+    ("E", :not_named),
+    ("notes.txt", :not_folder),
+  ]
+}

@@ -38,6 +38,7 @@ pub fn Follower.warnings(self) -> List<Text> {
   var warnings = List<Text>()
   if @cards_failure is some(reason) { warnings.push("the cards folder can't be read: {reason}") }
   for followed in @followed {
+    if followed.place is :skipped_card(_) { continue }
     reason = followed.watch_failure else continue
     path = @folders.path(followed.place).display()
     warnings.push("changes in {path} are noticed late, since it can't be watched: {reason}")
@@ -129,6 +130,7 @@ pub fn Follower.take_written(edit self) -> Set<FileId> { replace(edit @written, 
 spec fn knows_no_files(inventory: Inventory, place: Place) -> Bool {
   match place {
     :card(name) => inventory.cards.get(name) is some(card) and card.files.is_empty()
+    :skipped_card(name) => inventory.skipped_cards.get(name) is some(card) and card.files.is_empty()
     :root(root) => inventory.roots.get(root) is some(listing) and listing.files.is_empty()
   }
 }
@@ -139,6 +141,7 @@ fn Follower.survey(edit self) -> Bool {
   // Nothing is remembered about a card that has gone, or a path that leads to another folder now.
   claim last Folders.survey(_) returned found
     and (every name, _ in @inventory.cards { found.tops.has(:card(name)) })
+    and (every name, _ in @inventory.skipped_cards { found.tops.has(:skipped_card(name)) })
     and every place, top in found.tops {
       (any known in old @followed { known.place == place and known.top == top })
         or knows_no_files(@inventory, place)
@@ -147,11 +150,12 @@ fn Follower.survey(edit self) -> Bool {
   claim last Folders.survey(_) returned found and @inventory.unchecked == found.unchecked
   claim result or identical(@inventory, old @inventory)
 
-  (survey, card_count) = (@folders.survey(), @inventory.cards.size)
+  (survey, card_count) = (@folders.survey(), @inventory.card_count())
   var has_changed = survey.failure != @cards_failure
   @followed.retain(followed => survey.tops.get(followed.place) is some(top) and top == followed.top)
   @inventory.cards.retain((name, _) => survey.tops.has(:card(name)))
-  if @inventory.cards.size != card_count { has_changed = true }
+  @inventory.skipped_cards.retain((name, _) => survey.tops.has(:skipped_card(name)))
+  if @inventory.card_count() != card_count { has_changed = true }
   for place, top in survey.tops {
     invariant every followed in @followed {
       not _rest.has(followed.place) or any known in old @followed {
@@ -230,6 +234,6 @@ fn Followed.scan(edit self, top: Path, edit listing: Listing) {
   found = scanning.scan(top)
 
   // A rename in mid-scan isn't always reported, so a card is scanned until two scans agree.
-  @needs_scan = @place is :card(_) and not listing.agrees_with(found)
+  @needs_scan = @place is not :root(_) and not listing.agrees_with(found)
   listing.update(found, Clock.monotonic())
 }

@@ -128,6 +128,7 @@ test "cards are followed as they come and go" {
 fn Follower.versions_at(self, place: Place) -> List<Version> {
   match place {
     :card(name) => @inventory.cards[name].files.values()
+    :skipped_card(name) => @inventory.skipped_cards[name].files.values()
     :root(root) => @inventory.roots[root].files.values()
   }
 }

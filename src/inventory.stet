@@ -34,10 +34,10 @@ pub data Listing {
 }
 
 // Backup roots are numbered in the order of the command line.
-pub type Place = card(Text) | root(Size)
+pub type Place = card(Text) | skipped_card(Text) | root(Size)
 
 // Why a name on the board is never checked, though there may be footage behind it.
-pub type Unchecked = link | not_folder
+pub type Unchecked = link | not_folder | not_named | no_such_card
 
 // One that can't be read has no clips.
 pub data Record { clips: Clips = Map(), is_flushed: Bool = false }
@@ -55,6 +55,8 @@ pub data Shelf { records: Map<RecordName, Record> = Map(), problem: Text? = none
 
 pub data Inventory {
   cards: Map<Text, Listing> = Map(),
+  // These are never read or judged. They're listed so that no hard link to one passes for a copy.
+  skipped_cards: Map<Text, Listing> = Map(),
   unchecked: Map<Text, Unchecked> = Map(),  // in order of name
   roots: List<Listing>,
   shelf: Shelf? = none,  // none if no records are kept
@@ -154,10 +156,13 @@ pub fn Inventory.renew(edit self, written: Set<FileId>, now: MonotonicTime) {
   for edit root in @roots { root.renew(written, now) }
 }
 
+pub fn Inventory.card_count(self) -> Int { @cards.size + @skipped_cards.size }
+
 // A card that's new to the inventory starts out empty.
 pub fn Inventory.listing(edit self, place: Place) -> edit Listing {
   match place {
     :card(name) => @cards.get_or_insert(name, Listing {})
+    :skipped_card(name) => @skipped_cards.get_or_insert(name, Listing {})
     :root(root) => @roots[root]
   }
 }

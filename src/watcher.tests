@@ -352,3 +352,36 @@ test "a recorded clip's copy that couldn't be flushed doesn't count, even rename
   io.rename("ssd/A/one", "ssd/again", durable: false)
   for _ in 0..5 { expect watcher.guard_step() == [:at_risk] }
 }
+
+fn only(card: Text) -> Watcher {
+  Watcher(Folders { ..on_set(), only: Set.of([card]) }, settle: 100ms, retry_delay: 3s)
+}
+
+test "nothing is read for a skipped card, and it isn't safe though it has its copies" {
+  var watcher = only("C")
+  for _ in 0..5 { expect watcher.step() == [] and not watcher.has_jobs }
+  expect footage_reads() == 0
+}
+
+test "a hard link to a skipped card's clip isn't a copy until that card has gone" {
+  io.remove("ssd/A/one")
+  io.save("cards/B/one", "red")
+  file_details.make_hard_link("cards/B/one", "ssd/A/one")
+  var watcher = only("A")
+  for _ in 0..5 { expect watcher.step() == [] }
+
+  io.remove_tree("cards/B")
+  for _ in 0..3 {
+    _ = tasks.sleep(6s)
+    _ = watcher.step()
+  }
+
+  expect watcher.step() == ["A"]
+}
+
+test "there's no warning that a skipped card can't be watched" {
+  Fs.max_watches = 0
+  var watcher = only("A")
+  _ = watcher.step()
+  expect watcher.board.text().contains("cards/A") and not watcher.board.text().contains("cards/B")
+}
