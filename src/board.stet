@@ -348,6 +348,11 @@ pub fn Board.unconfirmed(self) -> Board {
   Board { cards, records, warnings: ["a drive is slow to answer"] }
 }
 
+pub fn Board.calls_safe(self, name: Text) -> Bool {
+  shown = printable(name)
+  @cards.any(card => card.name == shown and card.verdict is :safe)
+}
+
 pub fn Board.name_width(self) -> Int {
   @cards.map(card => unicode.display_width(card.name)).max() else 0
 }

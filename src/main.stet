@@ -10,6 +10,7 @@ import ./folders { Folders }
 import ./hashing { Hashing }
 import ./journal
 import ./noticeboard { Notice, Noticeboard }
+import ./printing { printable }
 import ./reading
 import ./recorder
 import ./screen
@@ -43,13 +44,15 @@ data Options {
   records: cli.File?,  // where to record each cleared card, so that its copies stay guarded
   settle: Settle = 2s,  // how long a file must be left alone before it's compared
   once: Bool,  // check what's there, print the board, and exit with 0 only if every card is safe
-}
+  only: List<Text>,  // with --once, ask about just this card, and skip any that isn't named
+} where once or only.is_empty(), "--only needs --once"
 
 Options is cli.Cli {
   cards as "--cards FOLDER"
   backups as "--backup FOLDER"
   records as "--records FOLDER"
   settle as "--settle DURATION"
+  only as "--only NAME"
 }
 
 type Backups = List<cli.File> where it.size >= 2, "has to be given at least twice"
@@ -67,11 +70,18 @@ fn watch<E: Copy>(folders: Folders, settle: Duration, show: concurrent fn() fail
 }
 
 fn check_once(folders: Folders, settle: Duration) {
-  // A script wipes every card on an exit code of 0, so that's for a printed board that's all safe.
+  // On an exit code of 0, a script wipes the cards that it named, or else every card. So that's for
+  // a printed board on which they're all safe.
   claim before tasks.Exit.quit(code) {
     any watcher.check_once(_, _) returned board {
-      spec is_all_safe = board.cards.size > 0
-        and every card in board.cards { card.verdict is :safe }
+      spec is_all_safe = if folders.only.is_empty() {
+        board.cards.size > 0 and every card in board.cards { card.verdict is :safe }
+      } else {
+        every name in folders.only {
+          any card in board.cards { card.name == printable(name) and card.verdict is :safe }
+        }
+      }
+
       spec is_all_kept = every line in board.records { line.status is :kept }
       (code == if not is_all_kept { 3 } else if is_all_safe { 0 } else { 1 })
         and any io.write_stdout(printed) returned _ { printed == board.text().bytes }
@@ -83,7 +93,12 @@ fn check_once(folders: Folders, settle: Duration) {
     board = watcher.check_once(folders, settle)
     io.write_stdout(board.text())
     if board.records.any(line => line.status is not :kept) { tasks.quit(3) }
-    is_all_safe = not board.cards.is_empty() and board.cards.all(card => card.verdict is :safe)
+    is_all_safe = if folders.only.is_empty() {
+      not board.cards.is_empty() and board.cards.all(card => card.verdict is :safe)
+    } else {
+      folders.only.all(name => board.calls_safe(name))
+    }
+
     tasks.quit(if is_all_safe { 0 } else { 1 })
   })
 
@@ -117,6 +132,7 @@ fn main() -> u8 {
     cards: options.cards.path(),
     roots: options.backups.map(root => root.path()),
     records: options.records?.path(),
+    only: Set.of(options.only),
   }
 
   overlap = folders.overlap() catch e { return io.report(2, "safe-to-wipe: {e}") }

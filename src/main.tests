@@ -1297,3 +1297,80 @@ test "the records agree with a model, whatever the assistant does" (actions: Act
     }
   })
 }
+
+const quickly = "{usual_arguments} --settle 50ms"
+
+fn expect_only(more: Str, files: [(Text, Text)], exit_code: u8, lines: Str) {
+  expect_records(files, exit_code, lines, "{quickly} {more}")
+}
+
+test "--only answers for the named cards, and gives every other name a line" with scenarios {
+  scenarios.run(main, autostart: false, () => {
+    for top in ["cards", "raid"] { write_file("{top}/A001/C0001.MP4", "dance\n") }
+    files =
+      copied_twice("B002/C0001.MP4", "chorus\n") + copied_twice("C003/C0001.MP4", "the finale\n")
+    expect_only("--only B002", files, 0, """
+      B002  SAFE TO WIPE  1 of 1 clip verified twice
+      A001  DO NOT WIPE   not named, so it isn't checked
+      C003  DO NOT WIPE   not named, so it isn't checked
+      """)
+
+    expect_only("--only C003 --only A001 --only C003", [], 1, """
+      C003  SAFE TO WIPE  1 of 1 clip verified twice
+      A001  DO NOT WIPE   0 of 1 clip verified twice
+      B002  DO NOT WIPE   not named, so it isn't checked
+
+      A001 is held up by:
+        C0001.MP4  raid: verified; ssd: no copy
+      """)
+
+    expect_only("--only B002 --only B00", [("cards/B.txt", "call sheet, day 2\n")], 1, """
+      B002   SAFE TO WIPE  1 of 1 clip verified twice
+      A001   DO NOT WIPE   not named, so it isn't checked
+      B.txt  DO NOT WIPE   not a folder, so it isn't checked
+      B00    DO NOT WIPE   no such card
+      C003   DO NOT WIPE   not named, so it isn't checked
+      """)
+
+    expect_only("--only B.txt", [], 1, """
+      A001   DO NOT WIPE   not named, so it isn't checked
+      B.txt  DO NOT WIPE   not a folder, so it isn't checked
+      B002   DO NOT WIPE   not named, so it isn't checked
+      C003   DO NOT WIPE   not named, so it isn't checked
+      """)
+  })
+}
+
+test "--only is refused without --once, before anything is made" with scenarios {
+  on_set(() => {
+    result = run_command("{with_records} --only A")
+    expect result.exit_code == 2 and result.stdout == ""
+    expect result.stderr.contains("--only needs --once") and not names_in(".").has("records")
+  })
+}
+
+test "only a card's exact name names it" with scenarios {
+  on_set(() => {
+    write_file("ssd/take 2", "other dance")
+    for name in ["", ".", "a", "A/", "./A", "cards/A", "A/DCIM", "A,A"] {
+      result = run_command("{quickly} --once --only={name}")
+      expect result.exit_code == 1 and result.stdout.lines().size == 2
+      expect result.stdout.contains("no such card") and result.stdout.contains("not named")
+    }
+  })
+}
+
+test "a named card isn't there if the cards folder isn't" with scenarios {
+  on_set(() => {
+    remove_tree("cards")
+    expect run_command("{quickly} --once --only A") == CommandResult {
+      exit_code: 1,
+      stdout: """
+        A  DO NOT WIPE   no such card
+
+        Warning: the cards folder can't be read: no such file or folder
+
+        """,
+    }
+  })
+}
