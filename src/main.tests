@@ -1374,3 +1374,67 @@ test "a named card isn't there if the cards folder isn't" with scenarios {
     }
   })
 }
+
+test "--only saves and checks just the named cards' records, even for a card that's gone"
+    with scenarios {
+  rehearsal = line_for("C0001.MP4", "rehearsal\n")
+  scenarios.run(main, autostart: false, () => {
+    write_file("records/B002.1.record", rehearsal)
+    write_file("raid/old/take1.mp4", "rehearsal\n")
+    files = copied_twice("A001/C0001.MP4", "dance\n") + copied_twice("B002/C0001.MP4", "chorus\n")
+    expect_only("--records records --only A001", files, 0, """
+      A001  SAFE TO WIPE  1 of 1 clip verified twice
+      B002  DO NOT WIPE   not named, so it isn't checked
+
+      Records:
+      A001.1  KEPT          1 of 1 clip verified twice
+      """)
+    expect names_in("records") == ["A001.1.record", "B002.1.record"]
+    expect read_file("records/B002.1.record") == rehearsal
+
+    expect_only("--records records --only B002", [], 3, """
+      B002  SAFE TO WIPE  1 of 1 clip verified twice
+      A001  DO NOT WIPE   not named, so it isn't checked
+
+      Records:
+      B002.1  AT RISK       0 of 1 clip verified twice
+      B002.2  KEPT          1 of 1 clip verified twice
+
+      B002.1 is short of copies:
+        C0001.MP4  raid: verified as old/take1.mp4; ssd: no copy
+      """)
+
+    write_file("records/C003.1.record", line_for("C0001.MP4", "the finale\n"))
+    for top in ["raid", "ssd"] { write_file("{top}/finale.mp4", "the finale\n") }
+    expect_only("--records records --only C003", [], 1, """
+      A001  DO NOT WIPE   not named, so it isn't checked
+      B002  DO NOT WIPE   not named, so it isn't checked
+      C003  DO NOT WIPE   no such card
+
+      Records:
+      C003.1  KEPT          1 of 1 clip verified twice
+      """)
+  })
+}
+
+test "a hard link to a skipped card's clip doesn't keep a named card's record" with scenarios {
+  scenarios.run(main, autostart: false, () => {
+    for path in ["cards/B/C1", "raid/C1"] { write_file(path, "dance") }
+    make_folders("ssd")
+    main_host().run_function(() => {
+      file_details.make_hard_link("cards/B/C1", "ssd/C1") catch e { panic("{e}") }
+    })
+
+    write_file("records/A.1.record", line_for("C1", "dance"))
+    expect_only("--records records --only A", [], 3, """
+      A  DO NOT WIPE   no such card
+      B  DO NOT WIPE   not named, so it isn't checked
+
+      Records:
+      A.1  AT RISK       0 of 1 clip verified twice
+
+      A.1 is short of copies:
+        C1  raid: verified as C1; ssd: no copy
+      """)
+  })
+}

@@ -50,7 +50,7 @@ pub fn Recorder.of(folders: Folders) -> Recorder? {
   Recorder { folders, path: try folders.records }
 }
 
-// Reads every record again. If the folder can't be listed, the last ones that were read stay on
+// Reads the records again. If the folder can't be listed, the last ones that were read stay on
 // the shelf, since their footage still needs guarding.
 pub fn Recorder.refresh(edit self, edit shelf: Shelf) {
   {
@@ -62,10 +62,13 @@ pub fn Recorder.refresh(edit self, edit shelf: Shelf) {
   }
 }
 
+// Leaves out the records of the cards that are skipped.
 fn Recorder.list(self) -> List<RecordName> {
   check_place(@folders, @path)
   file_names = io.list_names(@path) catch e { fail unavailable("read", e) }
-  file_names.filter_map(name => RecordName.of_file(name))
+  file_names
+    .filter_map(name => RecordName.of_file(name))
+    .filter(name => not @folders.skips(name.card))
 }
 
 // Saves a record of these clips, and reads it back onto the shelf. If it fails, the shelf still has
