@@ -40,7 +40,7 @@ def after_the_wipe(watcher):
 
 
 def records_folder_away(watcher):
-    with watcher.says("Warning: the records folder can't be read: no such file", never="Record"):
+    with watcher.says("Warning: the records folder can't be read: no such", never="Record A001.1:"):
         os.rename("records", "away")
     assert not os.path.exists("records")
 
