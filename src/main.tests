@@ -1438,3 +1438,58 @@ test "a hard link to a skipped card's clip doesn't keep a named card's record" w
       """)
   })
 }
+
+// The ticket's line for a name, and the group of lines that it's in.
+fn line_with_only(found: Entry?, is_named: Bool) -> (Entry, Str)? {
+  if found is some(entry) and entry.line is some(usual) {
+    if entry is not :safe_card | :held_card | :empty_card { return (Entry.copied_file, usual) }
+    if is_named { return (entry, usual) }
+    return (Entry.copied_file, "DO NOT WIPE   not named, so it isn't checked")
+  }
+
+  if is_named { (Entry.copied_file, "DO NOT WIPE   no such card") } else { none }
+}
+
+test "--only agrees with a model, whatever is there and whatever is named" (
+  drawn: [(Entry?, Bool); 3],
+) with scenarios {
+  set_time_limit(120s)
+  files: List<(Str, [u8])> = [("raid/1", "red"), ("ssd/1", "red"), ("elsewhere/clip", "red")]
+  scenarios.run(main, autostart: false, files: files, () => {
+    write_file("cards/A2/clip", "red")
+    var arguments = "{with_records} --once --only A2", exit_code: u8 = 0
+    var rows: List<(Int, Text)> = [(0, "A2  SAFE TO WIPE  1 of 1 clip verified twice")]
+    var recorded: List<Text> = ["A2.1.record"]
+    for index, name in [".a", "A1", "c3"] {
+      (found, is_named) = drawn[index]
+      if found is some(entry) {
+        main_host().run_function(() => make_entry("cards/{name}", entry) catch e { panic("{e}") })
+        if entry is :backup_drive { arguments.add(" --backup cards/{name}/backups") }
+      }
+
+      if is_named {
+        arguments.add(" --only {name}")
+        if found == :safe_card { recorded.push("{name}.1.record") } else { exit_code = 1 }
+      }
+
+      (group, line) = line_with_only(found, is_named) else continue
+      rows.push((Int(group), "{name}  {line}"))
+    }
+
+    result = run_command(arguments)
+    expect result.stdout.cut_text("\n\n").0 == rows.sorted().map(row => row.1).join("\n")
+    expect result.exit_code == exit_code and names_in("records") == recorded.sorted()
+  })
+}
+
+test "whatever fails, --only clears neither a skipped card nor a named one that lacks a copy"
+    with scenarios {
+  set_time_limit(120s)
+  on_set(() => {
+    write_file("cards/B/C1.MP4", "first dance")
+    make_folders("records")
+    result = simulate(() => run_command("{with_records} --once --only A"))
+    expect result.exit_code != 0 and not result.stdout.contains("SAFE")
+    expect names_in("records").is_empty()
+  })
+}
