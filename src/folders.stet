@@ -77,6 +77,13 @@ pub data Survey {
 }
 
 pub fn Folders.survey(self) -> Survey {
+  // With --only, no other card is passed on to be judged, and each name gets a line.
+  claim every name: Text {
+    if result.tops.has(:card(name)) { @only.is_empty() or @only.has(name) }
+  }
+
+  claim every name in @only { result.tops.has(:card(name)) or result.unchecked.has(name) }
+
   var survey = Survey {}
   for root, path in @roots {
     metadata = file_details.metadata(path, true) catch _ { none }
@@ -90,6 +97,11 @@ pub fn Folders.survey(self) -> Survey {
 
 // Gives a line to each of these names that would have none.
 fn Survey.add_missing(edit self, names: Set<Text>) {
+  claim every name: Text {
+    @unchecked.has(name)
+      == ((old @unchecked).has(name) or (names.has(name) and not @tops.has(:card(name))))
+  }
+
   missing = names.filter(name => not @tops.has(:card(name)) and not @unchecked.has(name))
   if missing.is_empty() { return }
 

@@ -20,13 +20,18 @@ type Followed {
 }
 
 pub type Follower {
-  folders: Folders,
+  pub readonly folders: Folders,
   pub readonly inventory: Inventory,
   recorder: Recorder?,
   followed: List<Followed> = [],
   cards_failure: Text? = none,
   written: Set<FileId> = Set(),
 }
+  // A skipped card is never among those that are judged.
+  claim every name, _ in @inventory.cards { not @folders.skips(name) }
+  claim every followed in @followed {
+    if followed.place is :card(name) { not @folders.skips(name) }
+  }
 
 pub fn Follower.new(folders: Folders) -> Follower {
   var inventory = Inventory(folders.roots.size)
@@ -60,7 +65,10 @@ pub fn Follower.sweep(edit self) {
 }
 
 // If this fails, the inventory still has no record that serves the card, and so it's held up.
-pub fn Follower.save_record(edit self, card: Str, clips: Clips) {
+pub fn Follower.save_record(edit self, card: Text, clips: Clips) {
+  // A skipped card is never recorded.
+  proved require @folders.only.is_empty() or @folders.only.has(card)
+
   if edit @recorder is some(recorder) and edit @inventory.shelf is some(shelf) {
     recorder.save(edit shelf, card, clips) catch _ {}
   }

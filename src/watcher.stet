@@ -54,6 +54,13 @@ pub fn check_once(folders: Folders, settle: Duration) -> Frozen<Board> {
   claim last Watcher.round(watcher) returned _
     and result.is_right(watcher.follower.inventory, watcher.evidence)
 
+  // A skipped card is never called safe.
+  claim folders.only.is_empty() or every card in result.cards {
+    if card.verdict is :safe {
+      any name in folders.only { card.name == printable(name) }
+    }
+  }
+
   // As on the live board, every change that was reported over 5 s ago has been taken in.
   claim last Watcher.round(watcher) returned _
     and last Clock.monotonic returned now
