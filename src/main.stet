@@ -44,7 +44,8 @@ data Options {
   records: cli.File?,  // where to record each cleared card, so that its copies stay guarded
   settle: Settle = 2s,  // how long a file must be left alone before it's compared
   once: Bool,  // check what's there, print the board, and exit with 0 only if every card is safe
-  only: List<Text>,  // with --once, ask about just this card, and skip any that isn't named
+  // with --once, check just the named cards, and exit with 0 only if they're safe
+  only: List<Text>,
 } where once or only.is_empty(), "--only needs --once"
 
 Options is cli.Cli {
