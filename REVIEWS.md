@@ -72,3 +72,69 @@ These follow README.md and NOTES.md, but could hurt. Each was seen.
 
 Not counted as a bug, since no crew would have one: a sparse file of 2^60 bytes under a root makes the
 program panic.
+
+## 2027-01-07, at 22d9506
+A second review of the same code, mostly of drives that fail. Three more bugs were found, and the first
+calls a card safe when it isn't. Each was seen with failures that `strace` injected into the built
+program, not on a real failing drive.
+
+**Tried:** slow and failing reads and saves; failing lookups, listings, flushes and inotify calls; a
+kill in mid-save, and a restart; files and folders without read permission; signals, lost output and
+odd command lines under `--once`; the records folder replaced or relinked, and the working folder
+renamed; the journal written into a card and a root; 240,000 frames that share 200 names; 1,000 renamed
+frames among 200,000 of their size; a large copy beside a safe card; and scrolling, resizing and
+suspending the screen. Real mounts, FAT cards and other users' files are still untried.
+
+### Bugs
+Each run has `--cards cards --backup raid --backup ssd`.
+
+1. **A clip that's listed but can't be looked up is left out, and its card is SAFE TO WIPE.**
+   - Input: cards/A001 has C1.MP4, which is in both roots, and C2.MP4, which is in neither. The folder
+     lists C2.MP4 every time, but every lookup of it answers "no such file", as can happen on a damaged
+     card: `strace -f -P C2.MP4 -e inject=newfstatat:error=ENOENT tmp/main … --once`.
+   - Right: DO NOT WIPE, held up by C2.MP4, and exit code 1, as with `error=EIO`. NOTES.md's rule 5 is
+     "A card that can't be read in full is never called safe". It can be told from a clip that was just
+     removed, since each later scan lists the name again.
+   - Seen: `A001  SAFE TO WIPE  1 of 1 clip verified twice`, and exit code 0, with no word of C2.MP4.
+     With `--records`, it saved a record of the one clip, and called that KEPT. The live watcher still
+     said SAFE TO WIPE after 20 s and six failed lookups.
+
+2. **Two files that are slow to fail stop the live watcher from clearing a good card.**
+   - Input: A001 has two clips of 100 KB, and B002 has one of 10 MB. All are in both roots. Each try at
+     reading one of A001's clips fails after 8 s, as at a bad sector: give `strace -f` a `-P` for each
+     one's whole path, and `-e inject=preadv2:error=EIO:delay_enter=4s` (a try makes two calls).
+   - Right: A001 is held up, and B002 is cleared. `--once` does so in 18 s. So does the live watcher
+     with just one bad clip (10 s), or if the reads fail at once (2.4 s). NOTES.md puts first the cards
+     that can be finished.
+   - Seen: B002 still said `raid: being checked; ssd: being checked` when the run was stopped at 120 s.
+     The two bad clips were being tried by turns. It's the same if the bad files are ssd's copies, and,
+     in a run of 30 s, if a try takes 4 s.
+
+3. **`--once` never answers while a record's save takes over 5 s to fail.**
+   - Input: A001 and Z009 each have a clip that's in both roots, and Z009 has its record already. Each
+     write of a record fails after 6 s, as on a dying drive: `strace -f -e
+     inject=pwrite64:error=EIO:delay_enter=6s tmp/main … --records records --once`.
+   - Right: Z009 is safe, A001 says `its record can't be saved`, as README.md has it, and the exit code
+     is 1. That's what happens with a delay of 1 s. NOTES.md lets `--once` wait for a drive, but this one
+     has answered.
+   - Seen: it tried the save 14 times, and had printed nothing when it was stopped at 90 s. The live
+     watcher didn't clear Z009 in 25 s. With no failure at all, `--once` also printed nothing in 30 s
+     while another watcher was paused in the middle of saving that record.
+
+### For the owner to decide
+Each was seen, and none goes against README.md or NOTES.md.
+- **A second `--cards` silently replaces the first,** though `--backup` and `--only` add up. With an
+  uncopied card in `other`, `--cards other --cards cards --once` exits with 0.
+- **Ordinary copying can withdraw every card's credit under a root.** With 100,000 archived files in
+  each root, `cp -a` of another card's 20,000 frames of 50 KB into ssd, which took about 1.2 s, sent a
+  safe card back to DO NOT WIPE and its record to CHECKING, three times in four. They stay so until
+  they're read again. README.md warns of this only for removing a huge folder.
+- **Frames that are alike needn't be copied.** A card had five identical black frames and an empty
+  C1.MP4. Each root had one frame, and an unrelated empty file. It was `6 of 6 clips verified twice`.
+  Without `--records`, nothing says after the wipe which frames are missing from the sequence.
+- **An unrelated open file puts off a record's alarm.** With a file of the clip's size held open for
+  writing in ssd, removing ssd's copy gave only CHECKING, with no list. AT RISK came once that file was
+  closed, 20 s later.
+- **Asking twice gets past a failed flush.** After ssd's copy failed its flush with "the disk is full",
+  `--once` exited with 1. The next run, whose flush reported nothing, said SAFE TO WIPE. A wipe script
+  that retries would wipe the card.
