@@ -385,3 +385,46 @@ test "there's no warning that a skipped card can't be watched" {
   _ = watcher.step()
   expect watcher.board.text().contains("cards/A") and not watcher.board.text().contains("cards/B")
 }
+
+// A damaged card, whose folder lists a name that no lookup finds.
+type Damaged { name: Text }
+
+Damaged is FileInfo {
+  fn stat(self, at: system.At, follow: Bool) -> FileInfo.stat {
+    if at is :below(_, path) and path.ends_with(@name) { return :failed(:missing) }
+    FileInfo.stat(at, follow)
+  }
+
+  forward stat_of,
+    id_of,
+    open_parent,
+    read_folder,
+    read_names,
+    read_link_in,
+    disk_space,
+    get_attribute,
+    read_attributes,
+    check_access,
+    has_writer_in,
+    real_path_of,
+    take_cause,
+    forget_causes,
+    are_new_files_private
+}
+
+test "a clip or a folder that's listed but never found holds up its card, which isn't recorded" {
+  (name, path) = each(("C2.MP4", "cards/A/C2.MP4"), ("DCIM", "cards/A/DCIM/C2.MP4"))
+  Fs.files[path] = "never copied".bytes
+  io.make_folders("records")
+  var watcher = Watcher(with_records(), settle: 100ms, retry_delay: 3s)
+  with FileInfo = Damaged { name } {
+    for _ in 0..40 {
+      expect watcher.guard_step() == [] and watcher.safe_cards.is_empty()
+    }
+  }
+
+  shown = watcher.board.text()
+  expect shown.contains("A  DO NOT WIPE   1 of 1 clip verified twice, and some of it can't be")
+  expect shown.contains("A is held up by:\n  {name}  can't be checked: no such file or folder\n")
+  expect io.list_names("records").is_empty()
+}

@@ -1,5 +1,5 @@
 """Helps the scripts that act while the built program watches."""
-import contextlib, os, subprocess, threading, time
+import contextlib, os, shutil, subprocess, sys, threading, time
 from pathlib import Path
 
 PROGRAM = os.environ["PROGRAM"]
@@ -49,6 +49,15 @@ def poke(path, at, byte):
         file.seek(at)
         file.write(bytes([byte]))
     os.utime(path, ns=(before.st_atime_ns, before.st_mtime_ns))
+
+
+def strace(paths, fault):
+    """The start of a command whose calls on these paths fail. Skips the script if it can't trace."""
+    command = ["strace", "-f", "-o", os.devnull]
+    if not shutil.which("strace") or subprocess.run([*command, "true"]).returncode != 0:
+        Path(os.environ["SKIP_FILE"]).write_text("strace can't be used here")
+        sys.exit(0)
+    return [*command, *(f"--trace-path={path}" for path in paths), f"--inject={fault}"]
 
 
 def play(scenes, *more):
