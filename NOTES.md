@@ -34,7 +34,8 @@ The rest:
 - A card with no files is EMPTY and not safe, since a card that isn't mounted looks the same.
 - Any change on a card makes it DO NOT WIPE until it has been quiet for 0.2 s, since a clip that's
   being renamed can be missed.
-- A symbolic link, pipe or device on a card holds it up, as something that can't be checked.
+- A symbolic link, pipe or device on a card holds it up, as something that can't be checked. So does
+  a name that its folder goes on listing, though a lookup answers "no such file".
 - A line for something in the cards folder that isn't a folder has no list under it, and changes no
   card's verdict. Such lines come after the cards that are held up and before the empty ones, in order
   of name. A link there is never followed, and has its line even if it leads to a backup root.

@@ -147,6 +147,7 @@ test "a card with an uncopied clip is never safe or empty, whenever that's renam
     for _ in 0..3 {
       _ = watcher.step()
       expect watcher.board.cards.any(card => card.name == "B" and card.verdict is :hold)
+      expect not watcher.board.text().contains("can't be checked")
     }
   }
 }
