@@ -1493,3 +1493,39 @@ test "whatever fails, --only clears neither a skipped card nor a named one that 
     expect names_in("records").is_empty()
   })
 }
+
+test "a second --cards is refused, even for the same folder" with scenarios {
+  scenarios.run(main, autostart: false, () => {
+    for (path, contents) in copied_twice("A001/C0001.MP4", "dance\n") { write_file(path, contents) }
+    write_file("other/B002/C0001.MP4", "chorus\n")
+    for arguments in ["--cards other {quickly} --once", "{quickly} --once --cards cards"] {
+      result = run_command(arguments)
+      expect result.exit_code == 2 and result.stdout == "" and result.stderr.contains("--cards")
+    }
+  })
+}
+
+test "a second --records is refused, and makes nothing" with scenarios {
+  scenarios.run(main, autostart: false, () => {
+    for (path, contents) in copied_twice("A001/C0001.MP4", "dance\n") { write_file(path, contents) }
+    finale = line_for("C0001.MP4", "the finale\n")
+    write_file("day1/Z009.1.record", finale)
+    write_file("raid/finale.mp4", "the finale\n")
+    result = run_command("{quickly} --records day1 --records day2 --once")
+    expect result.exit_code == 2 and result.stdout == "" and result.stderr.contains("--records")
+    expect not names_in(".").has("day2") and names_in("day1") == ["Z009.1.record"]
+    expect read_file("day1/Z009.1.record") == finale
+
+    expect_only("--records day1 --only A001 --only Z009", [], 3, """
+      A001  SAFE TO WIPE  1 of 1 clip verified twice
+      Z009  DO NOT WIPE   no such card
+
+      Records:
+      Z009.1  AT RISK       0 of 1 clip verified twice
+      A001.1  KEPT          1 of 1 clip verified twice
+
+      Z009.1 is short of copies:
+        C0001.MP4  raid: verified as finale.mp4; ssd: no copy
+      """)
+  })
+}
