@@ -1529,3 +1529,43 @@ test "a second --records is refused, and makes nothing" with scenarios {
       """)
   })
 }
+
+// What can be added to a command line that's right. None of it changes card A's verdict.
+table Extra     | option: Str | words: Str {
+  same_cards    | "--cards"   | "--cards cards"
+  other_cards   | "--cards"   | "--cards=other"
+  records       | "--records" | "--records day1"
+  other_records | "--records" | "--records=day2"
+  backup        | "--backup"  | "--backup van"
+  settle        | "--settle"  | "--settle 60ms"
+  once          | "--once"    | "--once"
+  only          | "--only"    | "--only=--cards --only A --once"
+}
+
+type Extras = List<Extra> where it.size <= 3
+
+test "a command line is refused just when a folder that it names would be ignored" (
+  before: Extras,
+  after: Extras,
+) with scenarios {
+  set_time_limit(120s)
+  extras = before + after
+  if extras.count(extra => extra is :backup) > 1 { return }  // Those roots would overlap.
+  on_set(() => {
+    write_file("ssd/take 2", "other dance")
+    folders = names_in(".")
+    words = before.map(extra => extra.words) + [quickly] + after.map(extra => extra.words)
+    process = start_command(words.join(" "))
+    wait(2s)
+
+    options = extras.map(extra => extra.option) + ["--cards"]
+    repeated =
+      ["--cards", "--records"].filter(option => options.count(given => given == option) > 1)
+    if repeated.is_empty() {
+      expect process.stdout().contains("SAFE TO WIPE") and process.exit_code() != 2
+    } else {
+      expect process.exit_code() == 2 and process.stdout() == "" and names_in(".") == folders
+      expect repeated.any(option => process.stderr().contains(option))
+    }
+  })
+}
