@@ -59,6 +59,14 @@ Options is cli.Cli {
 type Backups = List<cli.File> where it.size >= 2, "has to be given at least twice"
 type Settle = Duration where it > 0s, "has to be more than 0s"
 
+// `cli.read` keeps only the last of these, so the other folder would never be checked. Its
+// `reject_repeats` would refuse a second --settle too. A value that starts with a dash has to be
+// joined to its option, so none is counted here.
+fn repeated_folder_option() -> Text? {
+  given = Env.args().map(argument => copy argument.cut('=').0)
+  ["--cards", "--records"].first_where(option => given.count(name => name == option) > 1)
+}
+
 // Each part has a thread, so that reading a long clip doesn't delay noticing a change, and a drive
 // that hangs doesn't freeze the board. For the same reason, the program ends without waiting for
 // the other threads. A record that's being saved then is whole or absent.
@@ -129,6 +137,10 @@ fn run(options: Options, folders: Folders) {
 
 fn main() -> u8 {
   options = cli.read<Options>(program) catch e { return cli.report(e) }
+  if repeated_folder_option() is some(option) {
+    return cli.report(cli.invalid(program, "{system.unquoted_line(option)} can only be given once"))
+  }
+
   folders = Folders {
     cards: options.cards.path(),
     roots: options.backups.map(root => root.path()),
