@@ -429,3 +429,75 @@ test "a clip or a folder that's listed but never found holds up its card, which 
   expect shown.contains("A is held up by:\n  {name}  can't be checked: no such file or folder\n")
   expect io.list_names("records").is_empty()
 }
+
+// Another program moves folders on the ssd, each just before a numbered look at a name or a folder.
+data Move { before_call: Int, from: Text, to: Text }
+shared type Mover { moves: List<Move>, calls: Int = 0 }
+
+fn Mover.count_call(edit self) {
+  for move in @moves {
+    if move.before_call == @calls {
+      move_on_ssd(move.from, move.to) catch e { panic("{e}") }
+    }
+  }
+
+  @calls += 1
+}
+
+fn move_on_ssd(from: Str, to: Str) {
+  io.Folder.open_to_edit("ssd").with_parent(from, (source, name) => {
+    io.Folder.open_to_edit("ssd").with_parent(to, (target, new_name) => {
+      expect FileControl.rename_new_in(source.handle, name, target.handle, new_name) is :done
+    })
+  })
+}
+
+Mover is FileInfo {
+  fn stat(edit self, at: system.At, follow: Bool) -> FileInfo.stat {
+    @count_call()
+    FileInfo.stat(at, follow)
+  }
+
+  fn stat_of(edit self, file: system.OpenFile) -> FileInfo.stat_of {
+    @count_call()
+    FileInfo.stat_of(file)
+  }
+
+  fn read_folder(edit self, folder: system.OpenFile) -> FileInfo.read_folder {
+    @count_call()
+    FileInfo.read_folder(folder)
+  }
+
+  forward id_of,
+    open_parent,
+    read_names,
+    read_link_in,
+    disk_space,
+    get_attribute,
+    read_attributes,
+    check_access,
+    has_writer_in,
+    real_path_of,
+    take_cause,
+    forget_causes,
+    are_new_files_private
+}
+
+// Runs a round that begins with a sweep, and reads nothing.
+fn Watcher.sweep_now(edit self) {
+  @next_sweep = MonotonicTime.distant_past()
+  @round()
+}
+
+test "a folder that's renamed in the middle of a sweep keeps its credit" {
+  set_time_limit(120s)
+  Fs.files["ssd/2026/old"] = []
+  var watcher = recording()
+  shown = watcher.board.text()
+  with FileInfo = Mover { moves: [Move { before_call: each(0..70), from: "A", to: "Song 00" }] } {
+    for _ in 0..2 {
+      watcher.sweep_now()
+      expect watcher.board.text() == shown
+    }
+  }
+}
