@@ -468,6 +468,12 @@ Mover is FileInfo {
     FileInfo.read_folder(folder)
   }
 
+  fn has_writer_in(edit self, folder: system.OpenFile, name: [u8]) -> FileInfo.has_writer_in {
+    answer = FileInfo.has_writer_in(folder, name)
+    @count_call()
+    answer
+  }
+
   forward id_of,
     open_parent,
     read_names,
@@ -476,7 +482,6 @@ Mover is FileInfo {
     get_attribute,
     read_attributes,
     check_access,
-    has_writer_in,
     real_path_of,
     take_cause,
     forget_causes,
@@ -499,5 +504,107 @@ test "a folder that's renamed in the middle of a sweep keeps its credit" {
       watcher.sweep_now()
       expect watcher.board.text() == shown
     }
+  }
+}
+
+// Places for a folder, which a scan reaches before and after one another.
+table Slot | path: Str {
+  first    | "0"
+  archived | "2026/day/A"
+  original | "A"
+  next     | "B"
+  in_song  | "Songs/A"
+  last     | "z"
+}
+
+type Gap = Int where 0 <= it < 12
+type Shuffle = List<(Gap, Bool, Slot)> where 1 <= it.size <= 3
+
+// Returns moves of card A's folder and card B's to slots that are free.
+fn shuffled(shuffle: Shuffle, first_call: Int) -> List<Move> {
+  var slots = [Slot.original, :next], moves = List<Move>(), before_call = first_call
+  for (gap, is_a, to) in shuffle {
+    if slots.has(to) { continue }
+    before_call += gap
+    moves.push(Move {
+      before_call,
+      from: replace(edit slots[if is_a { 0 } else { 1 }], to).path,
+      to: to.path,
+    })
+  }
+
+  moves
+}
+
+// Returns a watcher that has recorded and cleared both cards.
+fn guarding_both() -> Watcher {
+  for path in ["2026/day/old", "Songs/notes"] { Fs.files["ssd/{path}"] = [] }
+  Fs.files["ssd/B/two"] = "tan".bytes
+  io.make_folders("records")
+  var watcher = Watcher(with_records(), settle: 100ms, retry_delay: 3s)
+  for _ in 0..3 { _ = watcher.guard_step() }
+  expect watcher.guard_step() == [:kept, :kept] and watcher.safe_cards.size == 2
+  watcher
+}
+
+test "moving folders within a root changes nothing, wherever and whenever they go" (
+  shuffle: Shuffle,
+) {
+  set_time_limit(120s)
+  moves = shuffled(shuffle, first_call: 3 * each(3..20))
+  Fs.max_watches = each(none, some(0))
+  var watcher = guarding_both()
+  shown = watcher.board.text()
+  with FileInfo = Mover { moves } {
+    for _ in 0..3 {
+      watcher.sweep_now()
+      expect watcher.board.text() == shown and not watcher.has_jobs
+    }
+  }
+}
+
+test "a folder that leaves in the middle of a sweep raises the alarm at once" {
+  set_time_limit(120s)
+  Fs.files["ssd/.Trash/old"] = []
+  Fs.files["ssd/#recycle/old"] = []
+  var watcher = recording()
+  moves = [Move { before_call: each(0..70), from: "A", to: each(".Trash/A", "#recycle/A") }]
+  with FileInfo = Mover { moves } { watcher.follower.sweep() }
+  if io.exists("ssd/A") { return }  // The sweep had ended by then.
+  watcher.round()
+  expect watcher.safe_cards.is_empty() and watcher.board.records[0].status == :at_risk
+}
+
+test "renaming that never lets up raises no alarm, and the credit is back once it stops" {
+  set_time_limit(120s)
+  var watcher = guarding_both()
+  (gap, other) = (each(1, 2, 3, 5, 8, 13), each(Slot.first, :archived, :in_song).path)
+  moves = List.filled_by(600 / gap, turn => {
+    (from, to) = if turn % 2 == 0 { ("A", other) } else { (other, "A") }
+    Move { before_call: turn * gap, from, to }
+  })
+
+  with FileInfo = Mover { moves } {
+    for _ in 0..12 {
+      watcher.sweep_now()
+      expect watcher.safe_cards.has("B")
+      expect watcher.board.records.all(line => line.status is not :at_risk)
+    }
+  }
+
+  for _ in 0..5 { _ = watcher.guard_step() }
+  expect watcher.guard_step() == [:kept, :kept] and watcher.safe_cards.size == 2
+}
+
+test "a single check credits a copy whose folder is renamed, whenever that is" {
+  set_time_limit(120s)
+  io.remove_tree("cards/B")
+  io.make_folders("records")
+  with FileInfo = Mover { moves: [Move { before_call: each(0..200), from: "A", to: "Song 3" }] } {
+    tasks.limit_waits(10s, () => {
+      (shown, _) =
+        tasks.all(() => check_once(with_records(), 100ms), () => checker.run(with_records()))
+      expect shown.calls_safe("A") and shown.records.map(line => line.status) == [:kept]
+    })
   }
 }
