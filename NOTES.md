@@ -21,6 +21,7 @@ None.
 13. A record never replaces a card's byte-for-byte comparison, and one at risk holds up no card.
 14. With `--only`, exit code 0 means that every named card is there and SAFE TO WIPE.
 15. A skipped card is never called safe or recorded.
+16. Renaming a folder within a root costs its copies no credit, unless renaming never lets up.
 
 ## Other rules
 The owner has decided these five:
@@ -48,7 +49,9 @@ The rest:
   hard link there. Moving a copy there withdraws it as promptly as removing it, and it can count
   again once it's moved out. A folder of a trash's name is ordinary on a card, or deeper in a root.
 - Renaming a file, linking it, or changing its mode or times withdraws its credit until it has been
-  compared again, since that can't be told from an edit. Renaming a folder within a root doesn't.
+  compared again, since that can't be told from an edit.
+- While a root's folders are renamed too fast for a scan to trace them, any clip may have a copy there.
+  So a record that needs just that copy is CHECKING, and a record's list says `being checked` for it.
 - Nothing but the records is remembered between runs, or about a card or a drive that's been away.
   If Linux drops its reports of changes for a card or a root, all of that one is read again.
 - Changes that Linux doesn't report are found by a sweep of every folder. There's one every 5 s, or

@@ -9,6 +9,9 @@ import ./record { Clips }
 import ./recorder { Recorder }
 import ./scanning
 
+// Renaming that never lets up mustn't keep a scan from ending, and so delay a withdrawal.
+const max_extra_looks = 8
+
 // A card or a root. Each has its own inotify watch, which Linux ends when the drive is unmounted.
 type Followed {
   place: Place,
@@ -205,7 +208,10 @@ fn Followed.catch_up(edit self, top: Path, edit listing: Listing, edit written: 
       :created | :removed | :metadata_changed | :moved_away | :moved_here => {}
     }
 
-    if change.is_folder or path.is_empty() { @needs_scan = true } else { paths.add(path) }
+    // A file that was listed in a folder that had moved needn't have changed, and the folder may
+    // have moved again since.
+    is_about_folder = change.is_folder or change.was_listed or path.is_empty()
+    if is_about_folder { @needs_scan = true } else { paths.add(path) }
   }
 
   // A path may have led to one file when it was written, and lead to another by now.
@@ -239,9 +245,10 @@ fn Followed.scan(edit self, top: Path, edit listing: Listing) {
     }
   }
 
-  found = scanning.scan(top)
-
-  // A rename in mid-scan isn't always reported, so a card is scanned until two scans agree.
-  @needs_scan = @place is not :root(_) and not listing.agrees_with(found)
+  // A rename in mid-scan isn't always reported, so a card is scanned until two scans agree. A root
+  // can't wait for another scan, since a copy that's missed by this one loses its credit.
+  is_root = @place is :root(_)
+  found = scanning.scan(top, extra_looks: if is_root { max_extra_looks } else { 0 })
+  @needs_scan = if is_root { found.may_be_changing } else { not listing.agrees_with(found) }
   listing.update(found, Clock.monotonic())
 }

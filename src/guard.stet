@@ -116,11 +116,20 @@ fn with_risk(plan: RecordPlan, custody: Custody, searches: [Search]) -> RecordPl
   RecordPlan { ..plan, status: :at_risk, shortages }
 }
 
-// Whether a clip would have two copies if every file of its size that's waiting matched.
+// Whether a clip would have two copies if every file of its size that's waiting matched, and each
+// root that couldn't be listed in full had one.
 fn may_have_two(clip: Fingerprint, custody: Custody, searches: [Search]) -> Bool {
   var credits = copy custody.credits(clip)
   for search in searches { credits.extend(search.waiting_of_size(clip.size)) }
-  has_independent_pair(credits)
+  if has_independent_pair(credits) { return true }
+
+  // A copy that hasn't been seen is independent of any under another root.
+  var roots = Set.of(credits.map(credit => credit.root))
+  for root, search in searches {
+    if search.may_be_incomplete { roots.add(root) }
+  }
+
+  roots.size >= 2 and searches.any(search => search.may_be_incomplete)
 }
 
 // The clip lacks two copies, so if several roots have it, those are all one file.
@@ -129,7 +138,10 @@ fn standings(clip: Fingerprint, searches: [Search]) -> List<Standing> {
   List.filled_by(searches.size, root => {
     search = searches[root]
     if first == root and search.path_of(clip) is some(path) { return :verified(path) }
-    if not search.waiting_of_size(clip.size).is_empty() { return :being_checked }
+    if search.may_be_incomplete or not search.waiting_of_size(clip.size).is_empty() {
+      return :being_checked
+    }
+
     if search.path_of(clip) is not none or search.has_card_link(clip) {
       :hard_link
     } else {

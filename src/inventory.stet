@@ -20,6 +20,8 @@ pub data Scan {
   files: Map<Text, Stamp> = Map(),
   // What couldn't be read, or isn't a regular file, each with the reason.
   obstacles: Map<Text, Text> = Map(),
+  // Whether folders were still being moved at the last look, so that one may have been missed.
+  may_be_changing: Bool = false,
 }
 
 // Like a Scan, but kept up to date, and with a version for each file.
@@ -29,7 +31,8 @@ pub data Listing {
   files: Map<Text, Version> = Map(),
   obstacles: Map<Text, Text> = Map(),
   // A file that's renamed while a card is looked through can be missed under both of its names. So
-  // a card's list may be incomplete until a moment has passed with no sign of a change.
+  // a card's list may be incomplete until a moment has passed with no sign of a change. A root's
+  // may be if its last scan couldn't keep up with the moving of its folders.
   may_be_changing: Bool = false,
 }
 
@@ -101,7 +104,8 @@ pub fn Listing.update(edit self, scan: Scan, now: MonotonicTime) {
     files[path] = known.get(stamp) else Version { stamp, since: now }
   }
 
-  self = Listing { top: scan.top, folders: scan.folders, files, obstacles: scan.obstacles }
+  Scan { top, folders, obstacles, may_be_changing, .. } = scan
+  self = Listing { top, folders, files, obstacles, may_be_changing }
 }
 
 // Whether a scan is of the same folder, and has found files of just the same names.

@@ -281,8 +281,9 @@ test "--once doesn't credit a copy that was removed while a drive hung" with sce
     write_file("ssd/take 2", "other dance")
     process = start_command("{usual_arguments} --once --settle 100ms")
 
-    // The hang begins in each of its rounds in turn.
-    wait(50ms + 100ms * each(0..12))
+    // The hang begins in each of its rounds in turn. It must miss the few milliseconds between the
+    // last look at the disks and the printing, when it would be too late to matter.
+    wait(20ms + 100ms * each(0..12))
     if process.exit_code() is not none { return }
     set_disk_fault(:stalled("ssd"))
     write_file("ssd/note", "x")

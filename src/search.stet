@@ -17,6 +17,8 @@ pub type Search {
   // These are ready to be read, and each is handed out once.
   by_name: Map<(Text, Size), List<Source>> = Map(),
   by_size: Map<Size, List<Source>> = Map(),
+  // Whether a copy may be in a folder that has been missed, because it keeps being renamed.
+  pub readonly may_be_incomplete: Bool,
   // When the next file that isn't ready will be.
   pub readonly changes_at: MonotonicTime = MonotonicTime.distant_future(),
 }
@@ -29,7 +31,7 @@ pub fn Search.new(
   evidence: Evidence,
   timing: Timing,
 ) -> Search {
-  var found = Search {}
+  var found = Search { may_be_incomplete: listing.may_be_changing }
   for path, version in listing.files {
     size = version.stamp.size
     if not sizes.has(size) or is_in_trash(path) { continue }

@@ -608,3 +608,21 @@ test "a single check credits a copy whose folder is renamed, whenever that is" {
     })
   }
 }
+
+test "neither copying nor a name that can't be found hides a lost copy" {
+  Fs.files["ssd/DCIM/old"] = []
+  var watcher = recording()
+  io.remove_tree("ssd/A")
+  with FileInfo = Damaged { name: each("DCIM", "old", "nothing") } {
+    _ = tasks.race(
+      () => watcher.sweep_now(),
+      () => for frame in 0..1000 {
+        io.make_folders("ssd/new/{frame / 3}", durable: false)
+        io.save("ssd/new/{frame / 3}/{frame}", "", durable: false)
+        if tasks.sleep(2ms) is not :woke { return }
+      },
+    )
+  }
+
+  expect watcher.board.records[0].status == :at_risk
+}
