@@ -1570,3 +1570,57 @@ test "a command line is refused just when a folder that it names would be ignore
     }
   })
 }
+
+test "--once doesn't wait for another card's frames to be copied" with scenarios {
+  set_time_limit(120s)
+  scenarios.run(main, autostart: false, () => {
+    for top in ["cards", "raid"] { write_file("{top}/A001/0001.dng", "frame 0001") }
+    for frame in 1000..1150 { write_file("cards/B002/{frame}.dng", "frame {frame}") }
+    make_folders("ssd")
+    var process: HostProcess? = none
+    more = each("--only A001", "")
+    for frame in 1000..1150 {
+      write_file("ssd/B002/{frame}.dng", "frame {frame}")
+      wait(40ms)
+      if frame == 1010 { process = start_command("{usual_arguments} --once {more}") }
+    }
+
+    expect process?.exit_code() == 1
+  })
+}
+
+test "--once lets the copies that were there before it settle, and checks them" with scenarios {
+  scenarios.run(main, autostart: false, () => {
+    var files: List<(Text, Text)> = [
+      ("cards/A001/0001.dng", "frame A1\n"),
+      ("raid/A001/0001.dng", "frame A1\n"),
+    ]
+    for frame in 1..=3 {
+      files.push(("cards/B002/100{frame}.dng", "frame B{frame}\n"))
+    }
+
+    for frame in 1..=2 { files.push(("ssd/B002/100{frame}.dng", "frame B{frame}\n")) }
+    expect_records(
+      files,
+      1,
+      """
+        A001  DO NOT WIPE   0 of 1 clip verified twice
+        B002  DO NOT WIPE   not named, so it isn't checked
+
+        A001 is held up by:
+          0001.dng  raid: verified; ssd: no copy
+        """,
+      "{usual_arguments} --only A001",
+    )
+
+    expect_records(
+      [("ssd/Song 3/opening.dng", "frame A1\n")],
+      0,
+      """
+        A001  SAFE TO WIPE  1 of 1 clip verified twice
+        B002  DO NOT WIPE   not named, so it isn't checked
+        """,
+      "{usual_arguments} --only A001",
+    )
+  })
+}
