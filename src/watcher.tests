@@ -626,3 +626,52 @@ test "neither copying nor a name that can't be found hides a lost copy" {
 
   expect watcher.board.records[0].status == :at_risk
 }
+
+// Files that keep arriving. All have the size of the cards' clips, and of the recorded one.
+table Stream  | top: Path {
+  to_raid     | "raid"
+  to_ssd      | "ssd"
+  to_the_card | "cards/B"
+  new_cards   | "cards"
+}
+
+type Streams = List<(Stream, Bool)> where 1 <= it.size <= 2  // The Bool is for a folder each.
+
+fn copy_for_good(streams: Streams) {
+  var frame = 100
+  while tasks.sleep(40ms) is :woke {
+    frame += 1
+    for (stream, has_folders) in streams {
+      folder = if has_folders or stream is :new_cards { "{frame}" } else { "frames" }
+      {
+        io.make_folders("{stream.top}/{folder}", durable: false)
+        io.save("{stream.top}/{folder}/{frame}", "{frame}", durable: false)
+      } catch e {
+        expect tasks.is_canceled()
+      }
+    }
+  }
+}
+
+test "a single check soon answers for what was there, whatever keeps arriving" (streams: Streams) {
+  set_time_limit(120s)
+  Fs.files["records/B.1.record"] = "{"0".repeat(64)} 3 lost\n".bytes
+  folders = Folders {
+    ..if each(false, true) { with_records() } else { on_set() },
+    only: Set.of(each([], ["A", "B"])),
+  }
+
+  var shown: Frozen<Board>? = none
+  tasks.limit_waits(3s, () => {
+    _ = tasks.race(
+      () => {
+        board = check_once(folders, 500ms)
+        if not tasks.is_canceled() { shown = board }
+      },
+      () => checker.run(folders),
+      () => copy_for_good(streams),
+    )
+  })
+
+  expect shown is some(board) and board.calls_safe("A") and not board.calls_safe("B")
+}
