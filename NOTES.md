@@ -22,6 +22,7 @@ None.
 14. With `--only`, exit code 0 means that every named card is there and SAFE TO WIPE.
 15. A skipped card is never called safe or recorded.
 16. Renaming a folder within a root costs its copies no credit, unless renaming never lets up.
+17. Neither further copying nor a failing file puts off another card's answer for good.
 
 ## Other rules
 The owner has decided these five:
@@ -66,7 +67,8 @@ The rest:
 - A missing root or cards folder is a warning, and is picked up when it appears. A root that turns
   out to be within another while the watcher runs gives no credit, and a file in its trash gives
   none to any root, under any name.
-- `--once` doesn't wait for copying to finish. A file that's still changing holds its card up.
+- `--once` reads only the files that its first look found, once they've settled. One that arrives or
+  changes later counts as still settling, so it can hold a card up, or leave a record CHECKING.
 - A control character or an invalid byte in a name is shown like `\x0a`, and a backslash as `\\`.
 
 With `--records`:

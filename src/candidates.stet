@@ -20,7 +20,18 @@ pub fn name_in(path: Str) -> Str {
   if path.find_last('/') is some(slash) { path[slash + 1..] } else { path }
 }
 
-pub data Timing { now: MonotonicTime, settle: Duration }
+pub data Timing {
+  now: MonotonicTime,
+  settle: Duration,
+  // A file that arrives or changes after this is never read.
+  cutoff: MonotonicTime = MonotonicTime.distant_future(),
+}
+
+// When a file may be read.
+pub fn Timing.ready_at(self, version: Version, evidence: Evidence) -> MonotonicTime {
+  if version.since > @cutoff { return MonotonicTime.distant_future() }
+  evidence.ready_at(version, @settle)
+}
 
 // The newest files come first, or are the only ones kept, since cameras reuse names.
 pub type Candidates {
@@ -66,7 +77,7 @@ pub fn Candidates.new(
     if is_namesake { found.namesakes.get_or_insert(name, []).push(source) }
     if not wanted.sizes.has(size) or not census.has_backup(root, version) { continue }
 
-    ready_at = evidence.ready_at(version, timing.settle)
+    ready_at = timing.ready_at(version, evidence)
     if ready_at > timing.now {
       _ = found.not_ready.get_or_insert(size, source)
       found.changes_at = min(found.changes_at, ready_at)

@@ -184,7 +184,7 @@ fn Planner.clip(self, clip: Source) -> ClipPlan {
     if can_help and needs_samples { searching.push(root) }
   }
 
-  ready_at = @evidence.ready_at(clip.version, @timing.settle)
+  ready_at = @timing.ready_at(clip.version, @evidence)
   ClipPlan { clip, prospects, chosen, searching, ready_at }
 }
 

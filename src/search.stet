@@ -53,7 +53,7 @@ pub fn Search.new(
       add_credit(edit found.waiting.get_or_insert(size, []), Credit { root, backup: version })
     }
 
-    ready_at = evidence.ready_at(version, timing.settle)
+    ready_at = timing.ready_at(version, evidence)
     if ready_at > timing.now {
       found.changes_at = min(found.changes_at, ready_at)
     } else {

@@ -20,8 +20,10 @@ type Watcher {
   follower: Follower,
   root_names: List<Text>,
   settle: Duration,
-  // How long to leave a file alone after it couldn't be checked.
-  retry_delay: Duration,
+  // How long to leave a file alone after it couldn't be checked, or none if it isn't tried again.
+  retry_delay: Duration?,
+  // Files that arrive or change after this aren't read.
+  cutoff: MonotonicTime = MonotonicTime.distant_future(),
   evidence: Evidence = Evidence(),
   board: Frozen<Board> = Frozen.of(Board {}),
   // The board takes in every change that was reported before this, however long that took to do.
@@ -43,7 +45,7 @@ spec fn Watcher.is_up_to_date(self) -> Bool {
   }
 }
 
-fn Watcher.new(folders: Folders, settle: Duration, retry_delay: Duration) -> Watcher {
+fn Watcher.new(folders: Folders, settle: Duration, retry_delay: Duration?) -> Watcher {
   claim result.is_up_to_date()
 
   Watcher { follower: Follower(folders), root_names: folders.root_names(), settle, retry_delay }
@@ -66,18 +68,16 @@ pub fn check_once(folders: Folders, settle: Duration) -> Frozen<Board> {
     and last Clock.monotonic returned now
     and now - watcher.listened_at <= 5s
 
-  var watcher = Watcher(folders, settle, retry_delay: forever)
-  watcher.round()
-  settled_at = Clock.monotonic() + settle
-  while watcher.has_jobs
-      or watcher.plan_expires_at <= settled_at
-      or Clock.monotonic() - watcher.listened_at > trusted_for {
-    invariant last Watcher.round(latest) returned _ and identical(latest, watcher)
-
+  var watcher = Watcher(folders, settle, retry_delay: none)
+  loop {
     watcher.round()
-  }
+    now = Clock.monotonic()
+    has_work = watcher.has_jobs or watcher.plan_expires_at < MonotonicTime.distant_future()
+    if not has_work and now - watcher.listened_at <= trusted_for { return watcher.board }
 
-  watcher.board
+    // Only the files that the first round found are read, so the work runs out.
+    watcher.cutoff = min(watcher.cutoff, now)
+  }
 }
 
 // Keeps the noticeboard up to date until it's canceled.
@@ -146,9 +146,10 @@ fn Watcher.update(edit self, is_swept: Bool) -> Bool {
   }
 
   @evidence.forgive(@follower.take_written())
-  for finding in findings { @evidence.record(finding, now + @retry_delay) }
+  retry_at = @retry_delay.map(delay => now + delay) else MonotonicTime.distant_future()
+  for finding in findings { @evidence.record(finding, retry_at) }
 
-  timing = Timing { now, settle: @settle }
+  timing = Timing { now, settle: @settle, cutoff: @cutoff }
   var plan = Plan(@follower.inventory, @evidence, timing)
   if is_swept and not plan.unrecorded_cards().is_empty() {
     @save_records(plan.unrecorded_cards())
