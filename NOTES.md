@@ -63,6 +63,7 @@ The rest:
 - "Nearly finished" means the fewest bytes left to compare. Cards that have a likely copy for all
   that they need go before those that are still waiting for one.
 - A file that can't be read, or is open for writing, is tried again after 3 s, but not with `--once`.
+  That gives a second try only to a file that wasn't where it had been listed.
   A copy that couldn't be flushed isn't tried again, under any name, until it's written or touched.
 - A missing root or cards folder is a warning, and is picked up when it appears. A root that turns
   out to be within another while the watcher runs gives no credit, and a file in its trash gives

@@ -6,7 +6,7 @@ import ./candidates { Timing }
 import ./checker { Jobs }
 import ./clearance { clips_to_record, right_verdict }
 import ./custody { is_kept }
-import ./evidence { Evidence }
+import ./evidence { Evidence, Finding }
 import ./folders { Folders }
 import ./follower { Follower }
 import ./noticeboard { Noticeboard, trusted_for }
@@ -15,12 +15,13 @@ import ./printing { printable }
 
 const round_time = 200ms
 const min_sweep_interval = 5s
+const time_to_trace = 1s
 
 type Watcher {
   follower: Follower,
   root_names: List<Text>,
   settle: Duration,
-  // How long to leave a file alone after it couldn't be checked, or none if it isn't tried again.
+  // How long to leave a file alone after it couldn't be checked, or none in a single check.
   retry_delay: Duration?,
   // Files that arrive or change after this aren't read.
   cutoff: MonotonicTime = MonotonicTime.distant_future(),
@@ -146,8 +147,7 @@ fn Watcher.update(edit self, is_swept: Bool) -> Bool {
   }
 
   @evidence.forgive(@follower.take_written())
-  retry_at = @retry_delay.map(delay => now + delay) else MonotonicTime.distant_future()
-  for finding in findings { @evidence.record(finding, retry_at) }
+  for finding in findings { @evidence.record(finding, @retry_at(finding, now)) }
 
   timing = Timing { now, settle: @settle, cutoff: @cutoff }
   var plan = Plan(@follower.inventory, @evidence, timing)
@@ -179,6 +179,14 @@ fn Watcher.update(edit self, is_swept: Bool) -> Bool {
   prove @is_up_to_date()
   Jobs.assign(take plan.jobs)
   true
+}
+
+// Even a single check has a second try at a file that wasn't where it had been listed, since its
+// folder may just have been renamed. A third would let endless renaming keep the check from ending.
+fn Watcher.retry_at(self, finding: Finding, now: MonotonicTime) -> MonotonicTime {
+  if @retry_delay is some(delay) { return now + delay }
+  may_have_moved = finding is :set_back(version, :changed) and @evidence.trouble(version) is none
+  if may_have_moved { now + time_to_trace } else { MonotonicTime.distant_future() }
 }
 
 // The cards that need a sweep, either to be cleared or to be recorded.

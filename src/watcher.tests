@@ -675,3 +675,21 @@ test "a single check soon answers for what was there, whatever keeps arriving" (
 
   expect shown is some(board) and board.calls_safe("A") and not board.calls_safe("B")
 }
+
+test "a single check ends even if renaming never lets up" {
+  io.rename("ssd/A", "ssd/0")
+  gap = each(1, 7, 20, 50)
+  moves =
+    List.filled_by(2000, turn => Move { before_call: turn * gap, from: "{turn}", to: "{turn + 1}" })
+  with FileInfo = Mover { moves } {
+    tasks.limit_waits(5s, () => {
+      _ = tasks.race(
+        () => {
+          _ = check_once(on_set(), 100ms)
+          expect not tasks.is_canceled()
+        },
+        () => checker.run(on_set()),
+      )
+    })
+  }
+}
