@@ -693,3 +693,94 @@ test "a single check ends even if renaming never lets up" {
     })
   }
 }
+
+// A disk on which each read of some files fails after 8 s, until the time given for that file.
+type BadSectors { mended_at: Map<Int, MonotonicTime> }
+
+fn bad_sectors(files: [(Text, Duration)]) -> BadSectors {
+  BadSectors {
+    mended_at: Map.of(files, ((path, time)) => {
+      found = file_details.metadata_in(io.Folder.open_to_read("."), path) else panic("it's there")
+      (found.inode, Clock.monotonic() + time)
+    }),
+  }
+}
+
+BadSectors is Disk {
+  fn read_at_yielding(
+    self,
+    file: system.OpenFile,
+    at: Int,
+    edit into: [u8],
+  ) -> Disk.read_at_yielding {
+    :ok(metadata) = FileInfo.stat_of(file) else panic("it's open")
+    if @mended_at.get(metadata.inode) is some(time) and Clock.monotonic() < time {
+      _ = tasks.sleep(8s)
+      return :failed(:other)
+    }
+
+    Disk.read_at_yielding(file, at, edit into)
+  }
+
+  forward open,
+    open_like,
+    open_to_change,
+    open_above,
+    save_target,
+    draft,
+    draft_in_turn,
+    draft_like,
+    create_to_replace,
+    publish,
+    copy_range,
+    read_at,
+    write_at,
+    sync,
+    sync_yielding,
+    resize,
+    reserve,
+    truncate_and_reopen,
+    size,
+    stat_file,
+    lock,
+    is_locked,
+    sync_parent,
+    unlink,
+    keep_open,
+    free_space,
+    close,
+    real_path
+}
+
+// Runs a scene beside a live watcher.
+fn while_watching(folders: Folders, scene: fn()) {
+  _ = tasks.race(scene, () => watch(folders, 2s), () => checker.run(folders))
+}
+
+fn shows_within(time: Duration, is_right: fn(Board) -> Bool) -> Bool {
+  deadline = Clock.monotonic() + time
+  while Clock.monotonic() < deadline {
+    _ = tasks.sleep(500ms)
+    if Noticeboard.current(Clock.monotonic()) is some(shown) and is_right(shown) { return true }
+  }
+
+  false
+}
+
+fn put_thrice(path: Str, contents: Str) {
+  for top in ["cards", "raid", "ssd"] { Fs.files["{top}/{path}"] = contents.bytes }
+}
+
+test "two files that are slow to fail don't keep a good card from being cleared"
+    with Noticeboard = Notice() {
+  set_time_limit(120s)
+  put_thrice("A/also", "tin")
+  put_thrice("B/two", "a longer dance")
+  top = each("cards", "ssd")
+  with Disk = bad_sectors([("{top}/A/one", 40s), ("{top}/A/also", 40s)]) {
+    while_watching(on_set(), () => {
+      expect shows_within(30s, shown => shown.calls_safe("B") and not shown.calls_safe("A"))
+      expect shows_within(45s, shown => shown.calls_safe("A"))
+    })
+  }
+}
