@@ -1,11 +1,14 @@
 import file_details
 import io
+import sim
 import system { Disks, FakeDisk }
 import unix { FakeWatch, FileInfo, Watch }
 import ./checker { JobQueue }
 import ./clearance { Verdict }
 import ./guard { Status }
 import ./noticeboard { Notice }
+import ./record
+import ./samples
 
 // Card A has both of its copies, and card B lacks the one on the ssd.
 fn disk() -> FakeDisk {
@@ -695,7 +698,8 @@ test "a single check ends even if renaming never lets up" {
 }
 
 // A disk on which each read of some files fails after 8 s, until the time given for that file.
-type BadSectors { mended_at: Map<Int, MonotonicTime> }
+// Each write fails after 6 s too, if `fails_writes` is set.
+type BadSectors { mended_at: Map<Int, MonotonicTime>, fails_writes: Bool = false }
 
 fn bad_sectors(files: [(Text, Duration)]) -> BadSectors {
   BadSectors {
@@ -722,6 +726,12 @@ BadSectors is Disk {
     Disk.read_at_yielding(file, at, edit into)
   }
 
+  fn write_at(self, file: system.OpenFile, at: Int, data: [u8]) -> Disk.write_at {
+    if not @fails_writes { return Disk.write_at(file, at, data) }
+    Sim.delay(6000)
+    :failed(:other)
+  }
+
   forward open,
     open_like,
     open_to_change,
@@ -734,7 +744,6 @@ BadSectors is Disk {
     publish,
     copy_range,
     read_at,
-    write_at,
     sync,
     sync_yielding,
     resize,
@@ -781,6 +790,74 @@ test "two files that are slow to fail don't keep a good card from being cleared"
     while_watching(on_set(), () => {
       expect shows_within(30s, shown => shown.calls_safe("B") and not shown.calls_safe("A"))
       expect shows_within(45s, shown => shown.calls_safe("A"))
+    })
+  }
+}
+
+type Top = cards | raid | ssd
+type ClipNumber = Int where 0 <= it < 3
+type BadFiles = List<(Top, ClipNumber, Bool)> where it.size <= 5  // The Bool says if it recovers.
+
+// How card B's one clip and its copies are named, beside the clips of card A.
+table Likeness | contents: Str    | copied_as: Str {
+  other_size   | "a longer dance" | "B/C0"
+  same_size    | "take B"         | "B/take"
+  older_twin   | "take B"         | "0/C0"
+}
+
+test "whichever files are slow to fail, all that can be read is checked" (drawn: BadFiles)
+    with Noticeboard = Notice() {
+  set_time_limit(120s)
+  (likeness, has_spare_root) = (each(Likeness.all), each(false, true))
+  for top in Top.all { io.remove_tree("./{top.name}") }
+  for number in 0..3 {
+    put_thrice("A/C{number}", "take {number}")
+    if has_spare_root { Fs.files["van/renamed {number}"] = "take {number}".bytes }
+  }
+
+  Fs.files["cards/B/C0"] = likeness.contents.bytes
+  for root in ["raid", "ssd"] {
+    Fs.files["{root}/{likeness.copied_as}"] = likeness.contents.bytes
+    Fs.files["{root}/wiped"] = "the finale".bytes
+  }
+
+  finale: record.Clips = Map.of_pairs([("wiped", samples.fingerprint("the finale"))])
+  Fs.files["records/Z.1.record"] = record.format(finale).bytes
+
+  bad = Map.of(drawn, ((top, number, recovers)) => ("{top.name}/A/C{number}", recovers))
+  lacking = List.filled_by(3, number => "C{number}").filter(clip => {
+    good_copies = ["raid", "ssd"].count(root => bad.get("{root}/A/{clip}") != false)
+    bad.get("cards/A/{clip}") == false or good_copies < if has_spare_root { 1 } else { 2 }
+  })
+
+  folders = Folders { ..with_records(), roots: ["raid", "ssd", "van"] }
+  with Disk = bad_sectors(bad.map((path, recovers) => (path, if recovers { 60s } else { 24h }))) {
+    while_watching(folders, () => {
+      // A bad file that could be card B's copy may have to be tried first.
+      limit = if likeness is :other_size { 30s } else { 30s + 16s * bad.size }
+      expect shows_within(limit, shown => shown.calls_safe("B"))
+      expect shows_within(5m, shown => {
+        shown.cards.any(card => card.name == "A" and card.holdups.map(held => held.path) == lacking)
+          and shown.records.any(line => line.name.card == "Z" and line.status is :kept)
+      })
+    })
+  }
+}
+
+test "a record that's slow to fail doesn't put off another card's answer" {
+  put_thrice("B/two", "tan")
+  red: record.Clips = Map.of_pairs([("one", samples.fingerprint("red"))])
+  Fs.files["records/A.1.record"] = record.format(red).bytes
+  with Disk = BadSectors { mended_at: Map(), fails_writes: true } {
+    tasks.limit_waits(30s, () => {
+      _ = tasks.race(
+        () => {
+          shown = check_once(with_records(), 100ms)
+          expect not tasks.is_canceled() and shown.calls_safe("A")
+          expect shown.text().contains("B  DO NOT WIPE   its record can't be saved")
+        },
+        () => checker.run(with_records()),
+      )
     })
   }
 }
