@@ -62,8 +62,10 @@ The rest:
   waits for the drive, and then looks again before it prints.
 - "Nearly finished" means the fewest bytes left to compare. Cards that have a likely copy for all
   that they need go before those that are still waiting for one.
-- A file that can't be read, or is open for writing, is tried again after 3 s, but not with `--once`.
-  That gives a second try only to a file that wasn't where it had been listed.
+- A file that can't be read, or is open for writing, is tried again after 3 s. Such files take turns,
+  and after a try fails, any other reading first gets three times as long as that try took. Meanwhile
+  other copies are looked for, and its card goes with those that are still waiting for a copy.
+  `--once` gives a second try only to a file that wasn't where it had been listed.
   A copy that couldn't be flushed isn't tried again, under any name, until it's written or touched.
 - A missing root or cards folder is a warning, and is picked up when it appears. A root that turns
   out to be within another while the watcher runs gives no credit, and a file in its trash gives

@@ -33,7 +33,8 @@ pub fn Timing.ready_at(self, version: Version, evidence: Evidence) -> MonotonicT
   evidence.ready_at(version, @settle)
 }
 
-// The newest files come first, or are the only ones kept, since cameras reuse names.
+// The newest files come first, or are the only ones kept, since cameras reuse names. But one that
+// has failed gives way to the others, so that it can't hide a good copy.
 pub type Candidates {
   // These are ready to be read.
   ready_sizes: Set<Size> = Set(),
@@ -71,21 +72,26 @@ pub fn Candidates.new(
     if wanted.names.has(name_in(path)) { found.obstacles[name_in(path)] = (path, reason) }
   }
 
+  var ready = List<Source>()
   for source in reverse sources {
     (name, version, size) = (name_in(source.path), source.version, source.version.stamp.size)
-    is_namesake = wanted.names.has(name)
-    if is_namesake { found.namesakes.get_or_insert(name, []).push(source) }
+    if wanted.names.has(name) { found.namesakes.get_or_insert(name, []).push(source) }
     if not wanted.sizes.has(size) or not census.has_backup(root, version) { continue }
 
     ready_at = timing.ready_at(version, evidence)
     if ready_at > timing.now {
       _ = found.not_ready.get_or_insert(size, source)
       found.changes_at = min(found.changes_at, ready_at)
-      continue
+    } else {
+      ready.push(source)
     }
+  }
 
+  ready.sort_by(source => evidence.turn(source.version))
+  for source in take ready {
+    (name, version, size) = (name_in(source.path), source.version, source.version.stamp.size)
     found.ready_sizes.add(size)
-    if is_namesake { _ = found.twins.get_or_insert((name, size), source) }
+    if wanted.names.has(name) { _ = found.twins.get_or_insert((name, size), source) }
     if evidence.sample(version) is some(sample) {
       found.by_sample.get_or_insert((size, sample), []).push(source)
     } else {

@@ -8,6 +8,9 @@ import ./plan { Job }
 import ./reading { Located }
 
 const usual_slice_bytes = 32 << 20
+
+// After a try fails, the other jobs get this many times as long as it took before the next retry.
+const retry_backoff = 3
 const jobs_arrived = tasks.Notify.new()
 
 pub locked port Jobs = JobQueue { assign, next, report, take_findings }
@@ -16,29 +19,49 @@ pub locked port Jobs = JobQueue { assign, next, report, take_findings }
 // so `recent` has what it has found that the plan doesn't know.
 pub type JobQueue {
   jobs: Deque<Job> = Deque(),
+  retries: Deque<Job> = Deque(),
+  // How much longer `jobs` go before `retries`, so that neither can keep the other waiting for
+  // good.
+  time_owed: Duration = 0s,
   findings: List<Finding> = [],
   recent: Evidence = Evidence(),
+  // Whether the next plan may have more jobs, such as a comparison that a sample has led to.
+  expects_jobs: Bool = false,
 }
 
 pub fn JobQueue.new() -> JobQueue { JobQueue {} }
 
 // The jobs have to come from a plan that knows all the findings that have been taken.
-pub fn JobQueue.assign(edit self, take jobs: List<Job>) {
-  @jobs.clear()
+pub fn JobQueue.assign(edit self, take jobs: List<Job>, take retries: List<Job> = []) {
+  (@jobs, @retries) = (Deque(), Deque())
   for job in take jobs { @jobs.push_back(job) }
+  for job in take retries { @retries.push_back(job) }
   @recent = Evidence()
   for finding in @findings { @recent.record(finding, MonotonicTime.distant_future()) }
+  @expects_jobs = @findings.any(finding => finding is not :set_back(..))
   jobs_arrived.wake_all()
 }
 
 pub fn JobQueue.next(edit self) -> Job? {
+  (job, retry) = (first_open(edit @jobs, @recent), first_open(edit @retries, @recent))
+  if @time_owed <= 0s { return retry else job }
+  if job is not none or @expects_jobs { job } else { retry }
+}
+
+fn first_open(edit jobs: Deque<Job>, recent: Evidence) -> Job? {
   loop {
-    if rest_of(try @jobs.first(), @recent) is some(job) { return job }
-    _ = @jobs.pop_front()
+    if rest_of(try jobs.first(), recent) is some(job) { return job }
+    _ = jobs.pop_front()
   }
 }
 
-pub fn JobQueue.report(edit self, finding: Finding) {
+pub fn JobQueue.report(edit self, finding: Finding, time_taken: Duration = 0s) {
+  if finding is :set_back(..) {
+    @time_owed = max(@time_owed, time_taken * retry_backoff)
+  } else {
+    (@time_owed, @expects_jobs) = (@time_owed - time_taken, true)
+  }
+
   @recent.record(finding, MonotonicTime.distant_future())
   @findings.push(finding)
 }
@@ -69,7 +92,9 @@ fn rest_of(job: Job, recent: Evidence) -> Job? {
 // Runs until it's canceled.
 pub fn run(folders: Folders) {
   while jobs_arrived.wait_for_item(() => Jobs.next()) is :ok(job) {
-    Jobs.report(perform(folders, job))
+    started = Clock.monotonic()
+    finding = perform(folders, job)
+    Jobs.report(finding, Clock.monotonic() - started)
   }
 }
 

@@ -79,6 +79,29 @@ test "a hash goes on from where it stopped, until its fingerprint is known or it
   expect queue.next() is none
 }
 
+test "a slow failure gives the other jobs three times as long, and then a retry has its turn" {
+  var queue = JobQueue()
+  queue.report(:set_back(version(9), :unreadable("bad sector")), 8s)
+  queue.assign([comparing(1, 2)], retries: [comparing(3, 4)])
+  for slice in 0..3 {
+    expect queue.is_next(1, 2, slice)
+    queue.report(:compared(pair(1, 2).extended(slice + 1)), 8s)
+  }
+
+  expect queue.is_next(3, 4)
+}
+
+test "with nothing else to do, a retry waits only for the plan that a finding leads to" {
+  var queue = JobQueue()
+  queue.assign([:sample(source(1))], retries: [comparing(3, 4)])
+  queue.report(:set_back(version(9), :unreadable("bad sector")), 8s)
+  queue.report(:sampled(version(1), 7), 10ms)
+  expect queue.next() is none
+  _ = queue.take_findings()
+  queue.assign([], retries: [comparing(3, 4)])
+  expect queue.is_next(3, 4)
+}
+
 test "the checker reports on each job" with Jobs = JobQueue() {
   folders = Folders { cards: "cards", roots: ["raid"] }
   Fs.files["cards/A/clip"] = "dance".bytes
@@ -88,7 +111,10 @@ test "the checker reports on each job" with Jobs = JobQueue() {
     Source { place, path: "clip", version: Version { stamp, since: at(0s) } }
   }) else panic("there are two places")
 
-  Jobs.assign([:compare(clip, backup, not_begun(clip.version, backup.version)), :sample(source(9))])
+  Jobs.assign(
+    [:compare(clip, backup, not_begun(clip.version, backup.version)), :sample(source(9))],
+    [],
+  )
   tasks.limit_waits(1s, () => run(folders))
   expect Jobs.take_findings() is [:compared(comparison), :set_back(missing, :changed)]
     and comparison.pair == Pair { clip: clip.version, backup: backup.version }

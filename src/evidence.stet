@@ -113,6 +113,14 @@ pub fn Evidence.trouble(self, version: Version) -> Trouble? {
   @setbacks.get(version)?.trouble
 }
 
+// A file's place in line. Those that haven't failed are first, and one that fails goes to the back.
+pub type Turn = MonotonicTime
+pub const first_turn: Turn = MonotonicTime.distant_past()
+
+pub fn Evidence.turn(self, version: Version) -> Turn {
+  @setbacks.get(version)?.retry_at else first_turn
+}
+
 // When a file may be read: once it has been left alone for `settle`, and any retry is due.
 pub fn Evidence.ready_at(self, version: Version, settle: Duration) -> MonotonicTime {
   claim result >= version.since + settle

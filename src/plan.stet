@@ -2,7 +2,7 @@
 import ./candidates { Candidates, Source, Timing, Wanted }
 import ./clearance { Census, Credit, Judgment, Verdict, holds_up, right_verdict }
 import ./comparison { Comparison, Pair }
-import ./evidence { Evidence }
+import ./evidence { Evidence, Turn, first_turn }
 import ./guard { Guard, RecordPlan }
 import ./hashing { Hashing }
 import ./inventory { Inventory, Listing }
@@ -15,8 +15,19 @@ pub type Job =
   | compare(clip: Source, backup: Source, so_far: Comparison)
   | hash(backup: Source, so_far: Hashing)
 
+fn Job.turn(self, evidence: Evidence) -> Turn {
+  match self {
+    :sample(source) | :hash(source, _) => evidence.turn(source.version)
+    :compare(clip, backup, _) => max(evidence.turn(clip.version), evidence.turn(backup.version))
+  }
+}
+
 // A credit that a clip has, or would have if `unverified` were compared with it and matched.
 pub data Prospect { credit: Credit, unverified: Source? = none, bytes_left: Int = 0 }
+
+fn Prospect.turn(self, evidence: Evidence) -> Turn {
+  if @unverified is none { first_turn } else { evidence.turn(@credit.backup) }
+}
 
 // A clip that holds up its card.
 pub data ClipPlan {
@@ -42,6 +53,8 @@ pub data Plan {
   cards: List<CardPlan>,  // nearly finished first
   records: List<RecordPlan>,
   jobs: List<Job>,
+  // The jobs that need a file which has failed. The one that has waited longest is first.
+  retries: List<Job>,
   candidates: List<Candidates>,  // for each root
   // When the plan will be out of date just because time has passed.
   expires_at: MonotonicTime,
@@ -105,19 +118,31 @@ pub fn Plan.new(inventory: Inventory, evidence: Evidence, timing: Timing) -> Pla
   prove every card in cards { judged.has(card) }
   prove every card in judged { cards.has(card) }
 
-  // Reading for cards always goes first.
+  // Reading for cards goes first.
   Guard { records, to_read, expires_at } = Guard(inventory, census, evidence, timing)
-  var jobs = planner.jobs(cards)
+  var jobs = List<Job>(), retries = List<Job>()
+  for job in take planner.jobs(cards) {
+    if job.turn(evidence) == first_turn { jobs.push(job) } else { retries.push(job) }
+  }
+
+  are_cards_waiting = not jobs.is_empty()
   for backup in take to_read {
     so_far = evidence.unfinished_hash(backup.version) else panic("it has no fingerprint yet")
-    jobs.push(:hash(backup, so_far))
+    if evidence.turn(backup.version) == first_turn {
+      jobs.push(:hash(backup, so_far))
+    } else if not are_cards_waiting {
+      retries.push(:hash(backup, so_far))
+    }
   }
+
+  retries.sort_by(job => job.turn(evidence))
 
   Plan {
     expires_at: min(planner.expiry(cards), expires_at),
     cards,
     records,
     jobs,
+    retries,
     candidates: roots,
   }
 }
@@ -173,12 +198,17 @@ fn Planner.clip(self, clip: Source) -> ClipPlan {
     }
   }
 
-  chosen = choose(prospects)
+  // A copy that has failed is no reason to stop looking for another.
+  chosen = choose(prospects, @evidence)
+  has_pair = chosen.count(prospect => prospect.turn(@evidence) == first_turn) == 2
+  roots_with_one = prospects
+    .filter(prospect => prospect.turn(@evidence) == first_turn)
+    .map(prospect => prospect.credit.root)
   var searching = List<Size>()
   for root, candidates in @roots {
     // Another copy is no use under the only root that has any.
-    can_help = chosen.size < 2
-      and (prospects.is_empty() or prospects.any(prospect => prospect.credit.root != root))
+    can_help =
+      not has_pair and (roots_with_one.is_empty() or roots_with_one.any(other => other != root))
     needs_samples = not candidates.unsampled_of_size(size).is_empty()
       or (candidates.has_ready_of_size(size) and @evidence.sample(clip.version) is none)
     if can_help and needs_samples { searching.push(root) }
@@ -194,7 +224,8 @@ fn Planner.so_far(self, clip: Source, likely_copy: Source) -> Comparison {
 }
 
 // Returns the two independent prospects that need the least reading, or failing that the best one.
-fn choose(prospects: [Prospect]) -> List<Prospect> {
+// Copies that have failed come last, and take turns.
+fn choose(prospects: [Prospect], evidence: Evidence) -> List<Prospect> {
   var pairs = List<List<Prospect>>()
   for index, one in prospects {
     for other in prospects[index + 1..] {
@@ -204,7 +235,11 @@ fn choose(prospects: [Prospect]) -> List<Prospect> {
 
   if pairs.is_empty() { pairs = prospects.map(prospect => [prospect]) }
   best = pairs.find_min_by(pair => {
-    (pair.count(each => each.unverified is not none), pair.sum(each => each.bytes_left))
+    (
+      pair.map(each => each.turn(evidence)).max() else first_turn,
+      pair.count(each => each.unverified is not none),
+      pair.sum(each => each.bytes_left),
+    )
   })
 
   if best is some(index) { pairs.swap_remove(index) } else { [] }
@@ -241,10 +276,15 @@ fn Planner.in_order(self, take cards: List<CardPlan>, inventory: Inventory) -> L
 }
 
 // Cards that can be finished with the copies that are there come first, since reading can't free
-// the others. Among those that are alike in that, the one with the least left to read does.
+// the others. Among those that are alike in that, the one with the least left to read does. A card
+// with a file that has failed may have many more, so it goes with those that can't be finished.
 fn Planner.rank(self, card: CardPlan, listing: Listing) -> (Bool, i128) {
   can_finish = listing.obstacles.is_empty() and card.clips.all(plan => {
-    plan.ready_at <= @timing.now and (plan.chosen.size == 2 or not plan.searching.is_empty())
+    has_failed = @evidence.turn(plan.clip.version) != first_turn
+      or plan.chosen.any(prospect => prospect.turn(@evidence) != first_turn)
+    plan.ready_at <= @timing.now
+      and not has_failed
+      and (plan.chosen.size == 2 or not plan.searching.is_empty())
   })
 
   var searches = Set<(Size, Size)>()
