@@ -75,8 +75,8 @@ The rest:
 - A control character or an invalid byte in a name is shown like `\x0a`, and a backslash as `\\`.
 
 With `--records`:
-- Records are read, and saved, as part of a sweep. A save that failed is tried again at each one. A
-  safe card whose record is removed or damaged gets a new one.
+- Records are read, and saved, as part of a sweep. A save that failed is tried again at each one, and
+  the time that it takes puts off the next. A safe card whose record is removed or damaged gets a new one.
 - A record that's already there is flushed before it serves. If that fails, another is saved.
 - A missing records folder is made only at the start. While it's gone, can't be listed or flushed, or
   turns out to be within the cards folder or a root, there's a warning, nothing is saved, and no card

@@ -208,7 +208,11 @@ fn Watcher.withdraws_a_record(self, plan: Plan) -> Bool {
 }
 
 fn Watcher.save_records(edit self, cards: Set<Text>) {
+  started = Clock.monotonic()
   for name in cards {
     @follower.save_record(name, clips_to_record(@evidence, @follower.inventory.cards[name]))
   }
+
+  // Or else a save that's slow to fail would be due again at once, and the board never be fresh.
+  @next_sweep = @next_sweep + (Clock.monotonic() - started)
 }
