@@ -1,5 +1,5 @@
 #!/usr/bin/env python3
-"""A card lists a name, but strace has each lookup of it answer "no such file"."""
+"""A card lists a name, but strace has each lookup or listing of it answer "no such file"."""
 import os, shutil, subprocess
 from watching import ARGUMENTS, PROGRAM, put, strace
 
@@ -10,9 +10,11 @@ for name, below, call in [
     ("C2.MP4", "", "newfstatat"),
     ("DCIM", "/C2.MP4", "newfstatat"),
     ("DCIM", "/C2.MP4", "openat2"),
+    ("DCIM", "/C2.MP4", "getdents64"),
 ]:
     put(f"cards/A001/{name}{below}", b"never copied")
-    command = strace([name], f"{call}:error=ENOENT") + [PROGRAM, *ARGUMENTS]
+    paths = [os.path.realpath(f"cards/A001/{name}")] if call == "getdents64" else [name]
+    command = strace(paths, f"{call}:error=ENOENT") + [PROGRAM, *ARGUMENTS]
     result = subprocess.run(
         [*command, "--records", "records", "--once"], capture_output=True, text=True, timeout=60
     )
