@@ -9,9 +9,6 @@ import ./record { Clips }
 import ./recorder { Recorder }
 import ./scanning
 
-// Renaming that never lets up mustn't keep a scan from ending, and so delay a withdrawal.
-const max_extra_looks = 8
-
 // A card or a root. Each has its own inotify watch, which Linux ends when the drive is unmounted.
 type Followed {
   place: Place,
@@ -245,10 +242,10 @@ fn Followed.scan(edit self, top: Path, edit listing: Listing) {
     }
   }
 
-  // A rename in mid-scan isn't always reported, so a card is scanned until two scans agree. A root
-  // can't wait for another scan, since a copy that's missed by this one loses its credit.
   is_root = @place is :root(_)
-  found = scanning.scan(top, extra_looks: if is_root { max_extra_looks } else { 0 })
+  found = scanning.scan(top, is_root)
+
+  // A rename in mid-scan isn't always reported, so a card is scanned until two scans agree.
   @needs_scan = if is_root { found.may_be_changing } else { not listing.agrees_with(found) }
   listing.update(found, Clock.monotonic())
 }

@@ -9,6 +9,9 @@ import ./inventory { FileId, Scan, Stamp }
 // Changes that are closer together than this may give a folder the same time.
 const clock_tick = 10ms
 
+// Renaming that never lets up mustn't keep a scan from ending, and so delay a withdrawal.
+const max_extra_looks = 8
+
 pub fn id_of(metadata: unix.Metadata) -> FileId {
   FileId { device: metadata.device, inode: metadata.inode }
 }
@@ -40,22 +43,24 @@ type Entry = file(Stamp) | folder(Tree) | obstacle(Text)
 // Lists all that's below a folder. What can't be read becomes an obstacle, and the path of the
 // folder itself is empty.
 //
-// A folder that's moved meanwhile can be missed under both of its names. Up to `extra_looks` more
-// looks are taken to trace it, which are quick, since they list only the folders that have changed.
-pub fn scan(top: Path, extra_looks: Size = 0) -> Scan {
+// A folder that's moved meanwhile can be missed under both of its names. Under a root that would
+// cost its copies their credit, so more looks are taken to trace it. Those are quick, since they
+// list only the folders that have changed.
+pub fn scan(top: Path, is_root: Bool = false) -> Scan {
   var found = Scan {}
-  add_top(edit found, top, extra_looks) catch e { found.obstacles[""] = "{e.reason}" }
+  add_top(edit found, top, is_root) catch e { found.obstacles[""] = "{e.reason}" }
   found
 }
 
-fn add_top(edit found: Scan, top: Path, extra_looks: Size) {
+fn add_top(edit found: Scan, top: Path, is_root: Bool) {
   folder = io.Folder.open_to_read(top)
   var tree = Tree { id: id_of(file_details.metadata_of(folder)) }
   {
-    _ = tree.look(folder)
+    _ = tree.look(folder, is_root)
+    extra_looks = if is_root { max_extra_looks } else { 0 }
     for _ in 0..extra_looks {
       _ = tasks.sleep(clock_tick)
-      found.may_be_changing = not tree.look(folder)
+      found.may_be_changing = not tree.look(folder, is_root)
       if not found.may_be_changing { break }
     }
   } catch e {
@@ -81,7 +86,7 @@ fn add_tree(edit found: Scan, path: Str, take tree: Tree) {
 
 // Brings the tree up to date, and returns false if a folder may have slipped past since the last
 // look. `file_trees.walk` won't do, since it leaves out a folder that's listed but can't be found.
-fn Tree.look(edit self, folder: io.Folder) -> Bool fails io.Error {
+fn Tree.look(edit self, folder: io.Folder, is_root: Bool) -> Bool fails io.Error {
   metadata = file_details.metadata_of(folder)
   mark = Mark { stamp: stamp_of(metadata), links: metadata.links }
 
@@ -95,7 +100,7 @@ fn Tree.look(edit self, folder: io.Folder) -> Bool fails io.Error {
   for name, edit entry in @entries {
     if edit entry is :folder(tree) {
       earlier = replace(edit tree.failure, none)
-      is_steady_below = tree.look(folder.subfolder(name)) catch e {
+      is_steady_below = tree.look(folder.subfolder(name), is_root) catch e {
         tree.failure = e.reason
         if e.reason is :missing { not_found.push(name) }
         earlier == e.reason
@@ -110,6 +115,10 @@ fn Tree.look(edit self, folder: io.Folder) -> Bool fails io.Error {
     if edit @entries[name] is :folder(tree) { tree.failure = none }
     @has_lost_folder = true
   }
+
+  // `read_folder` takes "no such file" for the end of a listing, which would hide a card's clips.
+  // This fails instead.
+  if not is_root { _ = folder.list_names() }
 
   is_steady
 }

@@ -612,6 +612,14 @@ test "a single check credits a copy whose folder is renamed, whenever that is" {
   }
 }
 
+// The copier is canceled once the watcher has answered, perhaps in the middle of this.
+fn put_frame(folder: Path, frame: Int) {
+  {
+    io.make_folders(folder, durable: false)
+    io.save("{folder}/{frame}", "{frame}", durable: false)
+  } catch io.Error { reason: :canceled, .. } {}
+}
+
 test "neither copying nor a name that can't be found hides a lost copy" {
   Fs.files["ssd/DCIM/old"] = []
   var watcher = recording()
@@ -619,9 +627,8 @@ test "neither copying nor a name that can't be found hides a lost copy" {
   with FileInfo = Damaged { name: each("DCIM", "old", "nothing") } {
     _ = tasks.race(
       () => watcher.sweep_now(),
-      () => for frame in 0..1000 {
-        io.make_folders("ssd/new/{frame / 3}", durable: false)
-        io.save("ssd/new/{frame / 3}/{frame}", "", durable: false)
+      () => for frame in 1000..2000 {
+        put_frame("ssd/new/{frame / 3}", frame)
         if tasks.sleep(2ms) is not :woke { return }
       },
     )
@@ -646,12 +653,7 @@ fn copy_for_good(streams: Streams) {
     frame += 1
     for (stream, has_folders) in streams {
       folder = if has_folders or stream is :new_cards { "{frame}" } else { "frames" }
-      {
-        io.make_folders("{stream.top}/{folder}", durable: false)
-        io.save("{stream.top}/{folder}/{frame}", "{frame}", durable: false)
-      } catch e {
-        expect tasks.is_canceled()
-      }
+      put_frame("{stream.top}/{folder}", frame)
     }
   }
 }
