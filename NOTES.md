@@ -37,7 +37,7 @@ The rest:
 - Any change on a card makes it DO NOT WIPE until it has been quiet for 0.2 s, since a clip that's
   being renamed can be missed.
 - A symbolic link, pipe or device on a card holds it up, as something that can't be checked. So does
-  a name that its folder goes on listing, though a lookup answers "no such file".
+  a name that its folder goes on listing, though looking it up or listing it answers "no such file".
 - A line for something in the cards folder that isn't a folder has no list under it, and changes no
   card's verdict. Such lines come after the cards that are held up and before the empty ones, in order
   of name. A link there is never followed, and has its line even if it leads to a backup root.
@@ -76,7 +76,8 @@ The rest:
 
 With `--records`:
 - Records are read, and saved, as part of a sweep. A save that failed is tried again at each one, and
-  the time that it takes puts off the next. A safe card whose record is removed or damaged gets a new one.
+  the time that it takes puts off the next. A safe card whose record is removed or damaged gets a
+  new one.
 - A record that's already there is flushed before it serves. If that fails, another is saved.
 - A missing records folder is made only at the start. While it's gone, can't be listed or flushed, or
   turns out to be within the cards folder or a root, there's a warning, nothing is saved, and no card
