@@ -1624,3 +1624,153 @@ test "--once lets the copies that were there before it settle, and checks them" 
     )
   })
 }
+
+test "a copy that differs, is shorter or is longer is named" with scenarios {
+  files: List<(Str, [u8])> = [
+    ("cards/A001/C1.MP4", "take 1\n"),
+    ("cards/A001/C2.MP4", "the chorus\n"),
+    ("cards/A001/C3.MP4", "the grand finale\n"),
+    ("raid/A001/C1.MP4", "take 1\n"),
+    ("raid/A001/C2.MP4", "the chorus\n"),
+    ("raid/A001/C3.MP4", "the grand finale\n"),
+    ("ssd/A001/C1.MP4", "take 9\n"),
+    ("ssd/A001/C2.MP4", "the"),
+    ("ssd/A001/C3.MP4", "the grand finale\nand more\n"),
+  ]
+
+  scenarios.run(main, autostart: false, files: files, () => {
+    result = run_command("{quickly} --once")
+    expect result == CommandResult {
+      exit_code: 1,
+      stdout: """
+        A001  DO NOT WIPE   0 of 3 clips verified twice
+
+        A001 is held up by:
+          C1.MP4  raid: verified; ssd: no copy (A001/C1.MP4 differs)
+          C2.MP4  raid: verified; ssd: no copy (A001/C2.MP4 is shorter)
+          C3.MP4  raid: verified; ssd: no copy (A001/C3.MP4 is longer)
+
+        Warning: raid and ssd are on the same disk
+
+        """,
+    }
+  })
+}
+
+test "any two of three roots clear a card, and two copies under one don't" with scenarios {
+  files: List<(Str, [u8])> = [
+    ("cards/A001/C1.MP4", "dance\n"),
+    ("raid/Song 1/wide.mp4", "dance\n"),
+    ("van/take 1.mp4", "dance\n"),
+    ("cards/B002/C1.MP4", "chorus\n"),
+    ("ssd/B002/C1.MP4", "chorus\n"),
+    ("ssd/B002 again/C1.MP4", "chorus\n"),
+  ]
+
+  scenarios.run(main, autostart: false, files: files, () => {
+    result = run_command("{quickly} --backup van --once")
+    expect result == CommandResult {
+      exit_code: 1,
+      stdout: """
+        A001  SAFE TO WIPE  1 of 1 clip verified twice
+        B002  DO NOT WIPE   0 of 1 clip verified twice
+
+        B002 is held up by:
+          C1.MP4  raid: no copy; ssd: verified; van: no copy
+
+        Warning: raid and ssd are on the same disk
+        Warning: raid and van are on the same disk
+
+        """,
+    }
+  })
+}
+
+test "the card with the least left to compare is listed first" with scenarios {
+  files: List<(Str, [u8])> = [
+    ("cards/A001/C1.MP4", "the grand finale\n"),
+    ("raid/A001/C1.MP4", "the grand finale\n"),
+    ("cards/B002/S1.WAV", "song\n"),
+    ("raid/B002/S1.WAV", "song\n"),
+  ]
+
+  scenarios.run(main, autostart: false, files: files, () => {
+    result = run_command("{quickly} --once")
+    expect result == CommandResult {
+      exit_code: 1,
+      stdout: """
+        B002  DO NOT WIPE   0 of 1 clip verified twice
+        A001  DO NOT WIPE   0 of 1 clip verified twice
+
+        B002 is held up by:
+          S1.WAV  raid: verified; ssd: no copy
+
+        A001 is held up by:
+          C1.MP4  raid: verified; ssd: no copy
+
+        Warning: ssd can't be read: no such file or folder
+
+        """,
+    }
+  })
+}
+
+test "roots whose names are alike are shown by their paths" with scenarios {
+  files: List<(Str, [u8])> = [
+    ("cards/A001/take\t1\\2.MP4", "dance\n"),
+    ("raid/day1/wide.mp4", "dance\n"),
+    ("ssd/day1/notes.txt", "call sheet\n"),
+  ]
+
+  scenarios.run(main, autostart: false, files: files, () => {
+    result = run_command("--cards cards --backup raid/day1 --backup ssd/day1 --settle 50ms --once")
+    expect result == CommandResult {
+      exit_code: 1,
+      stdout: """
+        A001  DO NOT WIPE   0 of 1 clip verified twice
+
+        A001 is held up by:
+          take\\x091\\\\2.MP4  raid/day1: verified; ssd/day1: no copy
+
+        Warning: raid/day1 and ssd/day1 are on the same disk
+
+        """,
+    }
+  })
+}
+
+test "a record's lines may be in any order, but not repeated or ended by CR LF" with scenarios {
+  (dance, chorus) = (line_for("C1.MP4", "dance\n"), line_for("C2.MP4", "chorus\n"))
+  scenarios.run(main, autostart: false, () => {
+    write_file("records/A001.1.record", chorus + dance)
+    write_file("records/A001.02.record", "not a record\n")
+    write_file("records/A0012.1.record", dance + dance)
+    write_file("records/B002.1.record", dance.replace("\n", "\r\n"))
+    files = copied_twice("A001/C1.MP4", "dance\n") + copied_twice("A001/C2.MP4", "chorus\n")
+    expect_records(files, 3, """
+      A001  SAFE TO WIPE  2 of 2 clips verified twice
+
+      Records:
+      A0012.1  AT RISK       its record can't be read
+      B002.1   AT RISK       its record can't be read
+      A001.1   KEPT          2 of 2 clips verified twice
+      """)
+
+    // The malformed records are other cards', so they change nothing.
+    expect_only("--records records --only A001", [], 0, """
+      A001  SAFE TO WIPE  2 of 2 clips verified twice
+
+      Records:
+      A001.1  KEPT          2 of 2 clips verified twice
+      """)
+    expect names_in("records").size == 4
+  })
+}
+
+test "a root within another is refused, with the reason" with scenarios {
+  scenarios.run(main, autostart: false, () => {
+    for top in ["cards", "raid"] { write_file("{top}/A001/C1.MP4", "the grand finale\n") }
+    result = run_command("--cards cards --backup raid --backup raid/A001 --settle 50ms --once")
+    expect result.exit_code == 2 and result.stdout == "" and result.stderr.contains("within")
+  })
+}
