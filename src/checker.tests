@@ -107,7 +107,7 @@ test "the checker reports on each job" with Jobs = JobQueue() {
   Fs.files["cards/A/clip"] = "dance".bytes
   Fs.files["raid/clip"] = "dance".bytes
   [clip, backup] = [Place.card("A"), :root(0)].map(place => {
-    stamp = scanning.scan(folders.path(place)).files["clip"]
+    stamp = scanning.scan_card(folders.path(place)).files["clip"]
     Source { place, path: "clip", version: Version { stamp, since: at(0s) } }
   }) else panic("there are two places")
 
@@ -138,7 +138,7 @@ fn Pipeline.new(on_ssd: [u8], records: Path? = none) -> Pipeline {
   folders = Folders { cards: "cards", roots: ["raid", "ssd"], records }
   var inventory = Inventory(2)
   for place in [Place.card("A"), :root(0), :root(1)] {
-    inventory.listing(place).update(scanning.scan(folders.path(place)), at(0s))
+    inventory.listing(place).update(scanning.scan_card(folders.path(place)), at(0s))
   }
 
   Pipeline { folders, inventory, evidence: Evidence(), queue: JobQueue() }

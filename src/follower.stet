@@ -242,10 +242,13 @@ fn Followed.scan(edit self, top: Path, edit listing: Listing) {
     }
   }
 
-  is_root = @place is :root(_)
-  found = scanning.scan(top, is_root)
-
-  // A rename in mid-scan isn't always reported, so a card is scanned until two scans agree.
-  @needs_scan = if is_root { found.may_be_changing } else { not listing.agrees_with(found) }
-  listing.update(found, Clock.monotonic())
+  if @place is :root(_) {
+    listing.update(scanning.scan_root(top), Clock.monotonic())
+    @needs_scan = listing.may_be_incomplete
+  } else {
+    // A rename in mid-scan isn't always reported, so a card is scanned until two scans agree.
+    found = scanning.scan_card(top)
+    @needs_scan = not listing.agrees_with(found)
+    listing.update(found, Clock.monotonic())
+  }
 }

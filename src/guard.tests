@@ -177,7 +177,7 @@ test "each record follows the rule as its files are read, and none is left CHECK
 
 test "a root whose folders couldn't be traced may have one copy, but no more" {
   var inventory = set_of([recording([("C1", "red")])], [files([]), files([])])
-  inventory.roots[1].may_be_changing = true
+  inventory.roots[1].may_be_incomplete = true
   record = guard_of(inventory, Evidence()).records[0]
   expect record.status == :at_risk and record.shortages[0].standings == [:no_copy, :being_checked]
 

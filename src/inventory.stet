@@ -20,8 +20,8 @@ pub data Scan {
   files: Map<Text, Stamp> = Map(),
   // What couldn't be read, or isn't a regular file, each with the reason.
   obstacles: Map<Text, Text> = Map(),
-  // Whether folders were still being moved at the last look, so that one may have been missed.
-  may_be_changing: Bool = false,
+  // Whether a root's folders were still being moved at the last look, so one may have been missed.
+  may_be_incomplete: Bool = false,
 }
 
 // Like a Scan, but kept up to date, and with a version for each file.
@@ -30,9 +30,9 @@ pub data Listing {
   folders: Set<FileId> = Set(),
   files: Map<Text, Version> = Map(),
   obstacles: Map<Text, Text> = Map(),
-  // A file that's renamed while a card is looked through can be missed under both of its names. So
-  // a card's list may be incomplete until a moment has passed with no sign of a change. A root's
-  // may be if its last scan couldn't keep up with the moving of its folders.
+  may_be_incomplete: Bool = false,
+  // Whether a card has yet to be quiet for a round. Until then, a file that was renamed while the
+  // card was looked through may have been missed under both of its names.
   may_be_changing: Bool = false,
 }
 
@@ -104,8 +104,8 @@ pub fn Listing.update(edit self, scan: Scan, now: MonotonicTime) {
     files[path] = known.get(stamp) else Version { stamp, since: now }
   }
 
-  Scan { top, folders, obstacles, may_be_changing, .. } = scan
-  self = Listing { top, folders, files, obstacles, may_be_changing }
+  Scan { top, folders, obstacles, may_be_incomplete, .. } = scan
+  self = Listing { top, folders, files, obstacles, may_be_incomplete }
 }
 
 // Whether a scan is of the same folder, and has found files of just the same names.

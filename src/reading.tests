@@ -12,7 +12,7 @@ fn put(path: Str, contents: [u8]) -> Located {
 }
 
 fn located(path: Str) -> Located {
-  version = Version { stamp: scanning.scan("top").files[path], since: at(0s) }
+  version = Version { stamp: scanning.scan_card("top").files[path], since: at(0s) }
   Located { top: "top", path, version }
 }
 

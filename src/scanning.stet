@@ -25,50 +25,51 @@ pub fn stamp_of(metadata: unix.Metadata) -> Stamp {
   Stamp { id: id_of(metadata), size: Size(size), modified, changed }
 }
 
-// A folder's mark changes with the names in it. FAT's times are coarse, but it counts a link for
-// each subfolder.
-data Mark { stamp: Stamp, links: Int }
-
-// A folder as it was last listed, with all that's below it. It has no mark until it's been listed.
-type Tree {
-  id: FileId,
-  mark: Mark? = none,
-  has_lost_folder: Bool = false,      // if so, it has changed, whatever its mark says
-  entries: Map<Text, Entry> = Map(),  // in order of name
-  failure: FsError? = none,
-}
-
-type Entry = file(Stamp) | folder(Tree) | obstacle(Text)
-
-// Lists all that's below a folder. What can't be read becomes an obstacle, and the path of the
-// folder itself is empty.
+// The two scans list all that's below a folder. What can't be read becomes an obstacle, and the
+// path of the folder itself is empty.
 //
-// A folder that's moved meanwhile can be missed under both of its names. Under a root that would
-// cost its copies their credit, so more looks are taken to trace it. Those are quick, since they
-// list only the folders that have changed.
-pub fn scan(top: Path, is_root: Bool = false) -> Scan {
-  var found = Scan {}
-  add_top(edit found, top, is_root) catch e { found.obstacles[""] = "{e.reason}" }
-  found
+// On a card, the harm is a listing that's cut short in silence, since that would hide clips.
+pub fn scan_card(top: Path) -> Scan {
+  var (folder, tree) = open_top(top) catch e { return unreadable(e) }
+  tree.refresh(folder, :list_twice) catch e { tree.failure = e.reason }
+  scan_of(tree)
 }
 
-fn add_top(edit found: Scan, top: Path, is_root: Bool) {
-  folder = io.Folder.open_to_read(top)
-  var tree = Tree { id: id_of(file_details.metadata_of(folder)) }
+// Under a root, the harm is a folder that's moved meanwhile and missed under both of its names,
+// since its copies would lose their credit. So more looks are taken to trace it. Those are quick,
+// since they list only the folders that have changed.
+pub fn scan_root(top: Path) -> Scan {
+  var (folder, tree) = open_top(top) catch e { return unreadable(e) }
+  var may_be_incomplete = false
   {
-    _ = tree.look(folder, is_root)
-    extra_looks = if is_root { max_extra_looks } else { 0 }
-    for _ in 0..extra_looks {
+    tree.refresh(folder, :list_once)
+    for _ in 0..max_extra_looks {
       _ = tasks.sleep(clock_tick)
-      found.may_be_changing = not tree.look(folder, is_root)
-      if not found.may_be_changing { break }
+      tree.refresh(folder, :list_once)
+      may_be_incomplete = tree.may_be_incomplete()
+      if not may_be_incomplete { break }
     }
   } catch e {
     tree.failure = e.reason
   }
 
-  found.top = tree.id
+  Scan { ..scan_of(tree), may_be_incomplete }
+}
+
+fn open_top(top: Path) -> (io.Folder, Tree) {
+  folder = io.Folder.open_to_read(top)
+  tree = Tree { id: id_of(file_details.metadata_of(folder)) }
+  (folder, tree)
+}
+
+fn unreadable(error: io.Error) -> Scan {
+  Scan { obstacles: Map.of_pairs([("", "{error.reason}")]) }
+}
+
+fn scan_of(take tree: Tree) -> Scan {
+  var found = Scan { top: tree.id }
   add_tree(edit found, "", tree)
+  found
 }
 
 fn add_tree(edit found: Scan, path: Str, take tree: Tree) {
@@ -84,56 +85,105 @@ fn add_tree(edit found: Scan, path: Str, take tree: Tree) {
   }
 }
 
-// Brings the tree up to date, and returns false if a folder may have slipped past since the last
-// look. `file_trees.walk` won't do, since it leaves out a folder that's listed but can't be found.
-fn Tree.look(edit self, folder: io.Folder, is_root: Bool) -> Bool fails io.Error {
+// A folder as it was last listed, with all that's below it. It has no mark until it's been listed.
+// `file_trees.walk` won't do, since it leaves out a folder that's listed but can't be found.
+type Tree {
+  id: FileId,
+  mark: Mark? = none,
+  has_lost_folder: Bool = false,      // if so, it has changed, whatever its mark says
+  entries: Map<Text, Entry> = Map(),  // in order of name
+  failure: FsError? = none,
+  change: Change = :first_seen,
+}
+
+type Entry = file(Stamp) | folder(Tree) | obstacle(Text)
+
+// A folder's mark changes with the names in it. FAT's times are coarse, but it counts a link for
+// each subfolder.
+data Mark { stamp: Stamp, links: Int }
+
+// What happened to a folder between the last two looks at it.
+type Change =
+  | first_seen
+  | unchanged
+  | names_changed  // but no subfolder left, as when files are being copied in
+  | subfolder_left
+  | unexplained  // its mark changed and its names didn't, so a subfolder may have come and gone
+  | replaced     // another folder has its name, which the next look at their parent sorts out
+  | newly_failing
+  | still_failing
+
+// Whether a folder that was being moved may have slipped past the last look.
+fn Tree.may_be_incomplete(self) -> Bool {
+  match @change {
+    :subfolder_left | :unexplained | :replaced | :newly_failing => true
+    :still_failing => false
+    :first_seen | :unchanged | :names_changed => {
+      @entries.any((_, entry) => entry is :folder(tree) and tree.may_be_incomplete())
+    }
+  }
+}
+
+// `entries_in` takes "no such file" for the end of a listing. A second listing fails instead.
+type Care = list_once | list_twice
+
+// Takes one look at a folder and all that's below it.
+fn Tree.refresh(edit self, folder: io.Folder, care: Care) fails io.Error {
   metadata = file_details.metadata_of(folder)
   mark = Mark { stamp: stamp_of(metadata), links: metadata.links }
+  if @mark is not none and @id != mark.stamp.id {
+    @change = :replaced
+    return
+  }
 
-  // Another folder has taken this one's name, which the next look at their parent will sort out.
-  if @mark is not none and @id != mark.stamp.id { return false }
+  if @mark == mark and not @has_lost_folder {
+    @change = :unchanged
+  } else {
+    @refresh_entries(folder)
+    (@id, @mark) = (mark.stamp.id, mark)
+  }
 
-  var is_steady = (@mark == mark and not @has_lost_folder) or @list(folder)
-  (@id, @mark) = (mark.stamp.id, mark)
+  not_found = @refresh_subfolders(folder, care)
+  @excuse_moved(gone_from(folder, not_found))
+  if care is :list_twice { _ = folder.list_names() }
+}
 
+// One that can't be read is left with its failure. Returns the names of those that weren't found.
+fn Tree.refresh_subfolders(edit self, folder: io.Folder, care: Care) -> List<Text> {
   var not_found = List<Text>()
   for name, edit entry in @entries {
     if edit entry is :folder(tree) {
       earlier = replace(edit tree.failure, none)
-      is_steady_below = tree.look(folder.subfolder(name), is_root) catch e {
+      tree.refresh(folder.subfolder(name), care) catch e {
         tree.failure = e.reason
+        tree.change = if earlier == e.reason { :still_failing } else { :newly_failing }
         if e.reason is :missing { not_found.push(name) }
-        earlier == e.reason
       }
-
-      is_steady = is_steady and is_steady_below
     }
   }
 
-  // What has been read of a folder that has just been renamed is kept, for the next look to place.
-  for name in gone_from(folder, not_found) {
+  not_found
+}
+
+// These subfolders have just been moved, and aren't damaged. What has been read of them is kept,
+// for the next look to place.
+fn Tree.excuse_moved(edit self, names: [Text]) {
+  for name in names {
     if edit @entries[name] is :folder(tree) { tree.failure = none }
     @has_lost_folder = true
   }
-
-  // `read_folder` takes "no such file" for the end of a listing, which would hide a card's clips.
-  // This fails instead.
-  if not is_root { _ = folder.list_names() }
-
-  is_steady
 }
 
 // Lists a folder that's new or has changed. Its files aren't looked up a second time, and its
-// subfolders are recognized by their ids. Returns false if a subfolder has left, or if nothing
-// explains the change, since one may have come and gone. So copying doesn't make it return false.
-fn Tree.list(edit self, folder: io.Folder) -> Bool {
+// subfolders are recognized by their ids.
+fn Tree.refresh_entries(edit self, folder: io.Folder) {
   listed = entries_in(folder)
   names_before = @names_found()
-  var files = Map<Text, Stamp>(), trees = Map<FileId, Tree>()
+  var files = Map<Text, Stamp>(), unplaced = Map<FileId, Tree>()
   for name, entry in take replace(edit @entries, Map()) {
     match take entry {
       :file(stamp) => files[name] = stamp
-      :folder(tree) => trees[tree.id] = tree
+      :folder(tree) => unplaced[tree.id] = tree
       :obstacle(_) => {}
     }
   }
@@ -146,17 +196,25 @@ fn Tree.list(edit self, folder: io.Folder) -> Bool {
       continue
     }
 
-    @entries[name] = look_up(folder, name, edit trees) catch e {
+    @entries[name] = look_up(folder, name, edit unplaced) catch e {
       if e.reason is :missing { not_found.push(name) }
       :obstacle("{e.reason}")
     }
   }
 
   gone = Set.of(gone_from(folder, not_found))
-  @entries.retain((name, _) => not gone.has(name))
+  if not gone.is_empty() { @entries.retain((name, _) => not gone.has(name)) }
   @has_lost_folder =
     listed.any(entry => entry.kind is :folder | :unknown and gone.has(entry.text()))
-  trees.is_empty() and not @has_lost_folder and (@mark is none or @names_found() != names_before)
+  @change = if @has_lost_folder or not unplaced.is_empty() {
+    :subfolder_left
+  } else if @mark is none {
+    :first_seen
+  } else if @names_found() != names_before {
+    :names_changed
+  } else {
+    :unexplained
+  }
 }
 
 fn Tree.names_found(self) -> List<Text> {

@@ -10,7 +10,7 @@ fn disk_with(paths: [Str]) -> FakeDisk {
 with Fs, Disk, FileInfo, FileControl = disk_with(["card/.index", "card/DCIM/a", "elsewhere/b"])
 
 test "a scan finds every file, however deep or hidden" {
-  found = scan("card")
+  found = scan_card("card")
   expect found.files.keys() == [".index", "DCIM/a"] and found.files["DCIM/a"].size == 11
   expect found.folders.size == 2 and found.obstacles.is_empty()
 }
@@ -18,7 +18,7 @@ test "a scan finds every file, however deep or hidden" {
 test "a symbolic link is neither a file nor a way to one" {
   file_details.make_symlink("../elsewhere/b", "card/file link")
   file_details.make_symlink("../elsewhere", "card/folder link")
-  found = scan("card")
+  found = scan_card("card")
   expect found.files.keys() == [".index", "DCIM/a"]
   expect found.obstacles.keys() == ["file link", "folder link"]
   expect stamps("card", [each("file link", "folder link/b")]) fails io.Error { .. }
@@ -26,29 +26,29 @@ test "a symbolic link is neither a file nor a way to one" {
 
 test "hard links have one id" {
   file_details.make_hard_link("card/DCIM/a", "card/again")
-  files = scan("card").files
+  files = scan_card("card").files
   expect files["again"].id == files["DCIM/a"].id and files["again"].id != files[".index"].id
 }
 
 test "what can't be read is an obstacle" {
   file_details.chmod("card/DCIM", 0)
-  expect scan("card").obstacles.keys() == ["DCIM"]
-  expect scan("unplugged").obstacles == Map.of_pairs([("", "no such file or folder")])
+  expect scan_card("card").obstacles.keys() == ["DCIM"]
+  expect scan_card("unplugged").obstacles == Map.of_pairs([("", "no such file or folder")])
 }
 
 test "single files get the stamps that a scan gives them" {
-  expect stamps("card", ["DCIM/a", "gone"]) == [scan("card").files.get("DCIM/a"), none]
+  expect stamps("card", ["DCIM/a", "gone"]) == [scan_card("card").files.get("DCIM/a"), none]
 }
 
 test "a pipe is an obstacle, and not a file" {
   file_details.make_pipe("card/pipe", 0x1a4)
-  expect scan("card").obstacles == Map.of_pairs([("pipe", "not a regular file")])
+  expect scan_card("card").obstacles == Map.of_pairs([("pipe", "not a regular file")])
   expect stamps("card", ["pipe"]) fails io.Error { .. }
 }
 
 test "whichever call fails, a scan that misses a file has an obstacle" {
   Fs.failing_calls = [each(0..20)]
-  found = scan("card")
+  found = scan_card("card")
   expect found.files.size == 2 or not found.obstacles.is_empty()
 }
 
@@ -104,7 +104,7 @@ test "whatever the disk answers, each file that's there is found, or is behind a
   paths = put_clips(folders)
   reason = each(system.FsError.missing, :not_folder, :denied, :other)
   with FileInfo = Failing { first, count: each(1, 1000), reason } {
-    found = scan("new")
+    found = scan_card("new")
     for path in paths {
       expect found.files.has(path) or found.obstacles.any((above, _) => {
         above.is_empty() or "{path}/".starts_with("{above}/")

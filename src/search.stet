@@ -31,7 +31,7 @@ pub fn Search.new(
   evidence: Evidence,
   timing: Timing,
 ) -> Search {
-  var found = Search { may_be_incomplete: listing.may_be_changing }
+  var found = Search { may_be_incomplete: listing.may_be_incomplete }
   for path, version in listing.files {
     size = version.stamp.size
     if not sizes.has(size) or is_in_trash(path) { continue }
