@@ -87,7 +87,7 @@ pub fn Candidates.new(
     }
   }
 
-  ready.sort_by(source => evidence.turn(source.version))
+  ready.sort_by(source => evidence.retry_at(source.version))
   for source in take ready {
     (name, version, size) = (name_in(source.path), source.version, source.version.stamp.size)
     found.ready_sizes.add(size)

@@ -1,10 +1,10 @@
 // Works through the planned jobs. It goes a slice at a time, so a new plan takes effect within one
 // slice, however long the clip is.
 import tasks
+import ./agenda { Agenda, Job }
 import ./candidates { Source }
 import ./evidence { Evidence, Finding }
 import ./folders { Folders }
-import ./plan { Job }
 import ./reading { Located }
 
 const usual_slice_bytes = 32 << 20
@@ -18,9 +18,9 @@ pub locked port Jobs = JobQueue { assign, next, report, take_findings }
 // A job stays in the queue until it's finished. The checker carries on while a plan is being made,
 // so `recent` has what it has found that the plan doesn't know.
 pub type JobQueue {
-  jobs: Deque<Job> = Deque(),
+  first_tries: Deque<Job> = Deque(),
   retries: Deque<Job> = Deque(),
-  // How much longer `jobs` go before `retries`, so that neither can keep the other waiting for
+  // How much longer first tries go before retries, so that neither can keep the other waiting for
   // good.
   time_owed: Duration = 0s,
   findings: List<Finding> = [],
@@ -31,11 +31,11 @@ pub type JobQueue {
 
 pub fn JobQueue.new() -> JobQueue { JobQueue {} }
 
-// The jobs have to come from a plan that knows all the findings that have been taken.
-pub fn JobQueue.assign(edit self, take jobs: List<Job>, take retries: List<Job> = []) {
-  (@jobs, @retries) = (Deque(), Deque())
-  for job in take jobs { @jobs.push_back(job) }
-  for job in take retries { @retries.push_back(job) }
+// The agenda has to come from a plan that knows all the findings that have been taken.
+pub fn JobQueue.assign(edit self, take agenda: Agenda) {
+  (@first_tries, @retries) = (Deque(), Deque())
+  for job in take agenda.first_tries { @first_tries.push_back(job) }
+  for job in take agenda.retries { @retries.push_back(job) }
   @recent = Evidence()
   for finding in @findings { @recent.record(finding, MonotonicTime.distant_future()) }
   @expects_jobs = @findings.any(finding => finding is not :set_back(..))
@@ -43,9 +43,10 @@ pub fn JobQueue.assign(edit self, take jobs: List<Job>, take retries: List<Job> 
 }
 
 pub fn JobQueue.next(edit self) -> Job? {
-  (job, retry) = (first_open(edit @jobs, @recent), first_open(edit @retries, @recent))
-  if @time_owed <= 0s { return retry else job }
-  if job is not none or @expects_jobs { job } else { retry }
+  first_try = first_open(edit @first_tries, @recent)
+  retry = first_open(edit @retries, @recent)
+  if @time_owed <= 0s { return retry else first_try }
+  if first_try is not none or @expects_jobs { first_try } else { retry }
 }
 
 fn first_open(edit jobs: Deque<Job>, recent: Evidence) -> Job? {
@@ -55,7 +56,7 @@ fn first_open(edit jobs: Deque<Job>, recent: Evidence) -> Job? {
   }
 }
 
-pub fn JobQueue.report(edit self, finding: Finding, time_taken: Duration = 0s) {
+pub fn JobQueue.report(edit self, finding: Finding, time_taken: Duration) {
   if finding is :set_back(..) {
     @time_owed = max(@time_owed, time_taken * retry_backoff)
   } else {

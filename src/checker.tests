@@ -27,62 +27,66 @@ fn JobQueue.is_next(edit self, clip: Int, backup: Int, from: Size = 0) -> Bool {
 
 test "a comparison that a new plan has overtaken goes on from where it stopped" {
   var queue = JobQueue()
-  queue.assign([comparing(3, 4), comparing(1, 2)])
-  queue.report(:compared(pair(1, 2).extended(50)))
+  queue.assign(Agenda { first_tries: [comparing(3, 4), comparing(1, 2)] })
+  queue.report(:compared(pair(1, 2).extended(50)), 0s)
   expect queue.is_next(3, 4)
-  queue.report(:compared(pair(3, 4).extended(100)))
+  queue.report(:compared(pair(3, 4).extended(100)), 0s)
   expect queue.is_next(1, 2, 50)
   expect queue.take_findings().size == 2 and queue.take_findings().is_empty()
 }
 
 test "a job that ends after it was overtaken isn't done again" {
   var queue = JobQueue()
-  queue.assign([comparing(3, 4), comparing(1, 2)])
-  queue.report(:compared(pair(1, 2).refuted()))
-  queue.report(:compared(pair(3, 4).extended(100)))
+  queue.assign(Agenda { first_tries: [comparing(3, 4), comparing(1, 2)] })
+  queue.report(:compared(pair(1, 2).refuted()), 0s)
+  queue.report(:compared(pair(3, 4).extended(100)), 0s)
   expect queue.next() is none
 }
 
 test "a setback drops every job that needs the file" {
   var queue = JobQueue()
-  queue.assign([comparing(1, 2), comparing(5, 6), :sample(source(2)), comparing(3, 2)])
-  queue.report(:set_back(version(2), :changed))
+  queue.assign(Agenda {
+    first_tries: [comparing(1, 2), comparing(5, 6), :sample(source(2)), comparing(3, 2)],
+  })
+
+  queue.report(:set_back(version(2), :changed), 0s)
   expect queue.is_next(5, 6)
-  queue.report(:compared(pair(5, 6).extended(100)))
+  queue.report(:compared(pair(5, 6).extended(100)), 0s)
   expect queue.next() is none
 }
 
 test "what's found while a plan is being made applies to that plan, and not to the next" {
   var queue = JobQueue()
-  queue.report(:compared(pair(1, 2).extended(100)))
-  queue.report(:set_back(version(4), :being_written))
-  queue.assign([comparing(1, 2), comparing(3, 4)])
+  queue.report(:compared(pair(1, 2).extended(100)), 0s)
+  queue.report(:set_back(version(4), :being_written), 0s)
+  queue.assign(Agenda { first_tries: [comparing(1, 2), comparing(3, 4)] })
   expect queue.next() is none
   _ = queue.take_findings()
-  queue.assign([comparing(3, 4)])
+  queue.assign(Agenda { first_tries: [comparing(3, 4)] })
   expect queue.is_next(3, 4)
 }
 
 test "a hash goes on from where it stopped, until its fingerprint is known or it has a setback" {
   var queue = JobQueue()
-  queue.assign([:hash(source(2), Hashing(version(2)))])
-  queue.report(:hashed(samples.hashed(version(2), "dance")))
+  queue.assign(Agenda { first_tries: [:hash(source(2), Hashing(version(2)))] })
+  queue.report(:hashed(samples.hashed(version(2), "dance")), 0s)
   expect queue.next() is some(:hash(_, so_far)) and so_far.hashed_up_to() == 5
 
   whole = samples.hashed(version(2), "x".repeat(100))
-  queue.report(match each(0..3) {
+  finding: Finding = match each(0..3) {
     0 => :hashed(whole)
     1 => :compared(pair(1, 2).extended(100, whole))
     else => :set_back(version(2), :changed)
-  })
+  }
 
+  queue.report(finding, 0s)
   expect queue.next() is none
 }
 
 test "a slow failure gives the other jobs three times as long, and then a retry has its turn" {
   var queue = JobQueue()
   queue.report(:set_back(version(9), :unreadable("bad sector")), 8s)
-  queue.assign([comparing(1, 2)], retries: [comparing(3, 4)])
+  queue.assign(Agenda { first_tries: [comparing(1, 2)], retries: [comparing(3, 4)] })
   for slice in 0..3 {
     expect queue.is_next(1, 2, slice)
     queue.report(:compared(pair(1, 2).extended(slice + 1)), 8s)
@@ -93,12 +97,12 @@ test "a slow failure gives the other jobs three times as long, and then a retry 
 
 test "with nothing else to do, a retry waits only for the plan that a finding leads to" {
   var queue = JobQueue()
-  queue.assign([:sample(source(1))], retries: [comparing(3, 4)])
+  queue.assign(Agenda { first_tries: [:sample(source(1))], retries: [comparing(3, 4)] })
   queue.report(:set_back(version(9), :unreadable("bad sector")), 8s)
   queue.report(:sampled(version(1), 7), 10ms)
   expect queue.next() is none
   _ = queue.take_findings()
-  queue.assign([], retries: [comparing(3, 4)])
+  queue.assign(Agenda { retries: [comparing(3, 4)] })
   expect queue.is_next(3, 4)
 }
 
@@ -111,10 +115,8 @@ test "the checker reports on each job" with Jobs = JobQueue() {
     Source { place, path: "clip", version: Version { stamp, since: at(0s) } }
   }) else panic("there are two places")
 
-  Jobs.assign(
-    [:compare(clip, backup, not_begun(clip.version, backup.version)), :sample(source(9))],
-    [],
-  )
+  so_far = not_begun(clip.version, backup.version)
+  Jobs.assign(Agenda { first_tries: [:compare(clip, backup, so_far), :sample(source(9))] })
   tasks.limit_waits(1s, () => run(folders))
   expect Jobs.take_findings() is [:compared(comparison), :set_back(missing, :changed)]
     and comparison.pair == Pair { clip: clip.version, backup: backup.version }
@@ -151,10 +153,10 @@ fn Pipeline.plan(self) -> Plan {
 fn Pipeline.advance(edit self, step: Step, slice_bytes: Size) {
   match step {
     :read_slice => if @queue.next() is some(job) {
-      @queue.report(perform(@folders, job, slice_bytes))
+      @queue.report(perform(@folders, job, slice_bytes), 0s)
     }
     :take_findings => for finding in @queue.take_findings() { @evidence.record(finding, at(0s)) }
-    :replan => @queue.assign(@plan().jobs)
+    :replan => @queue.assign(@plan().agenda)
   }
 }
 

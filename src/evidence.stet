@@ -113,12 +113,13 @@ pub fn Evidence.trouble(self, version: Version) -> Trouble? {
   @setbacks.get(version)?.trouble
 }
 
-// A file's place in line. Those that haven't failed are first, and one that fails goes to the back.
-pub type Turn = MonotonicTime
-pub const first_turn: Turn = MonotonicTime.distant_past()
+// Whether the last try at this file failed. A failed flush isn't counted, since it gets no retry.
+pub fn Evidence.needs_retry(self, version: Version) -> Bool { @setbacks.has(version) }
 
-pub fn Evidence.turn(self, version: Version) -> Turn {
-  @setbacks.get(version)?.retry_at else first_turn
+// This is long past for a file that needs no retry. So sorting by it puts those first, and then has
+// the others take turns.
+pub fn Evidence.retry_at(self, version: Version) -> MonotonicTime {
+  @setbacks.get(version)?.retry_at else MonotonicTime.distant_past()
 }
 
 // When a file may be read: once it has been left alone for `settle`, and any retry is due.
@@ -126,12 +127,7 @@ pub fn Evidence.ready_at(self, version: Version, settle: Duration) -> MonotonicT
   claim result >= version.since + settle
 
   if @unsaved.has(content_of(version)) { return MonotonicTime.distant_future() }
-  settled_at = version.since + settle
-  if @setbacks.get(version) is some(setback) {
-    max(settled_at, setback.retry_at)
-  } else {
-    settled_at
-  }
+  max(version.since + settle, @retry_at(version))
 }
 
 pub fn Evidence.record(edit self, finding: Finding, retry_at: MonotonicTime) {

@@ -1,32 +1,20 @@
 // Decides what to read next, so that the cards that are nearly finished are finished first.
+import ./agenda { Agenda, Job }
 import ./candidates { Candidates, Source, Timing, Wanted }
 import ./clearance { Census, Credit, Judgment, Verdict, holds_up, right_verdict }
 import ./comparison { Comparison, Pair }
-import ./evidence { Evidence, Turn, first_turn }
+import ./evidence { Evidence }
 import ./guard { Guard, RecordPlan }
-import ./hashing { Hashing }
 import ./inventory { Inventory, Listing }
 
 // A sample's three seeks take about as long as reading this many bytes.
 const sample_cost = 1 << 20
 
-pub type Job =
-  | sample(Source)
-  | compare(clip: Source, backup: Source, so_far: Comparison)
-  | hash(backup: Source, so_far: Hashing)
-
-fn Job.turn(self, evidence: Evidence) -> Turn {
-  match self {
-    :sample(source) | :hash(source, _) => evidence.turn(source.version)
-    :compare(clip, backup, _) => max(evidence.turn(clip.version), evidence.turn(backup.version))
-  }
-}
-
 // A credit that a clip has, or would have if `unverified` were compared with it and matched.
 pub data Prospect { credit: Credit, unverified: Source? = none, bytes_left: Int = 0 }
 
-fn Prospect.turn(self, evidence: Evidence) -> Turn {
-  if @unverified is none { first_turn } else { evidence.turn(@credit.backup) }
+fn Prospect.needs_retry(self, evidence: Evidence) -> Bool {
+  @unverified is some(backup) and evidence.needs_retry(backup.version)
 }
 
 // A clip that holds up its card.
@@ -52,9 +40,7 @@ pub data CardPlan {
 pub data Plan {
   cards: List<CardPlan>,  // nearly finished first
   records: List<RecordPlan>,
-  jobs: List<Job>,
-  // The jobs that need a file which has failed. The one that has waited longest is first.
-  retries: List<Job>,
+  agenda: Agenda,
   candidates: List<Candidates>,  // for each root
   // When the plan will be out of date just because time has passed.
   expires_at: MonotonicTime,
@@ -118,31 +104,12 @@ pub fn Plan.new(inventory: Inventory, evidence: Evidence, timing: Timing) -> Pla
   prove every card in cards { judged.has(card) }
   prove every card in judged { cards.has(card) }
 
-  // Reading for cards goes first.
   Guard { records, to_read, expires_at } = Guard(inventory, census, evidence, timing)
-  var jobs = List<Job>(), retries = List<Job>()
-  for job in take planner.jobs(cards) {
-    if job.turn(evidence) == first_turn { jobs.push(job) } else { retries.push(job) }
-  }
-
-  are_cards_waiting = not jobs.is_empty()
-  for backup in take to_read {
-    so_far = evidence.unfinished_hash(backup.version) else panic("it has no fingerprint yet")
-    if evidence.turn(backup.version) == first_turn {
-      jobs.push(:hash(backup, so_far))
-    } else if not are_cards_waiting {
-      retries.push(:hash(backup, so_far))
-    }
-  }
-
-  retries.sort_by(job => job.turn(evidence))
-
   Plan {
+    agenda: Agenda(planner.jobs(cards), to_read, evidence),
     expires_at: min(planner.expiry(cards), expires_at),
     cards,
     records,
-    jobs,
-    retries,
     candidates: roots,
   }
 }
@@ -200,9 +167,9 @@ fn Planner.clip(self, clip: Source) -> ClipPlan {
 
   // A copy that has failed is no reason to stop looking for another.
   chosen = choose(prospects, @evidence)
-  has_pair = chosen.count(prospect => prospect.turn(@evidence) == first_turn) == 2
+  has_pair = chosen.count(prospect => not prospect.needs_retry(@evidence)) == 2
   roots_with_one = prospects
-    .filter(prospect => prospect.turn(@evidence) == first_turn)
+    .filter(prospect => not prospect.needs_retry(@evidence))
     .map(prospect => prospect.credit.root)
   var searching = List<Size>()
   for root, candidates in @roots {
@@ -234,15 +201,21 @@ fn choose(prospects: [Prospect], evidence: Evidence) -> List<Prospect> {
   }
 
   if pairs.is_empty() { pairs = prospects.map(prospect => [prospect]) }
-  best = pairs.find_min_by(pair => {
-    (
-      pair.map(each => each.turn(evidence)).max() else first_turn,
-      pair.count(each => each.unverified is not none),
-      pair.sum(each => each.bytes_left),
-    )
-  })
-
+  best = pairs.find_min_by(pair => cost_of(pair, evidence))
   if best is some(index) { pairs.swap_remove(index) } else { [] }
+}
+
+// When these may all be tried, how many of them need reading, and how many bytes that takes.
+fn cost_of(prospects: [Prospect], evidence: Evidence) -> (MonotonicTime, Int, Int) {
+  var retry_at = MonotonicTime.distant_past(), files = 0, bytes = 0
+  for prospect in prospects {
+    backup = prospect.unverified else continue
+    retry_at = max(retry_at, evidence.retry_at(backup.version))
+    files += 1
+    bytes += prospect.bytes_left
+  }
+
+  (retry_at, files, bytes)
 }
 
 // A copy that hasn't been found yet will have to be read in full.
@@ -280,10 +253,10 @@ fn Planner.in_order(self, take cards: List<CardPlan>, inventory: Inventory) -> L
 // with a file that has failed may have many more, so it goes with those that can't be finished.
 fn Planner.rank(self, card: CardPlan, listing: Listing) -> (Bool, i128) {
   can_finish = listing.obstacles.is_empty() and card.clips.all(plan => {
-    has_failed = @evidence.turn(plan.clip.version) != first_turn
-      or plan.chosen.any(prospect => prospect.turn(@evidence) != first_turn)
+    needs_retry = @evidence.needs_retry(plan.clip.version)
+      or plan.chosen.any(prospect => prospect.needs_retry(@evidence))
     plan.ready_at <= @timing.now
-      and not has_failed
+      and not needs_retry
       and (plan.chosen.size == 2 or not plan.searching.is_empty())
   })
 

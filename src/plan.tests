@@ -15,7 +15,7 @@ fn plan_of(cards: [(Text, Files)], roots: [Files], evidence: Evidence = Evidence
 }
 
 fn Plan.described(self) -> List<Text> {
-  @jobs.map(job => match job {
+  @agenda.first_tries.map(job => match job {
     :sample(source) => "sample {source.path}"
     :compare(_, backup, so_far) => "{backup.path} from {so_far.same_up_to}"
     :hash(backup, so_far) => "hash {backup.path} from {so_far.hashed_up_to()}"
@@ -59,7 +59,7 @@ test "neither a third copy nor a hard link is read" {
 test "a clip that hasn't settled isn't read, and the plan says when it will be" {
   plan =
     plan_of([("A", [("a", version(1, since: 9s))])], [[("a", version(2))], [("a", version(3))]])
-  expect plan.jobs.is_empty() and plan.expires_at == at(11s)
+  expect plan.agenda.is_empty() and plan.expires_at == at(11s)
 }
 
 test "reading for a record comes after all that for cards, and goes on from where it stopped" {
@@ -116,7 +116,7 @@ test "once the jobs run out, just the clips without two real copies hold up the 
   (cards, root_files) =
     ([(copy "A", files_in(card, contents))], roots.map(root => files_in(root, contents)))
   for _ in 0..100 {
-    job = plan_of(cards, root_files, evidence).jobs.first() else break
+    job = plan_of(cards, root_files, evidence).agenda.first_tries.first() else break
     evidence.record(perform(job, contents), at(0s))
   }
 
@@ -135,6 +135,6 @@ test "once the jobs run out, just the clips without two real copies hold up the 
   }
 
   plan = plan_of(cards, root_files, evidence)
-  expect plan.jobs.is_empty()
+  expect plan.agenda.is_empty()
   expect plan.cards[0].clips.map(held => held.clip.path) == lacking.sorted()
 }

@@ -49,7 +49,7 @@ pub fn Search.new(
       continue
     }
 
-    if is_backup and not has_failed(version, evidence) {
+    if is_backup and not has_disk_fault(version, evidence) {
       add_credit(edit found.waiting.get_or_insert(size, []), Credit { root, backup: version })
     }
 
@@ -67,7 +67,7 @@ pub fn Search.new(
 }
 
 // A copy with a bad sector is tried again and again, and mustn't put off the alarm meanwhile.
-fn has_failed(version: Version, evidence: Evidence) -> Bool {
+fn has_disk_fault(version: Version, evidence: Evidence) -> Bool {
   evidence.trouble(version) is some(:unreadable(_) | :unsaved(_))
 }
 

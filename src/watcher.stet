@@ -175,10 +175,10 @@ fn Watcher.update(edit self, is_swept: Bool) -> Bool {
   next.warnings.append(@follower.warnings().map(warning => printable(warning)))
   (@board, @safe_cards) = (Frozen.of(next), safe_cards)
   @unrecorded_cards = plan.unrecorded_cards()
-  @has_jobs = not plan.jobs.is_empty() or not plan.retries.is_empty()
+  @has_jobs = not plan.agenda.is_empty()
   @plan_expires_at = plan.expires_at
   prove @is_up_to_date()
-  Jobs.assign(take plan.jobs, take plan.retries)
+  Jobs.assign(take plan.agenda)
   true
 }
 
