@@ -9,22 +9,19 @@ import ./custody { is_kept }
 import ./evidence { Evidence, Finding }
 import ./folders { Folders }
 import ./follower { Follower }
+import ./mode { Mode }
 import ./noticeboard { Noticeboard, trusted_for }
 import ./plan { Plan }
 import ./printing { printable }
 
 const round_time = 200ms
 const min_sweep_interval = 5s
-const time_to_trace = 1s
 
 type Watcher {
   follower: Follower,
   root_names: List<Text>,
   settle: Duration,
-  // How long to leave a file alone after it couldn't be checked, or none in a single check.
-  retry_delay: Duration?,
-  // Files that arrive or change after this aren't read.
-  cutoff: MonotonicTime = MonotonicTime.distant_future(),
+  mode: Mode,
   evidence: Evidence = Evidence(),
   board: Frozen<Board> = Frozen.of(Board {}),
   // The board takes in every change that was reported before this, however long that took to do.
@@ -46,10 +43,10 @@ spec fn Watcher.is_up_to_date(self) -> Bool {
   }
 }
 
-fn Watcher.new(folders: Folders, settle: Duration, retry_delay: Duration?) -> Watcher {
+fn Watcher.new(folders: Folders, settle: Duration, mode: Mode) -> Watcher {
   claim result.is_up_to_date()
 
-  Watcher { follower: Follower(folders), root_names: folders.root_names(), settle, retry_delay }
+  Watcher { follower: Follower(folders), root_names: folders.root_names(), settle, mode }
 }
 
 // Checks all that's there now, and returns the board. It doesn't wait for copying to finish.
@@ -69,15 +66,12 @@ pub fn check_once(folders: Folders, settle: Duration) -> Frozen<Board> {
     and last Clock.monotonic returned now
     and now - watcher.listened_at <= 5s
 
-  var watcher = Watcher(folders, settle, retry_delay: none)
+  var watcher = Watcher(folders, settle, :single_check(none))
   loop {
     watcher.round()
     now = Clock.monotonic()
     has_work = watcher.has_jobs or watcher.plan_expires_at < MonotonicTime.distant_future()
     if not has_work and now - watcher.listened_at <= trusted_for { return watcher.board }
-
-    // Only the files that the first round found are read, so the work runs out.
-    watcher.cutoff = min(watcher.cutoff, now)
   }
 }
 
@@ -89,7 +83,7 @@ pub fn watch(folders: Folders, settle: Duration) {
       and confirmed_at == watcher.listened_at
   }
 
-  var watcher = Watcher(folders, settle, retry_delay: 3s)
+  var watcher = Watcher(folders, settle, :live)
   while not tasks.is_canceled() {
     watcher.round()
     Noticeboard.post(watcher.board, watcher.listened_at)
@@ -104,8 +98,17 @@ fn Watcher.round(edit self) {
   claim Follower.sweep called or (old @safe_cards).has_all(@safe_cards)
   claim before Watcher.update(_, is_swept) { not is_swept or Follower.sweep returned _ }
 
-  if Clock.monotonic() < @next_sweep and @update(is_swept: false) { return }
+  var needs_sweep = Clock.monotonic() >= @next_sweep
+  if not needs_sweep { needs_sweep = not @update(is_swept: false) }
+  if needs_sweep {
+    @sweep()
+    _ = @update(is_swept: true)
+  }
 
+  @mode.end_round(Clock.monotonic())
+}
+
+fn Watcher.sweep(edit self) {
   started = Clock.monotonic()
   @follower.sweep()
   @evidence.keep_only(@follower.inventory.versions())
@@ -113,7 +116,6 @@ fn Watcher.round(edit self) {
   // Sweeps of a large archive are spaced out, to leave its disk free for copying.
   ended = Clock.monotonic()
   @next_sweep = ended + max(min_sweep_interval, (ended - started) * 10)
-  _ = @update(is_swept: true)
 }
 
 // Returns false, and leaves the board as it was, if clearing a card has to wait for a sweep.
@@ -147,9 +149,11 @@ fn Watcher.update(edit self, is_swept: Bool) -> Bool {
   }
 
   @evidence.forgive(@follower.take_written())
-  for finding in findings { @evidence.record(finding, @retry_at(finding, now)) }
+  for finding in findings {
+    @evidence.record(finding, @mode.retry_at(finding, @evidence, now))
+  }
 
-  timing = Timing { now, settle: @settle, cutoff: @cutoff }
+  timing = Timing { now, settle: @settle, cutoff: @mode.cutoff() }
   var plan = Plan(@follower.inventory, @evidence, timing)
   if is_swept and not plan.unrecorded_cards().is_empty() {
     @save_records(plan.unrecorded_cards())
@@ -180,14 +184,6 @@ fn Watcher.update(edit self, is_swept: Bool) -> Bool {
   prove @is_up_to_date()
   Jobs.assign(take plan.agenda)
   true
-}
-
-// Even a single check has a second try at a file that wasn't where it had been listed, since its
-// folder may just have been renamed. A third would let endless renaming keep the check from ending.
-fn Watcher.retry_at(self, finding: Finding, now: MonotonicTime) -> MonotonicTime {
-  if @retry_delay is some(delay) { return now + delay }
-  may_have_moved = finding is :set_back(version, :changed) and @evidence.trouble(version) is none
-  if may_have_moved { now + time_to_trace } else { MonotonicTime.distant_future() }
 }
 
 // The cards that need a sweep, either to be cleared or to be recorded.

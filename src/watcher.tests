@@ -34,7 +34,7 @@ fn Watcher.step(edit self) -> List<Text> {
 
 // Returns a watcher that has cleared card A, well before its next regular sweep.
 fn started() -> Watcher {
-  var watcher = Watcher(on_set(), settle: 100ms, retry_delay: 3s)
+  var watcher = Watcher(on_set(), settle: 100ms, mode: :live)
   expect watcher.step() == [] and watcher.step() == ["A"]
   watcher
 }
@@ -144,7 +144,7 @@ test "a card with an uncopied clip is never safe or empty, whenever that's renam
   // Without Linux's reports, only a rename that stops can be told from a removal.
   (max_watches, call_count) = each((none, 1), (none, 15), (none, 1000), (some(0), 1))
   Fs.max_watches = max_watches
-  var watcher = Watcher(on_set(), settle: 100ms, retry_delay: 3s)
+  var watcher = Watcher(on_set(), settle: 100ms, mode: :live)
   first_call = FileInfo.stat.calls.size + each(0..100)
   with FileInfo = Renamer { folder: "cards/B", first_call, call_count } {
     for _ in 0..3 {
@@ -158,7 +158,7 @@ test "a card with an uncopied clip is never safe or empty, whenever that's renam
 test "a loose file or a card is always on the board, whenever it's renamed" {
   set_time_limit(120s)
   Fs.files[each("cards/take 0", "cards/take 0/clip")] = "never copied".bytes
-  var watcher = Watcher(on_set(), settle: 100ms, retry_delay: 3s)
+  var watcher = Watcher(on_set(), settle: 100ms, mode: :live)
   first_call = FileInfo.stat.calls.size + each(0..100)
   with FileInfo = Renamer { folder: "cards", first_call, call_count: each(1, 1000) } {
     for _ in 0..3 {
@@ -287,7 +287,7 @@ fn Watcher.guard_step(edit self) -> List<Status> {
 // Returns a watcher that has recorded and cleared card A, well before its next regular sweep.
 fn recording() -> Watcher {
   io.make_folders("records")
-  var watcher = Watcher(with_records(), settle: 100ms, retry_delay: 3s)
+  var watcher = Watcher(with_records(), settle: 100ms, mode: :live)
   expect watcher.guard_step() == [] and watcher.guard_step() == [:kept]
   watcher
 }
@@ -337,7 +337,7 @@ test "wiping a card causes no reading and no alarm" {
 test "a record that can't be saved doesn't make every round a sweep" {
   io.make_folders("records")
   Fs.free_bytes = 0
-  var watcher = Watcher(with_records(), settle: 100ms, retry_delay: 3s)
+  var watcher = Watcher(with_records(), settle: 100ms, mode: :live)
   for _ in 0..2 { expect watcher.guard_step() == [] }
   next_sweep = watcher.next_sweep
   for number in 0..5 {
@@ -358,7 +358,7 @@ test "a recorded clip's copy that couldn't be flushed doesn't count, even rename
 }
 
 fn only(card: Text) -> Watcher {
-  Watcher(Folders { ..on_set(), only: Set.of([card]) }, settle: 100ms, retry_delay: 3s)
+  Watcher(Folders { ..on_set(), only: Set.of([card]) }, settle: 100ms, mode: :live)
 }
 
 test "nothing is read for a skipped card, and it isn't safe though it has its copies" {
@@ -420,7 +420,7 @@ test "a clip or a folder that's listed but never found holds up its card, which 
   (name, path) = each(("C2.MP4", "cards/A/C2.MP4"), ("DCIM", "cards/A/DCIM/C2.MP4"))
   Fs.files[path] = "never copied".bytes
   io.make_folders("records")
-  var watcher = Watcher(with_records(), settle: 100ms, retry_delay: 3s)
+  var watcher = Watcher(with_records(), settle: 100ms, mode: :live)
   with FileInfo = Damaged { name } {
     for _ in 0..40 {
       expect watcher.guard_step() == [] and watcher.safe_cards.is_empty()
@@ -544,7 +544,7 @@ fn guarding_both() -> Watcher {
   for path in ["2026/day/old", "Songs/notes"] { Fs.files["ssd/{path}"] = [] }
   Fs.files["ssd/B/two"] = "tan".bytes
   io.make_folders("records")
-  var watcher = Watcher(with_records(), settle: 100ms, retry_delay: 3s)
+  var watcher = Watcher(with_records(), settle: 100ms, mode: :live)
   for _ in 0..3 { _ = watcher.guard_step() }
   expect watcher.guard_step() == [:kept, :kept] and watcher.safe_cards.size == 2
   watcher
