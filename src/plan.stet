@@ -71,39 +71,14 @@ pub fn Plan.new(inventory: Inventory, evidence: Evidence, timing: Timing) -> Pla
   claim result.is_right(inventory, evidence)
 
   census = Census(inventory)
-  var judgments = Map<Text, Judgment>(), wanted = Wanted {}
-  for name, card in inventory.cards {
-    invariant judgments.size + _rest.size() == inventory.cards.size
-    invariant every done: Text {
-      judgments.has(done) == (inventory.cards.has(done) and not _rest.has(done))
-    }
-
-    invariant every done, judgment in judgments {
-      judgment.is_right(inventory, evidence, done, inventory.cards[done])
-    }
-
-    judgment = census.judge(evidence, name, card)
-    for path in judgment.held_up_by { wanted.add(path, card.files[path]) }
-    judgments[name] = judgment
-  }
-
+  judgments = judge_cards(inventory, census, evidence)
+  wanted = lacking_clips(inventory, judgments)
   roots = List.filled_by(inventory.roots.size, root => {
     Candidates(Size(root), inventory.roots[root], wanted, census, evidence, timing)
   })
 
   planner = Planner { census, evidence, roots, timing }
-  unordered = judgments.map((name, judgment) => planner.card(name, inventory.cards[name], judgment))
-  prove unordered.size == inventory.cards.size
-  prove every card in unordered { card.is_right(inventory, evidence) }
-  prove every name, _ in inventory.cards {
-    any card in unordered { card.name == name }
-  }
-
-  spec judged = unordered
-  cards = planner.in_order(unordered, inventory)
-  prove every card in cards { judged.has(card) }
-  prove every card in judged { cards.has(card) }
-
+  cards = planner.cards(inventory, judgments)
   Guard { records, to_read, expires_at } = Guard(inventory, census, evidence, timing)
   Plan {
     agenda: Agenda(planner.jobs(cards), to_read, evidence),
@@ -130,6 +105,72 @@ pub fn Plan.safe_cards(self) -> Set<Text> {
 // The cards that would be safe if their records were saved.
 pub fn Plan.unrecorded_cards(self) -> Set<Text> {
   Set.of(@cards.filter_map(card => if card.only_lacks_record { card.name } else { none }))
+}
+
+// Whether these are of just the inventory's cards, and right about each.
+spec fn judge_rightly(
+  judgments: Map<Text, Judgment>,
+  inventory: Inventory,
+  evidence: Evidence,
+) -> Bool {
+  judgments.size == inventory.cards.size
+    and (every name: Text { judgments.has(name) == inventory.cards.has(name) })
+    and every name, judgment in judgments {
+      judgment.is_right(inventory, evidence, name, inventory.cards[name])
+    }
+}
+
+fn judge_cards(inventory: Inventory, census: Census, evidence: Evidence) -> Map<Text, Judgment> {
+  proved require identical(census.inventory, inventory)
+  claim judge_rightly(result, inventory, evidence)
+
+  var judgments = Map<Text, Judgment>()
+  for name, card in inventory.cards {
+    invariant judgments.size + _rest.size() == inventory.cards.size
+    invariant every done: Text {
+      judgments.has(done) == (inventory.cards.has(done) and not _rest.has(done))
+    }
+
+    invariant every done, judgment in judgments {
+      judgment.is_right(inventory, evidence, done, inventory.cards[done])
+    }
+
+    judgments[name] = census.judge(evidence, name, card)
+  }
+
+  judgments
+}
+
+fn lacking_clips(inventory: Inventory, judgments: Map<Text, Judgment>) -> Wanted {
+  var wanted = Wanted {}
+  for name, card in inventory.cards {
+    for path in judgments[name].held_up_by { wanted.add(path, card.files[path]) }
+  }
+
+  wanted
+}
+
+// Returns a plan for each card, nearly finished first.
+fn Planner.cards(self, inventory: Inventory, judgments: Map<Text, Judgment>) -> List<CardPlan> {
+  proved require judge_rightly(judgments, inventory, @evidence)
+  claim result.size == inventory.cards.size
+  claim every card in result { card.is_right(inventory, @evidence) }
+  claim every name, _ in inventory.cards {
+    any card in result { card.name == name }
+  }
+
+  unordered = judgments.map((name, judgment) => @card(name, inventory.cards[name], judgment))
+  prove unordered.size == inventory.cards.size
+  prove every card in unordered { card.is_right(inventory, @evidence) }
+  prove every name, _ in inventory.cards {
+    any card in unordered { card.name == name }
+  }
+
+  spec judged = unordered
+  cards = @in_order(unordered, inventory)
+  prove every card in cards { judged.has(card) }
+  prove every card in judged { cards.has(card) }
+  cards
 }
 
 fn Planner.card(self, name: Str, listing: Listing, judgment: Judgment) -> CardPlan {
