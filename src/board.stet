@@ -11,7 +11,8 @@ import ./plan { CardPlan, ClipPlan, Plan, Prospect }
 import ./printing { printable }
 import ./record { RecordName }
 
-// A clip that lacks a copy, or a part of a card that can't be checked.
+// What keeps a card from being safe, or a record from being KEPT: a clip that lacks a copy, or a
+// part of a card that can't be checked.
 pub data Holdup { path: Text, reason: Text }
 
 // The line for a card, or for a name that isn't checked.
@@ -24,11 +25,28 @@ pub data Card {
 }
 
 // Only a record that's at risk has a list.
-pub data RecordLine {
-  name: RecordName,
-  status: Status,
-  summary: Text,
-  shortages: List<Holdup> = [],
+pub data RecordLine { name: RecordName, status: Status, summary: Text, holdups: List<Holdup> = [] }
+
+// A card and a record are laid out alike, in the text, on the screen and in the journal.
+pub trait Line {
+  label(self) -> Text
+  badge(self) -> Str
+  detail(self) -> Str
+  list(self) -> [Holdup]
+}
+
+pub Card is Line {
+  fn label(self) -> Text { @name }
+  fn badge(self) -> Str { headline(@verdict) }
+  fn detail(self) -> Str { @summary }
+  fn list(self) -> [Holdup] { @holdups }
+}
+
+pub RecordLine is Line {
+  fn label(self) -> Text { @name.shown() }
+  fn badge(self) -> Str { status_word(@status) }
+  fn detail(self) -> Str { @summary }
+  fn list(self) -> [Holdup] { @holdups }
 }
 
 // Every text here is safe to print, whatever the files are named, and so is a record's `shown`
@@ -283,7 +301,7 @@ fn Facts.record(self, plan: RecordPlan) -> RecordLine {
   }
 
   // A record has its paths as they're shown already.
-  shortages = plan.shortages.map(shortage => {
+  holdups = plan.shortages.map(shortage => {
     by_root = List.filled_by(
       @root_names.size,
       root => "{@root_names[root]}: {standing_words(shortage.standings[root])}",
@@ -291,7 +309,7 @@ fn Facts.record(self, plan: RecordPlan) -> RecordLine {
     Holdup { path: shortage.path, reason: printable(by_root.join("; ")) }
   })
 
-  RecordLine { name: plan.name, status: plan.status, summary, shortages }
+  RecordLine { name: plan.name, status: plan.status, summary, holdups }
 }
 
 fn standing_words(standing: Standing) -> Text {
@@ -353,12 +371,8 @@ pub fn Board.calls_safe(self, name: Text) -> Bool {
   @cards.any(card => card.name == shown and card.verdict is :safe)
 }
 
-pub fn Board.name_width(self) -> Int {
-  @cards.map(card => unicode.display_width(card.name)).max() else 0
-}
-
-pub fn Board.record_name_width(self) -> Int {
-  @records.map(line => unicode.display_width(line.name.shown())).max() else 0
+pub fn label_width(lines: [any Line]) -> Int {
+  lines.map(line => unicode.display_width(line.label())).max() else 0
 }
 
 pub fn padded(name: Str, width: Int) -> Text {
@@ -368,29 +382,28 @@ pub fn padded(name: Str, width: Int) -> Text {
 // The whole board as plain text. The lists come last, so that no long one hides a card or a record.
 pub fn Board.text(self) -> Text {
   var text = if @cards.is_empty() { copy "No cards.\n" } else { "" }
-  width = @name_width()
-  for card in @cards {
-    text.add("{padded(card.name, width)}  {headline(card.verdict).pad_end(12)}  {card.summary}\n")
-  }
-
+  add_lines(edit text, @cards)
   if not @records.is_empty() { text.add("\nRecords:\n") }
-  record_width = @record_name_width()
-  for line in @records {
-    name = padded(line.name.shown(), record_width)
-    text.add("{name}  {status_word(line.status).pad_end(12)}  {line.summary}\n")
-  }
+  add_lines(edit text, @records)
 
-  for card in @cards {
-    if not card.holdups.is_empty() { text.add("\n{card.name} is held up by:\n") }
-    for holdup in card.holdups { text.add("  {holdup.path}  {holdup.reason}\n") }
-  }
-
-  for line in @records {
-    if not line.shortages.is_empty() { text.add("\n{line.name.shown()} is short of copies:\n") }
-    for shortage in line.shortages { text.add("  {shortage.path}  {shortage.reason}\n") }
-  }
+  add_lists(edit text, @cards, "is held up by")
+  add_lists(edit text, @records, "is short of copies")
 
   if not @warnings.is_empty() { text.add("\n") }
   for warning in @warnings { text.add("Warning: {warning}\n") }
   text
+}
+
+fn add_lines(edit text: Text, lines: [any Line]) {
+  width = label_width(lines)
+  for line in lines {
+    text.add("{padded(line.label(), width)}  {line.badge().pad_end(12)}  {line.detail()}\n")
+  }
+}
+
+fn add_lists(edit text: Text, lines: [any Line], heading: Str) {
+  for line in lines {
+    if not line.list().is_empty() { text.add("\n{line.label()} {heading}:\n") }
+    for holdup in line.list() { text.add("  {holdup.path}  {holdup.reason}\n") }
+  }
 }

@@ -1,6 +1,6 @@
 // Shows the board in a file or a pipe, as a line for each thing on it that changes.
 import io
-import ./board { Board }
+import ./board { Board, Line }
 import ./noticeboard { Noticeboard }
 
 // Prints until it's canceled.
@@ -18,10 +18,10 @@ pub fn print_changes() {
 
 // The cards' own lines come first, since one of them may withdraw a clearance.
 fn changes(before: Board, after: Board) -> List<Text> {
-  var lines = differences(statuses(before), statuses(after), "gone")
-  lines.append(differences(record_statuses(before), record_statuses(after), "gone"))
-  lines.append(differences(holdups(before), holdups(after), "no longer listed"))
-  lines.append(differences(shortages(before), shortages(after), "no longer listed"))
+  var lines = state_changes("", before.cards, after.cards)
+  lines.append(state_changes("Record ", before.records, after.records))
+  lines.append(list_changes("", before.cards, after.cards))
+  lines.append(list_changes("Record ", before.records, after.records))
   for warning in after.warnings {
     if not before.warnings.has(warning) { lines.push("Warning: {warning}") }
   }
@@ -33,34 +33,27 @@ fn changes(before: Board, after: Board) -> List<Text> {
   lines
 }
 
-fn statuses(shown: Board) -> Map<Text, Text> {
-  Map.of(shown.cards, card => (card.name, "{board.headline(card.verdict)}, {card.summary}"))
+fn state_changes<L: Line>(prefix: Str, before: [L], after: [L]) -> List<Text> {
+  differences(states(prefix, before), states(prefix, after), "gone")
 }
 
-fn holdups(shown: Board) -> Map<Text, Text> {
-  var reasons = Map<Text, Text>()
-  for card in shown.cards {
-    for holdup in card.holdups { reasons["{card.name}/{holdup.path}"] = holdup.reason }
+fn list_changes<L: Line>(prefix: Str, before: [L], after: [L]) -> List<Text> {
+  differences(reasons(prefix, before), reasons(prefix, after), "no longer listed")
+}
+
+fn states(prefix: Str, lines: [any Line]) -> Map<Text, Text> {
+  Map.of(lines, line => (prefix + line.label(), "{line.badge()}, {line.detail()}"))
+}
+
+fn reasons(prefix: Str, lines: [any Line]) -> Map<Text, Text> {
+  var by_subject = Map<Text, Text>()
+  for line in lines {
+    if line.list().is_empty() { continue }
+    owner = prefix + line.label()
+    for holdup in line.list() { by_subject["{owner}/{holdup.path}"] = holdup.reason }
   }
 
-  reasons
-}
-
-fn record_statuses(shown: Board) -> Map<Text, Text> {
-  Map.of(
-    shown.records,
-    line => ("Record {line.name.shown()}", "{board.status_word(line.status)}, {line.summary}"),
-  )
-}
-
-fn shortages(shown: Board) -> Map<Text, Text> {
-  var reasons = Map<Text, Text>()
-  for line in shown.records {
-    name = line.name.shown()
-    for shortage in line.shortages { reasons["Record {name}/{shortage.path}"] = shortage.reason }
-  }
-
-  reasons
+  by_subject
 }
 
 fn differences(before: Map<Text, Text>, after: Map<Text, Text>, if_removed: Str) -> List<Text> {

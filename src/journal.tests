@@ -28,7 +28,7 @@ test "a record's changes are printed, and a card that's named like it hides none
     ..kept,
     status: :at_risk,
     summary: "0 of 1",
-    shortages: [Holdup { path: "C1", reason: "no copy" }],
+    holdups: [Holdup { path: "C1", reason: "no copy" }],
   }
 
   cards: List<Card> = [held("Record A.1", ["C1"])]

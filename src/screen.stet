@@ -4,7 +4,7 @@ import screen_io
 import terminal
 import extra/term_ui as ui
 import extra/tui { Run, Style }
-import ./board { Board, Card, Holdup, RecordLine }
+import ./board { Board, Card, Holdup, Line }
 import ./clearance { Verdict }
 import ./guard { Status }
 import ./noticeboard { Noticeboard }
@@ -41,81 +41,34 @@ fn sections(shown: Board, rows: Int) {
   ui.autofocus("holdups")
   ui.panel("Cards", () => {
     if shown.cards.is_empty() { return ui.label("No cards.") }
-    height = min(shown.cards.size, max(card_rows, 1))
-    name_width = shown.name_width()
-    ui.scroll_list(
-      "cards",
-      shown.cards.size,
-      height: :fixed(height),
-      index => card_row(shown.cards[index], name_width),
-    )
+    line_list("cards", shown.cards, card_rows, (card, label_width) => {
+      line_row(card, label_width, verdict_style(card.verdict), note: work_left(card))
+    })
   })
 
-  if not shown.records.is_empty() { ui.panel("Records", () => records(shown, max(rows / 6, 1))) }
+  if not shown.records.is_empty() {
+    ui.panel(
+      "Records",
+      () => line_list("records", shown.records, rows / 6, (record, label_width) => {
+        line_row(record, label_width, status_style(record.status))
+      }),
+    )
+  }
 
   for warning in shown.warnings {
     ui.text(" Warning: {warning}", style: Style { color: :yellow })
   }
 
-  ui.panel("Holding them up", () => holdups(shown))
-  if shown.records.any(line => not line.shortages.is_empty()) {
-    ui.panel("Short of copies", () => shortages(shown.records))
+  ui.panel("Holding them up", () => holdup_list("holdups", shown.cards))
+  if shown.records.any(record => not record.holdups.is_empty()) {
+    ui.panel("Short of copies", () => holdup_list("shortages", shown.records))
   }
 }
 
-table badge_style(verdict: Verdict) -> Style {
+table verdict_style(verdict: Verdict) -> Style {
   :safe  => Style { color: :green, reverse: true, bold: true }
   :hold  => Style { color: :red, bold: true }
   :empty => Style { dim: true }
-}
-
-fn card_row(card: Card, name_width: Int) {
-  runs = [
-    Run { text: "{board.padded(card.name, name_width)} ", style: Style { bold: true } },
-    Run { text: " {board.headline(card.verdict)} ".pad_end(14), style: badge_style(card.verdict) },
-    Run { text: " {card.summary}" },
-    Run { text: work_left(card), style: Style { dim: true } },
-  ]
-
-  ui.styled_text(runs, wraps: false)
-}
-
-fn work_left(card: Card) -> Text {
-  if card.bytes_left == 0 { return "" }
-  bytes = Int.of(card.bytes_left) else return ", exabytes to check"
-  ", {printf.format_size(bytes, :decimal)} to check"
-}
-
-fn holdups(shown: Board) {
-  count = shown.cards.sum(card => card.holdups.size)
-  ui.scroll_list("holdups", Size(count), index => holdup(shown.cards, index))
-}
-
-// Draws one item of the list that all the cards' holdups make up together.
-fn holdup(all_cards: [Card], index: Size) {
-  var within = index
-  for card in all_cards {
-    if card.holdups.get(within) is some(item) { return clip_row(card.name, item) }
-    within -= card.holdups.size
-  }
-}
-
-fn clip_row(owner: Str, item: Holdup) {
-  ui.styled_text([
-    Run { text: "{owner}  ", style: Style { bold: true } },
-    Run { text: "{item.path}  ", style: Style { color: :cyan } },
-    Run { text: item.reason },
-  ])
-}
-
-fn records(shown: Board, max_height: Int) {
-  (count, name_width) = (shown.records.size, shown.record_name_width())
-  ui.scroll_list(
-    "records",
-    count,
-    height: :fixed(min(count, max_height)),
-    index => record_row(shown.records[index], name_width),
-  )
 }
 
 // KEPT isn't reversed, so that it can't be mistaken for SAFE TO WIPE from across the set.
@@ -125,28 +78,50 @@ table status_style(status: Status) -> Style {
   :kept     => Style { color: :green }
 }
 
-fn record_row(line: RecordLine, name_width: Int) {
+fn work_left(card: Card) -> Text {
+  if card.bytes_left == 0 { return "" }
+  bytes = Int.of(card.bytes_left) else return ", exabytes to check"
+  ", {printf.format_size(bytes, :decimal)} to check"
+}
+
+// `draw_row` is given a line, and the width of the widest label.
+fn line_list<L: Line>(name: Str, lines: [L], max_rows: Int, draw_row: fn(L, Int)) {
+  (height, label_width) = (min(lines.size, max(max_rows, 1)), board.label_width(lines))
+  ui.scroll_list(
+    name,
+    lines.size,
+    height: :fixed(height),
+    index => draw_row(lines[index], label_width),
+  )
+}
+
+fn line_row(line: any Line, label_width: Int, badge_style: Style, note: Str = "") {
   runs = [
-    Run { text: "{board.padded(line.name.shown(), name_width)} ", style: Style { bold: true } },
-    Run {
-      text: " {board.status_word(line.status)} ".pad_end(14),
-      style: status_style(line.status),
-    },
-    Run { text: " {line.summary}" },
+    Run { text: "{board.padded(line.label(), label_width)} ", style: Style { bold: true } },
+    Run { text: " {line.badge()} ".pad_end(14), style: badge_style },
+    Run { text: " {line.detail()}" },
+    Run { text: note, style: Style { dim: true } },
   ]
 
   ui.styled_text(runs, wraps: false)
 }
 
-fn shortages(lines: [RecordLine]) {
-  count = lines.sum(line => line.shortages.size)
-  ui.scroll_list("shortages", Size(count), index => shortage(lines, index))
+// Shows all these lines' lists as one.
+fn holdup_list(name: Str, lines: [any Line]) {
+  count = lines.sum(line => line.list().size)
+  ui.scroll_list(name, Size(count), index => {
+    var within = index
+    for line in lines {
+      if line.list().get(within) is some(holdup) { return holdup_row(line.label(), holdup) }
+      within -= line.list().size
+    }
+  })
 }
 
-fn shortage(lines: [RecordLine], index: Size) {
-  var within = index
-  for line in lines {
-    if line.shortages.get(within) is some(item) { return clip_row(line.name.shown(), item) }
-    within -= line.shortages.size
-  }
+fn holdup_row(owner: Str, holdup: Holdup) {
+  ui.styled_text([
+    Run { text: "{owner}  ", style: Style { bold: true } },
+    Run { text: "{holdup.path}  ", style: Style { color: :cyan } },
+    Run { text: holdup.reason },
+  ])
 }

@@ -58,11 +58,11 @@ test "every record and every clip that's short of copies can be scrolled to, on 
       bytes_left: 0,
       holdups: [Holdup { path: "C{n}", reason: "no copy" }],
     }),
-    records: List.filled_by(30, n => RecordLine {
+    records: List.filled_by(30, n => board.RecordLine {
       name: RecordName { card: "A", number: "{n + 1}" },
       status: Status.all[min(n / 2, 2)],
       summary: "summary {n + 1}",
-      shortages: List.filled_by(if n < 2 { 9 } else { 0 }, clip => Holdup {
+      holdups: List.filled_by(if n < 2 { 9 } else { 0 }, clip => Holdup {
         path: "C{clip}",
         reason: "lost",
       }),
