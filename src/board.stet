@@ -362,7 +362,7 @@ pub fn Board.unconfirmed(self) -> Board {
     }
   })
 
-  records.sort_by(line => (Int(line.status), line.name.order()))
+  records.sort_by(line => guard.record_order(line.status, line.name))
   Board { cards, records, warnings: ["a drive is slow to answer"] }
 }
 

@@ -235,6 +235,10 @@ pub fn Credit.is_independent_of(self, other: Credit) -> Bool {
   @root != other.root and @backup.stamp.id != other.backup.stamp.id
 }
 
+pub fn has_independent_pair(credits: [Credit]) -> Bool {
+  credits.any(one => credits.any(other => one.is_independent_of(other)))
+}
+
 pub fn Census.is_backed_up(self, evidence: Evidence, clip: Version) -> Bool {
   claim result == has_two_copies(@inventory, evidence, clip)
 
@@ -243,7 +247,7 @@ pub fn Census.is_backed_up(self, evidence: Evidence, clip: Version) -> Bool {
     if is_backup(@inventory, root, backup) { credits.has(Credit { root, backup }) }
   }
 
-  credits.any(one => credits.any(other => one.is_independent_of(other)))
+  has_independent_pair(credits)
 }
 
 fn has_record(shelf: Shelf, evidence: Evidence, name: Text, card: Listing) -> Bool {

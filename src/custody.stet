@@ -1,5 +1,5 @@
 // Decides whether a recorded clip still has two copies. Nothing else does.
-import ./clearance { Census, Credit, is_backup, keeps }
+import ./clearance { Census, Credit, has_independent_pair, is_backup, keeps }
 import ./evidence { Evidence }
 import ./inventory { FileId, Inventory, Record, Version }
 import ./record { Fingerprint }
@@ -78,10 +78,6 @@ pub fn add_credit(edit credits: List<Credit>, credit: Credit) {
   }))
 
   if not is_needless { credits.push(credit) }
-}
-
-pub fn has_independent_pair(credits: [Credit]) -> Bool {
-  credits.any(one => credits.any(other => one.is_independent_of(other)))
 }
 
 pub fn Custody.new(census: Census, evidence: Evidence) -> Custody {

@@ -1,7 +1,7 @@
 // Works out how each record stands, and what to read for the ones that aren't KEPT.
 import ./candidates { Source, Timing }
-import ./clearance { Census }
-import ./custody { Custody, has_independent_pair, is_kept }
+import ./clearance { Census, has_independent_pair }
+import ./custody { Custody, is_kept }
 import ./evidence { Evidence }
 import ./inventory { Inventory, Record, Shelf, Version }
 import ./record { Fingerprint, RecordName }
@@ -9,6 +9,11 @@ import ./search { Search }
 
 // These are in the board's order.
 pub type Status = at_risk | checking | kept
+
+// Sorts records as the board lists them.
+pub fn record_order(status: Status, name: RecordName) -> (Int, (Str, Int, Str)) {
+  (Int(status), name.order())
+}
 
 // How far one root has got toward having a copy of a recorded clip.
 pub type Standing = verified(Text) | hard_link | being_checked | no_copy
@@ -73,7 +78,7 @@ pub fn Guard.new(
   })
 
   var records = judged.map(plan => with_risk(plan, custody, searches))
-  records.sort_by(plan => (Int(plan.status), plan.name.order()))
+  records.sort_by(plan => record_order(plan.status, plan.name))
   expires_at = searches.map(search => search.changes_at).min() else MonotonicTime.distant_future()
   to_read = reading_order(records, custody, edit searches)
   Guard { records, to_read, expires_at }

@@ -5,6 +5,7 @@ import io
 import xxh
 import ./comparison { Comparison, Pair }
 import ./evidence { Trouble }
+import ./flushing { flush_file, flush_folder }
 import ./hashing { Hashing }
 import ./inventory { Version }
 import ./scanning
@@ -70,12 +71,11 @@ fn Opened.flush(self) {
   }
 
   {
-    // The failure is :invalid on a file system that has nothing to flush.
-    @file.sync() catch io.Error { reason: :invalid | :unsupported, .. } {}
+    flush_file(@file)
     var above = @located.path[..]
     while not above.is_empty() {
       above = above[..above.find_last('/') else 0]
-      @folder.sync(above) catch io.Error { reason: :invalid | :unsupported, .. } {}
+      flush_folder(@folder, above)
     }
   } catch e {
     fail Unusable { version: @located.version, trouble: :unsaved("{e.reason}") }

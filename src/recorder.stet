@@ -1,6 +1,7 @@
 // Looks after the records folder. Nothing else writes a file, or makes a folder.
 import file_details
 import io
+import ./flushing { flush_file, flush_folder }
 import ./folders { Folders }
 import ./inventory { Record, Shelf, Stamp }
 import ./record { Clips, RecordName }
@@ -111,7 +112,7 @@ fn Recorder.read(edit self, name: RecordName) -> Record {
     stamp = scanning.stamp_of(file_details.metadata_of(file))
     clips = record.parse(file.read_all()) else return Record {}
     if not @flushes.has(stamp) {
-      (@flushes[stamp], @has_unflushed_names) = (flush(file), true)
+      (@flushes[stamp], @has_unflushed_names) = (try_flush(file), true)
     }
 
     Record { clips, is_flushed: @flushes[stamp] }
@@ -120,16 +121,16 @@ fn Recorder.read(edit self, name: RecordName) -> Record {
   }
 }
 
-// The failure is :invalid on a file system that has nothing to flush.
-fn flush(file: io.File) -> Bool {
-  file.sync() catch e { return e.reason is :invalid | :unsupported }
+// Returns whether it worked.
+fn try_flush(file: io.File) -> Bool {
+  flush_file(file) catch _ { return false }
   true
 }
 
 fn Recorder.flush_names(edit self) {
   if not @has_unflushed_names { return }
   {
-    io.Folder.open_to_read(@path).sync() catch io.Error { reason: :invalid | :unsupported, .. } {}
+    flush_folder(io.Folder.open_to_read(@path), "")
     io.sync_parent(@path)
   } catch e {
     fail unavailable("flushed", e)
