@@ -1,6 +1,6 @@
 import ./candidates { Timing }
 import ./inventory { Version }
-import ./samples { at, id, listing, matching, not_begun, version }
+import ./made_up { at, id, listing, matching, not_begun, version }
 
 fn board_of(inventory: Inventory, evidence: Evidence) -> Board {
   plan = Plan(inventory, evidence, Timing { now: at(10s), settle: 2s })
@@ -96,7 +96,7 @@ test "the printed board has each card's verdict and count, and every clip that's
         if not has_copy { continue }
         backup = version(3 * size + 1 + root, size)
         inventory.roots[root].files["take {size}"] = backup
-        evidence.record_comparison(samples.matched(clip, backup))
+        evidence.record_comparison(made_up.matched(clip, backup))
       }
 
       words = [on_raid, on_shuttle].map(has_copy => if has_copy { "verified" } else { "no copy" })

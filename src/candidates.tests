@@ -1,5 +1,5 @@
 import ./inventory { Inventory }
-import ./samples { at, listing, not_begun, version }
+import ./made_up { at, listing, not_begun, version }
 
 fn clip() -> Source {
   Source { place: :card("A"), path: "DCIM/C1.MP4", version: version(1) }

@@ -3,8 +3,8 @@ import ./candidates { Timing }
 import ./comparison { Comparison, Pair }
 import ./hashing { Hashing }
 import ./inventory { Inventory, Place, Version }
+import ./made_up { at, not_begun, version }
 import ./plan { Plan }
-import ./samples { at, not_begun, version }
 import ./scanning
 
 with Fs, Disk, FileInfo, FileControl = FakeDisk.new()
@@ -69,10 +69,10 @@ test "what's found while a plan is being made applies to that plan, and not to t
 test "a hash goes on from where it stopped, until its fingerprint is known or it has a setback" {
   var queue = JobQueue()
   queue.assign(Agenda { first_tries: [:hash(source(2), Hashing(version(2)))] })
-  queue.report(:hashed(samples.hashed(version(2), "dance")), 0s)
+  queue.report(:hashed(made_up.hashed(version(2), "dance")), 0s)
   expect queue.next() is some(:hash(_, so_far)) and so_far.hashed_up_to() == 5
 
-  whole = samples.hashed(version(2), "x".repeat(100))
+  whole = made_up.hashed(version(2), "x".repeat(100))
   finding: Finding = match each(0..3) {
     0 => :hashed(whole)
     1 => :compared(pair(1, 2).extended(100, whole))
@@ -193,7 +193,7 @@ test "with records, comparing gives each file's fingerprint, and takes no more r
   for _ in 0..2 * dance.size { pipeline.advance(:read_slice, slice_bytes) }
   pipeline.advance(:take_findings, slice_bytes)
 
-  print = samples.fingerprint(dance)
+  print = made_up.fingerprint(dance)
   expect pipeline.evidence.clip_prints.values()
     == List.filled(if has_records { 1 } else { 0 }, print)
   expect pipeline.evidence.backup_prints.values()

@@ -1,5 +1,5 @@
+import ./made_up { fingerprint, id, listing, matching, not_begun, version }
 import ./record { Fingerprint, RecordName }
-import ./samples { fingerprint, id, listing, matching, not_begun, version }
 
 // The clip is file 1. Each list has the files under one root, and all of them match the clip.
 fn verdict_with(roots: [List<Int>]) -> Verdict {
@@ -64,7 +64,7 @@ test "with records, a card is safe only once one flushed record of its name has 
       backup = version(10 + 2 * number + root, 3)
       inventory.roots[root].files[path] = backup
       evidence.record_comparison(
-        not_begun(card.files[path], backup).extended(3, samples.hashed(backup, contents))
+        not_begun(card.files[path], backup).extended(3, made_up.hashed(backup, contents))
       )
     }
   }

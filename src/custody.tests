@@ -1,5 +1,5 @@
 import ./inventory { Listing }
-import ./samples { at, fingerprint, hashed, id, listing, version }
+import ./made_up { at, fingerprint, hashed, id, listing, version }
 
 // Each of these files has been found to hold the clip.
 fn found_in(inodes: [Int]) -> Evidence {

@@ -1,4 +1,4 @@
-import ./samples { at, version }
+import ./made_up { at, version }
 
 test "a file is ready once it has settled, and again when its retry is due" {
   var evidence = Evidence()
@@ -17,7 +17,7 @@ test "a copy that couldn't be flushed is never tried again" {
 }
 
 test "only what's known about current versions is kept" {
-  var evidence = samples.matching(version(1), [version(2), version(3)])
+  var evidence = made_up.matching(version(1), [version(2), version(3)])
   for inode in [2, 3] { evidence.record(:sampled(version(inode), 7), at(0s)) }
   evidence.keep_only(Set.of([version(1), version(2)]))
   expect evidence.matches_of(version(1)) == [version(2)] and evidence.samples.keys() == [version(2)]

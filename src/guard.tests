@@ -1,6 +1,6 @@
 import ./evidence { Trouble }
 import ./inventory { Listing }
-import ./samples { at, fingerprint, hashed, listing, version }
+import ./made_up { at, fingerprint, hashed, listing, version }
 
 fn recording(clips: [(Text, Str)]) -> Record {
   Record { clips: Map.of(clips, ((path, contents)) => (path, fingerprint(contents))) }
@@ -96,7 +96,7 @@ fn World.has_two(self, is_copy: fn(Int) -> Bool) -> Bool {
   })
 }
 
-// The ticket's rule, word for word.
+// The statuses as README.md gives them.
 fn World.status(self, clips: [Content], done: Set<Int>) -> Status {
   if clips.is_empty() { return :at_risk }
   if clips.all(clip => @has_two(inode => done.has(inode) and @contents[inode] == clip)) {

@@ -1,4 +1,4 @@
-import ./samples { at, id, stamp, version }
+import ./made_up { at, id, stamp, version }
 
 fn scan_of(files: [(Text, Stamp)]) -> Scan { Scan { files: Map.of_pairs(files) } }
 

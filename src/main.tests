@@ -1440,7 +1440,7 @@ test "a hard link to a skipped card's clip doesn't keep a named card's record" w
   })
 }
 
-// The ticket's line for a name, and the group of lines that it's in.
+// The line that README.md gives a name under --only, and the group of lines that it's in.
 fn line_with_only(found: Entry?, is_named: Bool) -> (Entry, Str)? {
   if found is some(entry) and entry.line is some(usual) {
     if entry is not :safe_card | :held_card | :empty_card { return (Entry.copied_file, usual) }

@@ -1,7 +1,7 @@
 import ./evidence { Finding }
 import ./inventory { Record, Shelf, Version }
+import ./made_up { at, listing, not_begun, version }
 import ./record { RecordName }
-import ./samples { at, listing, not_begun, version }
 
 type Files = List<(Text, Version)>
 
@@ -31,7 +31,7 @@ test "the card with the least left to read goes first, however large it is" {
   expect plan_of(cards, roots).described()
     == ["1/b from 0", "2/b from 0", "1/a from 0", "2/a from 0"]
 
-  var evidence = samples.matching(version(1, 900), [version(3, 900)])
+  var evidence = made_up.matching(version(1, 900), [version(3, 900)])
   evidence.record_comparison(not_begun(version(1, 900), version(5, 900)).extended(800))
   expect plan_of(cards, roots, evidence).described() == ["2/a from 800", "1/b from 0", "2/b from 0"]
 }
@@ -63,7 +63,7 @@ test "a clip that hasn't settled isn't read, and the plan says when it will be" 
 }
 
 test "reading for a record comes after all that for cards, and goes on from where it stopped" {
-  record = Record { clips: Map.of_pairs([("old", samples.fingerprint("dance"))]) }
+  record = Record { clips: Map.of_pairs([("old", made_up.fingerprint("dance"))]) }
   inventory = Inventory {
     cards: Map.of_pairs([("A", listing([("a", version(1, 900))]))]),
     roots: [
@@ -74,7 +74,7 @@ test "reading for a record comes after all that for cards, and goes on from wher
   }
 
   var evidence = Evidence()
-  evidence.record(:hashed(samples.hashed(version(2, 5), "da")), at(0s))
+  evidence.record(:hashed(made_up.hashed(version(2, 5), "da")), at(0s))
   expect Plan(inventory, evidence, Timing { now: at(10s), settle: 2s }).described()
     == ["1/a from 0", "sample a", "sample 2/x", "hash old from 2"]
 }

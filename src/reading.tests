@@ -1,8 +1,8 @@
 import system { FakeDisk }
 import tasks
 import ./comparison { Outcome }
+import ./made_up { at, fingerprint, not_begun }
 import ./record { Fingerprint }
-import ./samples { at, fingerprint, not_begun }
 
 with Fs, Disk, FileInfo, FileControl = FakeDisk.new()
 

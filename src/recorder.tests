@@ -1,5 +1,5 @@
 import system { FakeDisk }
-import ./samples { fingerprint }
+import ./made_up { fingerprint }
 
 with Fs, Disk, FileInfo, FileControl = FakeDisk.new()
 

@@ -1,3 +1,4 @@
+import ./board { RecordLine }
 import ./record { RecordName }
 
 fn drawn(edit session: ui.Session, shown: Board) -> Text {
@@ -58,7 +59,7 @@ test "every record and every clip that's short of copies can be scrolled to, on 
       bytes_left: 0,
       holdups: [Holdup { path: "C{n}", reason: "no copy" }],
     }),
-    records: List.filled_by(30, n => board.RecordLine {
+    records: List.filled_by(30, n => RecordLine {
       name: RecordName { card: "A", number: "{n + 1}" },
       status: Status.all[min(n / 2, 2)],
       summary: "summary {n + 1}",

@@ -6,9 +6,9 @@ import unix { FakeWatch, FileInfo, Watch }
 import ./checker { JobQueue }
 import ./clearance { Verdict }
 import ./guard { Status }
+import ./made_up
 import ./noticeboard { Notice }
 import ./record
-import ./samples
 
 // Card A has both of its copies, and card B lacks the one on the ssd.
 fn disk() -> FakeDisk {
@@ -823,7 +823,7 @@ test "whichever files are slow to fail, all that can be read is checked" (drawn:
     Fs.files["{root}/wiped"] = "the finale".bytes
   }
 
-  finale: record.Clips = Map.of_pairs([("wiped", samples.fingerprint("the finale"))])
+  finale: record.Clips = Map.of_pairs([("wiped", made_up.fingerprint("the finale"))])
   Fs.files["records/Z.1.record"] = record.format(finale).bytes
 
   bad = Map.of(drawn, ((top, number, recovers)) => ("{top.name}/A/C{number}", recovers))
@@ -848,7 +848,7 @@ test "whichever files are slow to fail, all that can be read is checked" (drawn:
 
 test "a record that's slow to fail doesn't put off another card's answer" {
   put_thrice("B/two", "tan")
-  red: record.Clips = Map.of_pairs([("one", samples.fingerprint("red"))])
+  red: record.Clips = Map.of_pairs([("one", made_up.fingerprint("red"))])
   Fs.files["records/A.1.record"] = record.format(red).bytes
   with Disk = BadSectors { mended_at: Map(), fails_writes: true } {
     tasks.limit_waits(30s, () => {
