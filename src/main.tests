@@ -11,6 +11,20 @@ import server/scenarios {
 
 const usual_arguments = "--cards cards --backup raid --backup ssd"
 
+// Runs a scene on a machine that has the program, and one disk with these files.
+fn on_machine(files: [(Str, [u8])] = [], scene: fn()) {
+  scenarios.run(main, autostart: false, files: files, scene)
+}
+
+// Does something to the machine's files, as another program would.
+fn by_hand<T>(action: fn() -> T fails io.Error) -> T {
+  main_host().run_function(() => action() catch e { panic("{e}") })
+}
+
+fn write_files(files: [(Text, Text)]) {
+  for (path, contents) in files { write_file(path, contents) }
+}
+
 // Card A has two clips. The raid has both, one of them renamed, and the ssd has only the first.
 fn on_set(scene: fn()) {
   files: List<(Str, [u8])> = [
@@ -21,7 +35,7 @@ fn on_set(scene: fn()) {
     ("ssd/day 1/C1.MP4", "first dance"),
   ]
 
-  scenarios.run(main, autostart: false, files: files, () => {
+  on_machine(files, () => {
     main_host().edit_disk(disk => disk.mount("ssd"))
     scene()
   })
@@ -88,9 +102,9 @@ test "a damaged or unfinished copy is named" with scenarios {
 
 test "a symbolic link isn't a copy" with scenarios {
   on_set(() => {
-    main_host().run_function(() => {
-      file_details.make_symlink("../raid/A/finale.mp4", "ssd/C2.MP4") catch e { panic("{e}") }
-      file_details.make_symlink("../raid", "ssd/all") catch e { panic("{e}") }
+    by_hand(() => {
+      file_details.make_symlink("../raid/A/finale.mp4", "ssd/C2.MP4")
+      file_details.make_symlink("../raid", "ssd/all")
     })
 
     expect check() == held_up("no copy (C2.MP4: a symbolic link)")
@@ -102,9 +116,9 @@ test "a card that can't be read in full isn't safe, though every clip that was f
   on_set(() => {
     write_file("ssd/take 2", "other dance")
     write_file("cards/A/PRIVATE/C3.MP4", "never copied")
-    main_host().run_function(() => {
-      file_details.chmod("cards/A/PRIVATE", 0) catch e { panic("{e}") }
-      file_details.make_symlink("DCIM/C1.MP4", "cards/A/latest") catch e { panic("{e}") }
+    by_hand(() => {
+      file_details.chmod("cards/A/PRIVATE", 0)
+      file_details.make_symlink("DCIM/C1.MP4", "cards/A/latest")
     })
 
     expect check() == CommandResult {
@@ -186,7 +200,7 @@ fn is_safe(process: HostProcess) -> Bool { latest(process, "A").starts_with("SAF
 
 test "any folder is picked up when it appears, however much of its path was missing"
     with scenarios {
-  scenarios.run(main, autostart: false, () => {
+  on_machine(() => {
     (late, below) = (each(0..3), each("", "/crew", "/crew/monday"))
     [cards, raid, ssd] = ["cards{below}", "raid{below}", "ssd{below}"]
     clips = ["{cards}/A/C1.MP4", "{raid}/C1.MP4", "{ssd}/C1.MP4"]
@@ -389,7 +403,7 @@ test "the journal agrees with a model, whatever the assistant does" (actions: Ac
     with scenarios {
   set_time_limit(120s)
   files: List<(Str, [u8])> = [("cards/A/one", "red"), ("raid/one", "red"), ("ssd/one", "red")]
-  scenarios.run(main, autostart: false, files: files, () => {
+  on_machine(files, () => {
     var model = Map.of([Spot.clip, :raid, :ssd], spot => {
       (spot, ModelFile { number: -1 - Int(spot), take_name: :red })
     })
@@ -397,7 +411,7 @@ test "the journal agrees with a model, whatever the assistant does" (actions: Ac
     process = start_command("{usual_arguments} --settle 100ms")
     expect becomes_true(5s, () => is_safe(process))
     for index, (action, pauses) in actions {
-      main_host().run_function(() => perform(action, index, edit model) catch e { panic("{e}") })
+      by_hand(() => perform(action, index, edit model))
       if pauses or index == actions.size - 1 {
         wait(8s)  // Long enough for a sweep, which is how a new hard link is noticed.
         expect is_safe(process) == should_be_safe(model)
@@ -415,15 +429,10 @@ test "no failure of the disk gets a damaged copy accepted, or a part of the card
   })
 }
 
-const same_disk = "\nWarning: raid and ssd are on the same disk\n"
-
-// Checks a machine that has just these files, all on one disk.
-fn expect_board(files: [(Text, Text)], exit_code: u8, lines: Str) {
-  scenarios.run(main, autostart: false, () => {
-    for (path, contents) in files { write_file(path, contents) }
-    expect run_command("{usual_arguments} --settle 50ms --once")
-      == CommandResult { exit_code, stdout: "{lines}\n{same_disk}" }
-  })
+// Runs --once on a machine with one disk. The board must be these lines and the warning about that.
+fn expect_board(arguments: Str, exit_code: u8, lines: Str) {
+  stdout = "{lines}\n\nWarning: raid and ssd are on the same disk\n"
+  expect run_command("{arguments} --once") == CommandResult { exit_code, stdout }
 }
 
 test "a copy that was deleted into the trash doesn't clear its card" with scenarios {
@@ -433,12 +442,15 @@ test "a copy that was deleted into the trash doesn't clear its card" with scenar
     ("ssd/.Trash-1000/files/A001/C0001.MP4", "dance\n"),
   ]
 
-  expect_board(files, 1, """
-    A001  DO NOT WIPE   0 of 1 clip verified twice
+  on_machine(() => {
+    write_files(files)
+    expect_board(quickly, 1, """
+      A001  DO NOT WIPE   0 of 1 clip verified twice
 
-    A001 is held up by:
-      C0001.MP4  raid: verified; ssd: no copy
-    """)
+      A001 is held up by:
+        C0001.MP4  raid: verified; ssd: no copy
+      """)
+  })
 }
 
 // Card A001 has a clip for each of these folders of the ssd, with a copy there and one on the raid.
@@ -464,24 +476,30 @@ test "no kind of trash holds a copy" with scenarios {
     ".local/share/Trash/files", "A001",
   ])
 
-  expect_board(files, 1, """
-    A001  DO NOT WIPE   1 of 7 clips verified twice
+  on_machine(() => {
+    write_files(files)
+    expect_board(quickly, 1, """
+      A001  DO NOT WIPE   1 of 7 clips verified twice
 
-    A001 is held up by:
-      C1.MP4  raid: verified; ssd: no copy
-      C2.MP4  raid: verified; ssd: no copy
-      C3.MP4  raid: verified; ssd: no copy
-      C4.MP4  raid: verified; ssd: no copy
-      C5.MP4  raid: verified; ssd: no copy
-      C6.MP4  raid: verified; ssd: no copy
-    """)
+      A001 is held up by:
+        C1.MP4  raid: verified; ssd: no copy
+        C2.MP4  raid: verified; ssd: no copy
+        C3.MP4  raid: verified; ssd: no copy
+        C4.MP4  raid: verified; ssd: no copy
+        C5.MP4  raid: verified; ssd: no copy
+        C6.MP4  raid: verified; ssd: no copy
+      """)
+  })
 }
 
 test "a copy counts in a folder that only looks like a trash, even with another in the trash"
     with scenarios {
   var files = takes_in([".Trash-", ".Trash-1000-old", "Trash", ".local/share/Trash scene"])
   files.push(("ssd/.Trash-1000/files/C1.MP4", "take 1\n"))
-  expect_board(files, 0, "A001  SAFE TO WIPE  4 of 4 clips verified twice")
+  on_machine(() => {
+    write_files(files)
+    expect_board(quickly, 0, "A001  SAFE TO WIPE  4 of 4 clips verified twice")
+  })
 }
 
 test "a card's own trash holds clips, and their copies count" with scenarios {
@@ -492,13 +510,16 @@ test "a card's own trash holds clips, and their copies count" with scenarios {
     files.push(("{top}/B002/C1.MP4", "song\n"))
   }
 
-  expect_board(files, 1, """
-    A001  SAFE TO WIPE  2 of 2 clips verified twice
-    B002  DO NOT WIPE   1 of 2 clips verified twice
+  on_machine(() => {
+    write_files(files)
+    expect_board(quickly, 1, """
+      A001  SAFE TO WIPE  2 of 2 clips verified twice
+      B002  DO NOT WIPE   1 of 2 clips verified twice
 
-    B002 is held up by:
-      .Trashes/501/old.MP4  raid: no copy; ssd: no copy
-    """)
+      B002 is held up by:
+        .Trashes/501/old.MP4  raid: no copy; ssd: no copy
+      """)
+  })
 }
 
 test "a root's trash holds no copy for another root that turns out to be around it" with scenarios {
@@ -513,13 +534,9 @@ test "a root's trash holds no copy for another root that turns out to be around 
   })
 }
 
-fn move(from: Path, to: Path) {
-  main_host().run_function(() => io.rename(from, to) catch e { panic("{e}") })
-}
+fn move(from: Path, to: Path) { by_hand(() => io.rename(from, to)) }
 
-fn make_folders(path: Path) {
-  main_host().run_function(() => io.make_folders(path) catch e { panic("{e}") })
-}
+fn make_folders(path: Path) { by_hand(() => io.make_folders(path)) }
 
 test "a copy loses its credit as it's moved to a new trash, and regains it when it's moved back"
     with scenarios {
@@ -555,21 +572,17 @@ type Item = good | renamed | damaged | cut_short | symbolic_link | hard_link
 type Items = List<(Location, Item)> where it.size <= 4
 
 fn put_on_ssd(folder: Str, item: Item) {
-  main_host().run_function(() => {
-    {
-      ssd = io.Folder.open_to_edit("ssd")
-      ssd.make_folders(folder)
-      path = Path.inside("ssd", "{folder}/{if item is :renamed { "take 2" } else { "C2.MP4" }}")
-        else panic("it's below the root")
-      match item {
-        :good | :renamed => io.save(path, "other dance")
-        :damaged => io.save(path, "other dancE")
-        :cut_short => io.save(path, "other")
-        :symbolic_link => file_details.make_symlink("elsewhere", path)
-        :hard_link => file_details.make_hard_link("ssd/day 1/C1.MP4", path)
-      }
-    } catch e {
-      panic("{e}")
+  by_hand(() => {
+    ssd = io.Folder.open_to_edit("ssd")
+    ssd.make_folders(folder)
+    path = Path.inside("ssd", "{folder}/{if item is :renamed { "take 2" } else { "C2.MP4" }}")
+      else panic("it's below the root")
+    match item {
+      :good | :renamed => io.save(path, "other dance")
+      :damaged => io.save(path, "other dancE")
+      :cut_short => io.save(path, "other")
+      :symbolic_link => file_details.make_symlink("elsewhere", path)
+      :hard_link => file_details.make_hard_link("ssd/day 1/C1.MP4", path)
     }
   })
 }
@@ -607,11 +620,14 @@ test "a loose file beside safe cards is on the board, and keeps the exit code at
     files.push(("{top}/PRIVATE/C1.XML", "<clip/>\n"))
   }
 
-  expect_board(files, 1, """
-    DCIM      SAFE TO WIPE  1 of 1 clip verified twice
-    PRIVATE   SAFE TO WIPE  1 of 1 clip verified twice
-    TOP.braw  DO NOT WIPE   not a folder, so it isn't checked
-    """)
+  on_machine(() => {
+    write_files(files)
+    expect_board(quickly, 1, """
+      DCIM      SAFE TO WIPE  1 of 1 clip verified twice
+      PRIVATE   SAFE TO WIPE  1 of 1 clip verified twice
+      TOP.braw  DO NOT WIPE   not a folder, so it isn't checked
+      """)
+  })
 }
 
 test "loose files follow the cards that are held up, even if they're hidden or have copies"
@@ -626,24 +642,25 @@ test "loose files follow the cards that are held up, even if they're hidden or h
     files.push(("{top}/C003/C2.MP4", "take 2\n"))
   }
 
-  expect_board(files, 1, """
-    C003   SAFE TO WIPE  1 of 1 clip verified twice
-    B002   DO NOT WIPE   0 of 1 clip verified twice
-    .note  DO NOT WIPE   not a folder, so it isn't checked
-    A.MP4  DO NOT WIPE   not a folder, so it isn't checked
+  on_machine(() => {
+    write_files(files)
+    expect_board(quickly, 1, """
+      C003   SAFE TO WIPE  1 of 1 clip verified twice
+      B002   DO NOT WIPE   0 of 1 clip verified twice
+      .note  DO NOT WIPE   not a folder, so it isn't checked
+      A.MP4  DO NOT WIPE   not a folder, so it isn't checked
 
-    B002 is held up by:
-      C1.MP4  raid: verified; ssd: no copy
-    """)
+      B002 is held up by:
+        C1.MP4  raid: verified; ssd: no copy
+      """)
+  })
 }
 
 test "a symbolic link to a card is on the board until it's removed" with scenarios {
   on_set(() => {
     write_file("ssd/take 2", "other dance")
     write_file("elsewhere/C1.MP4", "never copied")
-    main_host().run_function(() => {
-      file_details.make_symlink("../elsewhere", "cards/B") catch e { panic("{e}") }
-    })
+    by_hand(() => file_details.make_symlink("../elsewhere", "cards/B"))
 
     expect check() == CommandResult {
       exit_code: 1,
@@ -658,7 +675,7 @@ test "a symbolic link to a card is on the board until it's removed" with scenari
     expect becomes_true(5s, () => is_safe(process))
     expect latest(process, "B") == "DO NOT WIPE, a symbolic link, so it isn't checked"
     printed = process.stdout().size
-    main_host().run_function(() => io.remove("cards/B") catch e { panic("{e}") })
+    by_hand(() => io.remove("cards/B"))
     wait(500ms)
     expect process.stdout()[printed..].cut(' ').1 == "B: gone\n"
   })
@@ -673,13 +690,9 @@ test "a name's line follows it at once, as it becomes a file, a link and a card"
       (Entry.empty_card, "EMPTY, no clips"),
       (Entry.pipe, "DO NOT WIPE, not a folder, so it isn't checked"),
     ] {
-      main_host().run_function(() => {
-        {
-          io.remove("cards/B\n")
-          make_entry("cards/B\n", entry)
-        } catch e {
-          panic("{e}")
-        }
+      by_hand(() => {
+        io.remove("cards/B\n")
+        make_entry("cards/B\n", entry)
       })
 
       wait(700ms)
@@ -738,12 +751,12 @@ test "all that's in the cards folder is on the board, except a folder that holds
 ) with scenarios {
   set_time_limit(120s)
   files: List<(Str, [u8])> = [("raid/1", "red"), ("ssd/1", "red"), ("elsewhere/clip", "red")]
-  scenarios.run(main, autostart: false, files: files, () => {
+  on_machine(files, () => {
     make_folders("cards")
     var arguments = copy usual_arguments, rows = List<(Int, Text)>()
     for index, name in [".a", "A1", "B2", "c3"] {
       entry = entries[index] else continue
-      main_host().run_function(() => make_entry("cards/{name}", entry) catch e { panic("{e}") })
+      by_hand(() => make_entry("cards/{name}", entry))
       if entry is :backup_drive { arguments.add(" --backup cards/{name}/backups") }
       if entry is :file_named_as_root { arguments.add(" --backup cards/{name}") }
       line = entry.line else continue
@@ -773,13 +786,9 @@ fn record_of_a() -> Text {
   line_for("DCIM/C1.MP4", "first dance") + line_for("DCIM/C2.MP4", "other dance")
 }
 
-fn names_in(folder: Path) -> List<Text> {
-  main_host().run_function(() => io.list_names(folder) catch e { panic("{e}") })
-}
+fn names_in(folder: Path) -> List<Text> { by_hand(() => io.list_names(folder)) }
 
-fn remove_tree(path: Path) {
-  main_host().run_function(() => io.remove_tree(path) catch e { panic("{e}") })
-}
+fn remove_tree(path: Path) { by_hand(() => io.remove_tree(path)) }
 
 // Runs a scene from the moment that a running watcher has recorded and cleared card A.
 fn once_recorded(scene: fn(HostProcess)) {
@@ -862,9 +871,8 @@ test "a records folder that's in the wrong place, or can't be made or listed, is
     write_file("ssd/take 2", "other dance")
     write_file("plain", "")
     make_folders("locked")
-    main_host().run_function(() => file_details.chmod("locked", 0x140) catch e { panic("{e}") })
-    main_host()
-      .run_function(() => file_details.make_symlink("ssd", "alias") catch e { panic("{e}") })
+    by_hand(() => file_details.chmod("locked", 0x140))
+    by_hand(() => file_details.make_symlink("ssd", "alias"))
     before = main_host().edit_disk(disk => (copy disk.files, copy disk.folders))
     for (more, problem) in [
       ("raid/records", "is within the backup root raid"),
@@ -925,24 +933,18 @@ test "whatever fails, a card that was called safe has its record, and no record 
   })
 }
 
-// Adds these files to a machine with one disk, and checks it.
-fn expect_records(files: [(Text, Text)], exit_code: u8, lines: Str, arguments: Str = with_records) {
-  for (path, contents) in files { write_file(path, contents) }
-  expect run_command("{arguments} --once")
-    == CommandResult { exit_code, stdout: "{lines}\n{same_disk}" }
-}
-
 fn copied_twice(path: Str, contents: Str) -> List<(Text, Text)> {
   ["cards", "raid", "ssd"].map(top => ("{top}/{path}", copy contents))
 }
 
 test "a card is recorded once, and a next load that's copied over it puts it at risk"
     with scenarios {
-  scenarios.run(main, autostart: false, () => {
+  on_machine(() => {
     files = copied_twice("A001/CLIP/C0001.MP4", "dance\n")
       + copied_twice("A001/CLIP/C0001.XML", "<clip/>\n")
-    for added in [files, []] {
-      expect_records(added, 0, """
+    write_files(files)
+    for _ in 0..2 {
+      expect_board(with_records, 0, """
         A001  SAFE TO WIPE  2 of 2 clips verified twice
 
         Records:
@@ -956,7 +958,8 @@ test "a card is recorded once, and a next load that's copied over it puts it at 
     next_load = ["cards/A001/CLIP", "raid/A001 second load", "ssd/A001/CLIP"].map(
       folder => ("{folder}/C0001.MP4", copy "twirl\n")
     )
-    expect_records(next_load, 3, """
+    write_files(next_load)
+    expect_board(with_records, 3, """
       A001  SAFE TO WIPE  2 of 2 clips verified twice
 
       Records:
@@ -982,21 +985,15 @@ test "a record is kept by copies of any name, with no card there" with scenarios
     ("media/ssd/A001/C1.MP4", "take 9\n"),
   ]
 
-  scenarios.run(
-    main,
-    autostart: false,
-    () => expect_records(
-      files,
-      1,
-      """
-        No cards.
+  on_machine(() => {
+    write_files(files)
+    expect_board(beside_cards, 1, """
+      No cards.
 
-        Records:
-        A001.1  KEPT          2 of 2 clips verified twice
-        """,
-      beside_cards,
-    ),
-  )
+      Records:
+      A001.1  KEPT          2 of 2 clips verified twice
+      """)
+  })
 }
 
 test "a recorded clip's copy doesn't count if it's in the trash, cut short or different"
@@ -1013,26 +1010,20 @@ test "a recorded clip's copy doesn't count if it's in the trash, cut short or di
     ("media/ssd/A001/C4.MP4", "take 4\n"),
   ]
 
-  scenarios.run(
-    main,
-    autostart: false,
-    () => expect_records(
-      files,
-      3,
-      """
-        No cards.
+  on_machine(() => {
+    write_files(files)
+    expect_board(beside_cards, 3, """
+      No cards.
 
-        Records:
-        A001.1  AT RISK       1 of 4 clips verified twice
+      Records:
+      A001.1  AT RISK       1 of 4 clips verified twice
 
-        A001.1 is short of copies:
-          C1.MP4  raid: verified as song/wide.mp4; ssd: no copy
-          C2.MP4  raid: no copy; ssd: verified as close.mp4
-          C3.MP4  raid: no copy; ssd: no copy
-        """,
-      beside_cards,
-    ),
-  )
+      A001.1 is short of copies:
+        C1.MP4  raid: verified as song/wide.mp4; ssd: no copy
+        C2.MP4  raid: no copy; ssd: verified as close.mp4
+        C3.MP4  raid: no copy; ssd: no copy
+      """)
+  })
 }
 
 test "a record that was cut short is at risk, and keeps its bytes and its number" with scenarios {
@@ -1045,8 +1036,9 @@ test "a record that was cut short is at risk, and keeps its bytes and its number
     ("records/notes.txt", "day 1\n"),
   ]
 
-  scenarios.run(main, autostart: false, () => {
-    expect_records(files + copied_twice("A001/C1.MP4", "finale\n"), 3, """
+  on_machine(() => {
+    write_files(files + copied_twice("A001/C1.MP4", "finale\n"))
+    expect_board(with_records, 3, """
       A001  SAFE TO WIPE  1 of 1 clip verified twice
 
       Records:
@@ -1069,10 +1061,9 @@ test "a record with more lines serves, and none clears a card that lacks a copy"
     ("cards/C003/N1.MP4", "never copied\n"),
   ]
 
-  scenarios.run(
-    main,
-    autostart: false,
-    () => expect_records(files + copied_twice("A001/C2.MP4", "take 2\n"), 3, """
+  on_machine(() => {
+    write_files(files + copied_twice("A001/C2.MP4", "take 2\n"))
+    expect_board(with_records, 3, """
       A001  SAFE TO WIPE  1 of 1 clip verified twice
       B002  DO NOT WIPE   0 of 1 clip verified twice
       C003  DO NOT WIPE   0 of 1 clip verified twice
@@ -1089,19 +1080,19 @@ test "a record with more lines serves, and none clears a card that lacks a copy"
 
       B002.1 is short of copies:
         S1.WAV  raid: verified as B002/S1.WAV; ssd: no copy
-      """),
-  )
+      """)
+  })
 }
 
 test "odd names are spelled out once, in a record and on the board" with scenarios {
-  scenarios.run(main, autostart: false, () => {
-    for (path, contents) in copied_twice("A\n/C\\\t", "dance") { write_file(path, contents) }
+  on_machine(() => {
+    write_files(copied_twice("A\n/C\\\t", "dance"))
     expect run_command("{with_records} --once").exit_code == 0
     expect read_file("records/A\n.1.record") == line_for(`C\\\x09`, "dance")
     remove_tree("cards/A\n")
     remove_tree("ssd/A\n")
     (card, clip) = (`A\x0a`, `C\\\x09`)
-    expect_records([], 3, """
+    expect_board(with_records, 3, """
       No cards.
 
       Records:
@@ -1116,8 +1107,8 @@ test "odd names are spelled out once, in a record and on the board" with scenari
 fn is_kept(process: HostProcess) -> Bool { latest(process, "Record A.1").starts_with("KEPT") }
 
 test "a wiped card's record stays KEPT until a copy is replaced by a hard link" with scenarios {
-  scenarios.run(main, autostart: false, () => {
-    for (path, contents) in copied_twice("A001/C0001.MP4", "dance") { write_file(path, contents) }
+  on_machine(() => {
+    write_files(copied_twice("A001/C0001.MP4", "dance"))
     process = start_command(with_records)
     expect becomes_true(2s, () => latest(process, "A001").starts_with("SAFE"))
     remove_tree(each("cards/A001", "cards/A001/C0001.MP4"))
@@ -1126,11 +1117,7 @@ test "a wiped card's record stays KEPT until a copy is replaced by a hard link" 
     expect latest(process, "Record A001.1") == "KEPT, 1 of 1 clip verified twice"
 
     remove_file("ssd/A001/C0001.MP4")
-    main_host().run_function(() => {
-      file_details.make_hard_link("raid/A001/C0001.MP4", "ssd/A001/C0001.MP4") catch e {
-        panic("{e}")
-      }
-    })
+    by_hand(() => file_details.make_hard_link("raid/A001/C0001.MP4", "ssd/A001/C0001.MP4"))
 
     wait(20s)
     expect process.stdout().count("Record A001.1: ") == 2
@@ -1266,7 +1253,7 @@ test "the records agree with a model, whatever the assistant does" (actions: Act
     with scenarios {
   set_time_limit(120s)
   files: List<(Str, [u8])> = [("cards/A/one", "red"), ("raid/one", "red"), ("ssd/one", "red")]
-  scenarios.run(main, autostart: false, files: files, () => {
+  on_machine(files, () => {
     var model = Map.of([Spot.clip, :raid, :ssd], spot => {
       (spot, ModelFile { number: -1 - Int(spot), take_name: :red })
     })
@@ -1274,7 +1261,7 @@ test "the records agree with a model, whatever the assistant does" (actions: Act
     process = start_command(with_records)
     expect becomes_true(5s, () => is_safe(process))
     for index, (action, pauses) in actions {
-      main_host().run_function(() => perform(action, index, edit model) catch e { panic("{e}") })
+      by_hand(() => perform(action, index, edit model))
       if not pauses and index < actions.size - 1 { continue }
 
       wait(8s)
@@ -1301,22 +1288,19 @@ test "the records agree with a model, whatever the assistant does" (actions: Act
 
 const quickly = "{usual_arguments} --settle 50ms"
 
-fn expect_only(more: Str, files: [(Text, Text)], exit_code: u8, lines: Str) {
-  expect_records(files, exit_code, lines, "{quickly} {more}")
-}
-
 test "--only answers for the named cards, and gives every other name a line" with scenarios {
-  scenarios.run(main, autostart: false, () => {
+  on_machine(() => {
     for top in ["cards", "raid"] { write_file("{top}/A001/C0001.MP4", "dance\n") }
     files =
       copied_twice("B002/C0001.MP4", "chorus\n") + copied_twice("C003/C0001.MP4", "the finale\n")
-    expect_only("--only B002", files, 0, """
+    write_files(files)
+    expect_board("{quickly} --only B002", 0, """
       B002  SAFE TO WIPE  1 of 1 clip verified twice
       A001  DO NOT WIPE   not named, so it isn't checked
       C003  DO NOT WIPE   not named, so it isn't checked
       """)
 
-    expect_only("--only C003 --only A001 --only C003", [], 1, """
+    expect_board("{quickly} --only C003 --only A001 --only C003", 1, """
       C003  SAFE TO WIPE  1 of 1 clip verified twice
       A001  DO NOT WIPE   0 of 1 clip verified twice
       B002  DO NOT WIPE   not named, so it isn't checked
@@ -1325,7 +1309,8 @@ test "--only answers for the named cards, and gives every other name a line" wit
         C0001.MP4  raid: verified; ssd: no copy
       """)
 
-    expect_only("--only B002 --only B00", [("cards/B.txt", "call sheet, day 2\n")], 1, """
+    write_file("cards/B.txt", "call sheet, day 2\n")
+    expect_board("{quickly} --only B002 --only B00", 1, """
       B002   SAFE TO WIPE  1 of 1 clip verified twice
       A001   DO NOT WIPE   not named, so it isn't checked
       B.txt  DO NOT WIPE   not a folder, so it isn't checked
@@ -1333,7 +1318,7 @@ test "--only answers for the named cards, and gives every other name a line" wit
       C003   DO NOT WIPE   not named, so it isn't checked
       """)
 
-    expect_only("--only B.txt", [], 1, """
+    expect_board("{quickly} --only B.txt", 1, """
       A001   DO NOT WIPE   not named, so it isn't checked
       B.txt  DO NOT WIPE   not a folder, so it isn't checked
       B002   DO NOT WIPE   not named, so it isn't checked
@@ -1379,11 +1364,12 @@ test "a named card isn't there if the cards folder isn't" with scenarios {
 test "--only saves and checks just the named cards' records, even for a card that's gone"
     with scenarios {
   rehearsal = line_for("C0001.MP4", "rehearsal\n")
-  scenarios.run(main, autostart: false, () => {
+  on_machine(() => {
     write_file("records/B002.1.record", rehearsal)
     write_file("raid/old/take1.mp4", "rehearsal\n")
     files = copied_twice("A001/C0001.MP4", "dance\n") + copied_twice("B002/C0001.MP4", "chorus\n")
-    expect_only("--records records --only A001", files, 0, """
+    write_files(files)
+    expect_board("{with_records} --only A001", 0, """
       A001  SAFE TO WIPE  1 of 1 clip verified twice
       B002  DO NOT WIPE   not named, so it isn't checked
 
@@ -1393,7 +1379,7 @@ test "--only saves and checks just the named cards' records, even for a card tha
     expect names_in("records") == ["A001.1.record", "B002.1.record"]
     expect read_file("records/B002.1.record") == rehearsal
 
-    expect_only("--records records --only B002", [], 3, """
+    expect_board("{with_records} --only B002", 3, """
       B002  SAFE TO WIPE  1 of 1 clip verified twice
       A001  DO NOT WIPE   not named, so it isn't checked
 
@@ -1407,7 +1393,7 @@ test "--only saves and checks just the named cards' records, even for a card tha
 
     write_file("records/C003.1.record", line_for("C0001.MP4", "the finale\n"))
     for top in ["raid", "ssd"] { write_file("{top}/finale.mp4", "the finale\n") }
-    expect_only("--records records --only C003", [], 1, """
+    expect_board("{with_records} --only C003", 1, """
       A001  DO NOT WIPE   not named, so it isn't checked
       B002  DO NOT WIPE   not named, so it isn't checked
       C003  DO NOT WIPE   no such card
@@ -1419,15 +1405,13 @@ test "--only saves and checks just the named cards' records, even for a card tha
 }
 
 test "a hard link to a skipped card's clip doesn't keep a named card's record" with scenarios {
-  scenarios.run(main, autostart: false, () => {
+  on_machine(() => {
     for path in ["cards/B/C1", "raid/C1"] { write_file(path, "dance") }
     make_folders("ssd")
-    main_host().run_function(() => {
-      file_details.make_hard_link("cards/B/C1", "ssd/C1") catch e { panic("{e}") }
-    })
+    by_hand(() => file_details.make_hard_link("cards/B/C1", "ssd/C1"))
 
     write_file("records/A.1.record", line_for("C1", "dance"))
-    expect_only("--records records --only A", [], 3, """
+    expect_board("{with_records} --only A", 3, """
       A  DO NOT WIPE   no such card
       B  DO NOT WIPE   not named, so it isn't checked
 
@@ -1456,7 +1440,7 @@ test "--only agrees with a model, whatever is there and whatever is named" (
 ) with scenarios {
   set_time_limit(120s)
   files: List<(Str, [u8])> = [("raid/1", "red"), ("ssd/1", "red"), ("elsewhere/clip", "red")]
-  scenarios.run(main, autostart: false, files: files, () => {
+  on_machine(files, () => {
     write_file("cards/A2/clip", "red")
     var arguments = "{with_records} --once --only A2", exit_code: u8 = 0
     var rows: List<(Int, Text)> = [(0, "A2  SAFE TO WIPE  1 of 1 clip verified twice")]
@@ -1464,7 +1448,7 @@ test "--only agrees with a model, whatever is there and whatever is named" (
     for index, name in [".a", "A1", "c3"] {
       (found, is_named) = drawn[index]
       if found is some(entry) {
-        main_host().run_function(() => make_entry("cards/{name}", entry) catch e { panic("{e}") })
+        by_hand(() => make_entry("cards/{name}", entry))
         if entry is :backup_drive { arguments.add(" --backup cards/{name}/backups") }
       }
 
@@ -1496,8 +1480,8 @@ test "whatever fails, --only clears neither a skipped card nor a named one that 
 }
 
 test "a second --cards is refused, even for the same folder" with scenarios {
-  scenarios.run(main, autostart: false, () => {
-    for (path, contents) in copied_twice("A001/C0001.MP4", "dance\n") { write_file(path, contents) }
+  on_machine(() => {
+    write_files(copied_twice("A001/C0001.MP4", "dance\n"))
     write_file("other/B002/C0001.MP4", "chorus\n")
     for arguments in ["--cards other {quickly} --once", "{quickly} --once --cards cards"] {
       result = run_command(arguments)
@@ -1507,8 +1491,8 @@ test "a second --cards is refused, even for the same folder" with scenarios {
 }
 
 test "a second --records is refused, and makes nothing" with scenarios {
-  scenarios.run(main, autostart: false, () => {
-    for (path, contents) in copied_twice("A001/C0001.MP4", "dance\n") { write_file(path, contents) }
+  on_machine(() => {
+    write_files(copied_twice("A001/C0001.MP4", "dance\n"))
     finale = line_for("C0001.MP4", "the finale\n")
     write_file("day1/Z009.1.record", finale)
     write_file("raid/finale.mp4", "the finale\n")
@@ -1517,7 +1501,7 @@ test "a second --records is refused, and makes nothing" with scenarios {
     expect not names_in(".").has("day2") and names_in("day1") == ["Z009.1.record"]
     expect read_file("day1/Z009.1.record") == finale
 
-    expect_only("--records day1 --only A001 --only Z009", [], 3, """
+    expect_board("{quickly} --records day1 --only A001 --only Z009", 3, """
       A001  SAFE TO WIPE  1 of 1 clip verified twice
       Z009  DO NOT WIPE   no such card
 
@@ -1573,7 +1557,7 @@ test "a command line is refused just when a folder that it names would be ignore
 
 test "--once doesn't wait for another card's frames to be copied" with scenarios {
   set_time_limit(120s)
-  scenarios.run(main, autostart: false, () => {
+  on_machine(() => {
     for top in ["cards", "raid"] { write_file("{top}/A001/0001.dng", "frame 0001") }
     for frame in 1000..1150 { write_file("cards/B002/{frame}.dng", "frame {frame}") }
     make_folders("ssd")
@@ -1590,7 +1574,7 @@ test "--once doesn't wait for another card's frames to be copied" with scenarios
 }
 
 test "--once lets the copies that were there before it settle, and checks them" with scenarios {
-  scenarios.run(main, autostart: false, () => {
+  on_machine(() => {
     var files: List<(Text, Text)> = [
       ("cards/A001/0001.dng", "frame A1\n"),
       ("raid/A001/0001.dng", "frame A1\n"),
@@ -1600,28 +1584,20 @@ test "--once lets the copies that were there before it settle, and checks them" 
     }
 
     for frame in 1..=2 { files.push(("ssd/B002/100{frame}.dng", "frame B{frame}\n")) }
-    expect_records(
-      files,
-      1,
-      """
-        A001  DO NOT WIPE   0 of 1 clip verified twice
-        B002  DO NOT WIPE   not named, so it isn't checked
+    write_files(files)
+    expect_board("{usual_arguments} --only A001", 1, """
+      A001  DO NOT WIPE   0 of 1 clip verified twice
+      B002  DO NOT WIPE   not named, so it isn't checked
 
-        A001 is held up by:
-          0001.dng  raid: verified; ssd: no copy
-        """,
-      "{usual_arguments} --only A001",
-    )
+      A001 is held up by:
+        0001.dng  raid: verified; ssd: no copy
+      """)
 
-    expect_records(
-      [("ssd/Song 3/opening.dng", "frame A1\n")],
-      0,
-      """
-        A001  SAFE TO WIPE  1 of 1 clip verified twice
-        B002  DO NOT WIPE   not named, so it isn't checked
-        """,
-      "{usual_arguments} --only A001",
-    )
+    write_file("ssd/Song 3/opening.dng", "frame A1\n")
+    expect_board("{usual_arguments} --only A001", 0, """
+      A001  SAFE TO WIPE  1 of 1 clip verified twice
+      B002  DO NOT WIPE   not named, so it isn't checked
+      """)
   })
 }
 
@@ -1638,7 +1614,7 @@ test "a copy that differs, is shorter or is longer is named" with scenarios {
     ("ssd/A001/C3.MP4", "the grand finale\nand more\n"),
   ]
 
-  scenarios.run(main, autostart: false, files: files, () => {
+  on_machine(files, () => {
     result = run_command("{quickly} --once")
     expect result == CommandResult {
       exit_code: 1,
@@ -1667,7 +1643,7 @@ test "any two of three roots clear a card, and two copies under one don't" with 
     ("ssd/B002 again/C1.MP4", "chorus\n"),
   ]
 
-  scenarios.run(main, autostart: false, files: files, () => {
+  on_machine(files, () => {
     result = run_command("{quickly} --backup van --once")
     expect result == CommandResult {
       exit_code: 1,
@@ -1694,7 +1670,7 @@ test "the card with the least left to compare is listed first" with scenarios {
     ("raid/B002/S1.WAV", "song\n"),
   ]
 
-  scenarios.run(main, autostart: false, files: files, () => {
+  on_machine(files, () => {
     result = run_command("{quickly} --once")
     expect result == CommandResult {
       exit_code: 1,
@@ -1722,7 +1698,7 @@ test "roots whose names are alike are shown by their paths" with scenarios {
     ("ssd/day1/notes.txt", "call sheet\n"),
   ]
 
-  scenarios.run(main, autostart: false, files: files, () => {
+  on_machine(files, () => {
     result = run_command("--cards cards --backup raid/day1 --backup ssd/day1 --settle 50ms --once")
     expect result == CommandResult {
       exit_code: 1,
@@ -1741,13 +1717,14 @@ test "roots whose names are alike are shown by their paths" with scenarios {
 
 test "a record's lines may be in any order, but not repeated or ended by CR LF" with scenarios {
   (dance, chorus) = (line_for("C1.MP4", "dance\n"), line_for("C2.MP4", "chorus\n"))
-  scenarios.run(main, autostart: false, () => {
+  on_machine(() => {
     write_file("records/A001.1.record", chorus + dance)
     write_file("records/A001.02.record", "not a record\n")
     write_file("records/A0012.1.record", dance + dance)
     write_file("records/B002.1.record", dance.replace("\n", "\r\n"))
     files = copied_twice("A001/C1.MP4", "dance\n") + copied_twice("A001/C2.MP4", "chorus\n")
-    expect_records(files, 3, """
+    write_files(files)
+    expect_board(with_records, 3, """
       A001  SAFE TO WIPE  2 of 2 clips verified twice
 
       Records:
@@ -1757,7 +1734,7 @@ test "a record's lines may be in any order, but not repeated or ended by CR LF" 
       """)
 
     // The malformed records are other cards', so they change nothing.
-    expect_only("--records records --only A001", [], 0, """
+    expect_board("{with_records} --only A001", 0, """
       A001  SAFE TO WIPE  2 of 2 clips verified twice
 
       Records:
@@ -1768,7 +1745,7 @@ test "a record's lines may be in any order, but not repeated or ended by CR LF" 
 }
 
 test "a root within another is refused, with the reason" with scenarios {
-  scenarios.run(main, autostart: false, () => {
+  on_machine(() => {
     for top in ["cards", "raid"] { write_file("{top}/A001/C1.MP4", "the grand finale\n") }
     result = run_command("--cards cards --backup raid --backup raid/A001 --settle 50ms --once")
     expect result.exit_code == 2 and result.stdout == "" and result.stderr.contains("within")
