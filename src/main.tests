@@ -1,4 +1,4 @@
-// These tests run the real main on a simulated machine.
+// Helpers for the tests in end_to_end/, which run the real main on a simulated machine.
 import codec
 import file_details
 import io
@@ -9,24 +9,17 @@ import server/scenarios {
   set_disk_fault, start_command, wait, write_file,
 }
 
-const usual_arguments = "--cards cards --backup raid --backup ssd"
+pub const usual_arguments = "--cards cards --backup raid --backup ssd"
+pub const quickly = "{usual_arguments} --settle 50ms"
+pub const with_records = "{usual_arguments} --records records --settle 50ms"
 
 // Runs a scene on a machine that has the program, and one disk with these files.
-fn on_machine(files: [(Str, [u8])] = [], scene: fn()) {
+pub fn on_machine(files: [(Str, [u8])] = [], scene: fn()) {
   scenarios.run(main, autostart: false, files: files, scene)
 }
 
-// Does something to the machine's files, as another program would.
-fn by_hand<T>(action: fn() -> T fails io.Error) -> T {
-  main_host().run_function(() => action() catch e { panic("{e}") })
-}
-
-fn write_files(files: [(Text, Text)]) {
-  for (path, contents) in files { write_file(path, contents) }
-}
-
 // Card A has two clips. The raid has both, one of them renamed, and the ssd has only the first.
-fn on_set(scene: fn()) {
+pub fn on_set(scene: fn()) {
   files: List<(Str, [u8])> = [
     ("cards/A/DCIM/C1.MP4", "first dance"),
     ("cards/A/DCIM/C2.MP4", "other dance"),
@@ -41,99 +34,118 @@ fn on_set(scene: fn()) {
   })
 }
 
-fn check() -> CommandResult { run_command("{usual_arguments} --once") }
-
-fn held_up(reason: Str) -> CommandResult {
-  stdout = """
-    A  DO NOT WIPE   1 of 2 clips verified twice
-
-    A is held up by:
-      DCIM/C2.MP4  raid: verified; ssd: {reason}
-
-    """
-
-  CommandResult { exit_code: 1, stdout }
-}
-
-test "a card is cleared when its last copy is there, whatever that's named" with scenarios {
+// Runs a scene from the moment that a running watcher has cleared card A.
+pub fn once_cleared(scene: fn(HostProcess)) {
   on_set(() => {
-    expect check() == held_up("no copy")
+    process = start_command(usual_arguments)
+    expect becomes_true(
+      5s,
+      () => latest(process, "A/DCIM/C2.MP4") == "raid: verified; ssd: no copy",
+    )
+    expect not process.stdout().contains("SAFE")
     write_file("ssd/take 2", "other dance")
-    expect check() == CommandResult { stdout: "A  SAFE TO WIPE  2 of 2 clips verified twice\n" }
+    expect becomes_true(10s, () => is_safe(process))
+    scene(process)
   })
 }
 
-test "--once exits with 0 only if every card is safe" with scenarios {
+// Runs a scene from the moment that a running watcher has recorded and cleared card A.
+pub fn once_recorded(scene: fn(HostProcess)) {
   on_set(() => {
+    process = start_command(with_records)
+    wait(1s)
+    expect names_in("records").is_empty()
     write_file("ssd/take 2", "other dance")
-    name = each("0", "B")  // One comes before A, and one after.
-    write_file("cards/{name}/C1.MP4", "never copied")
-    expect check() == CommandResult {
-      exit_code: 1,
-      stdout: """
-        A  SAFE TO WIPE  2 of 2 clips verified twice
-        {name}  DO NOT WIPE   0 of 1 clip verified twice
+    expect becomes_true(2s, () => is_safe(process))
+    expect read_file("records/A.1.record") == record_of_a()
+    expect not process.stdout().contains("can't be saved")
+    scene(process)
+  })
+}
 
-        {name} is held up by:
-          C1.MP4  raid: no copy; ssd: no copy
+// Does something to the machine's files, as another program would.
+pub fn by_hand<T>(action: fn() -> T fails io.Error) -> T {
+  main_host().run_function(() => action() catch e { panic("{e}") })
+}
 
-        """,
+pub fn write_files(files: [(Text, Text)]) {
+  for (path, contents) in files { write_file(path, contents) }
+}
+
+pub fn copied_twice(path: Str, contents: Str) -> List<(Text, Text)> {
+  ["cards", "raid", "ssd"].map(top => ("{top}/{path}", copy contents))
+}
+
+pub fn move(from: Path, to: Path) { by_hand(() => io.rename(from, to)) }
+
+pub fn make_folders(path: Path) { by_hand(() => io.make_folders(path)) }
+
+pub fn remove_tree(path: Path) { by_hand(() => io.remove_tree(path)) }
+
+pub fn names_in(folder: Path) -> List<Text> { by_hand(() => io.list_names(folder)) }
+
+// A record's line for a clip.
+pub fn line_for(path: Str, contents: Str) -> Text {
+  "{codec.hex(sha256.sha256(contents))} {contents.size} {path}\n"
+}
+
+pub fn record_of_a() -> Text {
+  line_for("DCIM/C1.MP4", "first dance") + line_for("DCIM/C2.MP4", "other dance")
+}
+
+// What a name in the cards folder can be, in the board's order. A backup drive has no line.
+pub table Entry      | line: Str? {
+  safe_card          | "SAFE TO WIPE  1 of 1 clip verified twice"
+  held_card          | "DO NOT WIPE   0 of 1 clip verified twice"
+  copied_file        | "DO NOT WIPE   not a folder, so it isn't checked"
+  file_named_as_root | "DO NOT WIPE   not a folder, so it isn't checked"
+  pipe               | "DO NOT WIPE   not a folder, so it isn't checked"
+  link_to_folder     | "DO NOT WIPE   a symbolic link, so it isn't checked"
+  link_to_file       | "DO NOT WIPE   a symbolic link, so it isn't checked"
+  link_to_root       | "DO NOT WIPE   a symbolic link, so it isn't checked"
+  broken_link        | "DO NOT WIPE   a symbolic link, so it isn't checked"
+  empty_card         | "EMPTY         no clips"
+  backup_drive       | none
+}
+
+pub fn make_entry(path: Path, entry: Entry) {
+  match entry {
+    :safe_card | :held_card => {
+      io.make_folders(path)
+      io.save("{path}/clip", if entry is :safe_card { "red" } else { "never copied" })
     }
-
-    remove_file("cards/{name}/C1.MP4")
-    expect check() == CommandResult {
-      exit_code: 1,
-      stdout: "A  SAFE TO WIPE  2 of 2 clips verified twice\n{name}  EMPTY         no clips\n",
-    }
-
-    write_file("cards/{name}/C1.MP4", "first dance")
-    expect check().exit_code == 0
-  })
+    :copied_file | :file_named_as_root => io.save(path, "red")
+    :pipe => file_details.make_pipe(path, 0x1a4)
+    :link_to_folder => file_details.make_symlink("../elsewhere", path)
+    :link_to_file => file_details.make_symlink("../elsewhere/clip", path)
+    :link_to_root => file_details.make_symlink("../raid", path)
+    :broken_link => file_details.make_symlink("nowhere", path)
+    :empty_card => io.make_folders(path)
+    :backup_drive => io.make_folders("{path}/backups")
+  }
 }
 
-test "a damaged or unfinished copy is named" with scenarios {
-  on_set(() => {
-    write_file("ssd/A/C2.MP4", "other dancE")
-    expect check() == held_up("no copy (A/C2.MP4 differs)")
-    write_file("ssd/A/C2.MP4", "other")
-    expect check() == held_up("no copy (A/C2.MP4 is shorter)")
-  })
+pub fn check() -> CommandResult { run_command("{usual_arguments} --once") }
+
+// Runs --once on a machine with one disk. The board must be these lines and the warning about that.
+pub fn expect_board(arguments: Str, exit_code: u8, lines: Str) {
+  stdout = "{lines}\n\nWarning: raid and ssd are on the same disk\n"
+  expect run_command("{arguments} --once") == CommandResult { exit_code, stdout }
 }
 
-test "a symbolic link isn't a copy" with scenarios {
-  on_set(() => {
-    by_hand(() => {
-      file_details.make_symlink("../raid/A/finale.mp4", "ssd/C2.MP4")
-      file_details.make_symlink("../raid", "ssd/all")
-    })
-
-    expect check() == held_up("no copy (C2.MP4: a symbolic link)")
+// The journal's latest word on a card or a clip.
+pub fn latest(process: HostProcess, subject: Str) -> Text {
+  said = process.stdout().lines().filter_map(line => {
+    message = try line.cut(' ').1
+    copy (try message.strip_prefix("{subject}: "))
   })
+
+  said.last() else ""
 }
 
-test "a card that can't be read in full isn't safe, though every clip that was found is"
-    with scenarios {
-  on_set(() => {
-    write_file("ssd/take 2", "other dance")
-    write_file("cards/A/PRIVATE/C3.MP4", "never copied")
-    by_hand(() => {
-      file_details.chmod("cards/A/PRIVATE", 0)
-      file_details.make_symlink("DCIM/C1.MP4", "cards/A/latest")
-    })
+pub fn is_safe(process: HostProcess) -> Bool { latest(process, "A").starts_with("SAFE TO WIPE") }
 
-    expect check() == CommandResult {
-      exit_code: 1,
-      stdout: """
-        A  DO NOT WIPE   2 of 2 clips verified twice, and some of it can't be checked
-
-        A is held up by:
-          PRIVATE  can't be checked: access is denied
-          latest  can't be checked: a symbolic link
-
-        """,
-    }
-  })
-}
+pub fn is_kept(process: HostProcess) -> Bool { latest(process, "Record A.1").starts_with("KEPT") }
 
 test "folders that are missing are warned about, and clear nothing" with scenarios {
   on_set(() => {
@@ -171,33 +183,6 @@ test "roots that turn out to overlap once their drive is there clear nothing" wi
   })
 }
 
-test "a command line that could never give two separate copies is refused" with scenarios {
-  on_set(() => {
-    for more in [
-      "",
-      "--backup raid/",
-      "--backup raid/A",
-      "--backup .",
-      "--backup ssd --settle 0s",
-    ] {
-      result = run_command("--cards cards --backup raid {more}")
-      expect result.exit_code == 2 and result.stdout == ""
-    }
-  })
-}
-
-// The journal's latest word on a card or a clip.
-fn latest(process: HostProcess, subject: Str) -> Text {
-  said = process.stdout().lines().filter_map(line => {
-    message = try line.cut(' ').1
-    copy (try message.strip_prefix("{subject}: "))
-  })
-
-  said.last() else ""
-}
-
-fn is_safe(process: HostProcess) -> Bool { latest(process, "A").starts_with("SAFE TO WIPE") }
-
 test "any folder is picked up when it appears, however much of its path was missing"
     with scenarios {
   on_machine(() => {
@@ -226,21 +211,6 @@ test "the journal doesn't call a card empty because another one's name looks lik
     wait(1s)
     expect process.stdout().contains(": DO NOT WIPE, 0 of 1 clip verified twice")
     expect process.stdout().count(": EMPTY") == 1
-  })
-}
-
-// Runs a scene from the moment that a running watcher has cleared card A.
-fn once_cleared(scene: fn(HostProcess)) {
-  on_set(() => {
-    process = start_command(usual_arguments)
-    expect becomes_true(
-      5s,
-      () => latest(process, "A/DCIM/C2.MP4") == "raid: verified; ssd: no copy",
-    )
-    expect not process.stdout().contains("SAFE")
-    write_file("ssd/take 2", "other dance")
-    expect becomes_true(10s, () => is_safe(process))
-    scene(process)
   })
 }
 
@@ -420,21 +390,6 @@ test "the journal agrees with a model, whatever the assistant does" (actions: Ac
   })
 }
 
-test "no failure of the disk gets a damaged copy accepted, or a part of the card overlooked"
-    with scenarios {
-  on_set(() => {
-    write_file("ssd/A/C2.MP4", "other dancE")
-    result = simulate(() => check())
-    expect result.exit_code != 0 and not result.stdout.contains("SAFE")
-  })
-}
-
-// Runs --once on a machine with one disk. The board must be these lines and the warning about that.
-fn expect_board(arguments: Str, exit_code: u8, lines: Str) {
-  stdout = "{lines}\n\nWarning: raid and ssd are on the same disk\n"
-  expect run_command("{arguments} --once") == CommandResult { exit_code, stdout }
-}
-
 test "a copy that was deleted into the trash doesn't clear its card" with scenarios {
   files: List<(Text, Text)> = [
     ("cards/A001/C0001.MP4", "dance\n"),
@@ -534,10 +489,6 @@ test "a root's trash holds no copy for another root that turns out to be around 
   })
 }
 
-fn move(from: Path, to: Path) { by_hand(() => io.rename(from, to)) }
-
-fn make_folders(path: Path) { by_hand(() => io.make_folders(path)) }
-
 test "a copy loses its credit as it's moved to a new trash, and regains it when it's moved back"
     with scenarios {
   once_cleared(process => {
@@ -569,6 +520,7 @@ table Location | folder: Str            | is_trash: Bool {
 // Each could be taken for a copy of card A's second clip. The hard link is to the first one's copy,
 // which has to keep its credit.
 type Item = good | renamed | damaged | cut_short | symbolic_link | hard_link
+
 type Items = List<(Location, Item)> where it.size <= 4
 
 fn put_on_ssd(folder: Str, item: Item) {
@@ -714,38 +666,6 @@ test "a terminal shows a loose file among the cards" with scenarios {
   })
 }
 
-// What a name in the cards folder can be, in the board's order. A backup drive has no line.
-table Entry          | line: Str? {
-  safe_card          | "SAFE TO WIPE  1 of 1 clip verified twice"
-  held_card          | "DO NOT WIPE   0 of 1 clip verified twice"
-  copied_file        | "DO NOT WIPE   not a folder, so it isn't checked"
-  file_named_as_root | "DO NOT WIPE   not a folder, so it isn't checked"
-  pipe               | "DO NOT WIPE   not a folder, so it isn't checked"
-  link_to_folder     | "DO NOT WIPE   a symbolic link, so it isn't checked"
-  link_to_file       | "DO NOT WIPE   a symbolic link, so it isn't checked"
-  link_to_root       | "DO NOT WIPE   a symbolic link, so it isn't checked"
-  broken_link        | "DO NOT WIPE   a symbolic link, so it isn't checked"
-  empty_card         | "EMPTY         no clips"
-  backup_drive       | none
-}
-
-fn make_entry(path: Path, entry: Entry) {
-  match entry {
-    :safe_card | :held_card => {
-      io.make_folders(path)
-      io.save("{path}/clip", if entry is :safe_card { "red" } else { "never copied" })
-    }
-    :copied_file | :file_named_as_root => io.save(path, "red")
-    :pipe => file_details.make_pipe(path, 0x1a4)
-    :link_to_folder => file_details.make_symlink("../elsewhere", path)
-    :link_to_file => file_details.make_symlink("../elsewhere/clip", path)
-    :link_to_root => file_details.make_symlink("../raid", path)
-    :broken_link => file_details.make_symlink("nowhere", path)
-    :empty_card => io.make_folders(path)
-    :backup_drive => io.make_folders("{path}/backups")
-  }
-}
-
 test "all that's in the cards folder is on the board, except a folder that holds a root" (
   entries: [Entry?; 4],
 ) with scenarios {
@@ -772,35 +692,6 @@ test "all that's in the cards folder is on the board, except a folder that holds
       == if rows.is_empty() { "No cards." } else { expected.join("\n") }
     is_all_safe = not rows.is_empty() and expected.all(row => row.contains("SAFE"))
     expect result.exit_code == if is_all_safe { 0 } else { 1 }
-  })
-}
-
-const with_records = "{usual_arguments} --records records --settle 50ms"
-
-// A record's line for a clip.
-fn line_for(path: Str, contents: Str) -> Text {
-  "{codec.hex(sha256.sha256(contents))} {contents.size} {path}\n"
-}
-
-fn record_of_a() -> Text {
-  line_for("DCIM/C1.MP4", "first dance") + line_for("DCIM/C2.MP4", "other dance")
-}
-
-fn names_in(folder: Path) -> List<Text> { by_hand(() => io.list_names(folder)) }
-
-fn remove_tree(path: Path) { by_hand(() => io.remove_tree(path)) }
-
-// Runs a scene from the moment that a running watcher has recorded and cleared card A.
-fn once_recorded(scene: fn(HostProcess)) {
-  on_set(() => {
-    process = start_command(with_records)
-    wait(1s)
-    expect names_in("records").is_empty()
-    write_file("ssd/take 2", "other dance")
-    expect becomes_true(2s, () => is_safe(process))
-    expect read_file("records/A.1.record") == record_of_a()
-    expect not process.stdout().contains("can't be saved")
-    scene(process)
   })
 }
 
@@ -931,10 +822,6 @@ test "whatever fails, a card that was called safe has its record, and no record 
     expect saved.all(name => read_file("records/{name}") == record_of_a())
     expect not saved.is_empty() or not result.stdout.contains("SAFE")
   })
-}
-
-fn copied_twice(path: Str, contents: Str) -> List<(Text, Text)> {
-  ["cards", "raid", "ssd"].map(top => ("{top}/{path}", copy contents))
 }
 
 test "a card is recorded once, and a next load that's copied over it puts it at risk"
@@ -1103,8 +990,6 @@ test "odd names are spelled out once, in a record and on the board" with scenari
       """)
   })
 }
-
-fn is_kept(process: HostProcess) -> Bool { latest(process, "Record A.1").starts_with("KEPT") }
 
 test "a wiped card's record stays KEPT until a copy is replaced by a hard link" with scenarios {
   on_machine(() => {
@@ -1286,8 +1171,6 @@ test "the records agree with a model, whatever the assistant does" (actions: Act
   })
 }
 
-const quickly = "{usual_arguments} --settle 50ms"
-
 test "--only answers for the named cards, and gives every other name a line" with scenarios {
   on_machine(() => {
     for top in ["cards", "raid"] { write_file("{top}/A001/C0001.MP4", "dance\n") }
@@ -1324,14 +1207,6 @@ test "--only answers for the named cards, and gives every other name a line" wit
       B002   DO NOT WIPE   not named, so it isn't checked
       C003   DO NOT WIPE   not named, so it isn't checked
       """)
-  })
-}
-
-test "--only is refused without --once, before anything is made" with scenarios {
-  on_set(() => {
-    result = run_command("{with_records} --only A")
-    expect result.exit_code == 2 and result.stdout == ""
-    expect result.stderr.contains("--only needs --once") and not names_in(".").has("records")
   })
 }
 
@@ -1479,242 +1354,6 @@ test "whatever fails, --only clears neither a skipped card nor a named one that 
   })
 }
 
-test "a second --cards is refused, even for the same folder" with scenarios {
-  on_machine(() => {
-    write_files(copied_twice("A001/C0001.MP4", "dance\n"))
-    write_file("other/B002/C0001.MP4", "chorus\n")
-    for arguments in ["--cards other {quickly} --once", "{quickly} --once --cards cards"] {
-      result = run_command(arguments)
-      expect result.exit_code == 2 and result.stdout == "" and result.stderr.contains("--cards")
-    }
-  })
-}
-
-test "a second --records is refused, and makes nothing" with scenarios {
-  on_machine(() => {
-    write_files(copied_twice("A001/C0001.MP4", "dance\n"))
-    finale = line_for("C0001.MP4", "the finale\n")
-    write_file("day1/Z009.1.record", finale)
-    write_file("raid/finale.mp4", "the finale\n")
-    result = run_command("{quickly} --records day1 --records day2 --once")
-    expect result.exit_code == 2 and result.stdout == "" and result.stderr.contains("--records")
-    expect not names_in(".").has("day2") and names_in("day1") == ["Z009.1.record"]
-    expect read_file("day1/Z009.1.record") == finale
-
-    expect_board("{quickly} --records day1 --only A001 --only Z009", 3, """
-      A001  SAFE TO WIPE  1 of 1 clip verified twice
-      Z009  DO NOT WIPE   no such card
-
-      Records:
-      Z009.1  AT RISK       0 of 1 clip verified twice
-      A001.1  KEPT          1 of 1 clip verified twice
-
-      Z009.1 is short of copies:
-        C0001.MP4  raid: verified as finale.mp4; ssd: no copy
-      """)
-  })
-}
-
-// What can be added to a command line that's right. None of it changes card A's verdict.
-table Extra     | option: Str | words: Str {
-  same_cards    | "--cards"   | "--cards cards"
-  other_cards   | "--cards"   | "--cards=other"
-  records       | "--records" | "--records day1"
-  other_records | "--records" | "--records=day2"
-  backup        | "--backup"  | "--backup van"
-  settle        | "--settle"  | "--settle 60ms"
-  once          | "--once"    | "--once"
-  only          | "--only"    | "--only=--cards --only A --once"
-}
-
-type Extras = List<Extra> where it.size <= 3
-
-test "a command line is refused just when a folder that it names would be ignored" (
-  before: Extras,
-  after: Extras,
-) with scenarios {
-  set_time_limit(120s)
-  extras = before + after
-  if extras.count(extra => extra is :backup) > 1 { return }  // Those roots would overlap.
-  on_set(() => {
-    write_file("ssd/take 2", "other dance")
-    folders = names_in(".")
-    words = before.map(extra => extra.words) + [quickly] + after.map(extra => extra.words)
-    process = start_command(words.join(" "))
-    wait(2s)
-
-    options = extras.map(extra => extra.option) + ["--cards"]
-    repeated =
-      ["--cards", "--records"].filter(option => options.count(given => given == option) > 1)
-    if repeated.is_empty() {
-      expect process.stdout().contains("SAFE TO WIPE") and process.exit_code() != 2
-    } else {
-      expect process.exit_code() == 2 and process.stdout() == "" and names_in(".") == folders
-      expect repeated.any(option => process.stderr().contains(option))
-    }
-  })
-}
-
-test "--once doesn't wait for another card's frames to be copied" with scenarios {
-  set_time_limit(120s)
-  on_machine(() => {
-    for top in ["cards", "raid"] { write_file("{top}/A001/0001.dng", "frame 0001") }
-    for frame in 1000..1150 { write_file("cards/B002/{frame}.dng", "frame {frame}") }
-    make_folders("ssd")
-    var process: HostProcess? = none
-    more = each("--only A001", "")
-    for frame in 1000..1150 {
-      write_file("ssd/B002/{frame}.dng", "frame {frame}")
-      wait(40ms)
-      if frame == 1010 { process = start_command("{usual_arguments} --once {more}") }
-    }
-
-    expect process?.exit_code() == 1
-  })
-}
-
-test "--once lets the copies that were there before it settle, and checks them" with scenarios {
-  on_machine(() => {
-    var files: List<(Text, Text)> = [
-      ("cards/A001/0001.dng", "frame A1\n"),
-      ("raid/A001/0001.dng", "frame A1\n"),
-    ]
-    for frame in 1..=3 {
-      files.push(("cards/B002/100{frame}.dng", "frame B{frame}\n"))
-    }
-
-    for frame in 1..=2 { files.push(("ssd/B002/100{frame}.dng", "frame B{frame}\n")) }
-    write_files(files)
-    expect_board("{usual_arguments} --only A001", 1, """
-      A001  DO NOT WIPE   0 of 1 clip verified twice
-      B002  DO NOT WIPE   not named, so it isn't checked
-
-      A001 is held up by:
-        0001.dng  raid: verified; ssd: no copy
-      """)
-
-    write_file("ssd/Song 3/opening.dng", "frame A1\n")
-    expect_board("{usual_arguments} --only A001", 0, """
-      A001  SAFE TO WIPE  1 of 1 clip verified twice
-      B002  DO NOT WIPE   not named, so it isn't checked
-      """)
-  })
-}
-
-test "a copy that differs, is shorter or is longer is named" with scenarios {
-  files: List<(Str, [u8])> = [
-    ("cards/A001/C1.MP4", "take 1\n"),
-    ("cards/A001/C2.MP4", "the chorus\n"),
-    ("cards/A001/C3.MP4", "the grand finale\n"),
-    ("raid/A001/C1.MP4", "take 1\n"),
-    ("raid/A001/C2.MP4", "the chorus\n"),
-    ("raid/A001/C3.MP4", "the grand finale\n"),
-    ("ssd/A001/C1.MP4", "take 9\n"),
-    ("ssd/A001/C2.MP4", "the"),
-    ("ssd/A001/C3.MP4", "the grand finale\nand more\n"),
-  ]
-
-  on_machine(files, () => {
-    result = run_command("{quickly} --once")
-    expect result == CommandResult {
-      exit_code: 1,
-      stdout: """
-        A001  DO NOT WIPE   0 of 3 clips verified twice
-
-        A001 is held up by:
-          C1.MP4  raid: verified; ssd: no copy (A001/C1.MP4 differs)
-          C2.MP4  raid: verified; ssd: no copy (A001/C2.MP4 is shorter)
-          C3.MP4  raid: verified; ssd: no copy (A001/C3.MP4 is longer)
-
-        Warning: raid and ssd are on the same disk
-
-        """,
-    }
-  })
-}
-
-test "any two of three roots clear a card, and two copies under one don't" with scenarios {
-  files: List<(Str, [u8])> = [
-    ("cards/A001/C1.MP4", "dance\n"),
-    ("raid/Song 1/wide.mp4", "dance\n"),
-    ("van/take 1.mp4", "dance\n"),
-    ("cards/B002/C1.MP4", "chorus\n"),
-    ("ssd/B002/C1.MP4", "chorus\n"),
-    ("ssd/B002 again/C1.MP4", "chorus\n"),
-  ]
-
-  on_machine(files, () => {
-    result = run_command("{quickly} --backup van --once")
-    expect result == CommandResult {
-      exit_code: 1,
-      stdout: """
-        A001  SAFE TO WIPE  1 of 1 clip verified twice
-        B002  DO NOT WIPE   0 of 1 clip verified twice
-
-        B002 is held up by:
-          C1.MP4  raid: no copy; ssd: verified; van: no copy
-
-        Warning: raid and ssd are on the same disk
-        Warning: raid and van are on the same disk
-
-        """,
-    }
-  })
-}
-
-test "the card with the least left to compare is listed first" with scenarios {
-  files: List<(Str, [u8])> = [
-    ("cards/A001/C1.MP4", "the grand finale\n"),
-    ("raid/A001/C1.MP4", "the grand finale\n"),
-    ("cards/B002/S1.WAV", "song\n"),
-    ("raid/B002/S1.WAV", "song\n"),
-  ]
-
-  on_machine(files, () => {
-    result = run_command("{quickly} --once")
-    expect result == CommandResult {
-      exit_code: 1,
-      stdout: """
-        B002  DO NOT WIPE   0 of 1 clip verified twice
-        A001  DO NOT WIPE   0 of 1 clip verified twice
-
-        B002 is held up by:
-          S1.WAV  raid: verified; ssd: no copy
-
-        A001 is held up by:
-          C1.MP4  raid: verified; ssd: no copy
-
-        Warning: ssd can't be read: no such file or folder
-
-        """,
-    }
-  })
-}
-
-test "roots whose names are alike are shown by their paths" with scenarios {
-  files: List<(Str, [u8])> = [
-    ("cards/A001/take\t1\\2.MP4", "dance\n"),
-    ("raid/day1/wide.mp4", "dance\n"),
-    ("ssd/day1/notes.txt", "call sheet\n"),
-  ]
-
-  on_machine(files, () => {
-    result = run_command("--cards cards --backup raid/day1 --backup ssd/day1 --settle 50ms --once")
-    expect result == CommandResult {
-      exit_code: 1,
-      stdout: """
-        A001  DO NOT WIPE   0 of 1 clip verified twice
-
-        A001 is held up by:
-          take\\x091\\\\2.MP4  raid/day1: verified; ssd/day1: no copy
-
-        Warning: raid/day1 and ssd/day1 are on the same disk
-
-        """,
-    }
-  })
-}
-
 test "a record's lines may be in any order, but not repeated or ended by CR LF" with scenarios {
   (dance, chorus) = (line_for("C1.MP4", "dance\n"), line_for("C2.MP4", "chorus\n"))
   on_machine(() => {
@@ -1741,13 +1380,5 @@ test "a record's lines may be in any order, but not repeated or ended by CR LF" 
       A001.1  KEPT          2 of 2 clips verified twice
       """)
     expect names_in("records").size == 4
-  })
-}
-
-test "a root within another is refused, with the reason" with scenarios {
-  on_machine(() => {
-    for top in ["cards", "raid"] { write_file("{top}/A001/C1.MP4", "the grand finale\n") }
-    result = run_command("--cards cards --backup raid --backup raid/A001 --settle 50ms --once")
-    expect result.exit_code == 2 and result.stdout == "" and result.stderr.contains("within")
   })
 }
