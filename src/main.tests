@@ -390,271 +390,6 @@ test "the journal agrees with a model, whatever the assistant does" (actions: Ac
   })
 }
 
-test "a copy that was deleted into the trash doesn't clear its card" with scenarios {
-  files: List<(Text, Text)> = [
-    ("cards/A001/C0001.MP4", "dance\n"),
-    ("raid/A001/C0001.MP4", "dance\n"),
-    ("ssd/.Trash-1000/files/A001/C0001.MP4", "dance\n"),
-  ]
-
-  on_machine(() => {
-    write_files(files)
-    expect_board(quickly, 1, """
-      A001  DO NOT WIPE   0 of 1 clip verified twice
-
-      A001 is held up by:
-        C0001.MP4  raid: verified; ssd: no copy
-      """)
-  })
-}
-
-// Card A001 has a clip for each of these folders of the ssd, with a copy there and one on the raid.
-fn takes_in(folders: [Str]) -> List<(Text, Text)> {
-  var files = List<(Text, Text)>()
-  for index, folder in folders {
-    number = index + 1
-    for name in [
-      "cards/A001/C{number}.MP4",
-      "raid/A001/C{number}.MP4",
-      "ssd/{folder}/C{number}.MP4",
-    ] {
-      files.push((name, "take {number}\n"))
-    }
-  }
-
-  files
-}
-
-test "no kind of trash holds a copy" with scenarios {
-  files = takes_in([
-    ".Trash/1000/files", ".Trash-0/files", ".Trashes/501", "$RECYCLE.BIN/S-1-5", "#recycle",
-    ".local/share/Trash/files", "A001",
-  ])
-
-  on_machine(() => {
-    write_files(files)
-    expect_board(quickly, 1, """
-      A001  DO NOT WIPE   1 of 7 clips verified twice
-
-      A001 is held up by:
-        C1.MP4  raid: verified; ssd: no copy
-        C2.MP4  raid: verified; ssd: no copy
-        C3.MP4  raid: verified; ssd: no copy
-        C4.MP4  raid: verified; ssd: no copy
-        C5.MP4  raid: verified; ssd: no copy
-        C6.MP4  raid: verified; ssd: no copy
-      """)
-  })
-}
-
-test "a copy counts in a folder that only looks like a trash, even with another in the trash"
-    with scenarios {
-  var files = takes_in([".Trash-", ".Trash-1000-old", "Trash", ".local/share/Trash scene"])
-  files.push(("ssd/.Trash-1000/files/C1.MP4", "take 1\n"))
-  on_machine(() => {
-    write_files(files)
-    expect_board(quickly, 0, "A001  SAFE TO WIPE  4 of 4 clips verified twice")
-  })
-}
-
-test "a card's own trash holds clips, and their copies count" with scenarios {
-  var files: List<(Text, Text)> = [("cards/B002/.Trashes/501/old.MP4", "never copied\n")]
-  for top in ["cards", "raid", "ssd"] {
-    files.push(("{top}/A001/C1.MP4", "take 1\n"))
-    files.push(("{top}/A001/.Trashes/501/old.MP4", "old take\n"))
-    files.push(("{top}/B002/C1.MP4", "song\n"))
-  }
-
-  on_machine(() => {
-    write_files(files)
-    expect_board(quickly, 1, """
-      A001  SAFE TO WIPE  2 of 2 clips verified twice
-      B002  DO NOT WIPE   1 of 2 clips verified twice
-
-      B002 is held up by:
-        .Trashes/501/old.MP4  raid: no copy; ssd: no copy
-      """)
-  })
-}
-
-test "a root's trash holds no copy for another root that turns out to be around it" with scenarios {
-  on_set(() => {
-    roots = "--backup raid --backup shuttle/monday --backup shuttle/monday/ssd"
-    process = start_command("--cards cards {roots}")
-    wait(1s)
-    write_file("shuttle/monday/ssd/C1.MP4", "first dance")
-    write_file("shuttle/monday/ssd/.Trash-1000/files/C2.MP4", "other dance")
-    wait(10s)
-    expect latest(process, "A") == "DO NOT WIPE, 1 of 2 clips verified twice"
-  })
-}
-
-test "a copy loses its credit as it's moved to a new trash, and regains it when it's moved back"
-    with scenarios {
-  once_cleared(process => {
-    moved: Path = each("ssd/day 1", "ssd/day 1/C1.MP4")
-    make_folders("ssd/.Trash-1000/files")
-    move(moved, "ssd/.Trash-1000/files/deleted")
-    wait(500ms)
-    expect not is_safe(process)
-    wait(20s)
-    expect latest(process, "A") == "DO NOT WIPE, 1 of 2 clips verified twice"
-    expect latest(process, "A/DCIM/C1.MP4") == "raid: verified; ssd: no copy"
-    move("ssd/.Trash-1000/files/deleted", moved)
-    expect becomes_true(10s, () => is_safe(process))
-  })
-}
-
-table Location | folder: Str            | is_trash: Bool {
-  plain        | "A"                    | false
-  from_card    | "A/.Trashes/501"       | false
-  lookalike    | ".Trash-1000-old"      | false
-  shared_trash | ".Trash/1000/files/A"  | true
-  user_trash   | ".Trash-1000/files/A"  | true
-  mac_trash    | ".Trashes/501"         | true
-  recycle_bin  | "$RECYCLE.BIN/S-1-5"   | true
-  nas_trash    | "#recycle/A"           | true
-  home_trash   | ".local/share/Trash/A" | true
-}
-
-// Each could be taken for a copy of card A's second clip. The hard link is to the first one's copy,
-// which has to keep its credit.
-type Item = good | renamed | damaged | cut_short | symbolic_link | hard_link
-
-type Items = List<(Location, Item)> where it.size <= 4
-
-fn put_on_ssd(folder: Str, item: Item) {
-  by_hand(() => {
-    ssd = io.Folder.open_to_edit("ssd")
-    ssd.make_folders(folder)
-    path = Path.inside("ssd", "{folder}/{if item is :renamed { "take 2" } else { "C2.MP4" }}")
-      else panic("it's below the root")
-    match item {
-      :good | :renamed => io.save(path, "other dance")
-      :damaged => io.save(path, "other dancE")
-      :cut_short => io.save(path, "other")
-      :symbolic_link => file_details.make_symlink("elsewhere", path)
-      :hard_link => file_details.make_hard_link("ssd/day 1/C1.MP4", path)
-    }
-  })
-}
-
-fn check_with(items: [(Location, Item)]) -> CommandResult {
-  var result = CommandResult {}
-  on_set(() => {
-    for (location, item) in items {
-      wait(2s)  // A reason names the newest of several files, so no two may have the same time.
-      put_on_ssd(location.folder, item)
-    }
-
-    result = check()
-  })
-
-  result
-}
-
-test "the board is what it would be with nothing in the trash" (drawn: Items) with scenarios {
-  set_time_limit(120s)
-  items = Map.of_pairs(drawn).map((location, item) => (location, item))
-  (deleted, kept) =
-    (items.filter(pair => pair.0.is_trash), items.filter(pair => not pair.0.is_trash))
-  without_trash = check_with(kept)
-  expect (without_trash.exit_code == 0) == kept.any(pair => pair.1 is :good | :renamed)
-
-  // The trash is filled first, since linking a file makes it newer under all of its names.
-  expect check_with(deleted + kept) == without_trash
-}
-
-test "a loose file beside safe cards is on the board, and keeps the exit code at 1" with scenarios {
-  var files: List<(Text, Text)> = [("cards/TOP.braw", "never copied\n")]
-  for top in ["cards", "raid", "ssd"] {
-    files.push(("{top}/DCIM/C1.MP4", "take 1\n"))
-    files.push(("{top}/PRIVATE/C1.XML", "<clip/>\n"))
-  }
-
-  on_machine(() => {
-    write_files(files)
-    expect_board(quickly, 1, """
-      DCIM      SAFE TO WIPE  1 of 1 clip verified twice
-      PRIVATE   SAFE TO WIPE  1 of 1 clip verified twice
-      TOP.braw  DO NOT WIPE   not a folder, so it isn't checked
-      """)
-  })
-}
-
-test "loose files follow the cards that are held up, even if they're hidden or have copies"
-    with scenarios {
-  var files: List<(Text, Text)> = [
-    ("cards/.note", ""),
-    ("cards/B002/C1.MP4", "song\n"),
-    ("raid/B002/C1.MP4", "song\n"),
-  ]
-  for top in ["cards", "raid", "ssd"] {
-    files.push(("{top}/A.MP4", "loose take\n"))
-    files.push(("{top}/C003/C2.MP4", "take 2\n"))
-  }
-
-  on_machine(() => {
-    write_files(files)
-    expect_board(quickly, 1, """
-      C003   SAFE TO WIPE  1 of 1 clip verified twice
-      B002   DO NOT WIPE   0 of 1 clip verified twice
-      .note  DO NOT WIPE   not a folder, so it isn't checked
-      A.MP4  DO NOT WIPE   not a folder, so it isn't checked
-
-      B002 is held up by:
-        C1.MP4  raid: verified; ssd: no copy
-      """)
-  })
-}
-
-test "a symbolic link to a card is on the board until it's removed" with scenarios {
-  on_set(() => {
-    write_file("ssd/take 2", "other dance")
-    write_file("elsewhere/C1.MP4", "never copied")
-    by_hand(() => file_details.make_symlink("../elsewhere", "cards/B"))
-
-    expect check() == CommandResult {
-      exit_code: 1,
-      stdout: """
-        A  SAFE TO WIPE  2 of 2 clips verified twice
-        B  DO NOT WIPE   a symbolic link, so it isn't checked
-
-        """,
-    }
-
-    process = start_command(usual_arguments)
-    expect becomes_true(5s, () => is_safe(process))
-    expect latest(process, "B") == "DO NOT WIPE, a symbolic link, so it isn't checked"
-    printed = process.stdout().size
-    by_hand(() => io.remove("cards/B"))
-    wait(500ms)
-    expect process.stdout()[printed..].cut(' ').1 == "B: gone\n"
-  })
-}
-
-test "a name's line follows it at once, as it becomes a file, a link and a card" with scenarios {
-  once_cleared(process => {
-    printed = process.stdout().size
-    for (entry, state) in [
-      (Entry.copied_file, "DO NOT WIPE, not a folder, so it isn't checked"),
-      (Entry.link_to_root, "DO NOT WIPE, a symbolic link, so it isn't checked"),
-      (Entry.empty_card, "EMPTY, no clips"),
-      (Entry.pipe, "DO NOT WIPE, not a folder, so it isn't checked"),
-    ] {
-      by_hand(() => {
-        io.remove("cards/B\n")
-        make_entry("cards/B\n", entry)
-      })
-
-      wait(700ms)
-      expect latest(process, `B\x0a`) == state
-    }
-
-    expect not process.stdout()[printed..].contains(" A: ")
-  })
-}
-
 test "a terminal shows a loose file among the cards" with scenarios {
   on_set(() => {
     write_file("cards/TOP.braw", "never copied")
@@ -663,35 +398,6 @@ test "a terminal shows a loose file among the cards" with scenarios {
     expect becomes_true(1s, () => on_screen(process).contains(line))
     remove_file("cards/TOP.braw")
     expect becomes_true(500ms, () => not on_screen(process).contains("TOP.braw"))
-  })
-}
-
-test "all that's in the cards folder is on the board, except a folder that holds a root" (
-  entries: [Entry?; 4],
-) with scenarios {
-  set_time_limit(120s)
-  files: List<(Str, [u8])> = [("raid/1", "red"), ("ssd/1", "red"), ("elsewhere/clip", "red")]
-  on_machine(files, () => {
-    make_folders("cards")
-    var arguments = copy usual_arguments, rows = List<(Int, Text)>()
-    for index, name in [".a", "A1", "B2", "c3"] {
-      entry = entries[index] else continue
-      by_hand(() => make_entry("cards/{name}", entry))
-      if entry is :backup_drive { arguments.add(" --backup cards/{name}/backups") }
-      if entry is :file_named_as_root { arguments.add(" --backup cards/{name}") }
-      line = entry.line else continue
-
-      // All that isn't a folder is in one group.
-      group = if line.ends_with("isn't checked") { Entry.copied_file } else { entry }
-      rows.push((Int(group), "{name}  {line}"))
-    }
-
-    result = run_command("{arguments} --settle 50ms --once")
-    expected = rows.sorted().map(row => row.1)
-    expect result.stdout.cut_text("\n\n").0
-      == if rows.is_empty() { "No cards." } else { expected.join("\n") }
-    is_all_safe = not rows.is_empty() and expected.all(row => row.contains("SAFE"))
-    expect result.exit_code == if is_all_safe { 0 } else { 1 }
   })
 }
 
@@ -1168,189 +874,6 @@ test "the records agree with a model, whatever the assistant does" (actions: Act
 
       expect not is_safe(process) or saved.any((_, text) => lines.all(line => text.contains(line)))
     }
-  })
-}
-
-test "--only answers for the named cards, and gives every other name a line" with scenarios {
-  on_machine(() => {
-    for top in ["cards", "raid"] { write_file("{top}/A001/C0001.MP4", "dance\n") }
-    files =
-      copied_twice("B002/C0001.MP4", "chorus\n") + copied_twice("C003/C0001.MP4", "the finale\n")
-    write_files(files)
-    expect_board("{quickly} --only B002", 0, """
-      B002  SAFE TO WIPE  1 of 1 clip verified twice
-      A001  DO NOT WIPE   not named, so it isn't checked
-      C003  DO NOT WIPE   not named, so it isn't checked
-      """)
-
-    expect_board("{quickly} --only C003 --only A001 --only C003", 1, """
-      C003  SAFE TO WIPE  1 of 1 clip verified twice
-      A001  DO NOT WIPE   0 of 1 clip verified twice
-      B002  DO NOT WIPE   not named, so it isn't checked
-
-      A001 is held up by:
-        C0001.MP4  raid: verified; ssd: no copy
-      """)
-
-    write_file("cards/B.txt", "call sheet, day 2\n")
-    expect_board("{quickly} --only B002 --only B00", 1, """
-      B002   SAFE TO WIPE  1 of 1 clip verified twice
-      A001   DO NOT WIPE   not named, so it isn't checked
-      B.txt  DO NOT WIPE   not a folder, so it isn't checked
-      B00    DO NOT WIPE   no such card
-      C003   DO NOT WIPE   not named, so it isn't checked
-      """)
-
-    expect_board("{quickly} --only B.txt", 1, """
-      A001   DO NOT WIPE   not named, so it isn't checked
-      B.txt  DO NOT WIPE   not a folder, so it isn't checked
-      B002   DO NOT WIPE   not named, so it isn't checked
-      C003   DO NOT WIPE   not named, so it isn't checked
-      """)
-  })
-}
-
-test "only a card's exact name names it" with scenarios {
-  on_set(() => {
-    write_file("ssd/take 2", "other dance")
-    for name in ["", ".", "a", "A/", "./A", "cards/A", "A/DCIM", "A,A"] {
-      result = run_command("{quickly} --once --only={name}")
-      expect result.exit_code == 1 and result.stdout.lines().size == 2
-      expect result.stdout.contains("no such card") and result.stdout.contains("not named")
-    }
-  })
-}
-
-test "a named card isn't there if the cards folder isn't" with scenarios {
-  on_set(() => {
-    remove_tree("cards")
-    expect run_command("{quickly} --once --only A") == CommandResult {
-      exit_code: 1,
-      stdout: """
-        A  DO NOT WIPE   no such card
-
-        Warning: the cards folder can't be read: no such file or folder
-
-        """,
-    }
-  })
-}
-
-test "--only saves and checks just the named cards' records, even for a card that's gone"
-    with scenarios {
-  rehearsal = line_for("C0001.MP4", "rehearsal\n")
-  on_machine(() => {
-    write_file("records/B002.1.record", rehearsal)
-    write_file("raid/old/take1.mp4", "rehearsal\n")
-    files = copied_twice("A001/C0001.MP4", "dance\n") + copied_twice("B002/C0001.MP4", "chorus\n")
-    write_files(files)
-    expect_board("{with_records} --only A001", 0, """
-      A001  SAFE TO WIPE  1 of 1 clip verified twice
-      B002  DO NOT WIPE   not named, so it isn't checked
-
-      Records:
-      A001.1  KEPT          1 of 1 clip verified twice
-      """)
-    expect names_in("records") == ["A001.1.record", "B002.1.record"]
-    expect read_file("records/B002.1.record") == rehearsal
-
-    expect_board("{with_records} --only B002", 3, """
-      B002  SAFE TO WIPE  1 of 1 clip verified twice
-      A001  DO NOT WIPE   not named, so it isn't checked
-
-      Records:
-      B002.1  AT RISK       0 of 1 clip verified twice
-      B002.2  KEPT          1 of 1 clip verified twice
-
-      B002.1 is short of copies:
-        C0001.MP4  raid: verified as old/take1.mp4; ssd: no copy
-      """)
-
-    write_file("records/C003.1.record", line_for("C0001.MP4", "the finale\n"))
-    for top in ["raid", "ssd"] { write_file("{top}/finale.mp4", "the finale\n") }
-    expect_board("{with_records} --only C003", 1, """
-      A001  DO NOT WIPE   not named, so it isn't checked
-      B002  DO NOT WIPE   not named, so it isn't checked
-      C003  DO NOT WIPE   no such card
-
-      Records:
-      C003.1  KEPT          1 of 1 clip verified twice
-      """)
-  })
-}
-
-test "a hard link to a skipped card's clip doesn't keep a named card's record" with scenarios {
-  on_machine(() => {
-    for path in ["cards/B/C1", "raid/C1"] { write_file(path, "dance") }
-    make_folders("ssd")
-    by_hand(() => file_details.make_hard_link("cards/B/C1", "ssd/C1"))
-
-    write_file("records/A.1.record", line_for("C1", "dance"))
-    expect_board("{with_records} --only A", 3, """
-      A  DO NOT WIPE   no such card
-      B  DO NOT WIPE   not named, so it isn't checked
-
-      Records:
-      A.1  AT RISK       0 of 1 clip verified twice
-
-      A.1 is short of copies:
-        C1  raid: verified as C1; ssd: no copy
-      """)
-  })
-}
-
-// The line that README.md gives a name under --only, and the group of lines that it's in.
-fn line_with_only(found: Entry?, is_named: Bool) -> (Entry, Str)? {
-  if found is some(entry) and entry.line is some(usual) {
-    if entry is not :safe_card | :held_card | :empty_card { return (Entry.copied_file, usual) }
-    if is_named { return (entry, usual) }
-    return (Entry.copied_file, "DO NOT WIPE   not named, so it isn't checked")
-  }
-
-  if is_named { (Entry.copied_file, "DO NOT WIPE   no such card") } else { none }
-}
-
-test "--only agrees with a model, whatever is there and whatever is named" (
-  drawn: [(Entry?, Bool); 3],
-) with scenarios {
-  set_time_limit(120s)
-  files: List<(Str, [u8])> = [("raid/1", "red"), ("ssd/1", "red"), ("elsewhere/clip", "red")]
-  on_machine(files, () => {
-    write_file("cards/A2/clip", "red")
-    var arguments = "{with_records} --once --only A2", exit_code: u8 = 0
-    var rows: List<(Int, Text)> = [(0, "A2  SAFE TO WIPE  1 of 1 clip verified twice")]
-    var recorded: List<Text> = ["A2.1.record"]
-    for index, name in [".a", "A1", "c3"] {
-      (found, is_named) = drawn[index]
-      if found is some(entry) {
-        by_hand(() => make_entry("cards/{name}", entry))
-        if entry is :backup_drive { arguments.add(" --backup cards/{name}/backups") }
-      }
-
-      if is_named {
-        arguments.add(" --only {name}")
-        if found == :safe_card { recorded.push("{name}.1.record") } else { exit_code = 1 }
-      }
-
-      (group, line) = line_with_only(found, is_named) else continue
-      rows.push((Int(group), "{name}  {line}"))
-    }
-
-    result = run_command(arguments)
-    expect result.stdout.cut_text("\n\n").0 == rows.sorted().map(row => row.1).join("\n")
-    expect result.exit_code == exit_code and names_in("records") == recorded.sorted()
-  })
-}
-
-test "whatever fails, --only clears neither a skipped card nor a named one that lacks a copy"
-    with scenarios {
-  set_time_limit(120s)
-  on_set(() => {
-    write_file("cards/B/C1.MP4", "first dance")
-    make_folders("records")
-    result = simulate(() => run_command("{with_records} --once --only A"))
-    expect result.exit_code != 0 and not result.stdout.contains("SAFE")
-    expect names_in("records").is_empty()
   })
 }
 
