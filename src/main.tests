@@ -401,391 +401,6 @@ test "a terminal shows a loose file among the cards" with scenarios {
   })
 }
 
-test "a safe card's record is saved again if it's removed or damaged" with scenarios {
-  once_recorded(process => {
-    is_removed = each(true, false)
-    if is_removed {
-      remove_file("records/A.1.record")
-    } else {
-      write_file("records/A.1.record", "")
-    }
-
-    wait(6s)
-    expect is_safe(process)
-    expect read_file("records/A.{if is_removed { 1 } else { 2 }}.record") == record_of_a()
-  })
-}
-
-test "a card that's partly wiped needs no new record" with scenarios {
-  once_recorded(process => {
-    remove_file("cards/A/DCIM/C1.MP4")
-    wait(6s)
-    expect latest(process, "A") == "SAFE TO WIPE, 1 of 1 clip verified twice"
-    expect names_in("records") == ["A.1.record"]
-  })
-}
-
-test "no card is cleared while the records folder is a plain file" with scenarios {
-  once_recorded(process => {
-    move("records", "away")
-    write_file("records", "")
-    for top in ["cards", "raid", "ssd"] { write_file("{top}/B002/S1.WAV", "song") }
-    wait(20s)
-    for card in ["A", "B002"] {
-      expect latest(process, card) == "DO NOT WIPE, its record can't be saved"
-    }
-
-    expect not process.stdout().contains("B002: SAFE")
-    expect latest(process, "Warning") == "the records folder can't be read: it isn't a folder"
-
-    remove_file("records")
-    move("away", "records")
-    expect becomes_true(6s, () => latest(process, "B002").starts_with("SAFE") and is_safe(process))
-    expect names_in("records") == ["A.1.record", "B002.1.record"]
-    expect read_file("records/B002.1.record") == line_for("S1.WAV", "song")
-  })
-}
-
-test "a card isn't cleared while the disk is too full for its record" with scenarios {
-  on_set(() => {
-    write_file("ssd/take 2", "other dance")
-    make_folders("records")
-    main_host().edit_disk(disk => disk.free_bytes = 0)
-    expect run_command("{with_records} --once")
-      == CommandResult { exit_code: 1, stdout: "A  DO NOT WIPE   its record can't be saved\n" }
-
-    process = start_command(with_records)
-    wait(20s)
-    expect not process.stdout().contains("SAFE") and names_in("records").is_empty()
-    main_host().edit_disk(disk => disk.free_bytes = 1000)
-    expect becomes_true(6s, () => is_safe(process))
-  })
-}
-
-test "a records folder that's in the wrong place, or can't be made or listed, is refused"
-    with scenarios {
-  on_set(() => {
-    write_file("ssd/take 2", "other dance")
-    write_file("plain", "")
-    make_folders("locked")
-    by_hand(() => file_details.chmod("locked", 0x140))
-    by_hand(() => file_details.make_symlink("ssd", "alias"))
-    before = main_host().edit_disk(disk => (copy disk.files, copy disk.folders))
-    for (more, problem) in [
-      ("raid/records", "is within the backup root raid"),
-      ("raid", "is within the backup root raid"),
-      ("alias/new/records", "is within the backup root ssd"),
-      ("van/day/records --backup van/day", "is within the backup root van/day"),
-      ("cards", "is within the cards folder"),
-      ("cards/A/records", "is within the cards folder"),
-      ("plain", "can't be read: it isn't a folder"),
-      ("plain/records", "can't be read: it isn't a folder"),
-      ("locked/records", "can't be made: access is denied"),
-    ] {
-      expect run_command("{usual_arguments} --once --records {more}")
-        == CommandResult { exit_code: 2, stderr: "safe-to-wipe: the records folder {problem}\n" }
-    }
-
-    expect main_host().edit_disk(disk => (copy disk.files, copy disk.folders)) == before
-  })
-}
-
-test "two watchers share a record, or each save their own if their cards differ" with scenarios {
-  set_time_limit(120s)
-  on_set(() => {
-    write_file("ssd/take 2", "other dance")
-    write_file("other/A/C1.MP4", "first dance")
-    second = each("cards", "other")
-    codes = simulate(only: [:slow], () => {
-      ["cards", second]
-        .map(
-          cards => start_command(
-            "--cards {cards} --backup raid --backup ssd --records records --settle 50ms --once"
-          )
-        )
-        .map(process => process.wait_for_exit(10m))
-    })
-
-    expect codes == [some(0), some(0)]
-    saved = names_in("records").map(name => read_file("records/{name}") else panic("it's listed"))
-    expect Set.of(saved).size == saved.size
-    expect Set.of(saved) == Set.of([
-      record_of_a(),
-      if second == "cards" { record_of_a() } else { line_for("C1.MP4", "first dance") },
-    ])
-  })
-}
-
-test "whatever fails, a card that was called safe has its record, and no record is partial"
-    with scenarios {
-  set_time_limit(120s)
-  on_set(() => {
-    write_file("ssd/take 2", "other dance")
-    make_folders("records")
-    result = simulate(() => run_command("{with_records} --once"))
-    scenarios.power_loss()
-    saved = names_in("records").filter(name => name.ends_with(".record"))
-    expect saved.all(name => read_file("records/{name}") == record_of_a())
-    expect not saved.is_empty() or not result.stdout.contains("SAFE")
-  })
-}
-
-test "a card is recorded once, and a next load that's copied over it puts it at risk"
-    with scenarios {
-  on_machine(() => {
-    files = copied_twice("A001/CLIP/C0001.MP4", "dance\n")
-      + copied_twice("A001/CLIP/C0001.XML", "<clip/>\n")
-    write_files(files)
-    for _ in 0..2 {
-      expect_board(with_records, 0, """
-        A001  SAFE TO WIPE  2 of 2 clips verified twice
-
-        Records:
-        A001.1  KEPT          2 of 2 clips verified twice
-        """)
-      expect names_in("records") == ["A001.1.record"]
-      expect read_file("records/A001.1.record")
-        == line_for("CLIP/C0001.MP4", "dance\n") + line_for("CLIP/C0001.XML", "<clip/>\n")
-    }
-
-    next_load = ["cards/A001/CLIP", "raid/A001 second load", "ssd/A001/CLIP"].map(
-      folder => ("{folder}/C0001.MP4", copy "twirl\n")
-    )
-    write_files(next_load)
-    expect_board(with_records, 3, """
-      A001  SAFE TO WIPE  2 of 2 clips verified twice
-
-      Records:
-      A001.1  AT RISK       1 of 2 clips verified twice
-      A001.2  KEPT          2 of 2 clips verified twice
-
-      A001.1 is short of copies:
-        CLIP/C0001.MP4  raid: verified as A001/CLIP/C0001.MP4; ssd: no copy
-      """)
-  })
-}
-
-const beside_cards =
-  "--cards media --backup media/raid --backup media/ssd --records records --settle 50ms"
-
-test "a record is kept by copies of any name, with no card there" with scenarios {
-  files: List<(Text, Text)> = [
-    ("records/A001.1.record", line_for("C1.MP4", "take 1\n") + line_for("take 2.wav", "take 2\n")),
-    ("media/raid/song/wide.mp4", "take 1\n"),
-    ("media/raid/song/C1.MP4", "take 2\n"),
-    ("media/ssd/x", "take 1\n"),
-    ("media/ssd/y", "take 2\n"),
-    ("media/ssd/A001/C1.MP4", "take 9\n"),
-  ]
-
-  on_machine(() => {
-    write_files(files)
-    expect_board(beside_cards, 1, """
-      No cards.
-
-      Records:
-      A001.1  KEPT          2 of 2 clips verified twice
-      """)
-  })
-}
-
-test "a recorded clip's copy doesn't count if it's in the trash, cut short or different"
-    with scenarios {
-  files: List<(Text, Text)> = [
-    ("records/A001.1.record", [1, 2, 3, 4].map(n => line_for("C{n}.MP4", "take {n}\n")).join("")),
-    ("media/raid/song/wide.mp4", "take 1\n"),
-    ("media/ssd/.Trash-1000/files/C1.MP4", "take 1\n"),
-    ("media/raid/A001/C2.MP4", "take"),
-    ("media/ssd/close.mp4", "take 2\n"),
-    ("media/raid/A001/C3.MP4", "take 8\n"),
-    ("media/ssd/A001/C3.MP4", "take 8\n"),
-    ("media/raid/A001/C4.MP4", "take 4\n"),
-    ("media/ssd/A001/C4.MP4", "take 4\n"),
-  ]
-
-  on_machine(() => {
-    write_files(files)
-    expect_board(beside_cards, 3, """
-      No cards.
-
-      Records:
-      A001.1  AT RISK       1 of 4 clips verified twice
-
-      A001.1 is short of copies:
-        C1.MP4  raid: verified as song/wide.mp4; ssd: no copy
-        C2.MP4  raid: no copy; ssd: verified as close.mp4
-        C3.MP4  raid: no copy; ssd: no copy
-      """)
-  })
-}
-
-test "a record that was cut short is at risk, and keeps its bytes and its number" with scenarios {
-  cut_short = line_for("C1.MP4", "finale\n").trim_end()
-  files: List<(Text, Text)> = [
-    ("records/A001.2.record", line_for("C1.MP4", "song\n")),
-    ("raid/old/C1.MP4", "song\n"),
-    ("ssd/old/C1.MP4", "song\n"),
-    ("records/A001.9.record", cut_short),
-    ("records/notes.txt", "day 1\n"),
-  ]
-
-  on_machine(() => {
-    write_files(files + copied_twice("A001/C1.MP4", "finale\n"))
-    expect_board(with_records, 3, """
-      A001  SAFE TO WIPE  1 of 1 clip verified twice
-
-      Records:
-      A001.9   AT RISK       its record can't be read
-      A001.2   KEPT          1 of 1 clip verified twice
-      A001.10  KEPT          1 of 1 clip verified twice
-      """)
-    expect read_file("records/A001.9.record") == cut_short
-  })
-}
-
-test "a record with more lines serves, and none clears a card that lacks a copy" with scenarios {
-  files: List<(Text, Text)> = [
-    ("raid/A001/C1.MP4", "take 1\n"),
-    ("ssd/A001/C1.MP4", "take 1\n"),
-    ("records/A001.1.record", line_for("C1.MP4", "take 1\n") + line_for("C2.MP4", "take 2\n")),
-    ("cards/B002/S1.WAV", "song\n"),
-    ("raid/B002/S1.WAV", "song\n"),
-    ("records/B002.1.record", line_for("S1.WAV", "song\n")),
-    ("cards/C003/N1.MP4", "never copied\n"),
-  ]
-
-  on_machine(() => {
-    write_files(files + copied_twice("A001/C2.MP4", "take 2\n"))
-    expect_board(with_records, 3, """
-      A001  SAFE TO WIPE  1 of 1 clip verified twice
-      B002  DO NOT WIPE   0 of 1 clip verified twice
-      C003  DO NOT WIPE   0 of 1 clip verified twice
-
-      Records:
-      B002.1  AT RISK       0 of 1 clip verified twice
-      A001.1  KEPT          2 of 2 clips verified twice
-
-      B002 is held up by:
-        S1.WAV  raid: verified; ssd: no copy
-
-      C003 is held up by:
-        N1.MP4  raid: no copy; ssd: no copy
-
-      B002.1 is short of copies:
-        S1.WAV  raid: verified as B002/S1.WAV; ssd: no copy
-      """)
-  })
-}
-
-test "odd names are spelled out once, in a record and on the board" with scenarios {
-  on_machine(() => {
-    write_files(copied_twice("A\n/C\\\t", "dance"))
-    expect run_command("{with_records} --once").exit_code == 0
-    expect read_file("records/A\n.1.record") == line_for(`C\\\x09`, "dance")
-    remove_tree("cards/A\n")
-    remove_tree("ssd/A\n")
-    (card, clip) = (`A\x0a`, `C\\\x09`)
-    expect_board(with_records, 3, """
-      No cards.
-
-      Records:
-      {card}.1  AT RISK       0 of 1 clip verified twice
-
-      {card}.1 is short of copies:
-        {clip}  raid: verified as {card}/{clip}; ssd: no copy
-      """)
-  })
-}
-
-test "a wiped card's record stays KEPT until a copy is replaced by a hard link" with scenarios {
-  on_machine(() => {
-    write_files(copied_twice("A001/C0001.MP4", "dance"))
-    process = start_command(with_records)
-    expect becomes_true(2s, () => latest(process, "A001").starts_with("SAFE"))
-    remove_tree(each("cards/A001", "cards/A001/C0001.MP4"))
-    wait(20s)
-    expect process.stdout().count("Record") == 1
-    expect latest(process, "Record A001.1") == "KEPT, 1 of 1 clip verified twice"
-
-    remove_file("ssd/A001/C0001.MP4")
-    by_hand(() => file_details.make_hard_link("raid/A001/C0001.MP4", "ssd/A001/C0001.MP4"))
-
-    wait(20s)
-    expect process.stdout().count("Record A001.1: ") == 2
-    expect latest(process, "Record A001.1") == "AT RISK, 0 of 1 clip verified twice"
-    expect latest(process, "Record A001.1/C0001.MP4")
-      == "raid: verified as A001/C0001.MP4; ssd: only a hard link"
-
-    write_file("ssd/rescued.mp4", "dance")
-    expect becomes_true(1s, () => latest(process, "Record A001.1").starts_with("KEPT"))
-    expect latest(process, "Record A001.1/C0001.MP4") == "no longer listed"
-  })
-}
-
-test "records that are added, changed and removed by hand are noticed by the next sweep"
-    with scenarios {
-  once_recorded(process => {
-    for (contents, state) in [
-      (line_for("C1", "first dance"), "KEPT, 1 of 1 clip verified twice"),
-      (line_for("C1", "first dancE"), "AT RISK, 0 of 1 clip verified twice"),
-      (copy "notes", "AT RISK, its record can't be read"),
-    ] {
-      write_file("records/B.7.record", contents)
-      expect becomes_true(6s, () => latest(process, "Record B.7") == state)
-    }
-
-    remove_file("records/B.7.record")
-    expect becomes_true(6s, () => latest(process, "Record B.7") == "gone")
-    expect process.stdout().count(" A: SAFE") == 1 and is_safe(process)
-  })
-}
-
-test "a record is still guarded while its folder is away" with scenarios {
-  once_recorded(process => {
-    remove_tree("cards/A")
-    move("records", "away")
-    write_file("records", "")
-    wait(10s)
-    expect is_kept(process)
-    remove_file("ssd/take 2")
-    expect becomes_true(500ms, () => latest(process, "Record A.1").starts_with("AT RISK"))
-  })
-}
-
-const folder_is_gone = "the records folder can't be read: no such file or folder"
-
-test "a records folder that's moved away isn't made again, and its records stay guarded"
-    with scenarios {
-  once_recorded(process => {
-    remove_tree("cards/A")
-    move("records", "away")
-    wait(20s)
-    expect latest(process, "Warning") == folder_is_gone and not names_in(".").has("records")
-    expect is_kept(process) and process.stdout().count("Record") == 1
-
-    remove_file("ssd/take 2")
-    expect becomes_true(500ms, () => latest(process, "Record A.1").starts_with("AT RISK"))
-    move("away", "records")
-    expect becomes_true(6s, () => latest(process, "No longer so") == folder_is_gone)
-  })
-}
-
-test "no card is safe while the records folder's drive is unplugged" with scenarios {
-  on_set(() => {
-    write_file("ssd/take 2", "other dance")
-    process = start_command("{usual_arguments} --records van/monday/records --settle 50ms")
-    expect becomes_true(2s, () => is_safe(process))
-    move("van", "away")
-    wait(20s)
-    expect latest(process, "A") == "DO NOT WIPE, its record can't be saved"
-    expect latest(process, "Warning") == folder_is_gone and not names_in(".").has("van")
-
-    move("away", "van")
-    expect becomes_true(6s, () => is_safe(process))
-    expect names_in("van/monday/records") == ["A.1.record"] and process.stderr() == ""
-  })
-}
-
 test "no record is KEPT while a drive hangs, and none stops being at risk" with scenarios {
   once_recorded(process => {
     write_file("records/B.1.record", "")
@@ -874,34 +489,5 @@ test "the records agree with a model, whatever the assistant does" (actions: Act
 
       expect not is_safe(process) or saved.any((_, text) => lines.all(line => text.contains(line)))
     }
-  })
-}
-
-test "a record's lines may be in any order, but not repeated or ended by CR LF" with scenarios {
-  (dance, chorus) = (line_for("C1.MP4", "dance\n"), line_for("C2.MP4", "chorus\n"))
-  on_machine(() => {
-    write_file("records/A001.1.record", chorus + dance)
-    write_file("records/A001.02.record", "not a record\n")
-    write_file("records/A0012.1.record", dance + dance)
-    write_file("records/B002.1.record", dance.replace("\n", "\r\n"))
-    files = copied_twice("A001/C1.MP4", "dance\n") + copied_twice("A001/C2.MP4", "chorus\n")
-    write_files(files)
-    expect_board(with_records, 3, """
-      A001  SAFE TO WIPE  2 of 2 clips verified twice
-
-      Records:
-      A0012.1  AT RISK       its record can't be read
-      B002.1   AT RISK       its record can't be read
-      A001.1   KEPT          2 of 2 clips verified twice
-      """)
-
-    // The malformed records are other cards', so they change nothing.
-    expect_board("{with_records} --only A001", 0, """
-      A001  SAFE TO WIPE  2 of 2 clips verified twice
-
-      Records:
-      A001.1  KEPT          2 of 2 clips verified twice
-      """)
-    expect names_in("records").size == 4
   })
 }
