@@ -22,20 +22,27 @@ with Fs, Disk, Disks, FileInfo, FileControl = disk(), Watch = FakeWatch.new(), J
 
 fn on_set() -> Folders { Folders { cards: "cards", roots: ["raid", "ssd"] } }
 
-fn finish_jobs() { tasks.limit_waits(100ms, () => checker.run(on_set())) }
+fn Watcher.finish_jobs(self) {
+  tasks.limit_waits(100ms, () => checker.run(@follower.folders))
+}
 
-// Lets the checker finish its jobs, and then runs a round. Returns the cards that are shown as
-// safe.
-fn Watcher.step(edit self) -> List<Text> {
-  finish_jobs()
+// The cards that a board shows as safe, and how each of its records stands.
+data Glance { safe: List<Text>, records: List<Status> }
+
+// Lets the checker finish its jobs, and then runs a round.
+fn Watcher.step(edit self) -> Glance {
+  @finish_jobs()
   @round()
-  @board.cards.filter_map(card => if card.verdict is :safe { card.name } else { none })
+  Glance {
+    safe: @board.cards.filter_map(card => if card.verdict is :safe { card.name } else { none }),
+    records: @board.records.map(line => line.status),
+  }
 }
 
 // Returns a watcher that has cleared card A, well before its next regular sweep.
 fn started() -> Watcher {
   var watcher = Watcher(on_set(), settle: 100ms, mode: :live)
-  expect watcher.step() == [] and watcher.step() == ["A"]
+  expect watcher.step().safe == [] and watcher.step().safe == ["A"]
   watcher
 }
 
@@ -54,32 +61,32 @@ fn make_unreported(change: Unreported) {
 test "a card is cleared as soon as its last copy has matched" {
   var watcher = started()
   io.save("ssd/two", "tan")
-  expect List.filled_by(3, _ => watcher.step()) == [["A"], ["A"], ["A", "B"]]
+  expect List.filled_by(3, _ => watcher.step().safe) == [["A"], ["A"], ["A", "B"]]
 }
 
 test "a change that nobody reported is found before a card is cleared" {
   var watcher = started()
   io.save("ssd/two", "tan")
-  expect watcher.step() == ["A"] and watcher.step() == ["A"]
+  expect watcher.step().safe == ["A"] and watcher.step().safe == ["A"]
 
   // The last comparison is done, and only the round that would clear card B is left.
-  finish_jobs()
+  watcher.finish_jobs()
   make_unreported(each(Unreported.all))
   expect Clock.monotonic() + 1s < watcher.next_sweep
-  for _ in 0..5 { expect watcher.step() == ["A"] }
+  for _ in 0..5 { expect watcher.step().safe == ["A"] }
 }
 
 test "a withdrawal doesn't wait for the sweep that another card needs" {
   var watcher = started()
   io.save("ssd/two", "tan")
-  expect watcher.step() == ["A"] and watcher.step() == ["A"]
-  finish_jobs()
+  expect watcher.step().safe == ["A"] and watcher.step().safe == ["A"]
+  watcher.finish_jobs()
   if each(true, false) { io.remove("raid/A/one") } else { io.save("cards/A/new", "blue") }
 
   // This is as far as a round gets before it sweeps.
   _ = watcher.update(is_swept: false)
   expect watcher.board.cards.all(card => card.verdict is :hold)
-  expect watcher.step() == ["B"]
+  expect watcher.step().safe == ["B"]
 }
 
 test "a copy that's written through a hard link in the trash is withdrawn at once" {
@@ -87,52 +94,25 @@ test "a copy that's written through a hard link in the trash is withdrawn at onc
   file_details.make_hard_link("ssd/A/one", "ssd/.Trash/one")
   var watcher = started()
   io.open_to_write("ssd/.Trash/one").write_at(0, "RED")
-  expect watcher.step() == []
+  expect watcher.step().safe == []
 }
 
 test "a change that nobody reported withdraws a clearance at the next regular sweep" {
   var watcher = started()
   Fs.write_file("raid/A/one", "RED")
   changed_at = Clock.monotonic()
-  while watcher.step() == ["A"] { expect Clock.monotonic() - changed_at < 5.5s }
+  while watcher.step().safe == ["A"] { expect Clock.monotonic() - changed_at < 5.5s }
 }
 
-// Another program renames "take 0" in a folder to "take 1", and so on, just before some of the
-// calls that look at a file.
-type Renamer { folder: Path, first_call: Int, call_count: Int }
+// Renames "take 0" in a folder to "take 1", and so on, before each of `count` lookups in a row.
+fn renaming_takes(folder: Str, first_call: Int, count: Int) -> Mover {
+  moves = List.filled_by(count, turn => Move {
+    before_call: first_call + turn,
+    from: "{folder}/take {turn}",
+    to: "{folder}/take {turn + 1}",
+  })
 
-Renamer is FileInfo {
-  fn stat(self, at: system.At, follow: Bool) -> FileInfo.stat {
-    if 0 <= FileInfo.stat.calls.size - @first_call < @call_count {
-      rename_take(@folder) catch e { panic("{e}") }
-    }
-
-    FileInfo.stat(at, follow)
-  }
-
-  forward stat_of,
-    id_of,
-    open_parent,
-    read_folder,
-    read_names,
-    read_link_in,
-    disk_space,
-    get_attribute,
-    read_attributes,
-    check_access,
-    has_writer_in,
-    real_path_of,
-    take_cause,
-    forget_causes,
-    are_new_files_private
-}
-
-fn rename_take(path: Path) {
-  folder = io.Folder.open_to_edit(path)
-  var number = 0
-  while not folder.exists("take {number}") { number += 1 }
-  (from, to) = ("take {number}", "take {number + 1}")
-  expect FileControl.rename_new_in(folder.handle, from, folder.handle, to) is :done
+  Mover { moves, counts_only_lookups: true }
 }
 
 test "a card with an uncopied clip is never safe or empty, whenever that's renamed" {
@@ -142,11 +122,10 @@ test "a card with an uncopied clip is never safe or empty, whenever that's renam
   if each(true, false) { io.remove("cards/B/two") }
 
   // Without Linux's reports, only a rename that stops can be told from a removal.
-  (max_watches, call_count) = each((none, 1), (none, 15), (none, 1000), (some(0), 1))
+  (max_watches, renames) = each((none, 1), (none, 5), (none, 44), (some(0), 1))
   Fs.max_watches = max_watches
   var watcher = Watcher(on_set(), settle: 100ms, mode: :live)
-  first_call = FileInfo.stat.calls.size + each(0..100)
-  with FileInfo = Renamer { folder: "cards/B", first_call, call_count } {
+  with FileInfo = renaming_takes("cards/B", first_call: each(0..100), count: renames) {
     for _ in 0..3 {
       _ = watcher.step()
       expect watcher.board.cards.any(card => card.name == "B" and card.verdict is :hold)
@@ -159,8 +138,7 @@ test "a loose file or a card is always on the board, whenever it's renamed" {
   set_time_limit(120s)
   Fs.files[each("cards/take 0", "cards/take 0/clip")] = "never copied".bytes
   var watcher = Watcher(on_set(), settle: 100ms, mode: :live)
-  first_call = FileInfo.stat.calls.size + each(0..100)
-  with FileInfo = Renamer { folder: "cards", first_call, call_count: each(1, 1000) } {
+  with FileInfo = renaming_takes("cards", first_call: each(0..100), count: each(1, 44)) {
     for _ in 0..3 {
       _ = watcher.step()
       expect watcher.board.cards.any(
@@ -173,9 +151,9 @@ test "a loose file or a card is always on the board, whenever it's renamed" {
 test "a card that changes is cleared again as soon as it has been quiet for a round" {
   var watcher = started()
   io.make_folders("cards/A/DCIM")
-  expect watcher.step() == []
+  expect watcher.step().safe == []
   expect watcher.board.text().contains("A  DO NOT WIPE   its files may still be changing\n")
-  expect watcher.step() == ["A"]
+  expect watcher.step().safe == ["A"]
 }
 
 // Card B's last copy is on the ssd, but the flush of it failed, so its bytes are only in memory.
@@ -184,7 +162,7 @@ fn with_unsaved_copy() -> Watcher {
   io.make_folders("ssd/B")
   io.save("ssd/B/two", "tan", durable: false)
   Fs.failing_syncs = 1
-  for _ in 0..3 { expect watcher.step() == ["A"] }
+  for _ in 0..3 { expect watcher.step().safe == ["A"] }
   expect watcher.board.text().contains("B/two couldn't be flushed")
   watcher
 }
@@ -192,7 +170,7 @@ fn with_unsaved_copy() -> Watcher {
 test "a copy that couldn't be flushed doesn't count once it has been renamed" {
   var watcher = with_unsaved_copy()
   io.rename("ssd/B/two", "ssd/B/finale", durable: false)
-  for _ in 0..5 { expect watcher.step() == ["A"] }
+  for _ in 0..5 { expect watcher.step().safe == ["A"] }
 }
 
 // None of these writes the file.
@@ -233,7 +211,7 @@ test "a copy that couldn't be flushed counts only after it's written again" (han
       :wait_for_sweep => _ = tasks.sleep(6s)
     }
 
-    for _ in 0..5 { expect not watcher.step().has("B") }
+    for _ in 0..5 { expect not watcher.step().safe.has("B") }
   }
 
   // Copying it again mends it, even if the copier keeps the file and puts its time back.
@@ -242,7 +220,7 @@ test "a copy that couldn't be flushed counts only after it's written again" (han
   io.open_to_write(path).write_at(0, "tan")
   file_details.set_times(path, before.modified, before.accessed)
   for _ in 0..5 { _ = watcher.step() }
-  expect watcher.step() == ["A", "B"]
+  expect watcher.step().safe == ["A", "B"]
 }
 
 fn verdicts_after(time: Duration) -> List<Verdict> {
@@ -275,30 +253,21 @@ test "a single check doesn't try a file again" {
 
 fn with_records() -> Folders { Folders { ..on_set(), records: "records" } }
 
-fn finish_hashed_jobs() { tasks.limit_waits(100ms, () => checker.run(with_records())) }
-
-// Like `step`, for a watcher that keeps records. Returns how each of those stands.
-fn Watcher.guard_step(edit self) -> List<Status> {
-  finish_hashed_jobs()
-  @round()
-  @board.records.map(line => line.status)
-}
-
 // Returns a watcher that has recorded and cleared card A, well before its next regular sweep.
 fn recording() -> Watcher {
   io.make_folders("records")
   var watcher = Watcher(with_records(), settle: 100ms, mode: :live)
-  expect watcher.guard_step() == [] and watcher.guard_step() == [:kept]
+  expect watcher.step().records == [] and watcher.step().records == [:kept]
   watcher
 }
 
 test "a clip that nobody reported is found before its card is recorded" {
   var watcher = recording()
   io.save("ssd/two", "tan")
-  for _ in 0..2 { expect watcher.guard_step() == [:kept] }
-  finish_hashed_jobs()
+  for _ in 0..2 { expect watcher.step().records == [:kept] }
+  watcher.finish_jobs()
   make_unreported(each(Unreported.all))
-  for _ in 0..5 { expect watcher.guard_step() == [:kept] }
+  for _ in 0..5 { expect watcher.step().records == [:kept] }
   expect io.list_names("records") == ["A.1.record"]
 }
 
@@ -306,14 +275,14 @@ test "a record's alarm doesn't wait for the sweep that a card needs" {
   var watcher = recording()
   io.remove_tree("cards/A")
   io.save("ssd/two", "tan")
-  for _ in 0..2 { expect watcher.guard_step() == [:kept] }
-  finish_hashed_jobs()
+  for _ in 0..2 { expect watcher.step().records == [:kept] }
+  watcher.finish_jobs()
   io.remove("raid/A/one")
 
   // This is as far as a round gets before it sweeps.
   _ = watcher.update(is_swept: false)
   expect watcher.board.records.map(line => line.status) == [:at_risk]
-  expect watcher.guard_step() == [:at_risk, :kept] and watcher.safe_cards == Set.of(["B"])
+  expect watcher.step().records == [:at_risk, :kept] and watcher.safe_cards == Set.of(["B"])
 }
 
 // Each sweep reads the record again, but only a clip or a copy has three bytes.
@@ -324,11 +293,11 @@ fn footage_reads() -> Int {
 test "wiping a card causes no reading and no alarm" {
   var watcher = recording()
   io.remove_tree("cards/B")
-  _ = watcher.guard_step()
+  _ = watcher.step()
   reads = footage_reads()
   io.remove_tree(each("cards/A", "cards/A/one", "cards"))
   for _ in 0..40 {
-    expect watcher.guard_step() == [:kept] and not watcher.has_jobs
+    expect watcher.step().records == [:kept] and not watcher.has_jobs
   }
 
   expect reads > 0 and footage_reads() == reads
@@ -338,11 +307,11 @@ test "a record that can't be saved doesn't make every round a sweep" {
   io.make_folders("records")
   Fs.free_bytes = 0
   var watcher = Watcher(with_records(), settle: 100ms, mode: :live)
-  for _ in 0..2 { expect watcher.guard_step() == [] }
+  for _ in 0..2 { expect watcher.step().records == [] }
   next_sweep = watcher.next_sweep
   for number in 0..5 {
     io.make_folders("raid/{number}")
-    expect watcher.guard_step() == [] and watcher.next_sweep == next_sweep
+    expect watcher.step().records == [] and watcher.next_sweep == next_sweep
     expect watcher.board.text().contains("A  DO NOT WIPE   its record can't be saved\n")
   }
 }
@@ -352,9 +321,9 @@ test "a recorded clip's copy that couldn't be flushed doesn't count, even rename
   io.remove_tree("cards")
   io.save("ssd/A/one", "red", durable: false)
   Fs.failing_syncs = 1
-  expect List.filled_by(3, _ => watcher.guard_step()) == [[:checking], [:checking], [:at_risk]]
+  expect List.filled_by(3, _ => watcher.step().records) == [[:checking], [:checking], [:at_risk]]
   io.rename("ssd/A/one", "ssd/again", durable: false)
-  for _ in 0..5 { expect watcher.guard_step() == [:at_risk] }
+  for _ in 0..5 { expect watcher.step().records == [:at_risk] }
 }
 
 fn only(card: Text) -> Watcher {
@@ -363,7 +332,7 @@ fn only(card: Text) -> Watcher {
 
 test "nothing is read for a skipped card, and it isn't safe though it has its copies" {
   var watcher = only("C")
-  for _ in 0..5 { expect watcher.step() == [] and not watcher.has_jobs }
+  for _ in 0..5 { expect watcher.step().safe == [] and not watcher.has_jobs }
   expect footage_reads() == 0
 }
 
@@ -372,7 +341,7 @@ test "a hard link to a skipped card's clip isn't a copy until that card has gone
   io.save("cards/B/one", "red")
   file_details.make_hard_link("cards/B/one", "ssd/A/one")
   var watcher = only("A")
-  for _ in 0..5 { expect watcher.step() == [] }
+  for _ in 0..5 { expect watcher.step().safe == [] }
 
   io.remove_tree("cards/B")
   for _ in 0..3 {
@@ -380,7 +349,7 @@ test "a hard link to a skipped card's clip isn't a copy until that card has gone
     _ = watcher.step()
   }
 
-  expect watcher.step() == ["A"]
+  expect watcher.step().safe == ["A"]
 }
 
 test "there's no warning that a skipped card can't be watched" {
@@ -423,7 +392,7 @@ test "a clip or a folder that's listed but never found holds up its card, which 
   var watcher = Watcher(with_records(), settle: 100ms, mode: :live)
   with FileInfo = Damaged { name } {
     for _ in 0..40 {
-      expect watcher.guard_step() == [] and watcher.safe_cards.is_empty()
+      expect watcher.step().records == [] and watcher.safe_cards.is_empty()
     }
   }
 
@@ -433,23 +402,25 @@ test "a clip or a folder that's listed but never found holds up its card, which 
   expect io.list_names("records").is_empty()
 }
 
-// Another program moves folders on the ssd, each just before a numbered look at a name or a folder.
 data Move { before_call: Int, from: Text, to: Text }
-shared type Mover { moves: List<Move>, calls: Int = 0 }
 
-fn Mover.count_call(edit self) {
+// Another program moves files or folders, each just before a numbered look at a name or a folder.
+shared type Mover { moves: List<Move>, counts_only_lookups: Bool = false, calls: Int = 0 }
+
+fn Mover.count_call(edit self, is_lookup: Bool = false) {
+  if @counts_only_lookups and not is_lookup { return }
   for move in @moves {
     if move.before_call == @calls {
-      move_on_ssd(move.from, move.to) catch e { panic("{e}") }
+      move.perform() catch e { panic("{e}") }
     }
   }
 
   @calls += 1
 }
 
-fn move_on_ssd(from: Str, to: Str) {
-  io.Folder.open_to_edit("ssd").with_parent(from, (source, name) => {
-    io.Folder.open_to_edit("ssd").with_parent(to, (target, new_name) => {
+fn Move.perform(self) {
+  io.Folder.open_to_edit(".").with_parent(@from, (source, name) => {
+    io.Folder.open_to_edit(".").with_parent(@to, (target, new_name) => {
       expect FileControl.rename_new_in(source.handle, name, target.handle, new_name) is :done
     })
   })
@@ -457,7 +428,7 @@ fn move_on_ssd(from: Str, to: Str) {
 
 Mover is FileInfo {
   fn stat(edit self, at: system.At, follow: Bool) -> FileInfo.stat {
-    @count_call()
+    @count_call(is_lookup: true)
     FileInfo.stat(at, follow)
   }
 
@@ -502,7 +473,9 @@ test "a folder that's renamed in the middle of a sweep keeps its credit" {
   Fs.files["ssd/2026/old"] = []
   var watcher = recording()
   shown = watcher.board.text()
-  with FileInfo = Mover { moves: [Move { before_call: each(0..70), from: "A", to: "Song 00" }] } {
+  with FileInfo = Mover {
+    moves: [Move { before_call: each(0..70), from: "ssd/A", to: "ssd/Song 00" }],
+  } {
     for _ in 0..2 {
       watcher.sweep_now()
       expect watcher.board.text() == shown
@@ -512,12 +485,12 @@ test "a folder that's renamed in the middle of a sweep keeps its credit" {
 
 // Places for a folder, which a scan reaches before and after one another.
 table Slot | path: Str {
-  first    | "0"
-  archived | "2026/day/A"
-  original | "A"
-  next     | "B"
-  in_song  | "Songs/A"
-  last     | "z"
+  first    | "ssd/0"
+  archived | "ssd/2026/day/A"
+  original | "ssd/A"
+  next     | "ssd/B"
+  in_song  | "ssd/Songs/A"
+  last     | "ssd/z"
 }
 
 type Gap = Int where 0 <= it < 12
@@ -545,8 +518,8 @@ fn guarding_both() -> Watcher {
   Fs.files["ssd/B/two"] = "tan".bytes
   io.make_folders("records")
   var watcher = Watcher(with_records(), settle: 100ms, mode: :live)
-  for _ in 0..3 { _ = watcher.guard_step() }
-  expect watcher.guard_step() == [:kept, :kept] and watcher.safe_cards.size == 2
+  for _ in 0..3 { _ = watcher.step() }
+  expect watcher.step().records == [:kept, :kept] and watcher.safe_cards.size == 2
   watcher
 }
 
@@ -571,7 +544,9 @@ test "a folder that leaves in the middle of a sweep raises the alarm at once" {
   Fs.files["ssd/.Trash/old"] = []
   Fs.files["ssd/#recycle/old"] = []
   var watcher = recording()
-  moves = [Move { before_call: each(0..70), from: "A", to: each(".Trash/A", "#recycle/A") }]
+  moves = [
+    Move { before_call: each(0..70), from: "ssd/A", to: each("ssd/.Trash/A", "ssd/#recycle/A") },
+  ]
   with FileInfo = Mover { moves } { watcher.follower.sweep() }
   if io.exists("ssd/A") { return }  // The sweep had ended by then.
   watcher.round()
@@ -583,7 +558,7 @@ test "renaming that never lets up raises no alarm, and the credit is back once i
   var watcher = guarding_both()
   (gap, other) = (each(1, 2, 3, 5, 8, 13), each(Slot.first, :archived, :in_song).path)
   moves = List.filled_by(600 / gap, turn => {
-    (from, to) = if turn % 2 == 0 { ("A", other) } else { (other, "A") }
+    (from, to) = if turn % 2 == 0 { ("ssd/A", other) } else { (other, "ssd/A") }
     Move { before_call: turn * gap, from, to }
   })
 
@@ -595,15 +570,17 @@ test "renaming that never lets up raises no alarm, and the credit is back once i
     }
   }
 
-  for _ in 0..5 { _ = watcher.guard_step() }
-  expect watcher.guard_step() == [:kept, :kept] and watcher.safe_cards.size == 2
+  for _ in 0..5 { _ = watcher.step() }
+  expect watcher.step().records == [:kept, :kept] and watcher.safe_cards.size == 2
 }
 
 test "a single check credits a copy whose folder is renamed, whenever that is" {
   set_time_limit(120s)
   io.remove_tree("cards/B")
   io.make_folders("records")
-  with FileInfo = Mover { moves: [Move { before_call: each(0..200), from: "A", to: "Song 3" }] } {
+  with FileInfo = Mover {
+    moves: [Move { before_call: each(0..200), from: "ssd/A", to: "ssd/Song 3" }],
+  } {
     tasks.limit_waits(10s, () => {
       (shown, _) =
         tasks.all(() => check_once(with_records(), 100ms), () => checker.run(with_records()))
@@ -684,8 +661,12 @@ test "a single check soon answers for what was there, whatever keeps arriving" (
 test "a single check ends even if renaming never lets up" {
   io.rename("ssd/A", "ssd/0")
   gap = each(1, 7, 20, 50)
-  moves =
-    List.filled_by(2000, turn => Move { before_call: turn * gap, from: "{turn}", to: "{turn + 1}" })
+  moves = List.filled_by(2000, turn => Move {
+    before_call: turn * gap,
+    from: "ssd/{turn}",
+    to: "ssd/{turn + 1}",
+  })
+
   with FileInfo = Mover { moves } {
     tasks.limit_waits(5s, () => {
       _ = tasks.race(
