@@ -1,26 +1,13 @@
+// These tests run the watcher a round at a time. retries.tests and single_check.tests let it run.
 import file_details
 import io
-import sim
-import system { Disks, FakeDisk }
+import system { Disks }
 import unix { FakeWatch, FileInfo, Watch }
 import ./checker { JobQueue }
-import ./clearance { Verdict }
+import ./fake_set { Damaged, Move, Mover, disk, on_set, put_frame, renaming_takes, with_records }
 import ./guard { Status }
-import ./made_up
-import ./noticeboard { Notice }
-import ./record
-
-// Card A has both of its copies, and card B lacks the one on the ssd.
-fn disk() -> FakeDisk {
-  var fake = FakeDisk.new()
-  for top in ["cards", "raid", "ssd"] { fake.files["{top}/A/one"] = "red".bytes }
-  for top in ["cards", "raid"] { fake.files["{top}/B/two"] = "tan".bytes }
-  fake
-}
 
 with Fs, Disk, Disks, FileInfo, FileControl = disk(), Watch = FakeWatch.new(), Jobs = JobQueue()
-
-fn on_set() -> Folders { Folders { cards: "cards", roots: ["raid", "ssd"] } }
 
 fn Watcher.finish_jobs(self) {
   tasks.limit_waits(100ms, () => checker.run(@follower.folders))
@@ -102,17 +89,6 @@ test "a change that nobody reported withdraws a clearance at the next regular sw
   Fs.write_file("raid/A/one", "RED")
   changed_at = Clock.monotonic()
   while watcher.step().safe == ["A"] { expect Clock.monotonic() - changed_at < 5.5s }
-}
-
-// Renames "take 0" in a folder to "take 1", and so on, before each of `count` lookups in a row.
-fn renaming_takes(folder: Str, first_call: Int, count: Int) -> Mover {
-  moves = List.filled_by(count, turn => Move {
-    before_call: first_call + turn,
-    from: "{folder}/take {turn}",
-    to: "{folder}/take {turn + 1}",
-  })
-
-  Mover { moves, counts_only_lookups: true }
 }
 
 test "a card with an uncopied clip is never safe or empty, whenever that's renamed" {
@@ -223,36 +199,6 @@ test "a copy that couldn't be flushed counts only after it's written again" (han
   expect watcher.step().safe == ["A", "B"]
 }
 
-fn verdicts_after(time: Duration) -> List<Verdict> {
-  _ = tasks.sleep(time)
-  shown = Noticeboard.current(Clock.monotonic()) else panic("a board has been posted")
-  shown.cards.map(card => card.verdict)
-}
-
-test "a file that couldn't be read is tried again after 3 s" with Noticeboard = Notice() {
-  Disk.read_at_yielding.answer_next(:failed(:other))
-  tasks.limit_waits(5s, () => {
-    _ = tasks.all(
-      () => {
-        expect verdicts_after(3s) == [:hold, :hold]
-        expect verdicts_after(1.5s) == [:safe, :hold]
-      },
-      () => watch(on_set(), 100ms),
-      () => checker.run(on_set()),
-    )
-  })
-}
-
-test "a single check doesn't try a file again" {
-  Disk.read_at_yielding.answer_next(:failed(:other))
-  tasks.limit_waits(10s, () => {
-    (shown, _) = tasks.all(() => check_once(on_set(), 100ms), () => checker.run(on_set()))
-    expect shown.cards.map(card => card.verdict) == [:hold, :hold]
-  })
-}
-
-fn with_records() -> Folders { Folders { ..on_set(), records: "records" } }
-
 // Returns a watcher that has recorded and cleared card A, well before its next regular sweep.
 fn recording() -> Watcher {
   io.make_folders("records")
@@ -359,32 +305,6 @@ test "there's no warning that a skipped card can't be watched" {
   expect watcher.board.text().contains("cards/A") and not watcher.board.text().contains("cards/B")
 }
 
-// A damaged card, whose folder lists a name that no lookup finds.
-type Damaged { name: Text }
-
-Damaged is FileInfo {
-  fn stat(self, at: system.At, follow: Bool) -> FileInfo.stat {
-    if at is :below(_, path) and path.ends_with(@name) { return :failed(:missing) }
-    FileInfo.stat(at, follow)
-  }
-
-  forward stat_of,
-    id_of,
-    open_parent,
-    read_folder,
-    read_names,
-    read_link_in,
-    disk_space,
-    get_attribute,
-    read_attributes,
-    check_access,
-    has_writer_in,
-    real_path_of,
-    take_cause,
-    forget_causes,
-    are_new_files_private
-}
-
 test "a clip or a folder that's listed but never found holds up its card, which isn't recorded" {
   (name, path) = each(("C2.MP4", "cards/A/C2.MP4"), ("DCIM", "cards/A/DCIM/C2.MP4"))
   Fs.files[path] = "never copied".bytes
@@ -400,66 +320,6 @@ test "a clip or a folder that's listed but never found holds up its card, which 
   expect shown.contains("A  DO NOT WIPE   1 of 1 clip verified twice, and some of it can't be")
   expect shown.contains("A is held up by:\n  {name}  can't be checked: no such file or folder\n")
   expect io.list_names("records").is_empty()
-}
-
-data Move { before_call: Int, from: Text, to: Text }
-
-// Another program moves files or folders, each just before a numbered look at a name or a folder.
-shared type Mover { moves: List<Move>, counts_only_lookups: Bool = false, calls: Int = 0 }
-
-fn Mover.count_call(edit self, is_lookup: Bool = false) {
-  if @counts_only_lookups and not is_lookup { return }
-  for move in @moves {
-    if move.before_call == @calls {
-      move.perform() catch e { panic("{e}") }
-    }
-  }
-
-  @calls += 1
-}
-
-fn Move.perform(self) {
-  io.Folder.open_to_edit(".").with_parent(@from, (source, name) => {
-    io.Folder.open_to_edit(".").with_parent(@to, (target, new_name) => {
-      expect FileControl.rename_new_in(source.handle, name, target.handle, new_name) is :done
-    })
-  })
-}
-
-Mover is FileInfo {
-  fn stat(edit self, at: system.At, follow: Bool) -> FileInfo.stat {
-    @count_call(is_lookup: true)
-    FileInfo.stat(at, follow)
-  }
-
-  fn stat_of(edit self, file: system.OpenFile) -> FileInfo.stat_of {
-    @count_call()
-    FileInfo.stat_of(file)
-  }
-
-  fn read_folder(edit self, folder: system.OpenFile) -> FileInfo.read_folder {
-    @count_call()
-    FileInfo.read_folder(folder)
-  }
-
-  fn has_writer_in(edit self, folder: system.OpenFile, name: [u8]) -> FileInfo.has_writer_in {
-    answer = FileInfo.has_writer_in(folder, name)
-    @count_call()
-    answer
-  }
-
-  forward id_of,
-    open_parent,
-    read_names,
-    read_link_in,
-    disk_space,
-    get_attribute,
-    read_attributes,
-    check_access,
-    real_path_of,
-    take_cause,
-    forget_causes,
-    are_new_files_private
 }
 
 // Runs a round that begins with a sweep, and reads nothing.
@@ -574,29 +434,6 @@ test "renaming that never lets up raises no alarm, and the credit is back once i
   expect watcher.step().records == [:kept, :kept] and watcher.safe_cards.size == 2
 }
 
-test "a single check credits a copy whose folder is renamed, whenever that is" {
-  set_time_limit(120s)
-  io.remove_tree("cards/B")
-  io.make_folders("records")
-  with FileInfo = Mover {
-    moves: [Move { before_call: each(0..200), from: "ssd/A", to: "ssd/Song 3" }],
-  } {
-    tasks.limit_waits(10s, () => {
-      (shown, _) =
-        tasks.all(() => check_once(with_records(), 100ms), () => checker.run(with_records()))
-      expect shown.calls_safe("A") and shown.records.map(line => line.status) == [:kept]
-    })
-  }
-}
-
-// The copier is canceled once the watcher has answered, perhaps in the middle of this.
-fn put_frame(folder: Path, frame: Int) {
-  {
-    io.make_folders(folder, durable: false)
-    io.save("{folder}/{frame}", "{frame}", durable: false)
-  } catch io.Error { reason: :canceled, .. } {}
-}
-
 test "neither copying nor a name that can't be found hides a lost copy" {
   Fs.files["ssd/DCIM/old"] = []
   var watcher = recording()
@@ -612,235 +449,4 @@ test "neither copying nor a name that can't be found hides a lost copy" {
   }
 
   expect watcher.board.records[0].status == :at_risk
-}
-
-// Files that keep arriving. All have the size of the cards' clips, and of the recorded one.
-table Stream  | top: Path {
-  to_raid     | "raid"
-  to_ssd      | "ssd"
-  to_the_card | "cards/B"
-  new_cards   | "cards"
-}
-
-type Streams = List<(Stream, Bool)> where 1 <= it.size <= 2  // The Bool is for a folder each.
-
-fn copy_for_good(streams: Streams) {
-  var frame = 100
-  while tasks.sleep(40ms) is :woke {
-    frame += 1
-    for (stream, has_folders) in streams {
-      folder = if has_folders or stream is :new_cards { "{frame}" } else { "frames" }
-      put_frame("{stream.top}/{folder}", frame)
-    }
-  }
-}
-
-test "a single check soon answers for what was there, whatever keeps arriving" (streams: Streams) {
-  set_time_limit(120s)
-  Fs.files["records/B.1.record"] = "{"0".repeat(64)} 3 lost\n".bytes
-  folders = Folders {
-    ..if each(false, true) { with_records() } else { on_set() },
-    only: Set.of(each([], ["A", "B"])),
-  }
-
-  var shown: Frozen<Board>? = none
-  tasks.limit_waits(3s, () => {
-    _ = tasks.race(
-      () => {
-        board = check_once(folders, 500ms)
-        if not tasks.is_canceled() { shown = board }
-      },
-      () => checker.run(folders),
-      () => copy_for_good(streams),
-    )
-  })
-
-  expect shown is some(board) and board.calls_safe("A") and not board.calls_safe("B")
-}
-
-test "a single check ends even if renaming never lets up" {
-  io.rename("ssd/A", "ssd/0")
-  gap = each(1, 7, 20, 50)
-  moves = List.filled_by(2000, turn => Move {
-    before_call: turn * gap,
-    from: "ssd/{turn}",
-    to: "ssd/{turn + 1}",
-  })
-
-  with FileInfo = Mover { moves } {
-    tasks.limit_waits(5s, () => {
-      _ = tasks.race(
-        () => {
-          _ = check_once(on_set(), 100ms)
-          expect not tasks.is_canceled()
-        },
-        () => checker.run(on_set()),
-      )
-    })
-  }
-}
-
-// A disk on which each read of some files fails after 8 s, until the time given for that file.
-// Each write fails after 6 s too, if `fails_writes` is set.
-type BadSectors { mended_at: Map<Int, MonotonicTime>, fails_writes: Bool = false }
-
-fn bad_sectors(files: [(Text, Duration)]) -> BadSectors {
-  BadSectors {
-    mended_at: Map.of(files, ((path, time)) => {
-      found = file_details.metadata_in(io.Folder.open_to_read("."), path) else panic("it's there")
-      (found.inode, Clock.monotonic() + time)
-    }),
-  }
-}
-
-BadSectors is Disk {
-  fn read_at_yielding(
-    self,
-    file: system.OpenFile,
-    at: Int,
-    edit into: [u8],
-  ) -> Disk.read_at_yielding {
-    :ok(metadata) = FileInfo.stat_of(file) else panic("it's open")
-    if @mended_at.get(metadata.inode) is some(time) and Clock.monotonic() < time {
-      _ = tasks.sleep(8s)
-      return :failed(:other)
-    }
-
-    Disk.read_at_yielding(file, at, edit into)
-  }
-
-  fn write_at(self, file: system.OpenFile, at: Int, data: [u8]) -> Disk.write_at {
-    if not @fails_writes { return Disk.write_at(file, at, data) }
-    Sim.delay(6000)
-    :failed(:other)
-  }
-
-  forward open,
-    open_like,
-    open_to_change,
-    open_above,
-    save_target,
-    draft,
-    draft_in_turn,
-    draft_like,
-    create_to_replace,
-    publish,
-    copy_range,
-    read_at,
-    sync,
-    sync_yielding,
-    resize,
-    reserve,
-    truncate_and_reopen,
-    size,
-    stat_file,
-    lock,
-    is_locked,
-    sync_parent,
-    unlink,
-    keep_open,
-    free_space,
-    close,
-    real_path
-}
-
-// Runs a scene beside a live watcher.
-fn while_watching(folders: Folders, scene: fn()) {
-  _ = tasks.race(scene, () => watch(folders, 2s), () => checker.run(folders))
-}
-
-fn shows_within(time: Duration, is_right: fn(Board) -> Bool) -> Bool {
-  deadline = Clock.monotonic() + time
-  while Clock.monotonic() < deadline {
-    _ = tasks.sleep(500ms)
-    if Noticeboard.current(Clock.monotonic()) is some(shown) and is_right(shown) { return true }
-  }
-
-  false
-}
-
-fn put_thrice(path: Str, contents: Str) {
-  for top in ["cards", "raid", "ssd"] { Fs.files["{top}/{path}"] = contents.bytes }
-}
-
-test "two files that are slow to fail don't keep a good card from being cleared"
-    with Noticeboard = Notice() {
-  set_time_limit(120s)
-  put_thrice("A/also", "tin")
-  put_thrice("B/two", "a longer dance")
-  top = each("cards", "ssd")
-  with Disk = bad_sectors([("{top}/A/one", 40s), ("{top}/A/also", 40s)]) {
-    while_watching(on_set(), () => {
-      expect shows_within(30s, shown => shown.calls_safe("B") and not shown.calls_safe("A"))
-      expect shows_within(45s, shown => shown.calls_safe("A"))
-    })
-  }
-}
-
-type Top = cards | raid | ssd
-type ClipNumber = Int where 0 <= it < 3
-type BadFiles = List<(Top, ClipNumber, Bool)> where it.size <= 5  // The Bool says if it recovers.
-
-// How card B's one clip and its copies are named, beside the clips of card A.
-table Likeness | contents: Str    | copied_as: Str {
-  other_size   | "a longer dance" | "B/C0"
-  same_size    | "take B"         | "B/take"
-  older_twin   | "take B"         | "0/C0"
-}
-
-test "whichever files are slow to fail, all that can be read is checked" (drawn: BadFiles)
-    with Noticeboard = Notice() {
-  set_time_limit(120s)
-  (likeness, has_spare_root) = (each(Likeness.all), each(false, true))
-  for top in Top.all { io.remove_tree("./{top.name}") }
-  for number in 0..3 {
-    put_thrice("A/C{number}", "take {number}")
-    if has_spare_root { Fs.files["van/renamed {number}"] = "take {number}".bytes }
-  }
-
-  Fs.files["cards/B/C0"] = likeness.contents.bytes
-  for root in ["raid", "ssd"] {
-    Fs.files["{root}/{likeness.copied_as}"] = likeness.contents.bytes
-    Fs.files["{root}/wiped"] = "the finale".bytes
-  }
-
-  finale: record.Clips = Map.of_pairs([("wiped", made_up.fingerprint("the finale"))])
-  Fs.files["records/Z.1.record"] = record.format(finale).bytes
-
-  bad = Map.of(drawn, ((top, number, recovers)) => ("{top.name}/A/C{number}", recovers))
-  lacking = List.filled_by(3, number => "C{number}").filter(clip => {
-    good_copies = ["raid", "ssd"].count(root => bad.get("{root}/A/{clip}") != false)
-    bad.get("cards/A/{clip}") == false or good_copies < if has_spare_root { 1 } else { 2 }
-  })
-
-  folders = Folders { ..with_records(), roots: ["raid", "ssd", "van"] }
-  with Disk = bad_sectors(bad.map((path, recovers) => (path, if recovers { 60s } else { 24h }))) {
-    while_watching(folders, () => {
-      // A bad file that could be card B's copy may have to be tried first.
-      limit = if likeness is :other_size { 30s } else { 30s + 16s * bad.size }
-      expect shows_within(limit, shown => shown.calls_safe("B"))
-      expect shows_within(5m, shown => {
-        shown.cards.any(card => card.name == "A" and card.holdups.map(held => held.path) == lacking)
-          and shown.records.any(line => line.name.card == "Z" and line.status is :kept)
-      })
-    })
-  }
-}
-
-test "a record that's slow to fail doesn't put off another card's answer" {
-  put_thrice("B/two", "tan")
-  red: record.Clips = Map.of_pairs([("one", made_up.fingerprint("red"))])
-  Fs.files["records/A.1.record"] = record.format(red).bytes
-  with Disk = BadSectors { mended_at: Map(), fails_writes: true } {
-    tasks.limit_waits(30s, () => {
-      _ = tasks.race(
-        () => {
-          shown = check_once(with_records(), 100ms)
-          expect not tasks.is_canceled() and shown.calls_safe("A")
-          expect shown.text().contains("B  DO NOT WIPE   its record can't be saved")
-        },
-        () => checker.run(with_records()),
-      )
-    })
-  }
 }
