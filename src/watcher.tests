@@ -9,12 +9,12 @@ import ./guard { Status }
 
 with Fs, Disk, Disks, FileInfo, FileControl = disk(), Watch = FakeWatch.new(), Jobs = JobQueue()
 
+// The cards that a board shows as safe, and how each of its records stands.
+data Glance { safe: List<Text>, records: List<Status> }
+
 fn Watcher.finish_jobs(self) {
   tasks.limit_waits(100ms, () => checker.run(@follower.folders))
 }
-
-// The cards that a board shows as safe, and how each of its records stands.
-data Glance { safe: List<Text>, records: List<Status> }
 
 // Lets the checker finish its jobs, and then runs a round.
 fn Watcher.step(edit self) -> Glance {
@@ -26,10 +26,24 @@ fn Watcher.step(edit self) -> Glance {
   }
 }
 
+// Runs a round that begins with a sweep, and reads nothing.
+fn Watcher.sweep_now(edit self) {
+  @next_sweep = MonotonicTime.distant_past()
+  @round()
+}
+
 // Returns a watcher that has cleared card A, well before its next regular sweep.
 fn started() -> Watcher {
   var watcher = Watcher(on_set(), settle: 100ms, mode: :live)
   expect watcher.step().safe == [] and watcher.step().safe == ["A"]
+  watcher
+}
+
+// Returns a watcher that has recorded and cleared card A, well before its next regular sweep.
+fn recording() -> Watcher {
+  io.make_folders("records")
+  var watcher = Watcher(with_records(), settle: 100ms, mode: :live)
+  expect watcher.step().records == [] and watcher.step().records == [:kept]
   watcher
 }
 
@@ -45,22 +59,25 @@ fn make_unreported(change: Unreported) {
   }
 }
 
+// Each sweep reads the record again, but only a clip or a copy has three bytes.
+fn footage_reads() -> Int {
+  Disk.read_at_yielding.calls.count(call => call.result is :ok(3))
+}
+
+// ---- Clearing a card, and withdrawing that ----
+
 test "a card is cleared as soon as its last copy has matched" {
   var watcher = started()
   io.save("ssd/two", "tan")
   expect List.filled_by(3, _ => watcher.step().safe) == [["A"], ["A"], ["A", "B"]]
 }
 
-test "a change that nobody reported is found before a card is cleared" {
+test "a card that changes is cleared again as soon as it has been quiet for a round" {
   var watcher = started()
-  io.save("ssd/two", "tan")
-  expect watcher.step().safe == ["A"] and watcher.step().safe == ["A"]
-
-  // The last comparison is done, and only the round that would clear card B is left.
-  watcher.finish_jobs()
-  make_unreported(each(Unreported.all))
-  expect Clock.monotonic() + 1s < watcher.next_sweep
-  for _ in 0..5 { expect watcher.step().safe == ["A"] }
+  io.make_folders("cards/A/DCIM")
+  expect watcher.step().safe == []
+  expect watcher.board.text().contains("A  DO NOT WIPE   its files may still be changing\n")
+  expect watcher.step().safe == ["A"]
 }
 
 test "a withdrawal doesn't wait for the sweep that another card needs" {
@@ -84,6 +101,20 @@ test "a copy that's written through a hard link in the trash is withdrawn at onc
   expect watcher.step().safe == []
 }
 
+// ---- Changes that only a sweep finds ----
+
+test "a change that nobody reported is found before a card is cleared" {
+  var watcher = started()
+  io.save("ssd/two", "tan")
+  expect watcher.step().safe == ["A"] and watcher.step().safe == ["A"]
+
+  // The last comparison is done, and only the round that would clear card B is left.
+  watcher.finish_jobs()
+  make_unreported(each(Unreported.all))
+  expect Clock.monotonic() + 1s < watcher.next_sweep
+  for _ in 0..5 { expect watcher.step().safe == ["A"] }
+}
+
 test "a change that nobody reported withdraws a clearance at the next regular sweep" {
   var watcher = started()
   Fs.write_file("raid/A/one", "RED")
@@ -91,46 +122,94 @@ test "a change that nobody reported withdraws a clearance at the next regular sw
   while watcher.step().safe == ["A"] { expect Clock.monotonic() - changed_at < 5.5s }
 }
 
-test "a card with an uncopied clip is never safe or empty, whenever that's renamed" {
-  set_time_limit(120s)
-  Fs.files[each("cards/B/take 0", "cards/B/take 0/clip")] = "never copied".bytes
-  Fs.files["ssd/B/two"] = "tan".bytes
-  if each(true, false) { io.remove("cards/B/two") }
+test "a clip that nobody reported is found before its card is recorded" {
+  var watcher = recording()
+  io.save("ssd/two", "tan")
+  for _ in 0..2 { expect watcher.step().records == [:kept] }
+  watcher.finish_jobs()
+  make_unreported(each(Unreported.all))
+  for _ in 0..5 { expect watcher.step().records == [:kept] }
+  expect io.list_names("records") == ["A.1.record"]
+}
 
-  // Without Linux's reports, only a rename that stops can be told from a removal.
-  (max_watches, renames) = each((none, 1), (none, 5), (none, 44), (some(0), 1))
-  Fs.max_watches = max_watches
-  var watcher = Watcher(on_set(), settle: 100ms, mode: :live)
-  with FileInfo = renaming_takes("cards/B", first_call: each(0..100), count: renames) {
-    for _ in 0..3 {
-      _ = watcher.step()
-      expect watcher.board.cards.any(card => card.name == "B" and card.verdict is :hold)
-      expect not watcher.board.text().contains("can't be checked")
-    }
+// ---- Records ----
+
+test "a record's alarm doesn't wait for the sweep that a card needs" {
+  var watcher = recording()
+  io.remove_tree("cards/A")
+  io.save("ssd/two", "tan")
+  for _ in 0..2 { expect watcher.step().records == [:kept] }
+  watcher.finish_jobs()
+  io.remove("raid/A/one")
+
+  // This is as far as a round gets before it sweeps.
+  _ = watcher.update(is_swept: false)
+  expect watcher.board.records.map(line => line.status) == [:at_risk]
+  expect watcher.step().records == [:at_risk, :kept] and watcher.safe_cards == Set.of(["B"])
+}
+
+test "wiping a card causes no reading and no alarm" {
+  var watcher = recording()
+  io.remove_tree("cards/B")
+  _ = watcher.step()
+  reads = footage_reads()
+  io.remove_tree(each("cards/A", "cards/A/one", "cards"))
+  for _ in 0..40 {
+    expect watcher.step().records == [:kept] and not watcher.has_jobs
+  }
+
+  expect reads > 0 and footage_reads() == reads
+}
+
+test "a record that can't be saved doesn't make every round a sweep" {
+  io.make_folders("records")
+  Fs.free_bytes = 0
+  var watcher = Watcher(with_records(), settle: 100ms, mode: :live)
+  for _ in 0..2 { expect watcher.step().records == [] }
+  next_sweep = watcher.next_sweep
+  for number in 0..5 {
+    io.make_folders("raid/{number}")
+    expect watcher.step().records == [] and watcher.next_sweep == next_sweep
+    expect watcher.board.text().contains("A  DO NOT WIPE   its record can't be saved\n")
   }
 }
 
-test "a loose file or a card is always on the board, whenever it's renamed" {
-  set_time_limit(120s)
-  Fs.files[each("cards/take 0", "cards/take 0/clip")] = "never copied".bytes
-  var watcher = Watcher(on_set(), settle: 100ms, mode: :live)
-  with FileInfo = renaming_takes("cards", first_call: each(0..100), count: each(1, 44)) {
-    for _ in 0..3 {
-      _ = watcher.step()
-      expect watcher.board.cards.any(
-        card => card.name.starts_with("take") and card.verdict is :hold
-      )
-    }
-  }
+// ---- Cards that --only skips ----
+
+fn only(card: Text) -> Watcher {
+  Watcher(Folders { ..on_set(), only: Set.of([card]) }, settle: 100ms, mode: :live)
 }
 
-test "a card that changes is cleared again as soon as it has been quiet for a round" {
-  var watcher = started()
-  io.make_folders("cards/A/DCIM")
-  expect watcher.step().safe == []
-  expect watcher.board.text().contains("A  DO NOT WIPE   its files may still be changing\n")
+test "nothing is read for a skipped card, and it isn't safe though it has its copies" {
+  var watcher = only("C")
+  for _ in 0..5 { expect watcher.step().safe == [] and not watcher.has_jobs }
+  expect footage_reads() == 0
+}
+
+test "a hard link to a skipped card's clip isn't a copy until that card has gone" {
+  io.remove("ssd/A/one")
+  io.save("cards/B/one", "red")
+  file_details.make_hard_link("cards/B/one", "ssd/A/one")
+  var watcher = only("A")
+  for _ in 0..5 { expect watcher.step().safe == [] }
+
+  io.remove_tree("cards/B")
+  for _ in 0..3 {
+    _ = tasks.sleep(6s)
+    _ = watcher.step()
+  }
+
   expect watcher.step().safe == ["A"]
 }
+
+test "there's no warning that a skipped card can't be watched" {
+  Fs.max_watches = 0
+  var watcher = only("A")
+  _ = watcher.step()
+  expect watcher.board.text().contains("cards/A") and not watcher.board.text().contains("cards/B")
+}
+
+// ---- Copies that can't be flushed ----
 
 // Card B's last copy is on the ssd, but the flush of it failed, so its bytes are only in memory.
 fn with_unsaved_copy() -> Watcher {
@@ -141,12 +220,6 @@ fn with_unsaved_copy() -> Watcher {
   for _ in 0..3 { expect watcher.step().safe == ["A"] }
   expect watcher.board.text().contains("B/two couldn't be flushed")
   watcher
-}
-
-test "a copy that couldn't be flushed doesn't count once it has been renamed" {
-  var watcher = with_unsaved_copy()
-  io.rename("ssd/B/two", "ssd/B/finale", durable: false)
-  for _ in 0..5 { expect watcher.step().safe == ["A"] }
 }
 
 // None of these writes the file.
@@ -160,6 +233,12 @@ type Handling =
   | wait_for_sweep
 
 type Handlings = List<Handling> where it.size <= 4
+
+test "a copy that couldn't be flushed doesn't count once it has been renamed" {
+  var watcher = with_unsaved_copy()
+  io.rename("ssd/B/two", "ssd/B/finale", durable: false)
+  for _ in 0..5 { expect watcher.step().safe == ["A"] }
+}
 
 test "a copy that couldn't be flushed counts only after it's written again" (handlings: Handlings) {
   var watcher = with_unsaved_copy(), folder = copy "B", name = copy "two"
@@ -199,69 +278,6 @@ test "a copy that couldn't be flushed counts only after it's written again" (han
   expect watcher.step().safe == ["A", "B"]
 }
 
-// Returns a watcher that has recorded and cleared card A, well before its next regular sweep.
-fn recording() -> Watcher {
-  io.make_folders("records")
-  var watcher = Watcher(with_records(), settle: 100ms, mode: :live)
-  expect watcher.step().records == [] and watcher.step().records == [:kept]
-  watcher
-}
-
-test "a clip that nobody reported is found before its card is recorded" {
-  var watcher = recording()
-  io.save("ssd/two", "tan")
-  for _ in 0..2 { expect watcher.step().records == [:kept] }
-  watcher.finish_jobs()
-  make_unreported(each(Unreported.all))
-  for _ in 0..5 { expect watcher.step().records == [:kept] }
-  expect io.list_names("records") == ["A.1.record"]
-}
-
-test "a record's alarm doesn't wait for the sweep that a card needs" {
-  var watcher = recording()
-  io.remove_tree("cards/A")
-  io.save("ssd/two", "tan")
-  for _ in 0..2 { expect watcher.step().records == [:kept] }
-  watcher.finish_jobs()
-  io.remove("raid/A/one")
-
-  // This is as far as a round gets before it sweeps.
-  _ = watcher.update(is_swept: false)
-  expect watcher.board.records.map(line => line.status) == [:at_risk]
-  expect watcher.step().records == [:at_risk, :kept] and watcher.safe_cards == Set.of(["B"])
-}
-
-// Each sweep reads the record again, but only a clip or a copy has three bytes.
-fn footage_reads() -> Int {
-  Disk.read_at_yielding.calls.count(call => call.result is :ok(3))
-}
-
-test "wiping a card causes no reading and no alarm" {
-  var watcher = recording()
-  io.remove_tree("cards/B")
-  _ = watcher.step()
-  reads = footage_reads()
-  io.remove_tree(each("cards/A", "cards/A/one", "cards"))
-  for _ in 0..40 {
-    expect watcher.step().records == [:kept] and not watcher.has_jobs
-  }
-
-  expect reads > 0 and footage_reads() == reads
-}
-
-test "a record that can't be saved doesn't make every round a sweep" {
-  io.make_folders("records")
-  Fs.free_bytes = 0
-  var watcher = Watcher(with_records(), settle: 100ms, mode: :live)
-  for _ in 0..2 { expect watcher.step().records == [] }
-  next_sweep = watcher.next_sweep
-  for number in 0..5 {
-    io.make_folders("raid/{number}")
-    expect watcher.step().records == [] and watcher.next_sweep == next_sweep
-    expect watcher.board.text().contains("A  DO NOT WIPE   its record can't be saved\n")
-  }
-}
-
 test "a recorded clip's copy that couldn't be flushed doesn't count, even renamed" {
   var watcher = recording()
   io.remove_tree("cards")
@@ -272,38 +288,7 @@ test "a recorded clip's copy that couldn't be flushed doesn't count, even rename
   for _ in 0..5 { expect watcher.step().records == [:at_risk] }
 }
 
-fn only(card: Text) -> Watcher {
-  Watcher(Folders { ..on_set(), only: Set.of([card]) }, settle: 100ms, mode: :live)
-}
-
-test "nothing is read for a skipped card, and it isn't safe though it has its copies" {
-  var watcher = only("C")
-  for _ in 0..5 { expect watcher.step().safe == [] and not watcher.has_jobs }
-  expect footage_reads() == 0
-}
-
-test "a hard link to a skipped card's clip isn't a copy until that card has gone" {
-  io.remove("ssd/A/one")
-  io.save("cards/B/one", "red")
-  file_details.make_hard_link("cards/B/one", "ssd/A/one")
-  var watcher = only("A")
-  for _ in 0..5 { expect watcher.step().safe == [] }
-
-  io.remove_tree("cards/B")
-  for _ in 0..3 {
-    _ = tasks.sleep(6s)
-    _ = watcher.step()
-  }
-
-  expect watcher.step().safe == ["A"]
-}
-
-test "there's no warning that a skipped card can't be watched" {
-  Fs.max_watches = 0
-  var watcher = only("A")
-  _ = watcher.step()
-  expect watcher.board.text().contains("cards/A") and not watcher.board.text().contains("cards/B")
-}
+// ---- Names that are listed but can't be found ----
 
 test "a clip or a folder that's listed but never found holds up its card, which isn't recorded" {
   (name, path) = each(("C2.MP4", "cards/A/C2.MP4"), ("DCIM", "cards/A/DCIM/C2.MP4"))
@@ -322,26 +307,59 @@ test "a clip or a folder that's listed but never found holds up its card, which 
   expect io.list_names("records").is_empty()
 }
 
-// Runs a round that begins with a sweep, and reads nothing.
-fn Watcher.sweep_now(edit self) {
-  @next_sweep = MonotonicTime.distant_past()
-  @round()
+test "neither copying nor a name that can't be found hides a lost copy" {
+  Fs.files["ssd/DCIM/old"] = []
+  var watcher = recording()
+  io.remove_tree("ssd/A")
+  with FileInfo = Damaged { name: each("DCIM", "old", "nothing") } {
+    _ = tasks.race(
+      () => watcher.sweep_now(),
+      () => for frame in 1000..2000 {
+        put_frame("ssd/new/{frame / 3}", frame)
+        if tasks.sleep(2ms) is not :woke { return }
+      },
+    )
+  }
+
+  expect watcher.board.records[0].status == :at_risk
 }
 
-test "a folder that's renamed in the middle of a sweep keeps its credit" {
+// ---- Renaming on a card, or in the cards folder ----
+
+test "a card with an uncopied clip is never safe or empty, whenever that's renamed" {
   set_time_limit(120s)
-  Fs.files["ssd/2026/old"] = []
-  var watcher = recording()
-  shown = watcher.board.text()
-  with FileInfo = Mover {
-    moves: [Move { before_call: each(0..70), from: "ssd/A", to: "ssd/Song 00" }],
-  } {
-    for _ in 0..2 {
-      watcher.sweep_now()
-      expect watcher.board.text() == shown
+  Fs.files[each("cards/B/take 0", "cards/B/take 0/clip")] = "never copied".bytes
+  Fs.files["ssd/B/two"] = "tan".bytes
+  if each(true, false) { io.remove("cards/B/two") }
+
+  // Without Linux's reports, only a rename that stops can be told from a removal.
+  (max_watches, renames) = each((none, 1), (none, 5), (none, 44), (some(0), 1))
+  Fs.max_watches = max_watches
+  var watcher = Watcher(on_set(), settle: 100ms, mode: :live)
+  with FileInfo = renaming_takes("cards/B", first_call: each(0..100), count: renames) {
+    for _ in 0..3 {
+      _ = watcher.step()
+      expect watcher.board.cards.any(card => card.name == "B" and card.verdict is :hold)
+      expect not watcher.board.text().contains("can't be checked")
     }
   }
 }
+
+test "a loose file or a card is always on the board, whenever it's renamed" {
+  set_time_limit(120s)
+  Fs.files[each("cards/take 0", "cards/take 0/clip")] = "never copied".bytes
+  var watcher = Watcher(on_set(), settle: 100ms, mode: :live)
+  with FileInfo = renaming_takes("cards", first_call: each(0..100), count: each(1, 44)) {
+    for _ in 0..3 {
+      _ = watcher.step()
+      expect watcher.board.cards.any(
+        card => card.name.starts_with("take") and card.verdict is :hold
+      )
+    }
+  }
+}
+
+// ---- Moving a root's folders ----
 
 // Places for a folder, which a scan reaches before and after one another.
 table Slot | path: Str {
@@ -381,6 +399,21 @@ fn guarding_both() -> Watcher {
   for _ in 0..3 { _ = watcher.step() }
   expect watcher.step().records == [:kept, :kept] and watcher.safe_cards.size == 2
   watcher
+}
+
+test "a folder that's renamed in the middle of a sweep keeps its credit" {
+  set_time_limit(120s)
+  Fs.files["ssd/2026/old"] = []
+  var watcher = recording()
+  shown = watcher.board.text()
+  with FileInfo = Mover {
+    moves: [Move { before_call: each(0..70), from: "ssd/A", to: "ssd/Song 00" }],
+  } {
+    for _ in 0..2 {
+      watcher.sweep_now()
+      expect watcher.board.text() == shown
+    }
+  }
 }
 
 test "moving folders within a root changes nothing, wherever and whenever they go" (
@@ -432,21 +465,4 @@ test "renaming that never lets up raises no alarm, and the credit is back once i
 
   for _ in 0..5 { _ = watcher.step() }
   expect watcher.step().records == [:kept, :kept] and watcher.safe_cards.size == 2
-}
-
-test "neither copying nor a name that can't be found hides a lost copy" {
-  Fs.files["ssd/DCIM/old"] = []
-  var watcher = recording()
-  io.remove_tree("ssd/A")
-  with FileInfo = Damaged { name: each("DCIM", "old", "nothing") } {
-    _ = tasks.race(
-      () => watcher.sweep_now(),
-      () => for frame in 1000..2000 {
-        put_frame("ssd/new/{frame / 3}", frame)
-        if tasks.sleep(2ms) is not :woke { return }
-      },
-    )
-  }
-
-  expect watcher.board.records[0].status == :at_risk
 }
