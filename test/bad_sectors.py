@@ -1,7 +1,7 @@
 #!/usr/bin/env python3
 """Two clips take 8 s to fail each time that they're read, as strace has it. A good card is cleared."""
 import os, signal, subprocess, threading
-from watching import ARGUMENTS, PROGRAM, put, strace
+from watching import command, put, strace
 
 for path, size in [("A001/C1.MP4", 100_000), ("A001/C2.MP4", 100_000), ("B002/C1.MP4", 10_000_000)]:
     contents = os.urandom(size)
@@ -9,9 +9,9 @@ for path, size in [("A001/C1.MP4", 100_000), ("A001/C2.MP4", 100_000), ("B002/C1
         put(f"{top}/{path}", contents)
 
 bad = [os.path.realpath(f"cards/A001/{name}") for name in ["C1.MP4", "C2.MP4"]]
-command = strace(bad, "preadv2:error=EIO:delay_enter=4s")  # A try makes two calls.
+tracer = strace(bad, "preadv2:error=EIO:delay_enter=4s")  # A try makes two calls.
 process = subprocess.Popen(
-    [*command, PROGRAM, *ARGUMENTS], stdout=subprocess.PIPE, text=True, start_new_session=True
+    tracer + command(), stdout=subprocess.PIPE, text=True, start_new_session=True
 )
 timeout = threading.Timer(30, os.killpg, [process.pid, signal.SIGKILL])
 timeout.start()

@@ -1,7 +1,7 @@
 #!/usr/bin/env python3
 """--once answers while another card's frames, of the same size as its own, are being copied."""
 import os, subprocess, time
-from watching import PROGRAM, put
+from watching import command, put
 
 FRAMES = [os.urandom(4096) for _ in range(1000)]  # 40 s of copying
 
@@ -10,14 +10,14 @@ for top in ["cards", "raid"]:
 for number, frame in enumerate(FRAMES):
     put(f"cards/B002/{1000 + number}.dng", frame)
 
-command = [PROGRAM, *"--cards cards --backup raid --backup ssd --once".split()]
 askers = []
 for number, frame in enumerate(FRAMES):
     put(f"ssd/B002/{1000 + number}.dng", frame)
     time.sleep(0.04)
     if number == 25:
         for more in [["--only", "A001"], []]:
-            askers.append(subprocess.Popen(command + more, stdout=subprocess.DEVNULL))
+            once = command("--once", *more, settle="2s")
+            askers.append(subprocess.Popen(once, stdout=subprocess.DEVNULL))
     if askers and all(asker.poll() is not None for asker in askers):
         break
 

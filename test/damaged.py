@@ -1,7 +1,7 @@
 #!/usr/bin/env python3
 """A card lists a name, but strace has each lookup or listing of it answer "no such file"."""
 import os, shutil, subprocess
-from watching import ARGUMENTS, PROGRAM, put, strace
+from watching import command, put, strace
 
 for top in ["cards", "raid", "ssd"]:
     put(f"{top}/A001/C1.MP4", b"dance")
@@ -14,10 +14,8 @@ for name, below, call in [
 ]:
     put(f"cards/A001/{name}{below}", b"never copied")
     paths = [os.path.realpath(f"cards/A001/{name}")] if call == "getdents64" else [name]
-    command = strace(paths, f"{call}:error=ENOENT") + [PROGRAM, *ARGUMENTS]
-    result = subprocess.run(
-        [*command, "--records", "records", "--once"], capture_output=True, text=True, timeout=60
-    )
+    traced = strace(paths, f"{call}:error=ENOENT") + command("--records", "records", "--once")
+    result = subprocess.run(traced, capture_output=True, text=True, timeout=60)
     assert (result.returncode, result.stdout) == (1, f"""\
 A001  DO NOT WIPE   1 of 1 clip verified twice, and some of it can't be checked
 

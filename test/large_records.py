@@ -1,22 +1,13 @@
 #!/usr/bin/env python3
 """Records a clip of over 4 GiB and a card of renamed frames, and finds them again in a later run."""
-import hashlib, os, shutil, subprocess
+import hashlib, os, shutil
+from watching import check, put
 
 FRAMES, LONG = 6000, (4 << 30) + 12345
 
 
-def put(path, contents, at=0):
-    os.makedirs(os.path.dirname(path), exist_ok=True)
-    with open(path, "wb") as file:
-        file.seek(at)
-        file.write(contents)
-
-
-def check():
-    arguments = "--cards cards --backup raid --backup ssd --records records --settle 50ms --once"
-    command = [os.environ["PROGRAM"], *arguments.split()]
-    result = subprocess.run(command, stdout=subprocess.PIPE, text=True, timeout=300)
-    return result.returncode, result.stdout
+def check_with_records():
+    return check("--records", "records", settle="50ms", seconds=300)
 
 
 lines = {}
@@ -34,7 +25,7 @@ with open("cards/A/C1.MXF", "rb") as clip:
     while chunk := clip.read(1 << 20):
         long_hash.update(chunk)
 
-assert check()[0] == 0
+assert check_with_records()[0] == 0
 assert open("records/A.1.record").read() == f"{long_hash.hexdigest()} {LONG} C1.MXF\n"
 assert open("records/FRAMES.1.record").read() == "".join(lines[path] for path in sorted(lines))
 
@@ -43,7 +34,7 @@ for card in ["A", "FRAMES"]:
     shutil.rmtree(f"cards/{card}")
 os.remove("raid/song 5999.dng")
 put("ssd/A/C1.MXF", b"2", at=LONG - 1)
-assert check() == (3, """\
+assert check_with_records() == (3, """\
 No cards.
 
 Records:

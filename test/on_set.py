@@ -1,7 +1,7 @@
 #!/usr/bin/env python3
 """Plays a day on set against the built program, with real files and real inotify."""
 import mmap, os, shutil, subprocess, time
-from watching import ARGUMENTS, PROGRAM, play, poke, put
+from watching import command, play, poke, put
 
 SAFE, HOLD = "A: SAFE TO WIPE", "A: DO NOT WIPE"
 CLIP = "A/DCIM/C1.MP4: raid: verified; ssd: "
@@ -118,4 +118,4 @@ def many_copiers(watcher):
 put("cards/A/DCIM/C1.MP4", dance)
 os.mkdir("raid")
 play([copies_and_links, trash, strays, damage, reuse, many_copiers])
-assert subprocess.run([PROGRAM, *ARGUMENTS, "--once"], stdout=subprocess.DEVNULL).returncode == 0
+assert subprocess.run(command("--once"), stdout=subprocess.DEVNULL).returncode == 0

@@ -1,14 +1,14 @@
 #!/usr/bin/env python3
 """Asks about one card, beside others that are huge, still changing or oddly named."""
 import os, subprocess, time
-from watching import ARGUMENTS, PROGRAM, put
+from watching import command, put
 
 HUGE = 1 << 40  # sparse, and far too long to read in the time allowed
 
 
 def ask(name):
-    command = [PROGRAM, *ARGUMENTS, "--records", "records", "--once", "--only", name]
-    return subprocess.Popen(["timeout", "60", *command], stdout=subprocess.PIPE, text=True)
+    once = command("--records", "records", "--once", "--only", name)
+    return subprocess.Popen(["timeout", "60", *once], stdout=subprocess.PIPE, text=True)
 
 
 for top in ["cards", "raid", "ssd"]:

@@ -2,7 +2,7 @@
 """Records cards and guards their footage, with real files and real inotify."""
 import hashlib, os, shutil, subprocess, time
 from pathlib import Path
-from watching import ARGUMENTS, PROGRAM, play, poke, put
+from watching import command, play, poke, put
 
 dance = os.urandom(40 << 20)  # more than one slice
 middle = 35 << 20
@@ -61,7 +61,7 @@ play([after_the_wipe, records_folder_away], "--records", "records")
 # Several watchers race to record the same cards.
 for top in ["cards", "raid", "ssd"]:
     put(f"{top}/C003/C1.MP4", b"finale")
-racing = [PROGRAM, *ARGUMENTS, "--records", "shared", "--once"]
+racing = command("--records", "shared", "--once")
 racers = [subprocess.Popen(racing, stdout=subprocess.DEVNULL) for _ in range(6)]
 assert [racer.wait() for racer in racers] == [0] * 6
 assert sorted(os.listdir("shared")) == ["B002.1.record", "C003.1.record"]

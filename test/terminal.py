@@ -1,13 +1,12 @@
 #!/usr/bin/env python3
 """However the board is closed, none of it stays on the terminal to be mistaken for a live one."""
 import fcntl, os, pty, select, signal, struct, termios
+from watching import command, put
 
 for folder in ["cards/A", "raid", "ssd"]:
-    os.makedirs(folder)
-    with open(f"{folder}/C1.MP4", "w") as clip:
-        clip.write("dance")
+    put(f"{folder}/C1.MP4", b"dance")
 
-ARGUMENTS = "safe-to-wipe --cards cards --backup raid --backup ssd --settle 100ms".split()
+COMMAND = command(settle="100ms")
 LEAVE_ALTERNATE_SCREEN = b"\x1b[?1049l"
 
 
@@ -22,7 +21,7 @@ for keys, expected in [(b"q", 0), (b"\x03", 0), (None, -signal.SIGTERM)]:
     pid, terminal = pty.fork()
     if pid == 0:
         fcntl.ioctl(1, termios.TIOCSWINSZ, struct.pack("4H", 24, 80, 0, 0))
-        os.execv(os.environ["PROGRAM"], ARGUMENTS)
+        os.execv(COMMAND[0], COMMAND)
 
     read_until(terminal, b"SAFE TO WIPE")
     os.write(terminal, keys) if keys else os.kill(pid, signal.SIGTERM)

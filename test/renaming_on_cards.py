@@ -1,13 +1,10 @@
 #!/usr/bin/env python3
 """Footage that has no copy is held up, even if it's renamed just as the watcher looks."""
-import contextlib, itertools, os, subprocess, threading, time
+import contextlib, itertools, os, threading, time
+from watching import check, put
 
 for folder in ["cards/A", "raid", "ssd"]:
-    os.makedirs(folder)
-    with open(f"{folder}/C1.MP4", "w") as clip:
-        clip.write("dance")
-
-COMMAND = [os.environ["PROGRAM"], *"--cards cards --backup raid --backup ssd --settle 100ms".split()]
+    put(f"{folder}/C1.MP4", b"dance")
 
 
 @contextlib.contextmanager
@@ -34,24 +31,18 @@ def renaming(stem, pause=0):
 
 def held_up_boards():
     for _ in range(5):
-        result = subprocess.run([*COMMAND, "--once"], capture_output=True, text=True, timeout=60)
-        assert result.returncode == 1, result
-        yield result.stdout
+        code, board = check(settle="100ms", seconds=60)
+        assert code == 1, board
+        yield board
 
 
-def put_uncopied(path):
-    os.makedirs(os.path.dirname(path), exist_ok=True)
-    with open(path, "w") as clip:
-        clip.write("never copied")
-
-
-put_uncopied("cards/A/take 0")
+put("cards/A/take 0", b"never copied")
 with renaming("cards/A/take", pause=0.0001):  # Any faster, and lost reports reset the card.
     for board in held_up_boards():
         assert board.startswith("A  DO NOT WIPE"), board
 
 for stem, below in [("cards/loose", ""), ("cards/card", "/C1.MP4")]:
-    put_uncopied(f"{stem} 0{below}")
+    put(f"{stem} 0{below}", b"never copied")
     with renaming(stem):
         for board in held_up_boards():
             assert os.path.basename(stem) in board and "DO NOT WIPE" in board, board
